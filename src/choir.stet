@@ -1,4 +1,5 @@
 // A choir is a host and a ring of singers, who may give any number of performances.
+import calls
 import ../share/ring { most_voices }
 
 pub type Title = Text
@@ -7,10 +8,44 @@ pub type Title = Text
 // The singers' ids, clockwise. The last stands beside the first.
 pub type Ring = List<Text> where it.size <= most_voices and has_no_repeats(it)
 
-pub data Choir { title: Title, host_id: Text, ring: Ring } where ring.has(host_id)
+pub data Choir { title: Title, host_id: Text, code: Text, ring: Ring } where ring.has(host_id)
 
 fn has_no_repeats(ids: [Text]) -> Bool {
   every later in 0..ids.size {
     every earlier in 0..later { ids[earlier] != ids[later] }
   }
+}
+
+pub fn Choir.add(edit self, singer_id: Str) {
+  require not @ring.has(singer_id)
+
+  if @ring.size >= most_voices {
+    fail calls.invalid("The ring is full. It holds {most_voices} voices.")
+  }
+
+  @ring.push(singer_id)
+}
+
+pub fn Choir.remove(edit self, singer_id: Str) {
+  if singer_id == @host_id {
+    fail calls.invalid("The host can't leave, but can disband the choir.")
+  }
+
+  _ = @ring.remove(@place_of(singer_id))
+}
+
+// Puts a singer just before another, or else last.
+pub fn Choir.move(edit self, singer_id: Str, before: Str?) {
+  claim is_permutation(@ring, old @ring)
+
+  from = @place_of(singer_id)
+  gap = if before is some(next_id) { @place_of(next_id) } else { @ring.size }
+  var order: List<Text> = @ring
+  moved = order.remove(from)
+  order.insert(if gap > from { gap - 1 } else { gap }, moved)
+  @ring = order
+}
+
+fn Choir.place_of(self, singer_id: Str) -> Int {
+  @ring.find(singer_id) else fail calls.invalid("That singer is no longer in the choir.")
 }

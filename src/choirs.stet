@@ -1,11 +1,15 @@
-// Founding a choir, and listing the ones that you sing in.
-import server/backend { Tx, User }
+// Founding a choir, looking at the ones that you sing in, and disbanding one.
+import server/backend { After, Tx, User }
 import ./access
 import ./account
 import ./choir { Choir, Title }
+import ./invitation_code
 import ./state { State }
 
 pub data ListedChoir { key id: Text, title: Text, host: Text, voice_count: Int }
+
+pub data Singer { key id: Text, name: Text, is_host: Bool, is_you: Bool }
+pub data ShownChoir { id: Text, title: Text, code: Text, ring: List<Singer>, is_host: Bool }
 
 // Gives the newest first.
 export query mine(user: User, db: State) -> List<ListedChoir> {
@@ -17,8 +21,34 @@ export query mine(user: User, db: State) -> List<ListedChoir> {
   })
 }
 
-export mutation found(user: User, edit db: State, edit tx: Tx, title: Title) -> Text {
-  id = tx.new_id()
-  db.choirs.insert(id, Choir { title, host_id: user.id, ring: [user.id] })
-  id
+export query one(user: User, db: State, id: Text) -> ShownChoir {
+  choir = access.choir(db, user, id)
+  ring = choir.ring.map(singer_id => Singer {
+    id: singer_id,
+    name: account.name_of(db, singer_id),
+    is_host: singer_id == choir.host_id,
+    is_you: singer_id == user.id,
+  })
+
+  ShownChoir { id, title: choir.title, code: choir.code, ring, is_host: choir.host_id == user.id }
+}
+
+// Returns the new choir's id.
+export mutation found(_: User, title: Title) -> After<Founding, Text> {
+  After(Founding { title, code: invitation_code.draw() })
+}
+
+data Founding { title: Title, code: Text }
+
+Founding is backend.Change {
+  fn save(self, user: User, edit db: State, edit tx: Tx) -> Text {
+    id = tx.new_id()
+    db.choirs.insert(id, Choir { title: @title, host_id: user.id, code: @code, ring: [user.id] })
+    id
+  }
+}
+
+export mutation disband(user: User, edit db: State, id: Text) {
+  _ = access.hosted_choir(db, user, id)
+  db.choirs.remove(id)
 }

@@ -1,9 +1,26 @@
 import test_tabs { css, open_tab }
-import server/scenarios
-import ./account { join_by_form, joined }
+import server/scenarios { TestClient, anonymous }
+import ./account { join_by_form, joined, signed_in }
 import ./main { play }
+import ./invitations
 
 with scenarios
+
+// A choir called Larks, and a client for each of its singers, in the order of the ring.
+pub data Gathering { id: Text, code: Text, singers: List<TestClient> }
+
+// The first of them is the host.
+pub fn gather(names: [Str]) -> Gathering {
+  singers = names.map(name => joined(name))
+  id = singers[0].send(Server.choirs.found("Larks"))
+  code = singers[0].send(Server.choirs.one(id)).code
+  for singer in singers[1..] { _ = singer.send(Server.invitations.accept(code)) }
+  Gathering { id, code, singers }
+}
+
+pub fn Gathering.host(self) -> TestClient { @singers[0] }
+pub fn Gathering.ring(self) -> List<Singer> { @host().send(Server.choirs.one(@id)).ring }
+pub fn Gathering.names(self) -> List<Text> { @ring().map(singer => singer.name) }
 
 test "a newcomer founds a choir, which has to have a name" with test_tabs {
   play(() => {
@@ -17,5 +34,25 @@ test "a newcomer founds a choir, which has to have a name" with test_tabs {
     tab.click("Found it")
     expect tab.texts(css(".choir-list small")) == ["Hosted by Ann · 1 voice"]
     expect joined("Bo").send(Server.choirs.mine()).is_empty()
+  })
+}
+
+test "a choir is hidden from strangers, admins and visitors" {
+  play(() => {
+    reading = Server.choirs.one(gather(["Ann", "Bo"]).id)
+    expect joined("Mal").send(reading) fails e and e.kind is :not_found
+    expect signed_in("admin").send(reading) fails e and e.kind is :not_found
+    expect anonymous().send(reading) fails e and e.kind is :signed_out
+  })
+}
+
+test "only the host disbands a choir, which ends its invitation too" {
+  play(() => {
+    larks = gather(["Ann", "Bo"])
+    bo = larks.singers[1]
+    expect bo.send(Server.choirs.disband(larks.id)) fails e and e.kind is :forbidden
+    larks.host().send(Server.choirs.disband(larks.id))
+    expect bo.send(Server.choirs.mine()).is_empty()
+    expect bo.send(Server.invitations.accept(larks.code)) fails e and e.kind is :not_found
   })
 }

@@ -10,10 +10,11 @@ import ./roles { Role }
 pub type UserName = Text
   where not it.is_blank() and it.char_count() <= 100, "Enter a name of up to 100 characters."
 
-pub data ChoirIndexes { singer: store.Index<Text> }
+pub data ChoirIndexes { singer: store.Index<Text>, code: store.Index<Text> }
 
 pub ChoirIndexes is store.Indexes<Text, Choir> {
   fn add_keys(edit self, _id: Text, choir: Choir) {
+    @code.add_unique(choir.code)
     for singer_id in choir.ring { @singer.add(singer_id) }
   }
 }
@@ -57,9 +58,18 @@ pub State is saved_state.Stored {
     )
 
     only_host = choirs.all_changes(before.choirs, (_, old_choir, new_choir) => {
-      (old_choir else new_choir else return true).host_id == tx.user_id
+      may_change_choir(tx.user_id, old_choir, new_choir)
     })
 
-    tx.guard_rule("only the host changes a choir", only_host)
+    tx.guard_rule("only the host changes a choir, apart from joining and leaving", only_host)
   }
+}
+
+fn may_change_choir(user_id: Str, old_choir: Choir?, new_choir: Choir?) -> Bool {
+  was = old_choir else return new_choir?.host_id == user_id
+  if was.host_id == user_id { return true }
+  now = new_choir else return false
+  (now.title, now.host_id, now.code) == (was.title, was.host_id, was.code)
+    and now.ring.has(user_id) != was.ring.has(user_id)
+    and now.ring.filter(id => id != user_id) == was.ring.filter(id => id != user_id)
 }

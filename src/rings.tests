@@ -1,0 +1,44 @@
+import server/scenarios
+import ./choirs { gather }
+import ./main { play }
+
+with scenarios
+
+test "the host moves a singer earlier, later or last" {
+  play(() => {
+    larks = gather(["Ann", "Bo", "Cy", "Di"])
+    [ann, bo, cy, di] = larks.ring() else never
+    larks.host().send(Server.rings.move(larks.id, di.id, bo.id))
+    expect larks.names() == ["Ann", "Di", "Bo", "Cy"]
+    larks.host().send(Server.rings.move(larks.id, ann.id, cy.id))
+    expect larks.names() == ["Di", "Bo", "Ann", "Cy"]
+    larks.host().send(Server.rings.move(larks.id, bo.id, none))
+    expect larks.names() == ["Di", "Ann", "Cy", "Bo"]
+  })
+}
+
+test "a singer can leave, but can't move or remove anyone" {
+  play(() => {
+    larks = gather(["Ann", "Bo", "Cy"])
+    (bo, cy_id) = (larks.singers[1], larks.ring()[2].id)
+    for call in [Server.rings.move(larks.id, cy_id, none), Server.rings.remove(larks.id, cy_id)] {
+      expect bo.send(call) fails e and e.message == "Only the host can do that."
+    }
+
+    bo.send(Server.rings.leave(larks.id))
+    expect larks.names() == ["Ann", "Cy"]
+    expect bo.send(Server.choirs.one(larks.id)) fails e and e.kind is :not_found
+  })
+}
+
+test "the host can't leave, or move someone who has gone" {
+  play(() => {
+    larks = gather(["Ann", "Bo", "Cy"])
+    (host, bo_id) = (larks.host(), larks.ring()[1].id)
+    expect host.send(Server.rings.leave(larks.id)) fails e and e.message.contains("can't leave")
+    host.send(Server.rings.remove(larks.id, bo_id))
+    expect host.send(Server.rings.move(larks.id, bo_id, none)) fails e
+      and e.message == "That singer is no longer in the choir."
+    expect larks.names() == ["Ann", "Cy"]
+  })
+}
