@@ -1,9 +1,12 @@
 import server/access_test { Customer }
-import server/scenarios { anonymous }
+import server/scenarios { TestClient, anonymous }
 import server/two_worlds
 import ./account { joined, signed_in }
 import ./main { play }
 import ./people { invited }
+import ./choirs
+import ./invitations
+import ./rings
 
 // This fails if a user can see or change what's another's, or use what's only for staff. It finds
 // each export by itself. What the app means to share is listed here.
@@ -46,11 +49,26 @@ fn set_up_users(name: Str) -> Customer {
   expect signed_out.post("/_calls/sign_out", "").status() == 204
   ((clerk, _), (leaver, leaver_id)) =
     (invited("clerk-{name}", :staff), invited("left-{name}", :staff))
+  friend = joined("friend-{name}")
+  use_choir(user, friend, leaver)
   Customer {
-    people: [user],
+    people: [user, friend],
     staff: [copy admin, copy clerk],  // They may see every user's data.
     staff_only: ["/_calls/people/*"],
     refused: [(signed_out, "/_calls/account/my_name"), (clerk, only_for_admins)],
     leavers: [(leaver, admin.new_call(Server.people.set_disabled(leaver_id, true)))],
   }
+}
+
+// Sends one call that works to each route that the test can't work out by itself.
+fn use_choir(host: TestClient, friend: TestClient, leaver: TestClient) {
+  id = host.send(Server.choirs.found("Larks"))
+  accepting = Server.invitations.accept(host.send(Server.choirs.one(id)).code)
+  for singer in [friend, leaver] { _ = singer.send(accepting) }
+  ring = host.send(Server.choirs.one(id)).ring
+  host.send(Server.rings.move(id, ring[0].id, ring[0].id))
+  host.send(Server.rings.remove(id, ring[1].id))
+  _ = friend.send(accepting)
+  friend.send(Server.rings.leave(id))
+  _ = friend.send(accepting)
 }

@@ -32,6 +32,8 @@ test "a newcomer founds a choir, which has to have a name" with test_tabs {
     expect tab.is_visible("Name your choir, in up to 60 characters.")
     tab.type("Choir name", "Larks")
     tab.click("Found it")
+    expect tab.texts(css("h1")) == ["Larks"]
+    tab.click("The Sinking Choir")
     expect tab.texts(css(".choir-list small")) == ["Hosted by Ann · 1 voice"]
     expect joined("Bo").send(Server.choirs.mine()).is_empty()
   })

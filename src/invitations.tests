@@ -1,6 +1,7 @@
 import tasks
-import server/scenarios
-import ./account { joined }
+import test_tabs { css, open_tab }
+import server/scenarios { becomes_true }
+import ./account { join_by_form, joined }
 import ./choirs { gather }
 import ./main { play }
 
@@ -35,5 +36,28 @@ test "only the host replaces the code, and the old one then stops working" {
     expect cy.send(Server.invitations.accept(larks.code)) fails e and e.kind is :not_found
     new_code = larks.host().send(Server.choirs.one(larks.id)).code
     expect cy.send(Server.invitations.accept(new_code)) == larks.id
+  })
+}
+
+test "one friend joins by the link and another by the code, as the host watches" with test_tabs {
+  play(() => {
+    larks = gather(["Ann"])
+    ann = larks.host().open_tab("/choirs/{larks.id}")
+    ann.click("Copy link")
+    expect (ann.copied() else "").ends_with("/join/{larks.code}")
+
+    bo = open_tab("/join/{larks.code}", browser: "Bo's phone")
+    join_by_form(bo, "Bo")
+    expect bo.is_visible("Ann invites you to") and bo.is_visible("1 voice so far")
+    bo.click("Join the choir")
+    expect bo.address() == "/choirs/{larks.id}"
+
+    cy = joined("Cy").open_tab("/")
+    cy.type("Invitation code", "wrong")
+    cy.click("Join them")
+    expect cy.is_visible("No choir has that code. Ask the host for a new invitation.")
+    cy.type("Invitation code", ann.texts(css(".invitation-code"))[0])
+    cy.click("Join them")
+    expect becomes_true(2s, () => ann.texts(css(".singer-name")) == ["Ann", "Bo", "Cy"])
   })
 }

@@ -1,4 +1,5 @@
-import server/scenarios
+import test_tabs { css }
+import server/scenarios { wait }
 import ./choirs { gather }
 import ./main { play }
 
@@ -40,5 +41,41 @@ test "the host can't leave, or move someone who has gone" {
     expect host.send(Server.rings.move(larks.id, bo_id, none)) fails e
       and e.message == "That singer is no longer in the choir."
     expect larks.names() == ["Ann", "Cy"]
+  })
+}
+
+test "the picture puts you at the bottom, and the next singer on your left" with test_tabs {
+  play(() => {
+    larks = gather(["Ann", "Bo", "Cy", "Di"])
+    bo = larks.singers[1].open_tab("/choirs/{larks.id}")
+    places = ["You", "Cy", "Di", "Ann"].map(
+      name => bo.attribute(css(".place", text: name), "transform") else ""
+    )
+    expect places
+      == ["translate(0 150)", "translate(-150 0)", "translate(0 -150)", "translate(150 0)"]
+  })
+}
+
+test "on the page, the host moves and removes singers, and another leaves" with test_tabs {
+  play(() => {
+    larks = gather(["Ann", "Bo", "Cy"])
+    ann = larks.host().open_tab("/choirs/{larks.id}")
+    ann.focus("Move Bo")
+    for key in ["space", "down", "space"] { ann.press(key) }
+    expect ann.texts(css(".singer-name")) == ["Ann", "Cy", "Bo"]
+    expect larks.names() == ["Ann", "Cy", "Bo"]
+    wait(1s)
+    ann.click("Remove Cy")
+    ann.click("Remove")
+
+    bo = larks.singers[1].open_tab("/choirs/{larks.id}")
+    expect not bo.is_visible("Move Bo") and not bo.is_visible("Disband choir")
+    bo.click("Leave choir")
+    bo.click("Leave")
+    expect bo.is_visible("You aren't in a choir yet.") and larks.names() == ["Ann"]
+    wait(1s)
+    ann.click("Disband choir")
+    ann.click("Disband")
+    expect ann.is_visible("You aren't in a choir yet.")
   })
 }

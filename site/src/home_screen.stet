@@ -1,5 +1,7 @@
 // The first screen: your choirs, and the ways into another.
+import router
 import ../../src/choirs { ListedChoir }
+import ../../src/invitations
 import ./layout { Field, GameLayout }
 
 view HomeScreen() at "/" in GameLayout {
@@ -13,13 +15,13 @@ view HomeScreen() at "/" in GameLayout {
       for choir in @my_choirs { <ChoirRow choir={choir}/> }
     </ul>
   }
-  <FoundForm/>
+  <div class="halves"><FoundForm/><JoinForm/></div>
 }
 
 view ChoirRow(choir: ListedChoir) {
   <li>
     <div>
-      {choir.title}
+      <a href="/choirs/{choir.id}">{choir.title}</a>
       <small>"Hosted by {choir.host} · {choir.voice_count.with_noun("voice", "voices")}"</small>
     </div>
   </li>
@@ -29,12 +31,26 @@ view FoundForm() {
   <form
     class="card"
     on.submit={
-      _ = await Server.choirs.found(form)
-      form.reset()
+      id = await Server.choirs.found(form)
+      router.push("/choirs/{id}")
     }
   >
     <h2>"Found a choir"</h2>
     <Field label="Choir name" name="title" required autocomplete="off"/>
     <button class="primary">"Found it"</button>
+  </form>
+}
+
+view JoinForm() {
+  <form
+    class="card"
+    on.submit={
+      id = await Server.invitations.accept(form)
+      router.push("/choirs/{id}")
+    }
+  >
+    <h2>"Join your friends"</h2>
+    <Field label="Invitation code" name="code" required autocomplete="off" spellcheck="false"/>
+    <button>"Join them"</button>
   </form>
 }

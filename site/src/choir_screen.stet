@@ -1,0 +1,90 @@
+// A choir between performances, where its singers gather and its host arranges them.
+import browser
+import icons { Icon }
+import router
+import widgets/dialog
+import widgets/toasts
+import ../../src/choirs { ShownChoir }
+import ../../src/invitations
+import ../../src/rings
+import ./layout { GameLayout }
+import ./ring_editor { RingEditor, RingList }
+import ./ring_picture { RingPicture }
+
+view ChoirScreen(id: Text) at "/choirs/{id}" in GameLayout {
+  live choir = await Server.choirs.one(id)
+
+  <title>{@choir.title}</title>
+  <header>
+    <h1>{@choir.title}</h1>
+    if @choir.is_host { <DisbandButton choir={@choir}/> } else { <LeaveButton choir={@choir}/> }
+  </header>
+  <div class="halves">
+    <div class="depths dark stack"><RingPicture ring={@choir.ring}/></div>
+    <div class="stack">
+      <div class="card stack">
+        <h2>"The ring"</h2>
+        if @choir.is_host {
+          <p class="muted">"Drag singers into place. The last stands beside the first."</p>
+          <RingEditor choir={@choir}/>
+        } else {
+          <RingList ring={@choir.ring}/>
+        }
+      </div>
+      <InvitationCard choir={@choir}/>
+    </div>
+  </div>
+}
+
+view InvitationCard(choir: ShownChoir) {
+  fn copy_link() {
+    if await Clipboard.write("{window.location.origin}/join/{choir.code}") {
+      toasts.show("The link is copied.", kind: :success)
+    } else {
+      toasts.show("This browser wouldn't copy it. Send the code instead.", kind: :error)
+    }
+  }
+
+  fn replace_code() {
+    detail = "The old code and its link will stop working."
+    if await dialog.confirm("Replace the code?", detail: detail, accept: "Replace") {
+      await Server.invitations.replace(choir.id)
+    }
+  }
+
+  <div class="card stack">
+    <h2>"Invite friends"</h2>
+    <p class="muted">"Send them the link, or read out this code."</p>
+    <div class="row">
+      <strong class="invitation-code">{choir.code}</strong>
+      <button on.click={await copy_link()}><Icon name={icons.link}/>"Copy link"</button>
+      if choir.is_host {
+        <button class="ghost" on.click={await replace_code()}>"New code"</button>
+      }
+    </div>
+  </div>
+}
+
+view LeaveButton(choir: ShownChoir) {
+  fn leave() {
+    detail = "You'll need an invitation to come back."
+    if await dialog.confirm("Leave {choir.title}?", detail: detail, accept: "Leave") {
+      await Server.rings.leave(choir.id)
+      router.replace("/")
+    }
+  }
+
+  <button class="ghost" on.click={await leave()}>"Leave choir"</button>
+}
+
+view DisbandButton(choir: ShownChoir) {
+  fn disband() {
+    (question, detail) = ("Disband {choir.title}?", "Its charts will be deleted for everyone.")
+    if await dialog.confirm(question, detail: detail, accept: "Disband", is_destructive: true) {
+      await Server.choirs.disband(choir.id)
+      router.replace("/")
+    }
+  }
+
+  <button class="ghost" on.click={await disband()}>"Disband choir"</button>
+}

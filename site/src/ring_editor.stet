@@ -1,0 +1,70 @@
+// The list of a choir's singers, which its host can rearrange.
+import icons { Icon }
+import extra/sortable { Sortable }
+import widgets/dialog
+import ../../src/choirs { ShownChoir, Singer }
+import ../../src/rings
+
+pub view RingList(ring: [Singer]) {
+  <ol class="list">
+    for singer in ring { <li><SingerName ring={ring} singer={singer}/></li> }
+  </ol>
+}
+
+pub view RingEditor(choir: ShownChoir) {
+  // The order that the host has just made, which is shown until the server has answered.
+  var unsaved: List<Singer>? = none
+  live ring = @unsaved else choir.ring
+
+  action save(move: sortable.Move<Text>) {
+    queue if running
+
+    var order = copy @ring
+    move.apply(edit order, singer => singer.id)
+    @unsaved = order
+    await Server.rings.move(choir.id, move.id, move.before) catch refusal {
+      @unsaved = none
+      fail refusal
+    }
+
+    @unsaved = none
+  }
+
+  <Sortable
+    items={@ring}
+    id={singer => singer.id}
+    name={singer => singer.name}
+    label="The ring"
+    on.move={save(value)}
+  >
+    view row(singer) {
+      <div class="singer-row">
+        <SingerName ring={@ring} singer={singer}/>
+        if not singer.is_host { <RemoveButton choir_id={choir.id} singer={singer}/> }
+      </div>
+    }
+  </Sortable>
+}
+
+view SingerName(ring: [Singer], singer: Singer) {
+  <span class="singer voice-{ring.find(singer) else 0}">
+    <span class="swatch"></span>
+    <span class="singer-name">{singer.name}</span>
+    if singer.is_host { <span class="badge">"Host"</span> }
+    if singer.is_you { <span class="badge primary">"You"</span> }
+  </span>
+}
+
+view RemoveButton(choir_id: Str, singer: Singer) {
+  <button
+    class="ghost icon small"
+    aria-label="Remove {singer.name}"
+    on.click={
+      if await dialog.confirm("Remove {singer.name} from the choir?", accept: "Remove") {
+        await Server.rings.remove(choir_id, singer.id)
+      }
+    }
+  >
+    <Icon name={icons.x}/>
+  </button>
+}

@@ -1,0 +1,33 @@
+// The choir seen from above, turned so that you stand at the bottom and face the middle. The
+// singer who follows you in the ring is then on your left.
+import math { tau }
+import ../../src/choirs { Singer }
+import ./chorister { Chorister }
+
+const radius = 150.0
+
+// `children` is drawn in the middle of the ring.
+pub view RingPicture(ring: [Singer], children: view()) {
+  live own_seat = ring.find_where(singer => singer.is_you) else 0
+  live scale = if ring.size <= 8 { 0.9 } else { 0.6 }
+
+  <svg class="ring" viewBox="-210 -200 420 425" role="img" aria-label="The ring, from above">
+    <circle class="floor" r={radius}/>
+    children()
+    for seat, singer in ring {
+      angle = tau * F64(seat - @own_seat) / F64(ring.size)
+      (x, y) = ((-radius * angle.sin()).round() + 0.0, (radius * angle.cos()).round() + 0.0)
+      <g class="place voice-{seat}" transform="translate({x.to_fixed(0)} {y.to_fixed(0)})">
+        <g transform="scale({@scale})"><Chorister/></g>
+        <text class="name" y={44.0 * @scale + 16.0}>{short_name(singer)}</text>
+      </g>
+    }
+  </svg>
+}
+
+// A name that fits under a figure.
+pub fn short_name(singer: Singer) -> Text {
+  if singer.is_you { return "You" }
+  if singer.name.char_count() <= 11 { return singer.name }
+  "{singer.name.first_bytes(10).trim()}…"
+}
