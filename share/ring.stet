@@ -1,5 +1,20 @@
-// How many voices a ring holds.
+// A ring's size, and who is beside whom. Its seats are numbered clockwise from 0, and everyone
+// faces the middle.
 
 // With fewer than three, a singer's two neighbors would be the same voice.
 pub const fewest_voices = 3
 pub const most_voices = 12
+
+pub fn left_of(seat: Size, size: Size) -> Size {
+  require seat < size
+  claim result == (seat + 1) % size
+
+  if seat == size - 1 { 0 } else { seat + 1 }
+}
+
+pub fn right_of(seat: Size, size: Size) -> Size {
+  require seat < size
+  claim result < size and left_of(result, size) == seat
+
+  if seat == 0 { size - 1 } else { seat - 1 }
+}

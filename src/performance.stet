@@ -1,0 +1,127 @@
+// The game itself, with no server in it.
+//
+// No pitch is stored. Each is worked out from the drops and from the verses that have ended, so a
+// choice can't be heard early, and a verse's choices can only take effect together.
+import calls
+import ../share/music { Heard, Move, verse_count }
+import ../share/ring { fewest_voices, left_of, right_of }
+import ./choir { Ring }
+
+// For each verse, the seats whose voices drop as it begins.
+pub type Drops = List<List<Int>>
+  where it.size == verse_count and it.all(seats => not seats.is_empty())
+
+// One verse's choices, by seat. It's none for a singer who hasn't chosen.
+type Moves = List<Move?>
+
+// The secrets are private fields, so other modules only get what `heard_by` gives out.
+pub type Performance {
+  pub readonly ring: Ring,
+  pub readonly verse_began: Moment,
+  drops: Drops,
+  sung: List<Moves>,  // the verses that have ended
+  chosen: Moves,      // the verse that's being sung
+}
+  where ring.size >= fewest_voices
+    and sung.size <= verse_count
+    and chosen.size == ring.size
+    and sung.all(moves => moves.size == ring.size)
+
+pub fn Performance.new(take ring: Ring, take drops: Drops, now: Moment) -> Performance {
+  claim succeeds == (ring.size >= 3)
+  claim if succeeds {
+    every seat in 0..ring.size { result.pitch_after(seat, 0) == 0 }
+  }
+
+  if ring.size < fewest_voices {
+    fail calls.invalid("A ring needs at least {fewest_voices} voices.")
+  }
+
+  chosen = nothing_chosen(ring.size)
+  Performance { ring, verse_began: now, drops, sung: [], chosen }
+}
+
+fn nothing_chosen(size: Size) -> Moves { List.filled(size, none) }
+
+// ## What the whole choir knows
+
+pub fn Performance.is_finished(self) -> Bool { @sung.size == verse_count }
+
+// The verse that's being sung, or else the last one.
+pub fn Performance.verse(self) -> Int { min(@sung.size + 1, verse_count) }
+
+pub fn Performance.has_chosen(self, seat: Size) -> Bool { @chosen[seat] is not none }
+
+// This is false until the end, so it gives nothing away.
+pub fn Performance.is_won(self) -> Bool {
+  claim result
+    == (@sung.size == 8 and every seat in 0..@ring.size { @pitch_after(seat, 8).abs() <= 1 })
+
+  @is_finished()
+    and every seat in 0..@ring.size { music.is_in_tune(@pitch_after(seat, verse_count)) }
+}
+
+// ## Pitches
+
+// Where a voice stood when a verse had ended. Verse 0 is the start.
+fn Performance.pitch_after(self, seat: Size, verse: Size) -> Int {
+  require seat < @ring.size and verse <= @sung.size
+  claim -2 * verse <= result <= verse
+
+  var pitch = 0
+  for earlier in 0..verse {
+    pitch += (@sung[earlier][seat]?.step else 0) - @drop(seat, earlier + 1)
+  }
+
+  pitch
+}
+
+// Where a voice stood while a verse was sung, which is after its drop and before its adjustment.
+fn Performance.pitch_during(self, seat: Size, verse: Size) -> Int {
+  require seat < @ring.size and 1 <= verse <= @verse()
+
+  @pitch_after(seat, verse - 1) - @drop(seat, verse)
+}
+
+fn Performance.drop(self, seat: Size, verse: Size) -> Int {
+  if @drops[verse - 1].has(seat) { 1 } else { 0 }
+}
+
+// ## What one singer knows
+
+pub fn Performance.heard_by(self, seat: Size, verse: Size) -> Heard {
+  require seat < @ring.size and 1 <= verse <= @verse()
+
+  own = @pitch_during(seat, verse)
+  Heard {
+    verse,
+    left: music.compare(@pitch_during(left_of(seat, @ring.size), verse), own),
+    right: music.compare(@pitch_during(right_of(seat, @ring.size), verse), own),
+    move: if verse <= @sung.size { @sung[verse - 1][seat] } else { @chosen[seat] },
+    reading: none,
+  }
+}
+
+// ## Singing
+
+// `verse` is the one that the singer was shown. The last singer to choose ends it.
+pub fn Performance.choose(edit self, seat: Size, verse: Int, move: Move, now: Moment) {
+  require seat < @ring.size
+
+  @check_singing(verse)
+  @chosen[seat] = move
+  if @chosen.all(choice => choice is not none) { @end_verse(now) }
+}
+
+fn Performance.check_singing(self, verse: Int) {
+  if @is_finished() { fail calls.invalid("This performance has ended.") }
+  if verse != @verse() {
+    fail calls.invalid("The choir is on verse {@verse()} now. Listen again.")
+  }
+}
+
+fn Performance.end_verse(edit self, now: Moment) {
+  @sung.push(@chosen)
+  @chosen = nothing_chosen(@ring.size)
+  @verse_began = now
+}

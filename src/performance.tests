@@ -1,0 +1,81 @@
+const start = Moment.epoch()
+
+// Ann, Bo, Cy and Di, of whom these seats drop in every verse.
+pub fn quartet(dropped: List<Int>) -> Performance {
+  Performance(["ann", "bo", "cy", "di"], List.filled(verse_count, dropped), start)
+}
+
+fn Performance.sing(edit self, moves: [Move]) {
+  verse = @verse()
+  for seat, move in moves { @choose(seat, verse, move, start) }
+}
+
+// What each singer hears now, on their left and on their right.
+fn Performance.sounds(self) -> List<Text> {
+  List.filled_by(@ring.size, seat => {
+    heard = @heard_by(seat, @verse())
+    "{heard.left.name} {heard.right.name}"
+  })
+}
+
+test "two voices aren't a ring" {
+  expect Performance(["ann", "bo"], List.filled(verse_count, [0]), start) fails _
+}
+
+test "a dropped voice is heard by its two neighbors, across the ends of the list" {
+  expect quartet([0]).sounds() == ["higher higher", "level lower", "level level", "lower level"]
+}
+
+test "no choice is heard until the last is made, and one can be changed until then" {
+  var game = quartet([0, 1, 2, 3])
+  game.sing([:down, :hold, :hold])
+  game.choose(0, 1, :up, start)
+  expect game.verse() == 1 and game.sounds().all(sound => sound == "level level")
+  game.choose(3, 1, :down, start)
+  expect game.sounds() == ["lower lower", "level higher", "lower level", "higher higher"]
+  expect game.choose(0, each(0, 1, 3), :up, start) fails e and e.message.contains("on verse 2 now")
+}
+
+test "a choir can agree perfectly, and sink" {
+  var game = quartet([0, 1, 2, 3])
+  for _ in 0..verse_count {
+    expect game.sounds().all(sound => sound == "level level")
+    game.sing([:hold, :hold, :hold, :hold])
+  }
+
+  expect game.is_finished() and not game.is_won() and game.pitch_after(0, 8) == -8
+  expect game.choose(0, each(8, 9), :up, start) fails e and e.message.contains("has ended")
+}
+
+test "one voice that ends two steps out, either way, loses it for everyone" {
+  (move, times) = (each(Move.up, Move.down), each(0, 1, 2))
+  var game = quartet([0])
+  for verse in 1..=verse_count {
+    expect not game.is_won()
+    game.sing([:up, :hold, :hold, if verse > verse_count - times { move } else { :hold }])
+  }
+
+  expect game.is_won() == (times < 2)
+}
+
+data Turn { is_dropped: Bool, move: Move }
+
+test "a performance matches a model that keeps each pitch" (verses: [[Turn; 4]; 8]) {
+  // Each verse has to drop someone, so the singers take turns at that too.
+  drops =
+    List.filled_by(8, i => [0, 1, 2, 3].filter(seat => verses[i][seat].is_dropped or seat == i % 4))
+  var game = Performance(["ann", "bo", "cy", "di"], drops, start), pitches = [0; 4]
+  words = ["lower", "level", "higher"]
+  for i, turns in verses {
+    for seat in drops[i] { pitches[seat] -= 1 }
+    for seat, turn in turns {
+      gaps = [1, 3].map(offset => (pitches[(seat + offset) % 4] - pitches[seat]).clamp(-1, 1))
+      expect game.sounds()[seat] == "{words[gaps[0] + 1]} {words[gaps[1] + 1]}"
+      game.choose(seat, i + 1, turn.move, start)
+    }
+
+    for seat, turn in turns { pitches[seat] += turn.move.step }
+  }
+
+  expect List.filled_by(4, seat => game.pitch_after(seat, 8)) == pitches.list()
+}
