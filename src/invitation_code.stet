@@ -1,4 +1,5 @@
 // The code that lets someone into a choir. It's short enough to read out across a room.
+import clock { random_id }
 
 // This leaves out the characters that are easily mistaken for others, such as 0 and O.
 const alphabet = "ABCDEFGHJKLMNPQRSTUVWXYZ23456789"
@@ -6,7 +7,7 @@ const length = 10
 
 pub fn draw() -> Text {
   var code = ""
-  for _ in 0..length { code.push_char(Char(alphabet[Random.below(alphabet.size)])) }
+  for _ in 0..length { code.push_char(Char(alphabet[random_id(alphabet.size)])) }
   code
 }
 
