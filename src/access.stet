@@ -2,9 +2,13 @@
 // test the user themselves.
 import calls
 import server/backend { User }
+import server/private_rows
 import ./choir { Choir }
 import ./invitation_code
+import ./performance { Performance }
 import ./state { State }
+
+// ## Choirs
 
 // The choirs that the user sings in, with their ids, oldest first.
 pub fn own_choirs(db: State, user: User) -> List<(Text, Choir)> {
@@ -31,4 +35,40 @@ pub fn hosted_choir(db: State, user: User, id: Str) -> Choir {
 pub fn inviting_choir(db: State, code: Str) -> (Text, Choir) {
   db.choirs.find(it => it.code, invitation_code.tidy(code))
     else fail calls.not_found("No choir has that code. Ask the host for a new invitation.")
+}
+
+// ## Performances
+
+pub fn performance(db: State, user: User, choir_id: Str, number: Int) -> Performance {
+  claim if succeeds {
+    db.choirs.row(choir_id) is some(saved) and saved.ring.has(user.id)
+  }
+
+  _ = choir(db, user, choir_id)
+  if db.performances.get((choir_id, number)) is some(stored)
+      and stored.read(private_rows.read_as(choir_id)) is some(game) {
+    return game
+  }
+
+  fail calls.not_found("The choir hasn't given that performance.")
+}
+
+// A singer only ever hears and acts from their own seat.
+pub fn seat(user: User, game: Performance) -> Size {
+  claim if succeeds { game.ring.get(result) == user.id }
+
+  game.ring.find(user.id) else fail calls.forbidden("You weren't in this performance.")
+}
+
+// This tells nothing else about the performance, so it's for anyone who can name the choir.
+pub fn is_singing(db: State, choir_id: Str) -> Bool {
+  number = db.choirs.get(choir_id)?.performance_count else return false
+  latest = db.performances.get((choir_id, number)) else return false
+  latest.read(private_rows.read_as(choir_id)) is some(game) and not game.is_finished()
+}
+
+pub fn check_resting(db: State, choir_id: Str) {
+  if is_singing(db, choir_id) {
+    fail calls.invalid("The choir is singing. Try again when the performance is over.")
+  }
 }

@@ -7,6 +7,8 @@ import ./people { invited }
 import ./choirs
 import ./invitations
 import ./rings
+import ./performances
+import ./singing
 
 // This fails if a user can see or change what's another's, or use what's only for staff. It finds
 // each export by itself. What the app means to share is listed here.
@@ -51,6 +53,7 @@ fn set_up_users(name: Str) -> Customer {
     (invited("clerk-{name}", :staff), invited("left-{name}", :staff))
   friend = joined("friend-{name}")
   use_choir(user, friend, leaver)
+  use_performance(user, friend, leaver)
   Customer {
     people: [user, friend],
     staff: [copy admin, copy clerk],  // They may see every user's data.
@@ -71,4 +74,15 @@ fn use_choir(host: TestClient, friend: TestClient, leaver: TestClient) {
   _ = friend.send(accepting)
   friend.send(Server.rings.leave(id))
   _ = friend.send(accepting)
+}
+
+// The same for a performance, which needs a choir of its own, since it fixes the ring.
+fn use_performance(host: TestClient, friend: TestClient, leaver: TestClient) {
+  id = host.send(Server.choirs.found("Owls"))
+  accepting = Server.invitations.accept(host.send(Server.choirs.one(id)).code)
+  for singer in [friend, leaver] { _ = singer.send(accepting) }
+  ring = host.send(Server.choirs.one(id)).ring.map(singer => singer.id)
+  number = host.send(Server.performances.begin(id, ring, :chapel))
+  cue = singing.Cue { choir_id: id, number, verse: 1 }
+  host.send(Server.singing.choose(cue, :up))
 }

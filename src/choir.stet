@@ -8,7 +8,8 @@ pub type Title = Text
 // The singers' ids, clockwise. The last stands beside the first.
 pub type Ring = List<Text> where it.size <= most_voices and has_no_repeats(it)
 
-pub data Choir { title: Title, host_id: Text, code: Text, ring: Ring } where ring.has(host_id)
+pub data Choir { title: Title, host_id: Text, code: Text, ring: Ring, performance_count: Int = 0 }
+  where ring.has(host_id)
 
 fn has_no_repeats(ids: [Text]) -> Bool {
   every later in 0..ids.size {

@@ -4,11 +4,11 @@ import ./access
 import ./account
 import ./choir { Choir, Title }
 import ./invitation_code
+import ./singers { Singer }
 import ./state { State }
 
 pub data ListedChoir { key id: Text, title: Text, host: Text, voice_count: Int }
 
-pub data Singer { key id: Text, name: Text, is_host: Bool, is_you: Bool }
 pub data ShownChoir { id: Text, title: Text, code: Text, ring: List<Singer>, is_host: Bool }
 
 // Gives the newest first.
@@ -23,13 +23,7 @@ export query mine(user: User, db: State) -> List<ListedChoir> {
 
 export query one(user: User, db: State, id: Text) -> ShownChoir {
   choir = access.choir(db, user, id)
-  ring = choir.ring.map(singer_id => Singer {
-    id: singer_id,
-    name: account.name_of(db, singer_id),
-    is_host: singer_id == choir.host_id,
-    is_you: singer_id == user.id,
-  })
-
+  ring = singers.describe(db, user, choir.host_id, choir.ring)
   ShownChoir { id, title: choir.title, code: choir.code, ring, is_host: choir.host_id == user.id }
 }
 

@@ -20,6 +20,7 @@ pub fn gather(names: [Str]) -> Gathering {
 
 pub fn Gathering.host(self) -> TestClient { @singers[0] }
 pub fn Gathering.ring(self) -> List<Singer> { @host().send(Server.choirs.one(@id)).ring }
+pub fn Gathering.ids(self) -> List<Text> { @ring().map(singer => singer.id) }
 pub fn Gathering.names(self) -> List<Text> { @ring().map(singer => singer.name) }
 
 test "a newcomer founds a choir, which has to have a name" with test_tabs {

@@ -22,6 +22,7 @@ export query read(user: User, db: State, code: Text) -> Invitation {
 export mutation accept(user: User, edit db: State, code: Text) -> Text {
   var (id, choir) = access.inviting_choir(db, code)
   if choir.ring.has(user.id) { return id }
+  access.check_resting(db, id)
   choir.add(user.id)
   db.choirs.put(id, choir)
   id

@@ -3,6 +3,8 @@
 // No pitch is stored. Each is worked out from the drops and from the verses that have ended, so a
 // choice can't be heard early, and a verse's choices can only take effect together.
 import calls
+import server/store
+import ../share/hall { Hall }
 import ../share/music { Heard, Move, verse_count }
 import ../share/ring { fewest_voices, left_of, right_of }
 import ./choir { Ring }
@@ -17,6 +19,7 @@ type Moves = List<Move?>
 // The secrets are private fields, so other modules only get what `heard_by` gives out.
 pub type Performance {
   pub readonly ring: Ring,
+  pub readonly hall: Hall,
   pub readonly verse_began: Moment,
   drops: Drops,
   sung: List<Moves>,  // the verses that have ended
@@ -27,18 +30,23 @@ pub type Performance {
     and chosen.size == ring.size
     and sung.all(moves => moves.size == ring.size)
 
-pub fn Performance.new(take ring: Ring, take drops: Drops, now: Moment) -> Performance {
+pub Performance is store.Row
+
+pub fn Performance.new(take ring: Ring, hall: Hall, take drops: Drops, now: Moment) -> Performance {
   claim succeeds == (ring.size >= 3)
   claim if succeeds {
     every seat in 0..ring.size { result.pitch_after(seat, 0) == 0 }
   }
 
+  check_enough_voices(ring)
+  chosen = nothing_chosen(ring.size)
+  Performance { ring, hall, verse_began: now, drops, sung: [], chosen }
+}
+
+pub fn check_enough_voices(ring: Ring) {
   if ring.size < fewest_voices {
     fail calls.invalid("A ring needs at least {fewest_voices} voices.")
   }
-
-  chosen = nothing_chosen(ring.size)
-  Performance { ring, verse_began: now, drops, sung: [], chosen }
 }
 
 fn nothing_chosen(size: Size) -> Moves { List.filled(size, none) }

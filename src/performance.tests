@@ -2,7 +2,7 @@ const start = Moment.epoch()
 
 // Ann, Bo, Cy and Di, of whom these seats drop in every verse.
 pub fn quartet(dropped: List<Int>) -> Performance {
-  Performance(["ann", "bo", "cy", "di"], List.filled(verse_count, dropped), start)
+  Performance(["ann", "bo", "cy", "di"], :chapel, List.filled(verse_count, dropped), start)
 }
 
 fn Performance.sing(edit self, moves: [Move]) {
@@ -19,7 +19,7 @@ fn Performance.sounds(self) -> List<Text> {
 }
 
 test "two voices aren't a ring" {
-  expect Performance(["ann", "bo"], List.filled(verse_count, [0]), start) fails _
+  expect Performance(["ann", "bo"], :chapel, List.filled(verse_count, [0]), start) fails _
 }
 
 test "a dropped voice is heard by its two neighbors, across the ends of the list" {
@@ -64,7 +64,7 @@ test "a performance matches a model that keeps each pitch" (verses: [[Turn; 4]; 
   // Each verse has to drop someone, so the singers take turns at that too.
   drops =
     List.filled_by(8, i => [0, 1, 2, 3].filter(seat => verses[i][seat].is_dropped or seat == i % 4))
-  var game = Performance(["ann", "bo", "cy", "di"], drops, start), pitches = [0; 4]
+  var game = Performance(["ann", "bo", "cy", "di"], :chapel, drops, start), pitches = [0; 4]
   words = ["lower", "level", "higher"]
   for i, turns in verses {
     for seat in drops[i] { pitches[seat] -= 1 }

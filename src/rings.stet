@@ -7,18 +7,21 @@ import ./state { State }
 // someone has joined since the host's screen was drawn.
 export mutation move(user: User, edit db: State, choir_id: Text, singer_id: Text, before: Text?) {
   var choir = access.hosted_choir(db, user, choir_id)
+  access.check_resting(db, choir_id)
   choir.move(singer_id, before)
   db.choirs.put(choir_id, choir)
 }
 
 export mutation remove(user: User, edit db: State, choir_id: Text, singer_id: Text) {
   var choir = access.hosted_choir(db, user, choir_id)
+  access.check_resting(db, choir_id)
   choir.remove(singer_id)
   db.choirs.put(choir_id, choir)
 }
 
 export mutation leave(user: User, edit db: State, choir_id: Text) {
   var choir = access.choir(db, user, choir_id)
+  access.check_resting(db, choir_id)
   choir.remove(user.id)
   db.choirs.put(choir_id, choir)
 }

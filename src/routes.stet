@@ -6,8 +6,10 @@ import ./account_mail
 import ./choirs
 import ./invitations
 import ./people
+import ./performances
 import ./reset
 import ./rings
+import ./singing
 import ./state { database }
 
 // To keep one user from filling the server, add `calls_per_tenant` (`stet doc OVERLOAD`).
@@ -23,8 +25,10 @@ pub fn add(edit router: backend.Router) {
   choirs.add_routes(edit router)
   invitations.add_routes(edit router)
   people.add_routes(edit router)
+  performances.add_routes(edit router)
   reset.add_routes(edit router)
   rings.add_routes(edit router)
+  singing.add_routes(edit router)
   backend.add_sign_out(edit router, database)
   router.background(() => account_mail.send_codes(database))
   router.background(() => account_mail.send_links(database))

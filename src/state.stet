@@ -1,9 +1,11 @@
 // What the server saves, and the rules that it follows. Rows are held in memory, and each change is
 // synced to a log on disk before the reply is sent.
 import server/members
+import server/private_rows { Private }
 import server/saved_state
 import server/store
 import ./choir { Choir }
+import ./performance { Performance }
 import ./roles { Role }
 
 // A form shows the message that follows each `where`.
@@ -23,9 +25,16 @@ pub type State {
   // By user id. Show these to others, and not email addresses.
   pub names: store.Table<Text, UserName> = store.Table(),
   pub choirs: store.Table<Text, Choir, store.InMemory, ChoirIndexes> = store.Table(),  // by id
+
+  // By the choir's id and the performance's number. Each row's owner is its choir.
+  pub performances: store.Table<(Text, Int), Private<Performance>> = store.Table(),
 }
 
 pub State is store.Tables
+
+pub fn State.put_performance(edit self, choir_id: Str, number: Int, take game: Performance) {
+  @performances.put((choir_id, number), Private(choir_id, game))
+}
 
 pub const database = saved_state.Database<State>.new()
 
@@ -49,7 +58,7 @@ pub State is saved_state.Stored {
   // nothing is saved. state.tests breaks each one on purpose.
   fn rules(before: State, after: State, edit tx: saved_state.Tx) {
     // A new table won't compile until it's listed here. Give it a rule, or write `name: _`.
-    State { names, choirs } = after
+    State { names, choirs, performances: _ } = after
 
     only_own_name = names.all_changes(before.names, (member_id, _, _) => member_id == tx.user_id)
     tx.guard_rule(

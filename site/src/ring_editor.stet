@@ -2,8 +2,9 @@
 import icons { Icon }
 import extra/sortable { Sortable }
 import widgets/dialog
-import ../../src/choirs { ShownChoir, Singer }
+import ../../src/choirs { ShownChoir }
 import ../../src/rings
+import ../../src/singers { Singer }
 
 pub view RingList(ring: [Singer]) {
   <ol class="list">

@@ -1,7 +1,7 @@
 // The choir seen from above, turned so that you stand at the bottom and face the middle. The
 // singer who follows you in the ring is then on your left.
 import math { tau }
-import ../../src/choirs { Singer }
+import ../../src/singers { Singer }
 import ./chorister { Chorister }
 
 const radius = 150.0

@@ -1,0 +1,79 @@
+// Beginning a performance, and looking at one. A choir's performances are numbered from 1.
+import calls
+import server/backend { After, Tx, User }
+import ../share/hall { Hall }
+import ../share/music { Heard }
+import ./access
+import ./choir { Ring }
+import ./performance { Drops, Performance }
+import ./singers { Singer }
+import ./state { State }
+import ./tide { Tide }
+
+// A performance under way, as one singer knows it. `heard` ends with this verse, and `has_chosen`
+// is by seat.
+pub data Singing { seat: Size, heard: List<Heard>, has_chosen: List<Bool> }
+
+pub type Progress = singing(Singing) | finished(is_won: Bool)
+
+pub data ShownPerformance {
+  choir_id: Text,
+  number: Int,
+  title: Text,
+  hall: Hall,
+  ring: List<Singer>,
+  is_host: Bool,
+  progress: Progress,
+}
+
+export query one(user: User, db: State, choir_id: Text, number: Int) -> ShownPerformance {
+  choir = access.choir(db, user, choir_id)
+  game = access.performance(db, user, choir_id, number)
+  ShownPerformance {
+    choir_id,
+    number,
+    title: choir.title,
+    hall: game.hall,
+    ring: singers.describe(db, user, choir.host_id, game.ring),
+    is_host: choir.host_id == user.id,
+    progress: progress_for(user, game),
+  }
+}
+
+fn progress_for(user: User, game: Performance) -> Progress {
+  if game.is_finished() { return :finished(game.is_won()) }
+  :singing(singing_at(access.seat(user, game), game))
+}
+
+fn singing_at(seat: Size, game: Performance) -> Singing {
+  Singing {
+    seat,
+    heard: List.filled_by(game.verse(), i => game.heard_by(seat, i + 1)),
+    has_chosen: List.filled_by(game.ring.size, other => game.has_chosen(other)),
+  }
+}
+
+// `ring` is the one that the host was shown. Returns the new performance's number.
+export mutation begin(_: User, choir_id: Text, ring: Ring, hall: Hall) -> After<Opening, Int> {
+  performance.check_enough_voices(ring)
+  After(Opening { choir_id, ring, hall, drops: Tide.draw(hall, ring.size) })
+}
+
+data Opening { choir_id: Text, ring: Ring, hall: Hall, drops: Drops }
+
+Opening is backend.Change {
+  fn save(self, user: User, edit db: State, edit tx: Tx) -> Int {
+    var choir = access.hosted_choir(db, user, @choir_id)
+    access.check_resting(db, @choir_id)
+    if choir.ring != @ring {
+      fail calls.invalid("The ring has just changed. Look it over, and begin again.")
+    }
+
+    game = Performance(choir.ring, @hall, @drops, tx.now)
+    number = choir.performance_count + 1
+    choir.performance_count = number
+    db.choirs.put(@choir_id, choir)
+    db.put_performance(@choir_id, number, game)
+    number
+  }
+}

@@ -1,0 +1,63 @@
+import server/scenarios { anonymous }
+import ./account { joined, signed_in }
+import ./choirs { Gathering, gather }
+import ./main { play }
+import ./invitations
+import ./rings
+
+with scenarios
+
+// Begins a performance in which these seats drop, verse by verse.
+pub fn begin_with(choir: Gathering, drops: Drops) {
+  Tide.draw.answer_next(drops)
+  _ = choir.host().send(Server.performances.begin(choir.id, choir.ids(), :cathedral))
+}
+
+// Ann, Bo, Cy and Di, in the first verse of their first performance.
+pub fn quartet() -> Gathering {
+  larks = gather(["Ann", "Bo", "Cy", "Di"])
+  begin_with(larks, quartet_drops)
+  larks
+}
+
+pub const quartet_drops: Drops = [[0], [0, 1, 2, 3], [1], [2, 3], [0, 1, 2, 3], [3], [0, 2], [1]]
+
+test "only the host begins, with three voices or more, and with the ring that they saw" {
+  play(() => {
+    larks = gather(["Ann", "Bo"])
+    (ann, bo) = (larks.host(), larks.singers[1])
+    expect ann.send(Server.performances.begin(larks.id, larks.ids(), :chapel)) fails e
+      and e.message == "A ring needs at least 3 voices."
+
+    _ = joined("Cy").send(Server.invitations.accept(larks.code))
+    beginning = Server.performances.begin(larks.id, larks.ids(), :chapel)
+    expect bo.send(beginning) fails e and e.kind is :forbidden
+    _ = joined("Di").send(Server.invitations.accept(larks.code))
+    expect ann.send(beginning) fails e and e.message.contains("The ring has just changed.")
+    expect ann.send(Server.performances.begin(larks.id, larks.ids(), :chapel)) == 1
+  })
+}
+
+test "while a choir sings, its ring is fixed and it can't begin again" {
+  play(() => {
+    larks = quartet()
+    (ann, bo_id) = (larks.host(), larks.ids()[1])
+    replies = [
+      ann.post_call(Server.performances.begin(larks.id, larks.ids(), :chapel)),
+      ann.post_call(Server.rings.move(larks.id, bo_id, none)),
+      ann.post_call(Server.rings.remove(larks.id, bo_id)),
+      larks.singers[1].post_call(Server.rings.leave(larks.id)),
+      joined("Eve").post_call(Server.invitations.accept(larks.code)),
+    ]
+    expect replies.all(reply => reply.contains("The choir is singing."))
+  })
+}
+
+test "a performance is hidden from strangers, admins and visitors" {
+  play(() => {
+    reading = Server.performances.one(quartet().id, 1)
+    expect joined("Mal").send(reading) fails e and e.kind is :not_found
+    expect signed_in("admin").send(reading) fails e and e.kind is :not_found
+    expect anonymous().send(reading) fails e and e.kind is :signed_out
+  })
+}
