@@ -5,6 +5,15 @@
 pub const fewest_voices = 3
 pub const most_voices = 12
 
+// The singers' ids, by seat. The last stands beside the first.
+pub type Ring = List<Text> where it.size <= most_voices and has_no_repeats(it)
+
+fn has_no_repeats(ids: [Text]) -> Bool {
+  every later in 0..ids.size {
+    every earlier in 0..later { ids[earlier] != ids[later] }
+  }
+}
+
 pub fn left_of(seat: Size, size: Size) -> Size {
   require seat < size
   claim result == (seat + 1) % size

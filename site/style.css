@@ -11,9 +11,10 @@
 }
 
 h1 { font-size: 2.1rem; overflow-wrap: anywhere }
-h2 { font-size: 1.35rem }
+h2 { font-family: var(--font-heading); font-size: 1.4rem }
+.card.stack { --gap: 0.7rem }
 .brand { font-family: var(--font-heading); font-size: 1.2rem }
-.eyebrow { color: var(--gold); font-size: 0.8rem; font-weight: 600; letter-spacing: 0.12em; text-transform: uppercase }
+.eyebrow { color: var(--gold); font: 600 0.85rem var(--font-sans); letter-spacing: 0.12em; text-transform: uppercase }
 .centered { align-items: center; justify-items: center; text-align: center }
 .invitation-code { margin-inline-end: auto; font: 600 1.35rem ui-monospace, monospace; letter-spacing: 0.12em }
 .halves { display: grid; grid-template-columns: repeat(auto-fit, minmax(min(22rem, 100%), 1fr)); gap: 1.25rem; align-items: start }

@@ -7,9 +7,17 @@ import ./invitation_code
 import ./singers { Singer }
 import ./state { State }
 
-pub data ListedChoir { key id: Text, title: Text, host: Text, voice_count: Int }
+pub data ListedChoir { key id: Text, title: Text, host: Text, voice_count: Int, is_singing: Bool }
 
-pub data ShownChoir { id: Text, title: Text, code: Text, ring: List<Singer>, is_host: Bool }
+// `under_way` is the number of the performance that's being sung.
+pub data ShownChoir {
+  id: Text,
+  title: Text,
+  code: Text,
+  ring: List<Singer>,
+  is_host: Bool,
+  under_way: Int?,
+}
 
 // Gives the newest first.
 export query mine(user: User, db: State) -> List<ListedChoir> {
@@ -18,13 +26,20 @@ export query mine(user: User, db: State) -> List<ListedChoir> {
     title: choir.title,
     host: account.name_of(db, choir.host_id),
     voice_count: choir.ring.size,
+    is_singing: access.is_singing(db, id),
   })
 }
 
 export query one(user: User, db: State, id: Text) -> ShownChoir {
   choir = access.choir(db, user, id)
-  ring = singers.describe(db, user, choir.host_id, choir.ring)
-  ShownChoir { id, title: choir.title, code: choir.code, ring, is_host: choir.host_id == user.id }
+  ShownChoir {
+    id,
+    title: choir.title,
+    code: choir.code,
+    ring: singers.describe(db, user, choir.host_id, choir.ring),
+    is_host: choir.host_id == user.id,
+    under_way: if access.is_singing(db, id) { choir.performance_count } else { none },
+  }
 }
 
 // Returns the new choir's id.

@@ -6,8 +6,7 @@ import calls
 import server/store
 import ../share/hall { Hall }
 import ../share/music { Heard, Move, verse_count }
-import ../share/ring { fewest_voices, left_of, right_of }
-import ./choir { Ring }
+import ../share/ring { Ring, fewest_voices, left_of, right_of }
 
 // For each verse, the seats whose voices drop as it begins.
 pub type Drops = List<List<Int>>

@@ -3,8 +3,8 @@ import calls
 import server/backend { After, Tx, User }
 import ../share/hall { Hall }
 import ../share/music { Heard }
+import ../share/ring { Ring }
 import ./access
-import ./choir { Ring }
 import ./performance { Drops, Performance }
 import ./singers { Singer }
 import ./state { State }

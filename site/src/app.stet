@@ -8,6 +8,7 @@ import ./choir_screen
 import ./home_screen
 import ./join_screen
 import ./people_screen
+import ./performance_screen
 import ./reset_screens
 import ./sign_in { SignInForm }
 

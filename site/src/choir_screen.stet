@@ -7,12 +7,24 @@ import widgets/toasts
 import ../../src/choirs { ShownChoir }
 import ../../src/invitations
 import ../../src/rings
+import ./begin_form { BeginForm }
 import ./layout { GameLayout }
 import ./ring_editor { RingEditor, RingList }
 import ./ring_picture { RingPicture }
 
 view ChoirScreen(id: Text) at "/choirs/{id}" in GameLayout {
   live choir = await Server.choirs.one(id)
+  var last_seen = @choir.under_way
+
+  // Everyone who is here when a performance begins is taken to it.
+  task follow_the_host {
+    restart on @choir.under_way
+
+    number = @choir.under_way else return
+    if @last_seen == number { return }
+    @last_seen = number
+    router.push("/choirs/{id}/{number}")
+  }
 
   <title>{@choir.title}</title>
   <header>
@@ -20,11 +32,20 @@ view ChoirScreen(id: Text) at "/choirs/{id}" in GameLayout {
     if @choir.is_host { <DisbandButton choir={@choir}/> } else { <LeaveButton choir={@choir}/> }
   </header>
   <div class="halves">
-    <div class="depths dark stack"><RingPicture ring={@choir.ring}/></div>
+    <div class="depths dark stack">
+      <RingPicture ring={@choir.ring}/>
+      if @choir.under_way is some(number) {
+        <a class="button primary" href="/choirs/{id}/{number}">"Take your place"</a>
+      } else if @choir.is_host {
+        <BeginForm choir={@choir}/>
+      } else {
+        <p class="muted centered">"The performance starts when the host begins it."</p>
+      }
+    </div>
     <div class="stack">
       <div class="card stack">
         <h2>"The ring"</h2>
-        if @choir.is_host {
+        if @choir.is_host and @choir.under_way is none {
           <p class="muted">"Drag singers into place. The last stands beside the first."</p>
           <RingEditor choir={@choir}/>
         } else {

@@ -6,8 +6,8 @@ import ./chorister { Chorister }
 
 const radius = 150.0
 
-// `children` is drawn in the middle of the ring.
-pub view RingPicture(ring: [Singer], children: view()) {
+// In a performance, `has_chosen` says which seats get a tick. `children` is drawn in the middle.
+pub view RingPicture(ring: [Singer], has_chosen: [Bool] = [], children: view()) {
   live own_seat = ring.find_where(singer => singer.is_you) else 0
   live scale = if ring.size <= 8 { 0.9 } else { 0.6 }
 
@@ -18,11 +18,18 @@ pub view RingPicture(ring: [Singer], children: view()) {
       angle = tau * F64(seat - @own_seat) / F64(ring.size)
       (x, y) = ((-radius * angle.sin()).round() + 0.0, (radius * angle.cos()).round() + 0.0)
       <g class="place voice-{seat}" transform="translate({x.to_fixed(0)} {y.to_fixed(0)})">
-        <g transform="scale({@scale})"><Chorister/></g>
+        <g transform="scale({@scale})">
+          <Chorister is_singing={has_chosen.get(seat) else true}/>
+          if has_chosen.get(seat) == true { <Tick/> }
+        </g>
         <text class="name" y={44.0 * @scale + 16.0}>{short_name(singer)}</text>
       </g>
     }
   </svg>
+}
+
+view Tick() {
+  <g class="tick" transform="translate(25 -26)"><circle r="11"/><path d="M-5 0 l3.5 4 l6.5 -8"/></g>
 }
 
 // A name that fits under a figure.

@@ -1,0 +1,52 @@
+// A performance that's under way, from one singer's place in it.
+import ../../share/music { verse_count }
+import ../../src/performances { ShownPerformance, Singing }
+import ../../src/singers { Singer }
+import ../../src/singing { Cue }
+import ./move_buttons { MoveButtons }
+import ./ring_picture { RingPicture }
+import ./trio { Trio }
+import ./words
+
+pub view Stage(shown: ShownPerformance, known: Singing) {
+  live heard = known.heard.last() else panic("a performance begins in its first verse")
+  live cue = Cue { choir_id: shown.choir_id, number: shown.number, verse: @heard.verse }
+
+  <div class="stage">
+    <div class="depths dark stack">
+      <hgroup class="centered" aria-live="polite">
+        <h2 class="eyebrow">"Verse {@heard.verse} of {verse_count}"</h2>
+        <p class="lyric" key={@heard.verse}>{words.hymn[@heard.verse - 1]}</p>
+      </hgroup>
+      <Trio ring={shown.ring} seat={known.seat} heard={@heard}/>
+      <MoveButtons cue={@cue} chosen={@heard.move}/>
+      <p class="muted centered">
+        if @heard.move is none {
+          "Nobody sees your choice. All the voices move together."
+        } else {
+          "You can change your mind until the last singer chooses."
+        }
+      </p>
+    </div>
+    <div class="stack">
+      <div class="depths dark stack roll-call">
+        <RingPicture ring={shown.ring} has_chosen={known.has_chosen}>
+          <text class="tally">"{known.has_chosen.count(it => it)} of {shown.ring.size}"</text>
+          <text y="26">"have chosen"</text>
+        </RingPicture>
+        <p class="centered" role="status">"Waiting for {awaited_names(shown.ring, known)}."</p>
+      </div>
+    </div>
+  </div>
+}
+
+fn awaited_names(ring: [Singer], known: Singing) -> Text {
+  var names = List<Text>()
+  for seat, singer in ring {
+    if not known.has_chosen[seat] {
+      names.push(if singer.is_you { "you" } else { singer.name })
+    }
+  }
+
+  words.list_names(names)
+}

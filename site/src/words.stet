@@ -1,0 +1,29 @@
+// How the page puts the game into words.
+import ../../share/music { Move }
+
+// One line for each verse.
+pub const hymn: [Str] = [
+  "We gathered where the tide was low,",
+  "And took our note, and took it slow.",
+  "The water crept across the floor;",
+  "We heard our neighbors, nothing more.",
+  "It reached the knee, it reached the sleeve,",
+  "And no one thought it time to leave.",
+  "For who could say that we were wrong,",
+  "When all agreed upon the song?",
+]
+
+pub table describe_move(move: Move?) -> Str {
+  some(:up)   => "Went up"
+  some(:hold) => "Held"
+  some(:down) => "Went down"
+  none        => "Didn't choose"
+}
+
+pub fn list_names(names: [Text]) -> Text {
+  if names.size <= 2 { return names.join(" and ") }
+  "{names[..names.size - 1].join(", ")} and {names[names.size - 1]}"
+}
+
+expect list_names(["Ann"]) == "Ann"
+expect list_names(["Ann", "Bo", "Cy"]) == "Ann, Bo and Cy"

@@ -1,0 +1,75 @@
+// Scenes of the page while a performance is under way.
+import test_tabs { BrowserTab, css }
+import server/scenarios { becomes_true, wait }
+import ./choirs { Gathering, gather }
+import ./main { play }
+import ./performances { quartet }
+import ./singing { known_to, sing }
+
+with scenarios, test_tabs
+
+pub fn open_stage(choir: Gathering, seat: Int) -> BrowserTab {
+  choir.singers[seat].open_tab("/choirs/{choir.id}/1")
+}
+
+test "when the host begins, everyone in the choir's screen is taken to the stage" {
+  play(() => {
+    larks = gather(["Ann", "Bo", "Cy"])
+    [ann, bo] = larks.singers[..2].map(singer => singer.open_tab("/choirs/{larks.id}")) else never
+    expect not bo.is_visible("Begin the performance")
+    ann.click("Sunken abbey")
+    ann.click("Begin the performance")
+    expect becomes_true(2s, () => ann.is_visible("Verse 1 of 8") and bo.is_visible("Verse 1 of 8"))
+    expect bo.is_visible("Performance 1 · Sunken abbey")
+
+    cy = larks.singers[2].open_tab("/")
+    expect cy.is_visible("Singing now")
+    cy.click("Larks")
+    cy.click("Take your place")
+    expect cy.is_visible("Verse 1 of 8")
+  })
+}
+
+test "a singer hears each neighbor on the right side, chooses, and sees who is left" {
+  play(() => {
+    larks = quartet()
+    bo = open_stage(larks, 1)
+    expect bo.texts(css(".trio figcaption")) == ["Cy is level", "You", "Ann is lower"]
+    expect bo.texts(css(".trio .lower")) == ["Ann is lower"]
+    bo.click("Go up")
+    bo.click("Go down")
+    expect bo.texts(css(".moves [aria-pressed=true]")) == ["Go down"]
+    expect bo.is_visible("1 of 4") and bo.is_visible("Waiting for Ann, Cy and Di.")
+    expect bo.texts(css(".place:has(.tick)")) == ["You"]
+
+    sing(larks, 1, [:hold, :down, :hold, :hold])
+    expect becomes_true(2s, () => bo.is_visible("Verse 2 of 8"))
+    expect bo.texts(css(".trio figcaption")) == ["Cy is higher", "You", "Ann is level"]
+    expect bo.count(css(".moves [aria-pressed=true]")) == 0
+  })
+}
+
+test "the last singer's choice counts once, whatever the network does" {
+  play(() => {
+    larks = quartet()
+    sing(larks, 1, [:up, :hold, :hold])
+    di = open_stage(larks, 3)
+    di.set_network(each(:ok, :lost_request(1), :lost_reply(1), :repeat(5s)))
+    di.double_click("Go up")
+    wait(45s)
+    expect known_to(larks, 3).heard.map(heard => heard.move) == [some(:up), none]
+    expect di.is_visible("Verse 2 of 8")
+  })
+}
+
+test "a change of mind that arrives after the verse has ended is refused, and says why" {
+  play(() => {
+    larks = quartet()
+    ann = open_stage(larks, 0)
+    ann.set_network(:late_request(2s))
+    ann.click("Go down")
+    sing(larks, 1, [:up, :hold, :hold, :hold])
+    expect becomes_true(5s, () => ann.is_visible("The choir is on verse 2 now. Listen again."))
+    expect known_to(larks, 0).heard.map(heard => heard.move) == [some(:up), none]
+  })
+}
