@@ -19,6 +19,9 @@ pub type Comparison = higher | level | lower
 // their pitch if they struck the fork.
 pub data Heard { key verse: Int, left: Comparison, right: Comparison, move: Move?, reading: Int? }
 
+// A use of the tuning fork, as the whole choir sees it.
+pub data Strike { seat: Size, verse: Int }
+
 // How a neighbor sounds to a singer.
 pub fn compare(neighbor: Int, own: Int) -> Comparison {
   claim (result is :higher) == (neighbor > own) and (result is :lower) == (neighbor < own)

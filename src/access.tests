@@ -85,4 +85,5 @@ fn use_performance(host: TestClient, friend: TestClient, leaver: TestClient) {
   number = host.send(Server.performances.begin(id, ring, :chapel))
   cue = singing.Cue { choir_id: id, number, verse: 1 }
   host.send(Server.singing.choose(cue, :up))
+  host.send(Server.singing.strike_fork(cue, 2))
 }

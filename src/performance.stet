@@ -5,7 +5,7 @@
 import calls
 import server/store
 import ../share/hall { Hall }
-import ../share/music { Heard, Move, verse_count }
+import ../share/music { Heard, Move, Strike, fork_uses, verse_count }
 import ../share/ring { Ring, fewest_voices, left_of, right_of }
 
 // For each verse, the seats whose voices drop as it begins.
@@ -20,11 +20,13 @@ pub type Performance {
   pub readonly ring: Ring,
   pub readonly hall: Hall,
   pub readonly verse_began: Moment,
+  pub readonly strikes: List<Strike> = [],
   drops: Drops,
   sung: List<Moves>,  // the verses that have ended
   chosen: Moves,      // the verse that's being sung
 }
   where ring.size >= fewest_voices
+    and strikes.size <= fork_uses
     and sung.size <= verse_count
     and chosen.size == ring.size
     and sung.all(moves => moves.size == ring.size)
@@ -105,7 +107,7 @@ pub fn Performance.heard_by(self, seat: Size, verse: Size) -> Heard {
     left: music.compare(@pitch_during(left_of(seat, @ring.size), verse), own),
     right: music.compare(@pitch_during(right_of(seat, @ring.size), verse), own),
     move: if verse <= @sung.size { @sung[verse - 1][seat] } else { @chosen[seat] },
-    reading: none,
+    reading: if @strikes.has(Strike { seat, verse }) { own } else { none },
   }
 }
 
@@ -118,6 +120,22 @@ pub fn Performance.choose(edit self, seat: Size, verse: Int, move: Move, now: Mo
   @check_singing(verse)
   @chosen[seat] = move
   if @chosen.all(choice => choice is not none) { @end_verse(now) }
+}
+
+// `uses_seen` is how many uses the singer thought were left, so nobody spends the last unawares.
+pub fn Performance.strike_fork(edit self, seat: Size, verse: Int, uses_seen: Int) {
+  @check_singing(verse)
+  uses_left = fork_uses - @strikes.size
+  if uses_left == 0 { fail calls.invalid("The fork's last use has been spent.") }
+  if @strikes.has(Strike { seat, verse }) {
+    fail calls.invalid("You've already heard the fork in this verse.")
+  }
+
+  if uses_left != uses_seen {
+    fail calls.invalid("Someone has just struck the fork. Strike it again to spend the last use.")
+  }
+
+  @strikes.push(Strike { seat, verse })
 }
 
 fn Performance.check_singing(self, verse: Int) {

@@ -2,7 +2,7 @@
 import calls
 import server/backend { After, Tx, User }
 import ../share/hall { Hall }
-import ../share/music { Heard }
+import ../share/music { Heard, Strike }
 import ../share/ring { Ring }
 import ./access
 import ./performance { Drops, Performance }
@@ -12,7 +12,7 @@ import ./tide { Tide }
 
 // A performance under way, as one singer knows it. `heard` ends with this verse, and `has_chosen`
 // is by seat.
-pub data Singing { seat: Size, heard: List<Heard>, has_chosen: List<Bool> }
+pub data Singing { seat: Size, heard: List<Heard>, has_chosen: List<Bool>, strikes: List<Strike> }
 
 pub type Progress = singing(Singing) | finished(is_won: Bool)
 
@@ -50,6 +50,7 @@ fn singing_at(seat: Size, game: Performance) -> Singing {
     seat,
     heard: List.filled_by(game.verse(), i => game.heard_by(seat, i + 1)),
     has_chosen: List.filled_by(game.ring.size, other => game.has_chosen(other)),
+    strikes: game.strikes,
   }
 }
 

@@ -12,3 +12,10 @@ export mutation choose(user: User, edit db: State, edit tx: Tx, cue: Cue, move: 
   game.choose(access.seat(user, game), cue.verse, move, tx.now)
   db.put_performance(cue.choir_id, cue.number, game)
 }
+
+// The reading isn't returned, but appears in what this singer has heard, so a reload can't lose it.
+export mutation strike_fork(user: User, edit db: State, cue: Cue, uses_seen: Int) {
+  var game = access.performance(db, user, cue.choir_id, cue.number)
+  game.strike_fork(access.seat(user, game), cue.verse, uses_seen)
+  db.put_performance(cue.choir_id, cue.number, game)
+}

@@ -54,9 +54,55 @@ test "a choice that's sent again after a restart doesn't count in the next verse
   })
 }
 
-test "a stranger can't choose" {
+test "a stranger can't choose, or strike the fork" {
   play(() => {
-    choosing = Server.singing.choose(cue(quartet(), 1), :down)
-    expect joined("Mal").send(choosing) fails e and e.kind is :not_found
+    (first, mal) = (cue(quartet(), 1), joined("Mal"))
+    expect mal.send(Server.singing.choose(first, :down)) fails e and e.kind is :not_found
+    expect mal.send(Server.singing.strike_fork(first, 2)) fails e and e.kind is :not_found
+  })
+}
+
+// ## The fork
+
+pub fn strike(choir: Gathering, seat: Int, verse: Int, uses_seen: Int) {
+  choir.singers[seat].send(Server.singing.strike_fork(cue(choir, verse), uses_seen))
+}
+
+test "of three singers who race for the last use, one gets a reading" {
+  play(() => {
+    larks = quartet()
+    strike(larks, 3, 1, 2)
+    simulate(only: [], () => {
+      striking = Server.singing.strike_fork(cue(larks, 1), 1)
+      replies = tasks.map_index(3, seat => larks.singers[seat].post_call(striking))
+      expect replies.count(reply => reply.contains("last use has been spent")) == 2
+      for seat, reply in replies {
+        expect (known_to(larks, seat).heard[0].reading is not none) == (reply.status() == 200)
+      }
+    })
+  })
+}
+
+test "a use isn't wasted on an old verse, a second strike or a screen that's behind" {
+  play(() => {
+    larks = quartet()
+    sing(larks, 1, [:hold, :hold, :hold, :hold])
+    expect strike(larks, 0, 1, 2) fails e and e.message.contains("on verse 2 now")
+    strike(larks, 0, 2, 2)
+    expect strike(larks, 0, 2, 1) fails e and e.message.contains("already heard the fork")
+    expect strike(larks, 1, 2, 2) fails e and e.message.contains("Someone has just struck")
+    expect known_to(larks, 1).strikes.size == 1
+  })
+}
+
+test "a strike spends one use, even if the server crashes or its disk fails" {
+  play(() => {
+    larks = quartet()
+    same_call = larks.host().with_header("idempotency-key", "first-strike")
+    striking = Server.singing.strike_fork(cue(larks, 1), 2)
+    _ = simulate(() => same_call.post_call(striking))
+    same_call.send(striking)
+    known = known_to(larks, 0)
+    expect known.strikes.size == 1 and known.heard[0].reading == -1
   })
 }

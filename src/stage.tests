@@ -4,7 +4,7 @@ import server/scenarios { becomes_true, wait }
 import ./choirs { Gathering, gather }
 import ./main { play }
 import ./performances { quartet }
-import ./singing { known_to, sing }
+import ./singing { known_to, sing, strike }
 
 with scenarios, test_tabs
 
@@ -71,5 +71,47 @@ test "a change of mind that arrives after the verse has ended is refused, and sa
     sing(larks, 1, [:up, :hold, :hold, :hold])
     expect becomes_true(5s, () => ann.is_visible("The choir is on verse 2 now. Listen again."))
     expect known_to(larks, 0).heard.map(heard => heard.move) == [some(:up), none]
+  })
+}
+
+test "the fork's reading shows only to its user, and stays in their notes" {
+  play(() => {
+    larks = quartet()
+    sing(larks, 1, [:hold, :up, :hold, :down])
+    ann = open_stage(larks, 0)
+    ann.click("Strike the fork")
+    ann.click("Strike it")
+    expect ann.is_visible("You are 2 steps flat") and not ann.is_visible("Strike the fork")
+
+    bo = open_stage(larks, 1)
+    expect bo.is_visible("Ann struck it in verse 2.") and bo.is_visible("1 use left for the choir")
+    expect bo.count(css(".reading, .noted-reading")) == 0
+
+    sing(larks, 2, [:up, :hold, :hold, :hold])
+    ann.reload()
+    expect ann.count(css(".reading")) == 0
+    expect ann.texts(css(".notebook p")) == [
+      "Bo higher", "Di higher", "Held",
+      "Bo higher", "Di level", "Went up", "Fork: 2 steps flat",
+      "Bo level", "Di lower",
+    ]
+  })
+}
+
+test "a singer who is still deciding when another strikes the fork doesn't spend the last use" {
+  play(() => {
+    larks = quartet()
+    bo = open_stage(larks, 1)
+    bo.click("Strike the fork")
+    strike(larks, 0, 1, 2)
+    wait(2s)
+    bo.click("Strike it")
+    expect bo.has_text(css("body"), "Someone has just struck the fork.")
+    wait(1s)
+    bo.click("Strike the fork")
+    expect bo.is_visible("Spend the choir's last use?")
+    bo.click("Strike it")
+    expect bo.is_visible("You are on the true note") and bo.is_visible("0 uses left for the choir")
+    expect not open_stage(larks, 2).is_visible("Strike the fork")
   })
 }

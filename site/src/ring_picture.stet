@@ -3,6 +3,7 @@
 import math { tau }
 import ../../src/singers { Singer }
 import ./chorister { Chorister }
+import ./words { short_name }
 
 const radius = 150.0
 
@@ -30,11 +31,4 @@ pub view RingPicture(ring: [Singer], has_chosen: [Bool] = [], children: view()) 
 
 view Tick() {
   <g class="tick" transform="translate(25 -26)"><circle r="11"/><path d="M-5 0 l3.5 4 l6.5 -8"/></g>
-}
-
-// A name that fits under a figure.
-pub fn short_name(singer: Singer) -> Text {
-  if singer.is_you { return "You" }
-  if singer.name.char_count() <= 11 { return singer.name }
-  "{singer.name.first_bytes(10).trim()}…"
 }

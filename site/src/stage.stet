@@ -3,7 +3,9 @@ import ../../share/music { verse_count }
 import ../../src/performances { ShownPerformance, Singing }
 import ../../src/singers { Singer }
 import ../../src/singing { Cue }
+import ./fork { ForkCard }
 import ./move_buttons { MoveButtons }
+import ./notebook { Notebook }
 import ./ring_picture { RingPicture }
 import ./trio { Trio }
 import ./words
@@ -29,6 +31,7 @@ pub view Stage(shown: ShownPerformance, known: Singing) {
       </p>
     </div>
     <div class="stack">
+      <ForkCard cue={@cue} ring={shown.ring} strikes={known.strikes} reading={@heard.reading}/>
       <div class="depths dark stack roll-call">
         <RingPicture ring={shown.ring} has_chosen={known.has_chosen}>
           <text class="tally">"{known.has_chosen.count(it => it)} of {shown.ring.size}"</text>
@@ -38,6 +41,7 @@ pub view Stage(shown: ShownPerformance, known: Singing) {
       </div>
     </div>
   </div>
+  <Notebook ring={shown.ring} seat={known.seat} verses={known.heard}/>
 }
 
 fn awaited_names(ring: [Singer], known: Singing) -> Text {

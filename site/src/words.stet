@@ -1,5 +1,6 @@
 // How the page puts the game into words.
 import ../../share/music { Move }
+import ../../src/singers { Singer }
 
 // One line for each verse.
 pub const hymn: [Str] = [
@@ -18,6 +19,23 @@ pub table describe_move(move: Move?) -> Str {
   some(:hold) => "Held"
   some(:down) => "Went down"
   none        => "Didn't choose"
+}
+
+pub fn describe_pitch(pitch: Int) -> Text {
+  if pitch == 0 { return "on the true note" }
+  "{pitch.abs().with_noun("step", "steps")} {if pitch < 0 { "flat" } else { "sharp" }}"
+}
+
+expect [-2, 0, 1].map(describe_pitch) == ["2 steps flat", "on the true note", "1 step sharp"]
+
+pub fn name_or_you(singer: Singer) -> Text {
+  if singer.is_you { "You" } else { singer.name }
+}
+
+// A name that fits under a figure.
+pub fn short_name(singer: Singer) -> Text {
+  name = name_or_you(singer)
+  if name.char_count() <= 10 { name } else { "{name.first_bytes(9).trim()}…" }
 }
 
 pub fn list_names(names: [Text]) -> Text {

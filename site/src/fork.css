@@ -1,0 +1,5 @@
+svg { width: 3.5rem }
+path { fill: none; stroke: light-dark(#b07d1a, var(--gold)); stroke-width: 3.5; stroke-linecap: round }
+path.spent { stroke: var(--border) }
+.strike { overflow-wrap: anywhere }
+.reading { margin-bottom: 0.6rem; padding: 0.6rem; border-radius: var(--radius); background: var(--gold); color: var(--deep); font: 600 1.4rem var(--font-heading); text-align: center }
