@@ -64,7 +64,7 @@ pub fn seat(user: User, game: Performance) -> Size {
 pub fn is_singing(db: State, choir_id: Str) -> Bool {
   number = db.choirs.get(choir_id)?.performance_count else return false
   latest = db.performances.get((choir_id, number)) else return false
-  latest.read(private_rows.read_as(choir_id)) is some(game) and not game.is_finished()
+  latest.read(private_rows.read_as(choir_id)) is some(game) and not game.is_over()
 }
 
 pub fn check_resting(db: State, choir_id: Str) {

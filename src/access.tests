@@ -1,5 +1,5 @@
 import server/access_test { Customer }
-import server/scenarios { TestClient, anonymous }
+import server/scenarios { TestClient, anonymous, wait }
 import server/two_worlds
 import ./account { joined, signed_in }
 import ./main { play }
@@ -82,8 +82,13 @@ fn use_performance(host: TestClient, friend: TestClient, leaver: TestClient) {
   accepting = Server.invitations.accept(host.send(Server.choirs.one(id)).code)
   for singer in [friend, leaver] { _ = singer.send(accepting) }
   ring = host.send(Server.choirs.one(id)).ring.map(singer => singer.id)
+  host.send(
+    Server.performances.call_off(id, host.send(Server.performances.begin(id, ring, :chapel)))
+  )
   number = host.send(Server.performances.begin(id, ring, :chapel))
   cue = singing.Cue { choir_id: id, number, verse: 1 }
   host.send(Server.singing.choose(cue, :up))
   host.send(Server.singing.strike_fork(cue, 2))
+  wait(61s)
+  host.send(Server.singing.go_on(cue))
 }

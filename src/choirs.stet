@@ -59,5 +59,7 @@ Founding is backend.Change {
 
 export mutation disband(user: User, edit db: State, id: Text) {
   _ = access.hosted_choir(db, user, id)
+  access.check_resting(db, id)
   db.choirs.remove(id)
+  _ = db.performances.remove_range(:under(id))
 }

@@ -5,7 +5,7 @@
 import calls
 import server/store
 import ../share/hall { Hall }
-import ../share/music { Heard, Move, Strike, fork_uses, verse_count }
+import ../share/music { Heard, Move, Strike, fork_uses, time_to_choose, verse_count }
 import ../share/ring { Ring, fewest_voices, left_of, right_of }
 
 // For each verse, the seats whose voices drop as it begins.
@@ -21,6 +21,7 @@ pub type Performance {
   pub readonly hall: Hall,
   pub readonly verse_began: Moment,
   pub readonly strikes: List<Strike> = [],
+  pub readonly is_called_off: Bool = false,
   drops: Drops,
   sung: List<Moves>,  // the verses that have ended
   chosen: Moves,      // the verse that's being sung
@@ -55,6 +56,7 @@ fn nothing_chosen(size: Size) -> Moves { List.filled(size, none) }
 // ## What the whole choir knows
 
 pub fn Performance.is_finished(self) -> Bool { @sung.size == verse_count }
+pub fn Performance.is_over(self) -> Bool { @is_finished() or @is_called_off }
 
 // The verse that's being sung, or else the last one.
 pub fn Performance.verse(self) -> Int { min(@sung.size + 1, verse_count) }
@@ -122,6 +124,20 @@ pub fn Performance.choose(edit self, seat: Size, verse: Int, move: Move, now: Mo
   if @chosen.all(choice => choice is not none) { @end_verse(now) }
 }
 
+pub fn Performance.may_go_on(self, seat: Size, now: Moment) -> Bool {
+  @has_chosen(seat) and now - @verse_began >= time_to_choose
+}
+
+// Ends the verse without those who haven't chosen, whose voices hold.
+pub fn Performance.go_on(edit self, seat: Size, verse: Int, now: Moment) {
+  @check_singing(verse)
+  if not @may_go_on(seat, now) {
+    fail calls.invalid("Make your own choice first, and give the others a minute.")
+  }
+
+  @end_verse(now)
+}
+
 // `uses_seen` is how many uses the singer thought were left, so nobody spends the last unawares.
 pub fn Performance.strike_fork(edit self, seat: Size, verse: Int, uses_seen: Int) {
   @check_singing(verse)
@@ -138,8 +154,17 @@ pub fn Performance.strike_fork(edit self, seat: Size, verse: Int, uses_seen: Int
   @strikes.push(Strike { seat, verse })
 }
 
+pub fn Performance.call_off(edit self) {
+  @check_not_over()
+  @is_called_off = true
+}
+
+fn Performance.check_not_over(self) {
+  if @is_over() { fail calls.invalid("This performance has ended.") }
+}
+
 fn Performance.check_singing(self, verse: Int) {
-  if @is_finished() { fail calls.invalid("This performance has ended.") }
+  @check_not_over()
   if verse != @verse() {
     fail calls.invalid("The choir is on verse {@verse()} now. Listen again.")
   }

@@ -1,4 +1,4 @@
-// Beginning a performance, and looking at one. A choir's performances are numbered from 1.
+// Beginning a performance, looking at one and calling one off. Each choir numbers them from 1.
 import calls
 import server/backend { After, Tx, User }
 import ../share/hall { Hall }
@@ -14,7 +14,7 @@ import ./tide { Tide }
 // is by seat.
 pub data Singing { seat: Size, heard: List<Heard>, has_chosen: List<Bool>, strikes: List<Strike> }
 
-pub type Progress = singing(Singing) | finished(is_won: Bool)
+pub type Progress = singing(Singing) | finished(is_won: Bool) | called_off
 
 pub data ShownPerformance {
   choir_id: Text,
@@ -41,6 +41,7 @@ export query one(user: User, db: State, choir_id: Text, number: Int) -> ShownPer
 }
 
 fn progress_for(user: User, game: Performance) -> Progress {
+  if game.is_called_off { return :called_off }
   if game.is_finished() { return :finished(game.is_won()) }
   :singing(singing_at(access.seat(user, game), game))
 }
@@ -77,4 +78,11 @@ Opening is backend.Change {
     db.put_performance(@choir_id, number, game)
     number
   }
+}
+
+export mutation call_off(user: User, edit db: State, choir_id: Text, number: Int) {
+  _ = access.hosted_choir(db, user, choir_id)
+  var game = access.performance(db, user, choir_id, number)
+  game.call_off()
+  db.put_performance(choir_id, number, game)
 }

@@ -4,6 +4,7 @@ import ./choirs { Gathering, gather }
 import ./main { play }
 import ./invitations
 import ./rings
+import ./singing
 
 with scenarios
 
@@ -44,6 +45,7 @@ test "while a choir sings, its ring is fixed and it can't begin again" {
     (ann, bo_id) = (larks.host(), larks.ids()[1])
     replies = [
       ann.post_call(Server.performances.begin(larks.id, larks.ids(), :chapel)),
+      ann.post_call(Server.choirs.disband(larks.id)),
       ann.post_call(Server.rings.move(larks.id, bo_id, none)),
       ann.post_call(Server.rings.remove(larks.id, bo_id)),
       larks.singers[1].post_call(Server.rings.leave(larks.id)),
@@ -59,5 +61,19 @@ test "a performance is hidden from strangers, admins and visitors" {
     expect joined("Mal").send(reading) fails e and e.kind is :not_found
     expect signed_in("admin").send(reading) fails e and e.kind is :not_found
     expect anonymous().send(reading) fails e and e.kind is :signed_out
+  })
+}
+
+test "only the host calls a performance off, and its screens can't act in the next" {
+  play(() => {
+    larks = quartet()
+    (ann, bo, calling_off) =
+      (larks.host(), larks.singers[1], Server.performances.call_off(larks.id, 1))
+    expect bo.send(calling_off) fails e and e.kind is :forbidden
+    ann.send(calling_off)
+    expect ann.send(Server.performances.begin(larks.id, larks.ids(), :chapel)) == 2
+    for call in [calling_off, Server.singing.choose(singing.cue(larks, 1), :up)] {
+      expect ann.send(call) fails e and e.message == "This performance has ended."
+    }
   })
 }

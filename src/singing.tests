@@ -1,5 +1,5 @@
 import tasks
-import server/scenarios { kill, start }
+import server/scenarios { kill, start, wait }
 import ./account { joined }
 import ./choirs { Gathering }
 import ./main { play }
@@ -59,6 +59,26 @@ test "a stranger can't choose, or strike the fork" {
     (first, mal) = (cue(quartet(), 1), joined("Mal"))
     expect mal.send(Server.singing.choose(first, :down)) fails e and e.kind is :not_found
     expect mal.send(Server.singing.strike_fork(first, 2)) fails e and e.kind is :not_found
+  })
+}
+
+test "a singer who has chosen may go on without the rest, once each verse has had a minute" {
+  play(() => {
+    larks = quartet()
+    (bo, cy) = (larks.singers[1], larks.singers[2])
+    for verse in 1..=2 {
+      going_on = Server.singing.go_on(cue(larks, verse))
+      sing(larks, verse, [:up, :down])
+      wait(55s)
+      expect bo.send(going_on) fails e and e.message.contains("give the others a minute")
+      wait(5s)
+      expect cy.send(going_on) fails e and e.message.contains("Make your own choice first")
+      bo.send(going_on)
+      expect larks.host().send(going_on) fails e and e.message.contains("Listen again")
+    }
+
+    expect known_to(larks, 1).heard.map(heard => heard.move) == [some(:down), some(:down), none]
+    expect known_to(larks, 2).heard.map(heard => heard.move) == [none, none, none]
   })
 }
 

@@ -29,7 +29,9 @@ view ChoirScreen(id: Text) at "/choirs/{id}" in GameLayout {
   <title>{@choir.title}</title>
   <header>
     <h1>{@choir.title}</h1>
-    if @choir.is_host { <DisbandButton choir={@choir}/> } else { <LeaveButton choir={@choir}/> }
+    if @choir.under_way is none {
+      if @choir.is_host { <DisbandButton choir={@choir}/> } else { <LeaveButton choir={@choir}/> }
+    }
   </header>
   <div class="halves">
     <div class="depths dark stack">

@@ -1,4 +1,6 @@
 // One performance: the stage while it lasts, and afterward its chart.
+import router
+import widgets/dialog
 import ../../src/performances
 import ./layout { GameLayout }
 import ./stage { Stage }
@@ -6,16 +8,28 @@ import ./stage { Stage }
 view PerformanceScreen(id: Text, number: Int) at "/choirs/{id}/{number}" in GameLayout {
   live shown = await Server.performances.one(id, number)
 
+  fn call_off() {
+    (question, detail) = ("Call off this performance?", "It will end for everyone, with no chart.")
+    if await dialog.confirm(question, detail: detail, accept: "Call it off", is_destructive: true) {
+      await Server.performances.call_off(id, number)
+      router.push("/choirs/{id}")
+    }
+  }
+
   <title>"{@shown.title}, performance {number}"</title>
   <header>
     <hgroup>
       <h1>{@shown.title}</h1>
       <p>"Performance {number} · {@shown.hall.title}"</p>
     </hgroup>
+    if @shown.is_host and @shown.progress is :singing(_) {
+      <button class="ghost" on.click={await call_off()}>"Call off"</button>
+    }
     <a class="button ghost" href="/choirs/{id}">"Back to the choir"</a>
   </header>
   match @shown.progress {
     :singing(known) => <Stage shown={@shown} known={known}/>
+    :called_off => <p class="empty">"The host called this performance off."</p>
     :finished(is_won) => <h2>
       if is_won { "The choir stayed afloat" } else { "The choir sank" }
     </h2>

@@ -1,12 +1,11 @@
 // A performance that's under way, from one singer's place in it.
 import ../../share/music { verse_count }
 import ../../src/performances { ShownPerformance, Singing }
-import ../../src/singers { Singer }
 import ../../src/singing { Cue }
 import ./fork { ForkCard }
 import ./move_buttons { MoveButtons }
 import ./notebook { Notebook }
-import ./ring_picture { RingPicture }
+import ./roll_call { RollCall }
 import ./trio { Trio }
 import ./words
 
@@ -32,25 +31,8 @@ pub view Stage(shown: ShownPerformance, known: Singing) {
     </div>
     <div class="stack">
       <ForkCard cue={@cue} ring={shown.ring} strikes={known.strikes} reading={@heard.reading}/>
-      <div class="depths dark stack roll-call">
-        <RingPicture ring={shown.ring} has_chosen={known.has_chosen}>
-          <text class="tally">"{known.has_chosen.count(it => it)} of {shown.ring.size}"</text>
-          <text y="26">"have chosen"</text>
-        </RingPicture>
-        <p class="centered" role="status">"Waiting for {awaited_names(shown.ring, known)}."</p>
-      </div>
+      <RollCall cue={@cue} ring={shown.ring} has_chosen={known.has_chosen}/>
     </div>
   </div>
   <Notebook ring={shown.ring} seat={known.seat} verses={known.heard}/>
-}
-
-fn awaited_names(ring: [Singer], known: Singing) -> Text {
-  var names = List<Text>()
-  for seat, singer in ring {
-    if not known.has_chosen[seat] {
-      names.push(if singer.is_you { "you" } else { singer.name })
-    }
-  }
-
-  words.list_names(names)
 }
