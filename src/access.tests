@@ -29,6 +29,7 @@ test "only staff can tell what a member's email address is" with scenarios {
   set_time_limit(5m)
   two_worlds.run(play, worlds => {
     (admin, (bo, _)) = (signed_in("admin"), invited("bo"))
+    sing_alone(bo)
     _ = worlds.secretly_either(
       owner: admin,
       outsiders: [bo, anonymous()],
@@ -36,6 +37,14 @@ test "only staff can tell what a member's email address is" with scenarios {
       () => admin.post_call(Server.people.invite("Ann", "amy@example.com", :member)),
     )
   })
+}
+
+// Gives an outsider a performance of their own, so that the game's routes work for them.
+fn sing_alone(host: TestClient) {
+  id = host.send(Server.choirs.found("Wrens"))
+  for _ in 0..2 { host.send(Server.rings.add_stand_in(id)) }
+  ring = host.send(Server.choirs.one(id)).ring.map(singer => singer.id)
+  _ = host.send(Server.performances.begin(id, ring, :chapel))
 }
 
 // List what a lower role may use after `except`, so that a route that's added later is refused too.

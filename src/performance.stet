@@ -7,6 +7,7 @@ import server/store
 import ../share/hall { Hall }
 import ../share/music { Heard, Move, Strike, fork_uses, time_to_choose, verse_count }
 import ../share/ring { Ring, fewest_voices, left_of, right_of }
+import ./stand_ins { is_stand_in }
 
 // For each verse, the seats whose voices drop as it begins.
 pub type Drops = List<List<Int>>
@@ -61,7 +62,10 @@ pub fn Performance.is_over(self) -> Bool { @is_finished() or @is_called_off }
 // The verse that's being sung, or else the last one.
 pub fn Performance.verse(self) -> Int { min(@sung.size + 1, verse_count) }
 
-pub fn Performance.has_chosen(self, seat: Size) -> Bool { @chosen[seat] is not none }
+// A stand-in never keeps the choir waiting.
+pub fn Performance.has_chosen(self, seat: Size) -> Bool {
+  @chosen[seat] is not none or is_stand_in(@ring[seat])
+}
 
 // This is false until the end, so it gives nothing away.
 pub fn Performance.is_won(self) -> Bool {
@@ -121,7 +125,7 @@ pub fn Performance.choose(edit self, seat: Size, verse: Int, move: Move, now: Mo
 
   @check_singing(verse)
   @chosen[seat] = move
-  if @chosen.all(choice => choice is not none) { @end_verse(now) }
+  if every other in 0..@ring.size { @has_chosen(other) } { @end_verse(now) }
 }
 
 pub fn Performance.may_go_on(self, seat: Size, now: Moment) -> Bool {
@@ -171,7 +175,12 @@ fn Performance.check_singing(self, verse: Int) {
 }
 
 fn Performance.end_verse(edit self, now: Moment) {
-  @sung.push(@chosen)
+  moves = List.filled_by(@ring.size, seat => @final_choice(seat))
+  @sung.push(moves)
   @chosen = nothing_chosen(@ring.size)
   @verse_began = now
+}
+
+fn Performance.final_choice(self, seat: Size) -> Move? {
+  if is_stand_in(@ring[seat]) { stand_ins.choose(@heard_by(seat, @verse())) } else { @chosen[seat] }
 }

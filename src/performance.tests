@@ -58,6 +58,16 @@ test "one voice that ends two steps out, either way, loses it for everyone" {
   expect game.is_won() == (times < 2)
 }
 
+test "a stand-in goes up to a higher neighbor, holds otherwise, and can't hear the choir sink" {
+  var game = Performance(["ann", "echo", "marina"], :chapel, List.filled(8, [1]), start)
+  game.sing([:down])
+  expect game.sung == [[some(:down), some(:up), some(:hold)]]
+
+  game = Performance(["ann", "echo", "marina"], :chapel, List.filled(8, [0, 1, 2]), start)
+  game.sing([:up])
+  expect game.sung == [[some(:up), some(:hold), some(:hold)]]
+}
+
 data Turn { is_dropped: Bool, move: Move }
 
 test "a performance matches a model that keeps each pitch" (verses: [[Turn; 4]; 8]) {

@@ -79,3 +79,14 @@ test "on the page, the host moves and removes singers, and another leaves" with 
     expect ann.is_visible("You aren't in a choir yet.")
   })
 }
+
+test "only the host adds stand-ins, of whom there are five" {
+  play(() => {
+    larks = gather(["Ann", "Bo"])
+    adding = Server.rings.add_stand_in(larks.id)
+    expect larks.singers[1].send(adding) fails e and e.kind is :forbidden
+    for _ in 0..5 { larks.host().send(adding) }
+    expect larks.names() == ["Ann", "Bo", "Echo", "Marina", "Triton", "Pearl", "Neptune"]
+    expect larks.host().send(adding) fails e and e.message.contains("Every stand-in")
+  })
+}

@@ -1,15 +1,21 @@
 // A ring as the page shows it.
 import server/backend { User }
 import ./account
+import ./stand_ins { StandIn }
 import ./state { State }
 
-pub data Singer { key id: Text, name: Text, is_host: Bool, is_you: Bool }
+pub data Singer { key id: Text, name: Text, is_host: Bool, is_you: Bool, is_stand_in: Bool }
 
 pub fn describe(db: State, user: User, host_id: Str, ring: [Text]) -> List<Singer> {
   ring.map(id => Singer {
     id,
-    name: account.name_of(db, id),
+    name: if StandIn.from_name(id) is some(stand_in) {
+      stand_in.title
+    } else {
+      account.name_of(db, id)
+    },
     is_host: id == host_id,
     is_you: id == user.id,
+    is_stand_in: stand_ins.is_stand_in(id),
   })
 }

@@ -136,3 +136,17 @@ test "after a minute a singer goes on without the host, who then calls it off" {
     expect becomes_true(2s, () => bo.is_visible("The host called this performance off."))
   })
 }
+
+test "one person can sing with two stand-ins" {
+  play(() => {
+    larks = gather(["Ann"])
+    ann = larks.host().open_tab("/choirs/{larks.id}")
+    expect ann.is_disabled("Begin the performance")
+      and ann.has_text(css("main"), "needs 2 more voices")
+    for _ in 0..2 { ann.click("Add a stand-in") }
+    ann.click("Begin the performance")
+    expect ann.is_visible("Waiting for you.") and ann.is_visible("2 of 3")
+    ann.click("Hold")
+    expect ann.is_visible("Verse 2 of 8")
+  })
+}

@@ -25,7 +25,7 @@ pub view BeginForm(choir: ShownChoir) {
   </button>
   if @missing > 0 {
     <p class="muted centered">
-      "The ring needs {@missing.with_noun("more voice", "more voices")}."
+      "The ring needs {@missing.with_noun("more voice", "more voices")}. Invite a friend, or add a stand-in."
     </p>
   }
 }

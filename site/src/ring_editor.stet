@@ -31,6 +31,12 @@ pub view RingEditor(choir: ShownChoir) {
     @unsaved = none
   }
 
+  action add_stand_in() {
+    queue if running
+
+    await Server.rings.add_stand_in(choir.id)
+  }
+
   <Sortable
     items={@ring}
     id={singer => singer.id}
@@ -45,6 +51,10 @@ pub view RingEditor(choir: ShownChoir) {
       </div>
     }
   </Sortable>
+  <div class="row">
+    <button on.click={add_stand_in()}><Icon name={icons.plus}/>"Add a stand-in"</button>
+    <small class="muted">"The app sings its part, by ear alone."</small>
+  </div>
 }
 
 view SingerName(ring: [Singer], singer: Singer) {
@@ -52,6 +62,7 @@ view SingerName(ring: [Singer], singer: Singer) {
     <span class="swatch"></span>
     <span class="singer-name">{singer.name}</span>
     if singer.is_host { <span class="badge">"Host"</span> }
+    if singer.is_stand_in { <span class="badge">"Stand-in"</span> }
     if singer.is_you { <span class="badge primary">"You"</span> }
   </span>
 }
