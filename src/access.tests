@@ -1,6 +1,7 @@
 import server/access_test { Customer }
 import server/scenarios { TestClient, anonymous, wait }
 import server/two_worlds
+import ../share/hall { Hall }
 import ./account { joined, signed_in }
 import ./main { play }
 import ./people { invited }
@@ -91,9 +92,11 @@ fn use_performance(host: TestClient, friend: TestClient, leaver: TestClient) {
   accepting = Server.invitations.accept(host.send(Server.choirs.one(id)).code)
   for singer in [friend, leaver] { _ = singer.send(accepting) }
   ring = host.send(Server.choirs.one(id)).ring.map(singer => singer.id)
-  host.send(
-    Server.performances.call_off(id, host.send(Server.performances.begin(id, ring, :chapel)))
-  )
+  for hall in [Hall.cathedral, :abbey] {
+    abandoned = host.send(Server.performances.begin(id, ring, hall))
+    host.send(Server.performances.call_off(id, abandoned))
+  }
+
   number = host.send(Server.performances.begin(id, ring, :chapel))
   cue = singing.Cue { choir_id: id, number, verse: 1 }
   host.send(Server.singing.choose(cue, :up))

@@ -4,6 +4,7 @@
 // choice can't be heard early, and a verse's choices can only take effect together.
 import calls
 import server/store
+import ../share/drift { Drift, Step, Voice }
 import ../share/hall { Hall }
 import ../share/music { Heard, Move, Strike, fork_uses, time_to_choose, verse_count }
 import ../share/ring { Ring, fewest_voices, left_of, right_of }
@@ -16,7 +17,7 @@ pub type Drops = List<List<Int>>
 // One verse's choices, by seat. It's none for a singer who hasn't chosen.
 type Moves = List<Move?>
 
-// The secrets are private fields, so other modules only get what `heard_by` gives out.
+// The secrets are private fields, so other modules only get what `heard_by` and `drift` give out.
 pub type Performance {
   pub readonly ring: Ring,
   pub readonly hall: Hall,
@@ -74,6 +75,26 @@ pub fn Performance.is_won(self) -> Bool {
 
   @is_finished()
     and every seat in 0..@ring.size { music.is_in_tune(@pitch_after(seat, verse_count)) }
+}
+
+pub fn Performance.drift(self) -> Drift? {
+  claim (result is none) == (@sung.size < 8)
+
+  if not @is_finished() { return none }
+  voices = List.filled_by(@ring.size, seat => Voice {
+    steps: List.filled_by(verse_count, i => @step(seat, i + 1)),
+  })
+
+  Drift { voices, strikes: @strikes, is_won: @is_won() }
+}
+
+fn Performance.step(self, seat: Size, verse: Size) -> Step {
+  Step {
+    is_dropped: @drop(seat, verse) == 1,
+    during: @pitch_during(seat, verse),
+    move: @sung[verse - 1][seat],
+    after: @pitch_after(seat, verse),
+  }
 }
 
 // ## Pitches

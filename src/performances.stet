@@ -1,6 +1,7 @@
 // Beginning a performance, looking at one and calling one off. Each choir numbers them from 1.
 import calls
 import server/backend { After, Tx, User }
+import ../share/drift { Drift }
 import ../share/hall { Hall }
 import ../share/music { Heard, Strike }
 import ../share/ring { Ring }
@@ -14,7 +15,7 @@ import ./tide { Tide }
 // is by seat.
 pub data Singing { seat: Size, heard: List<Heard>, has_chosen: List<Bool>, strikes: List<Strike> }
 
-pub type Progress = singing(Singing) | finished(is_won: Bool) | called_off
+pub type Progress = singing(Singing) | finished(Drift) | called_off
 
 pub data ShownPerformance {
   choir_id: Text,
@@ -42,7 +43,7 @@ export query one(user: User, db: State, choir_id: Text, number: Int) -> ShownPer
 
 fn progress_for(user: User, game: Performance) -> Progress {
   if game.is_called_off { return :called_off }
-  if game.is_finished() { return :finished(game.is_won()) }
+  if game.drift() is some(drift) { return :finished(drift) }
   :singing(singing_at(access.seat(user, game), game))
 }
 

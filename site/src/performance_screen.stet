@@ -2,6 +2,7 @@
 import router
 import widgets/dialog
 import ../../src/performances
+import ./finale { Finale }
 import ./layout { GameLayout }
 import ./stage { Stage }
 
@@ -30,8 +31,6 @@ view PerformanceScreen(id: Text, number: Int) at "/choirs/{id}/{number}" in Game
   match @shown.progress {
     :singing(known) => <Stage shown={@shown} known={known}/>
     :called_off => <p class="empty">"The host called this performance off."</p>
-    :finished(is_won) => <h2>
-      if is_won { "The choir stayed afloat" } else { "The choir sank" }
-    </h2>
+    :finished(drift) => <Finale ring={@shown.ring} drift={drift}/>
   }
 }

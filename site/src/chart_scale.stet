@@ -1,0 +1,48 @@
+// Where things go on the chart. A verse is 10 units wide and a step is 100 high, and the true note
+// is at y = 0.
+import ../../share/drift { Drift, Voice }
+import ../../share/music { verse_count }
+
+pub const verse_width = 10
+pub const step_height = 100
+
+// There's room after the last verse to show where each voice ended.
+pub const chart_width = verse_count * verse_width + 6
+
+// The highest and lowest pitches that have a row.
+pub data Scale { highest: Int, lowest: Int }
+
+// The rows always include the three that win, and one to sink into.
+pub fn Scale.new(drift: Drift) -> Scale {
+  var scale = Scale { highest: 1, lowest: -2 }
+  for voice in drift.voices {
+    for step in voice.steps {
+      scale.highest = max(scale.highest, step.after)
+      scale.lowest = min(scale.lowest, min(step.during, step.after))
+    }
+  }
+
+  scale
+}
+
+pub fn Scale.top(self) -> Int { y_of(@highest) - step_height / 2 }
+pub fn Scale.height(self) -> Int { (@highest - @lowest + 1) * step_height }
+
+pub fn y_of(pitch: Int) -> Int { -pitch * step_height }
+pub fn x_of(verse: Int) -> Int { (verse - 1) * verse_width }
+
+// Voices on the same pitch are drawn side by side, so that none hides another.
+pub fn nudge(seat: Int, ring_size: Int) -> Int {
+  (2 * seat - ring_size + 1) * min(4, 36 / ring_size)
+}
+
+// In each verse a line falls if its voice drops, runs level while it's sung, and then moves.
+pub fn line_points(voice: Voice) -> Text {
+  var points = "0,0"
+  for i, step in voice.steps {
+    (x, y) = (x_of(i + 1), y_of(step.during))
+    points += " {x + 2},{y} {x + 7},{y} {x + 9},{y_of(step.after)} {x + 10},{y_of(step.after)}"
+  }
+
+  "{points} {chart_width},{y_of(voice.final_pitch())}"
+}

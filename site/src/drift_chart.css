@@ -1,0 +1,19 @@
+.chart { display: grid; grid-template-columns: auto minmax(0, 1fr); gap: 0.4rem 0.6rem; color: var(--muted-foreground); font-size: 0.85rem }
+.pitches { display: grid; grid-auto-rows: 1fr; align-items: center; min-height: clamp(15rem, 26vw, 20rem); text-align: right }
+.plot { position: relative }
+svg { position: absolute; width: 100%; height: 100%; border-radius: 6px }
+.verses { display: grid; grid-column: 2; grid-template-columns: repeat(8, minmax(0, 10fr)) minmax(0, 6fr); text-align: center }
+
+line, polyline { vector-effect: non-scaling-stroke }
+line { stroke: #ffffff1c }
+.true-note { stroke: var(--gold); stroke-dasharray: 3 5 }
+polyline { fill: none; stroke: var(--voice); stroke-width: 3; stroke-linejoin: round; transition: opacity 0.2s }
+.dimmed { opacity: 0.13 }
+.band { fill: #7fd6e824; background: #7fd6e855 }
+.unison { fill: #ff7a9c29; background: #ff7a9c66 }
+
+.key { justify-content: center; column-gap: 1.4rem; font-size: 0.85rem }
+.key span { display: flex; align-items: center; gap: 0.45rem }
+i { width: 0.85rem; height: 0.85rem; border-radius: 2px }
+.fork-mark { rotate: 45deg; border: 2px solid #fff; background: var(--voice, transparent) }
+.plot .fork-mark { position: absolute; translate: -50% -50% }

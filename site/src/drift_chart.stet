@@ -1,0 +1,83 @@
+// The chart of every voice's pitch. Its lines stretch to fit, and its words are outside the <svg>
+// so that they don't.
+import ../../share/drift { Drift }
+import ../../share/music { Strike, verse_count }
+import ./chart_scale {
+  Scale, chart_width, line_points, nudge, step_height, verse_width, x_of, y_of,
+}
+
+// If a seat is `followed`, the others are dimmed.
+pub view DriftChart(drift: Drift, followed: Int?) {
+  live scale = Scale(drift)
+
+  <div class="chart" role="img" aria-label="Each voice's pitch, verse by verse">
+    <div class="pitches">
+      for pitch in reverse @scale.lowest..=@scale.highest { <span>{pitch_label(pitch)}</span> }
+    </div>
+    <div class="plot">
+      <svg viewBox="0 {@scale.top()} {chart_width} {@scale.height()}" preserveAspectRatio="none">
+        <Backdrop drift={drift} scale={@scale}/>
+        for seat, voice in drift.voices key seat {
+          <polyline
+            class="voice-{seat}"
+            class.dimmed={(followed else seat) != seat}
+            points={line_points(voice)}
+            transform="translate(0 {nudge(seat, drift.voices.size)})"
+          />
+        }
+      </svg>
+      for i, strike in drift.strikes key i {
+        <ForkMark drift={drift} scale={@scale} strike={strike}/>
+      }
+    </div>
+    <div class="verses">
+      for verse in 1..=verse_count {
+        <span><span class="wide-only">"Verse "</span> "{verse}"</span>
+      }
+      <span>"End"</span>
+    </div>
+  </div>
+  <p class="row key muted">
+    <span><i class="band"></i>"Within one step"</span>
+    <span><i class="unison"></i>"Agreed on a wrong note"</span>
+    <span><i class="fork-mark"></i>"Fork struck"</span>
+  </p>
+}
+
+view Backdrop(drift: Drift, scale: Scale) {
+  <rect class="band" y={y_of(1) - step_height / 2} width={chart_width} height={3 * step_height}/>
+  for verse in 1..=verse_count {
+    if drift.is_false_unison(verse) {
+      <rect
+        class="unison"
+        x={x_of(verse)}
+        y={scale.top()}
+        width={verse_width}
+        height={scale.height()}
+      />
+    }
+    <line
+      x1={x_of(verse + 1)}
+      x2={x_of(verse + 1)}
+      y1={scale.top()}
+      y2={scale.top() + scale.height()}
+    />
+  }
+  <line class="true-note" x2={chart_width}/>
+}
+
+view ForkMark(drift: Drift, scale: Scale, strike: Strike) {
+  live x = x_of(strike.verse) + verse_width / 2
+  live y = y_of(drift.voices[strike.seat].pitch_during(strike.verse))
+    + nudge(strike.seat, drift.voices.size)
+
+  <i
+    class="fork-mark voice-{strike.seat}"
+    style.left="{100 * @x / chart_width}%"
+    style.top="{(100.0 * F64(@y - scale.top()) / F64(scale.height())).round_to(1)}%"
+  ></i>
+}
+
+fn pitch_label(pitch: Int) -> Text {
+  if pitch == 0 { "True" } else if pitch > 0 { "+{pitch}" } else { "−{-pitch}" }
+}

@@ -1,0 +1,45 @@
+// The end of a performance: the verdict, and the drift that nobody could hear.
+import ../../share/drift { Drift }
+import ../../share/music { is_in_tune, verse_count }
+import ../../src/singers { Singer }
+import ./drift_chart { DriftChart }
+import ./words { list_names, short_name }
+
+pub view Finale(ring: [Singer], drift: Drift) {
+  var followed: Int? = none
+
+  <div class="depths dark stack">
+    <hgroup class="centered" role="status">
+      <h2 class.won={drift.is_won}>
+        if drift.is_won { "The choir stayed afloat" } else { "The choir sank" }
+      </h2>
+      <p class="summary">{summarize(drift)}</p>
+    </hgroup>
+    <div class="row followable" role="group" aria-label="Follow one voice">
+      for seat, singer in ring {
+        <button
+          class="small voice-{seat}"
+          aria-pressed={@followed == seat}
+          on.click={@followed = if @followed == seat { none } else { seat }}
+        >
+          <span class="swatch"></span>
+          {short_name(singer)}
+        </button>
+      }
+    </div>
+    <DriftChart drift={drift} followed={@followed}/>
+  </div>
+}
+
+fn summarize(drift: Drift) -> Text {
+  in_tune = drift.voices.count(voice => is_in_tune(voice.final_pitch()))
+  ending = "{in_tune} of {drift.voices.size} voices ended within one step of the true note."
+  var fooled = List<Text>()
+  for verse in 1..=verse_count {
+    if drift.is_false_unison(verse) { fooled.push("{verse}") }
+  }
+
+  if fooled.is_empty() { return ending }
+  noun = if fooled.size == 1 { "verse" } else { "verses" }
+  "{ending} In {noun} {list_names(fooled)} you all agreed, and were all wrong."
+}

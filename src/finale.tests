@@ -1,0 +1,59 @@
+// Scenes of the page once a performance is finished.
+import test_tabs { css }
+import server/scenarios { becomes_true }
+import ../share/music { Move }
+import ./choirs { Gathering }
+import ./main { play }
+import ./performances { quartet }
+import ./singing { sing, strike }
+import ./stage { open_stage }
+
+with scenarios, test_tabs
+
+// The comments give the pitches after each verse, worked out by hand. Bo ends 2 flat by going down
+// in verse 7, or 1 flat by holding.
+fn sing_through(larks: Gathering, bos_seventh: Move) {
+  sing(larks, 1, [:up, :hold, :hold, :hold])      // 0 0 0 0
+  sing(larks, 2, [:hold, :hold, :hold, :hold])    // -1 -1 -1 -1
+  sing(larks, 3, [:hold, :up, :hold, :hold])      // -1 -1 -1 -1
+  sing(larks, 4, [:hold, :hold, :up, :up])        // -1 -1 -1 -1
+  strike(larks, 0, 5, 2)                          // Ann hears -2.
+  sing(larks, 5, [:up, :hold, :hold, :hold])      // -1 -2 -2 -2
+  sing(larks, 6, [:up, :up, :hold, :up])          // 0 -1 -2 -2
+  sing(larks, 7, [:hold, bos_seventh, :up, :up])  // -1 ? -2 -1
+  sing(larks, 8, [:up, :up, :up, :hold])          // 0 ? -1 -1
+}
+
+test "one voice that ends two steps flat sinks the choir, and the chart shows how" {
+  play(() => {
+    larks = quartet()
+    cy = open_stage(larks, 2)
+    sing_through(larks, :down)
+    expect becomes_true(2s, () => cy.is_visible("The choir sank"))
+    expect cy.texts(css(".summary")) == [
+      "3 of 4 voices ended within one step of the true note. In verses 2 and 5 you all agreed, and were all wrong.",
+    ]
+    expect cy.texts(css(".pitches span")) == ["+1", "True", "−1", "−2", "−3"]
+    expect cy.count(css("rect.unison")) == 2
+    expect cy.count(css("rect.unison[x='10'], rect.unison[x='40']")) == 2
+    expect cy.attribute(css(".plot .fork-mark.voice-0"), "style") == "left: 52%; top: 67.6%;"
+
+    points =
+      (cy.attribute(css("polyline.voice-1"), "points") else "").words().list().map(it => Text(it))
+    heights = points.map(point => Text(point.cut(',').1 else ""))
+    expect List.filled_by(8, i => heights[4 * i + 1]).join(" ") == "0 100 200 100 200 200 100 300"
+    expect List.filled_by(8, i => heights[4 * i + 4]).join(" ") == "0 100 100 100 200 100 200 200"
+  })
+}
+
+test "voices that end one step flat still win, and one can be picked out" {
+  play(() => {
+    larks = quartet()
+    sing_through(larks, :hold)
+    cy = open_stage(larks, 2)
+    expect cy.is_visible("The choir stayed afloat")
+      and cy.has_text(css(".summary"), "4 of 4 voices")
+    cy.click("Bo")
+    expect cy.count(css("polyline.dimmed")) == 3 and cy.count(css(".dimmed.voice-1")) == 0
+  })
+}
