@@ -18,6 +18,8 @@ h2 { font-family: var(--font-heading); font-size: 1.4rem }
 .centered { align-items: center; justify-items: center; text-align: center }
 .invitation-code { margin-inline-end: auto; font: 600 1.35rem ui-monospace, monospace; letter-spacing: 0.12em }
 .halves { display: grid; grid-template-columns: repeat(auto-fit, minmax(min(22rem, 100%), 1fr)); gap: 1.25rem; align-items: start }
+.with-aside { display: grid; grid-template-columns: minmax(0, 1fr); gap: 1.25rem }
+@media (min-width: 56rem) { .with-aside { grid-template-columns: minmax(0, 1fr) 23rem } }
 
 /* The choir always sings under water, whether the page is light or dark. */
 .depths {

@@ -2,17 +2,19 @@
 import test_tabs { css }
 import server/scenarios { becomes_true }
 import ../share/music { Move }
+import ./account { joined }
 import ./choirs { Gathering }
 import ./main { play }
 import ./performances { quartet }
 import ./singing { sing, strike }
 import ./stage { open_stage }
+import ./rings
 
 with scenarios, test_tabs
 
 // The comments give the pitches after each verse, worked out by hand. Bo ends 2 flat by going down
 // in verse 7, or 1 flat by holding.
-fn sing_through(larks: Gathering, bos_seventh: Move) {
+pub fn sing_through(larks: Gathering, bos_seventh: Move) {
   sing(larks, 1, [:up, :hold, :hold, :hold])      // 0 0 0 0
   sing(larks, 2, [:hold, :hold, :hold, :hold])    // -1 -1 -1 -1
   sing(larks, 3, [:hold, :up, :hold, :hold])      // -1 -1 -1 -1
@@ -55,5 +57,50 @@ test "voices that end one step flat still win, and one can be picked out" {
       and cy.has_text(css(".summary"), "4 of 4 voices")
     cy.click("Bo")
     expect cy.count(css("polyline.dimmed")) == 3 and cy.count(css(".dimmed.voice-1")) == 0
+  })
+}
+
+test "the table counts each voice's drops and moves, and marks the one that sank" {
+  play(() => {
+    larks = quartet()
+    sing_through(larks, :down)
+    cy = open_stage(larks, 2)
+    expect cy.texts(css("td")).chunks(5).list().map(row => row.join(", ")) == [
+      "Ann, 4, 4, 0, on the true note",
+      "Bo, 4, 3, 1, 2 steps flat",
+      "You, 4, 3, 0, 1 step flat",
+      "Di, 4, 3, 0, 1 step flat",
+    ]
+    expect cy.texts(css("td .danger")) == ["2 steps flat"]
+  })
+}
+
+test "an encore takes everyone along, and has both uses of the fork again" {
+  play(() => {
+    larks = quartet()
+    sing_through(larks, :hold)
+    (ann, bo) = (open_stage(larks, 0), open_stage(larks, 1))
+    ann.click("Begin the performance")
+    expect becomes_true(2s, () => bo.is_visible("Performance 2 · Chapel"))
+    expect bo.is_visible("Verse 1 of 8") and bo.is_visible("2 uses left for the choir")
+  })
+}
+
+test "a newcomer sees the choir's record, and a chart of the ring as it was" {
+  play(() => {
+    (larks, (move, outcome, wins)) =
+      (quartet(), each((Move.hold, "Stayed afloat", 1), (:down, "Sank", 0)))
+    sing_through(larks, move)
+    _ = larks.host().send(Server.performances.begin(larks.id, larks.ids(), :abbey))
+    larks.host().send(Server.performances.call_off(larks.id, 2))
+    larks.singers[1].send(Server.rings.leave(larks.id))
+
+    eve = joined("Eve").open_tab("/join/{larks.code}")
+    eve.click("Join the choir")
+    expect eve.is_visible("The choir stayed afloat in {wins} of the 1 that it finished.")
+    expect eve.texts(css("td")).join(", ")
+      == "No. 2, Sunken abbey, Called off, 4, No. 1, Cathedral, {outcome}, 4"
+    eve.click("No. 1")
+    expect eve.texts(css(".followable button")) == ["Ann", "Bo", "Cy", "Di"]
   })
 }

@@ -20,10 +20,8 @@ pub type Progress = singing(Singing) | finished(Drift) | called_off
 pub data ShownPerformance {
   choir_id: Text,
   number: Int,
-  title: Text,
   hall: Hall,
   ring: List<Singer>,
-  is_host: Bool,
   progress: Progress,
 }
 
@@ -33,10 +31,8 @@ export query one(user: User, db: State, choir_id: Text, number: Int) -> ShownPer
   ShownPerformance {
     choir_id,
     number,
-    title: choir.title,
     hall: game.hall,
     ring: singers.describe(db, user, choir.host_id, game.ring),
-    is_host: choir.host_id == user.id,
     progress: progress_for(user, game),
   }
 }

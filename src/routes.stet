@@ -4,6 +4,7 @@ import server/http
 import ./account
 import ./account_mail
 import ./choirs
+import ./history
 import ./invitations
 import ./people
 import ./performances
@@ -23,6 +24,7 @@ pub fn config() -> http.Config {
 pub fn add(edit router: backend.Router) {
   account.add_routes(edit router)
   choirs.add_routes(edit router)
+  history.add_routes(edit router)
   invitations.add_routes(edit router)
   people.add_routes(edit router)
   performances.add_routes(edit router)

@@ -5,26 +5,18 @@ import router
 import widgets/dialog
 import widgets/toasts
 import ../../src/choirs { ShownChoir }
+import ../../src/history
 import ../../src/invitations
 import ../../src/rings
-import ./begin_form { BeginForm }
+import ./history_table { HistoryTable }
 import ./layout { GameLayout }
+import ./next_performance { NextPerformance }
 import ./ring_editor { RingEditor, RingList }
 import ./ring_picture { RingPicture }
 
 view ChoirScreen(id: Text) at "/choirs/{id}" in GameLayout {
   live choir = await Server.choirs.one(id)
-  var last_seen = @choir.under_way
-
-  // Everyone who is here when a performance begins is taken to it.
-  task follow_the_host {
-    restart on @choir.under_way
-
-    number = @choir.under_way else return
-    if @last_seen == number { return }
-    @last_seen = number
-    router.push("/choirs/{id}/{number}")
-  }
+  live past = await Server.history.list(id)
 
   <title>{@choir.title}</title>
   <header>
@@ -36,13 +28,7 @@ view ChoirScreen(id: Text) at "/choirs/{id}" in GameLayout {
   <div class="halves">
     <div class="depths dark stack">
       <RingPicture ring={@choir.ring}/>
-      if @choir.under_way is some(number) {
-        <a class="button primary" href="/choirs/{id}/{number}">"Take your place"</a>
-      } else if @choir.is_host {
-        <BeginForm choir={@choir}/>
-      } else {
-        <p class="muted centered">"The performance starts when the host begins it."</p>
-      }
+      <NextPerformance choir={@choir}/>
     </div>
     <div class="stack">
       <div class="card stack">
@@ -57,6 +43,7 @@ view ChoirScreen(id: Text) at "/choirs/{id}" in GameLayout {
       <InvitationCard choir={@choir}/>
     </div>
   </div>
+  if not @past.is_empty() { <HistoryTable choir_id={id} past={@past}/> }
 }
 
 view InvitationCard(choir: ShownChoir) {

@@ -1,11 +1,14 @@
 // The end of a performance: the verdict, and the drift that nobody could hear.
 import ../../share/drift { Drift }
 import ../../share/music { is_in_tune, verse_count }
+import ../../src/choirs { ShownChoir }
 import ../../src/singers { Singer }
 import ./drift_chart { DriftChart }
+import ./next_performance { NextPerformance }
+import ./voice_table { VoiceTable }
 import ./words { list_names, short_name }
 
-pub view Finale(ring: [Singer], drift: Drift) {
+pub view Finale(choir: ShownChoir, ring: [Singer], drift: Drift) {
   var followed: Int? = none
 
   <div class="depths dark stack">
@@ -28,6 +31,13 @@ pub view Finale(ring: [Singer], drift: Drift) {
       }
     </div>
     <DriftChart drift={drift} followed={@followed}/>
+  </div>
+  <div class="with-aside">
+    <div><VoiceTable ring={ring} drift={drift}/></div>
+    <div class="depths dark stack encore">
+      <h2 class="eyebrow centered">"Encore?"</h2>
+      <NextPerformance choir={choir}/>
+    </div>
   </div>
 }
 

@@ -1,12 +1,14 @@
 // One performance: the stage while it lasts, and afterward its chart.
 import router
 import widgets/dialog
+import ../../src/choirs
 import ../../src/performances
 import ./finale { Finale }
 import ./layout { GameLayout }
 import ./stage { Stage }
 
 view PerformanceScreen(id: Text, number: Int) at "/choirs/{id}/{number}" in GameLayout {
+  live choir = await Server.choirs.one(id)
   live shown = await Server.performances.one(id, number)
 
   fn call_off() {
@@ -17,13 +19,13 @@ view PerformanceScreen(id: Text, number: Int) at "/choirs/{id}/{number}" in Game
     }
   }
 
-  <title>"{@shown.title}, performance {number}"</title>
+  <title>"{@choir.title}, performance {number}"</title>
   <header>
     <hgroup>
-      <h1>{@shown.title}</h1>
+      <h1>{@choir.title}</h1>
       <p>"Performance {number} · {@shown.hall.title}"</p>
     </hgroup>
-    if @shown.is_host and @shown.progress is :singing(_) {
+    if @choir.is_host and @shown.progress is :singing(_) {
       <button class="ghost" on.click={await call_off()}>"Call off"</button>
     }
     <a class="button ghost" href="/choirs/{id}">"Back to the choir"</a>
@@ -31,6 +33,6 @@ view PerformanceScreen(id: Text, number: Int) at "/choirs/{id}/{number}" in Game
   match @shown.progress {
     :singing(known) => <Stage shown={@shown} known={known}/>
     :called_off => <p class="empty">"The host called this performance off."</p>
-    :finished(drift) => <Finale ring={@shown.ring} drift={drift}/>
+    :finished(drift) => <Finale choir={@choir} ring={@shown.ring} drift={drift}/>
   }
 }

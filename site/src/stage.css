@@ -1,7 +1,5 @@
-.stage { display: grid; grid-template-columns: minmax(0, 1fr); gap: 1.25rem }
-.stage > .depths { justify-content: space-between; align-content: space-between }
+.depths { justify-content: space-between; align-content: space-between }
 .lyric { margin-top: 0.4rem; color: var(--foreground); font: italic clamp(1.15rem, 2.6vw, 1.7rem) var(--font-heading) }
 
-@media (min-width: 56rem) { .stage { grid-template-columns: minmax(0, 1fr) 23rem } }
 @media (prefers-reduced-motion: no-preference) { .lyric { animation: surface 0.9s ease-out } }
 @keyframes surface { from { opacity: 0; translate: 0 0.8rem } }

@@ -13,7 +13,7 @@ pub view Stage(shown: ShownPerformance, known: Singing) {
   live heard = known.heard.last() else panic("a performance begins in its first verse")
   live cue = Cue { choir_id: shown.choir_id, number: shown.number, verse: @heard.verse }
 
-  <div class="stage">
+  <div class="with-aside">
     <div class="depths dark stack">
       <hgroup class="centered" aria-live="polite">
         <h2 class="eyebrow">"Verse {@heard.verse} of {verse_count}"</h2>

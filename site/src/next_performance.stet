@@ -1,10 +1,33 @@
-// The host picks a hall, and begins a performance.
+// The way into a choir's next performance, which its host begins and the others wait for.
+import router
 import ../../share/hall { Hall }
 import ../../share/ring { fewest_voices }
 import ../../src/choirs { ShownChoir }
 import ../../src/performances
 
-pub view BeginForm(choir: ShownChoir) {
+pub view NextPerformance(choir: ShownChoir) {
+  var last_seen = choir.under_way
+
+  // Everyone who is here when a performance begins is taken to it.
+  task follow_the_host {
+    restart on choir.under_way
+
+    number = choir.under_way else return
+    if @last_seen == number { return }
+    @last_seen = number
+    router.push("/choirs/{choir.id}/{number}")
+  }
+
+  if choir.under_way is some(number) {
+    <a class="button primary" href="/choirs/{choir.id}/{number}">"Take your place"</a>
+  } else if choir.is_host {
+    <BeginForm choir={choir}/>
+  } else {
+    <p class="muted centered">"Stay here, and you'll be brought in when the host begins."</p>
+  }
+}
+
+view BeginForm(choir: ShownChoir) {
   var chosen = Hall.chapel
   live missing = fewest_voices - choir.ring.size
 

@@ -1,0 +1,28 @@
+// The performances that a choir has given.
+import fields
+import server/backend { User }
+import ../share/hall { Hall }
+import ./access
+import ./performance { Performance }
+import ./state { State }
+
+pub type Outcome = won | lost | called_off
+pub data PastPerformance { number: Int, hall: Hall, voice_count: Int, outcome: Outcome }
+
+pub PastPerformance is fields.Fields
+
+export query list(user: User, db: State, choir_id: Text) -> List<PastPerformance> {
+  var past = List<PastPerformance>()
+  for number in 1..=access.choir(db, user, choir_id).performance_count {
+    game = access.performance(db, user, choir_id, number)
+    outcome = outcome_of(game) else continue
+    past.push(PastPerformance { number, hall: game.hall, voice_count: game.ring.size, outcome })
+  }
+
+  past
+}
+
+fn outcome_of(game: Performance) -> Outcome? {
+  if not game.is_over() { return none }
+  if game.is_called_off { :called_off } else if game.is_won() { :won } else { :lost }
+}
