@@ -23,7 +23,7 @@ pub fn Choir.remove(edit self, singer_id: Str) {
     fail calls.invalid("The host can't leave, but can disband the choir.")
   }
 
-  _ = @ring.remove(@place_of(singer_id))
+  @ring = @ring.filter(id => id != singer_id)
 }
 
 // Puts a singer just before another, or else last.

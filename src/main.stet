@@ -18,7 +18,11 @@ import ./routes
 import ./state { database }
 
 // Only these functions can look inside a saved performance.
-claim never uses private_rows.read_as except [access.performance, access.is_singing]
+claim never uses private_rows.read_as except [
+  access.performance,
+  access.is_singing,
+  state.State.rules,
+]
 
 fn main() {
   system.private_file_modes()  // so that this machine's other users can't read what it saves

@@ -2,6 +2,8 @@
 //
 // No pitch is stored. Each is worked out from the drops and from the verses that have ended, so a
 // choice can't be heard early, and a verse's choices can only take effect together.
+part fair_play
+
 import calls
 import server/store
 import ../share/drift { Drift, Step, Voice }

@@ -1,7 +1,7 @@
 const start = Moment.epoch()
 
 // Ann, Bo, Cy and Di, of whom these seats drop in every verse.
-pub fn quartet(dropped: List<Int>) -> Performance {
+fn quartet(dropped: List<Int>) -> Performance {
   Performance(["ann", "bo", "cy", "di"], :chapel, List.filled(verse_count, dropped), start)
 }
 
@@ -88,4 +88,26 @@ test "a performance matches a model that keeps each pitch" (verses: [[Turn; 4]; 
   }
 
   expect List.filled_by(4, seat => game.pitch_after(seat, 8)) == pitches.list()
+}
+
+// ## Changes that the game's own methods can't make, so state.tests can't try them
+
+test "a verse that has ended isn't rewritten, and a use of the fork isn't given back" {
+  var was = quartet([0])
+  was.strike_fork(0, 1, 2)
+  was.sing([:up, :hold, :hold, :hold])
+  expect keeps_the_past(was, was)
+  expect not keeps_the_past(was, Performance { ..was, strikes: [] })
+  expect not keeps_the_past(was, Performance { ..was, sung: [nothing_chosen(4)] })
+  expect not keeps_the_past(Performance { ..was, is_called_off: true }, was)
+}
+
+test "a verse doesn't end early, or with a choice that wasn't made" {
+  was = quartet([0])
+  (now, is_due) = each((start + 59s, false), (start + 60s, true))
+  var next = copy was
+  next.end_verse(now)
+  expect waits_for_everyone(now, was, next) == is_due and chooses_only_for("ann", was, next)
+  next.sung[0][1] = :down
+  expect not chooses_only_for("ann", was, next)
 }

@@ -1,6 +1,7 @@
 // Beginning a performance, looking at one and calling one off. Each choir numbers them from 1.
 import calls
 import server/backend { After, Tx, User }
+import server/private_rows { Private }
 import ../share/drift { Drift }
 import ../share/hall { Hall }
 import ../share/music { Heard, Strike }
@@ -72,7 +73,7 @@ Opening is backend.Change {
     number = choir.performance_count + 1
     choir.performance_count = number
     db.choirs.put(@choir_id, choir)
-    db.put_performance(@choir_id, number, game)
+    db.performances.insert((@choir_id, number), Private(@choir_id, game))
     number
   }
 }

@@ -58,7 +58,7 @@ pub State is saved_state.Stored {
   // nothing is saved. state.tests breaks each one on purpose.
   fn rules(before: State, after: State, edit tx: saved_state.Tx) {
     // A new table won't compile until it's listed here. Give it a rule, or write `name: _`.
-    State { names, choirs, performances: _ } = after
+    State { names, choirs, performances } = after
 
     only_own_name = names.all_changes(before.names, (member_id, _, _) => member_id == tx.user_id)
     tx.guard_rule(
@@ -70,15 +70,64 @@ pub State is saved_state.Stored {
       may_change_choir(tx.user_id, old_choir, new_choir)
     })
 
-    tx.guard_rule("only the host changes a choir, apart from joining and leaving", only_host)
+    kept_only_host =
+      tx.keeps_rule("only the host changes a choir, apart from joining and leaving", only_host)
+    proved require kept_only_host
+
+    host_begins = performances.all_changes(before.performances, (key, old_row, new_row) => {
+      (old_row is not none and new_row is not none)
+        or (before.choirs.get(key.0)?.host_id == tx.user_id
+          and if new_row is some(row) { open(row).is_fresh() } else { not choirs.has(key.0) })
+    })
+
+    tx.guard_rule(
+      "the host begins a performance afresh, and it lasts as long as its choir",
+      host_begins,
+    )
+
+    past_is_fixed = all_turns(before, after, performance.keeps_the_past)
+    kept_past = tx.keeps_rule("what has been sung is never rewritten", past_is_fixed)
+    proved require kept_past
+
+    own_choice =
+      all_turns(before, after, (was, next) => performance.chooses_only_for(tx.user_id, was, next))
+    kept_choices = tx.keeps_rule("nobody chooses for another person", own_choice)
+    proved require kept_choices
+
+    own_strike =
+      all_turns(before, after, (was, next) => performance.strikes_only_for(tx.user_id, was, next))
+    kept_strikes = tx.keeps_rule("nobody strikes the fork for someone else", own_strike)
+    proved require kept_strikes
+
+    has_waited =
+      all_turns(before, after, (was, next) => performance.waits_for_everyone(tx.now, was, next))
+    kept_waiting = tx.keeps_rule("nobody is passed over before they've had a minute", has_waited)
+    proved require kept_waiting
   }
+}
+
+// Tests each performance that a change has edited.
+fn all_turns(
+  before: State,
+  after: State,
+  is_fair: pure fn(Performance, Performance) -> Bool,
+) -> Bool {
+  after.performances.all_changes(before.performances, (_, old_row, new_row) => {
+    (some(was), some(next)) = (old_row, new_row) else return true
+    is_fair(open(was), open(next))
+  })
+}
+
+fn open(row: Private<Performance>) -> read Performance {
+  row.read(private_rows.read_as(row.owner)) else panic("a row's owner can read it")
 }
 
 fn may_change_choir(user_id: Str, old_choir: Choir?, new_choir: Choir?) -> Bool {
   was = old_choir else return new_choir?.host_id == user_id
   if was.host_id == user_id { return true }
   now = new_choir else return false
-  (now.title, now.host_id, now.code) == (was.title, was.host_id, was.code)
-    and now.ring.has(user_id) != was.ring.has(user_id)
-    and now.ring.filter(id => id != user_id) == was.ring.filter(id => id != user_id)
+  if (now.title, now.host_id, now.code) != (was.title, was.host_id, was.code) { return false }
+  if now.performance_count != was.performance_count { return false }
+  now.ring == was.ring.filter(id => id != user_id)
+    or was.ring == now.ring.filter(id => id != user_id)
 }

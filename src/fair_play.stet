@@ -1,0 +1,40 @@
+// How a saved performance may change, for `State.rules`. Each function compares it as it was with
+// what it's about to become. None uses the game's own methods, so a slip in those isn't in here
+// too.
+part of performance
+
+pub fn Performance.is_fresh(self) -> Bool {
+  @sung.is_empty() and @strikes.is_empty() and @chosen.all(choice => choice is none)
+}
+
+pub fn keeps_the_past(was: Performance, next: Performance) -> Bool {
+  if was.is_called_off or was.sung.size == verse_count { return next == was }
+  next.ring == was.ring
+    and next.drops == was.drops
+    and next.sung.starts_with(was.sung)
+    and next.strikes.starts_with(was.strikes)
+}
+
+pub fn strikes_only_for(user_id: Str, was: Performance, next: Performance) -> Bool {
+  every i in was.strikes.size..next.strikes.size { was.ring.get(next.strikes[i].seat) == user_id }
+}
+
+// Every other person's choice stays as it was, or else is sung as it was.
+pub fn chooses_only_for(user_id: Str, was: Performance, next: Performance) -> Bool {
+  every seat in 0..was.ring.size {
+    was.ring[seat] == user_id or is_stand_in(was.ring[seat]) or keeps_choice(seat, was, next)
+  }
+}
+
+fn keeps_choice(seat: Size, was: Performance, next: Performance) -> Bool {
+  if next.ring.size != was.ring.size { return false }
+  ended = next.sung.get(was.sung.size) else return next.chosen[seat] == was.chosen[seat]
+  ended[seat] == was.chosen[seat] and next.chosen[seat] is none
+}
+
+pub fn waits_for_everyone(now: Moment, was: Performance, next: Performance) -> Bool {
+  ended = next.sung.get(was.sung.size) else return next.verse_began == was.verse_began
+  next.sung.size == was.sung.size + 1
+    and next.verse_began == now
+    and (ended.all(choice => choice is not none) or now - was.verse_began >= 1m)
+}
