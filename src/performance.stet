@@ -41,7 +41,7 @@ pub Performance is store.Row
 pub fn Performance.new(take ring: Ring, hall: Hall, take drops: Drops, now: Moment) -> Performance {
   claim succeeds == (ring.size >= 3)
   claim if succeeds {
-    every seat in 0..ring.size { result.pitch_after(seat, 0) == 0 }
+    result.is_fresh() and result.ring == ring and result.drops == drops
   }
 
   check_enough_voices(ring)
@@ -104,14 +104,23 @@ fn Performance.step(self, seat: Size, verse: Size) -> Step {
 // Where a voice stood when a verse had ended. Verse 0 is the start.
 fn Performance.pitch_after(self, seat: Size, verse: Size) -> Int {
   require seat < @ring.size and verse <= @sung.size
-  claim -2 * verse <= result <= verse
 
-  var pitch = 0
-  for earlier in 0..verse {
-    pitch += (@sung[earlier][seat]?.step else 0) - @drop(seat, earlier + 1)
+  moved = @sung[..verse].sum(moves => moves[seat]?.step else 0)
+  moved - @drops[..verse].count(seats => seats.has(seat))
+}
+
+// A voice starts on the true note, and then moves only by its drops and by its own choices.
+pub proof fn moves_by_steps(game: Performance, seat: Size, verse: Size) {
+  require seat < game.ring.size and 1 <= verse <= game.sung.size
+
+  spec before = game.pitch_after(seat, verse - 1)
+  spec during = if game.drops[verse - 1].has(seat) { before - 1 } else { before }
+  claim game.pitch_after(seat, 0) == 0 and game.pitch_during(seat, verse) == during
+  claim game.pitch_after(seat, verse) == match game.sung[verse - 1][seat] {
+    some(:up) => during + 1
+    some(:down) => during - 1
+    some(:hold) | none => during
   }
-
-  pitch
 }
 
 // Where a voice stood while a verse was sung, which is after its drop and before its adjustment.
@@ -129,6 +138,8 @@ fn Performance.drop(self, seat: Size, verse: Size) -> Int {
 
 pub fn Performance.heard_by(self, seat: Size, verse: Size) -> Heard {
   require seat < @ring.size and 1 <= verse <= @verse()
+  claim (result.reading is not none) == @strikes.has(Strike { seat, verse })
+  claim if result.reading is some(pitch) { pitch == @pitch_during(seat, verse) }
 
   own = @pitch_during(seat, verse)
   Heard {
@@ -145,6 +156,15 @@ pub fn Performance.heard_by(self, seat: Size, verse: Size) -> Heard {
 // `verse` is the one that the singer was shown. The last singer to choose ends it.
 pub fn Performance.choose(edit self, seat: Size, verse: Int, move: Move, now: Moment) {
   require seat < @ring.size
+  spec is_last = every other in 0..(old @ring).size {
+    other == seat or (old self).has_chosen(other)
+  }
+
+  claim succeeds == (not old @is_over() and verse == old @sung.size + 1)
+  claim if succeeds and not is_last { @sung == old @sung and @chosen[seat] == move }
+  claim if succeeds and is_last {
+    @sung.size == verse and (is_stand_in(@ring[seat]) or @sung[verse - 1][seat] == move)
+  }
 
   @check_singing(verse)
   @chosen[seat] = move
@@ -167,6 +187,12 @@ pub fn Performance.go_on(edit self, seat: Size, verse: Int, now: Moment) {
 
 // `uses_seen` is how many uses the singer thought were left, so nobody spends the last unawares.
 pub fn Performance.strike_fork(edit self, seat: Size, verse: Int, uses_seen: Int) {
+  spec is_current = not old @is_over() and verse == old @sung.size + 1
+  spec is_new = not (old @strikes).has(Strike { seat, verse })
+  claim succeeds == (is_current and is_new and 0 < uses_seen and uses_seen == 2 - old @strikes.size)
+  claim if succeeds { @strikes == old @strikes + [Strike { seat, verse }] }
+  claim @strikes.size <= 2
+
   @check_singing(verse)
   uses_left = fork_uses - @strikes.size
   if uses_left == 0 { fail calls.invalid("The fork's last use has been spent.") }

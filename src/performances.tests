@@ -5,6 +5,7 @@ import ./main { play }
 import ./invitations
 import ./rings
 import ./singing
+import ./history
 
 with scenarios
 
@@ -57,8 +58,10 @@ test "while a choir sings, its ring is fixed and it can't begin again" {
 
 test "a performance is hidden from strangers, admins and visitors" {
   play(() => {
-    reading = Server.performances.one(quartet().id, 1)
-    expect joined("Mal").send(reading) fails e and e.kind is :not_found
+    (larks, mal) = (quartet(), joined("Mal"))
+    expect mal.send(Server.history.list(larks.id)) fails e and e.kind is :not_found
+    reading = Server.performances.one(larks.id, 1)
+    expect mal.send(reading) fails e and e.kind is :not_found
     expect signed_in("admin").send(reading) fails e and e.kind is :not_found
     expect anonymous().send(reading) fails e and e.kind is :signed_out
   })
