@@ -1,6 +1,6 @@
 // Scenes of the page once a performance is finished.
 import test_tabs { css }
-import server/scenarios { becomes_true }
+import server/scenarios { becomes_true, wait }
 import ../share/music { Move }
 import ./account { joined }
 import ./choirs { Gathering }
@@ -101,6 +101,21 @@ test "a newcomer sees the choir's record, and a chart of the ring as it was" {
     expect eve.texts(css("td")).join(", ")
       == "No. 2, Sunken abbey, Called off, 4, No. 1, Cathedral, {outcome}, 4"
     eve.click("No. 1")
-    expect eve.texts(css(".followable button")) == ["Ann", "Bo", "Cy", "Di"]
+    expect eve.texts(css(".followable [aria-pressed]")) == ["Ann", "Bo", "Cy", "Di"]
+  })
+}
+
+test "playing it back moves across the chart, and then stops" {
+  play(() => {
+    larks = quartet()
+    ann = open_stage(larks, 0)
+    ann.click("Listen")
+    sing_through(larks, :hold)
+    wait(2s)
+    ann.click("Hear it back")
+    wait(2s)
+    expect ann.attribute(css("rect.playing"), "x") == "20"
+    wait(10s)
+    expect ann.count(css("rect.playing")) == 0 and not ann.is_disabled("Hear it back")
   })
 }

@@ -9,6 +9,7 @@ line { stroke: #ffffff1c }
 .true-note { stroke: var(--gold); stroke-dasharray: 3 5 }
 polyline { fill: none; stroke: var(--voice); stroke-width: 3; stroke-linejoin: round; transition: opacity 0.2s }
 .dimmed { opacity: 0.13 }
+.playing { fill: #f2c87933 }
 .band { fill: #7fd6e824; background: #7fd6e855 }
 .unison { fill: #ff7a9c29; background: #ff7a9c66 }
 

@@ -6,8 +6,8 @@ import ./chart_scale {
   Scale, chart_width, line_points, nudge, step_height, verse_width, x_of, y_of,
 }
 
-// If a seat is `followed`, the others are dimmed.
-pub view DriftChart(drift: Drift, followed: Int?) {
+// If a seat is `followed`, the others are dimmed. `playing` is the verse that's being played back.
+pub view DriftChart(drift: Drift, followed: Int?, playing: Int?) {
   live scale = Scale(drift)
 
   <div class="chart" role="img" aria-label="Each voice's pitch, verse by verse">
@@ -17,6 +17,9 @@ pub view DriftChart(drift: Drift, followed: Int?) {
     <div class="plot">
       <svg viewBox="0 {@scale.top()} {chart_width} {@scale.height()}" preserveAspectRatio="none">
         <Backdrop drift={drift} scale={@scale}/>
+        if playing is some(verse) {
+          <rect class="playing" x={x_of(verse)} y={@scale.top()} width={verse_width} height={@scale.height()}/>
+        }
         for seat, voice in drift.voices key seat {
           <polyline
             class="voice-{seat}"

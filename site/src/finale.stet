@@ -1,15 +1,35 @@
 // The end of a performance: the verdict, and the drift that nobody could hear.
+import icons { Icon }
 import ../../share/drift { Drift }
 import ../../share/music { is_in_tune, verse_count }
 import ../../src/choirs { ShownChoir }
 import ../../src/singers { Singer }
 import ./drift_chart { DriftChart }
 import ./next_performance { NextPerformance }
+import ./tones
 import ./voice_table { VoiceTable }
 import ./words { list_names, short_name }
 
 pub view Finale(choir: ShownChoir, ring: [Singer], drift: Drift) {
   var followed: Int? = none
+  var playing: Int? = none
+
+  // Sings each verse as it really sounded, and then the last chord against the true note.
+  action play_back() {
+    skip if running
+
+    for verse in 1..=verse_count {
+      @playing = verse
+      tones.sing(drift.voices.map(voice => voice.pitch_during(verse)), 900ms)
+      await sleep(900ms)
+    }
+
+    @playing = verse_count + 1
+    tones.sing(drift.voices.map(voice => voice.final_pitch()), 2s)
+    tones.ring_fork(3s)
+    await sleep(3s)
+    @playing = none
+  }
 
   <div class="depths dark stack">
     <hgroup class="centered" role="status">
@@ -18,7 +38,7 @@ pub view Finale(choir: ShownChoir, ring: [Singer], drift: Drift) {
       </h2>
       <p class="summary">{summarize(drift)}</p>
     </hgroup>
-    <div class="row followable" role="group" aria-label="Follow one voice">
+    <div class="row followable" role="group" aria-label="Follow one voice, or hear them all">
       for seat, singer in ring {
         <button
           class="small voice-{seat}"
@@ -29,8 +49,11 @@ pub view Finale(choir: ShownChoir, ring: [Singer], drift: Drift) {
           {short_name(singer)}
         </button>
       }
+      <button class="small" disabled={play_back.running} on.click={play_back()}>
+        <Icon name={icons.volume_2}/>"Hear it back"
+      </button>
     </div>
-    <DriftChart drift={drift} followed={@followed}/>
+    <DriftChart drift={drift} followed={@followed} playing={@playing}/>
   </div>
   <div class="with-aside">
     <div><VoiceTable ring={ring} drift={drift}/></div>

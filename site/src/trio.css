@@ -12,7 +12,7 @@ svg { display: block; width: var(--size); margin-inline: auto }
 .lower svg { translate: 0 var(--rise) }
 figcaption { align-self: end; min-width: 0; text-align: center; font-size: 1rem }
 span { display: block; overflow-wrap: anywhere; color: var(--muted-foreground) }
-strong { color: var(--foreground); font: 600 1.6rem var(--font-heading) }
+strong { display: block; color: var(--foreground); font: 600 1.6rem var(--font-heading) }
 
 @media (prefers-reduced-motion: no-preference) {
   svg { transition: translate 0.7s ease-in-out; animation: sway 3s ease-in-out infinite alternate }

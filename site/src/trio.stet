@@ -1,8 +1,10 @@
 // You between your two neighbors, who float above or below you as they sound.
+import icons { Icon }
 import ../../share/music { Comparison, Heard }
 import ../../share/ring { left_of, right_of }
 import ../../src/singers { Singer }
 import ./chorister { Chorister }
+import ./tones
 
 pub view Trio(ring: [Singer], seat: Size, heard: Heard) {
   live left = left_of(seat, ring.size)
@@ -13,7 +15,10 @@ pub view Trio(ring: [Singer], seat: Size, heard: Heard) {
       <span>"{ring[@left].name} is "</span>
       <strong>{heard.left.name}</strong>
     </Figure>
-    <Figure seat={seat} height={:level}><strong>"You"</strong></Figure>
+    <Figure seat={seat} height={:level}>
+      <button class="ghost small icon" aria-label="Listen" on.click={listen(heard)}><Icon name={icons.volume_2}/></button>
+      <strong>"You"</strong>
+    </Figure>
     <Figure seat={@right} height={heard.right}>
       <span>"{ring[@right].name} is "</span>
       <strong>{heard.right.name}</strong>
@@ -26,4 +31,17 @@ view Figure(seat: Size, height: Comparison, children: view()) {
     <div class="lane"><svg viewBox="-32 -36 64 84" aria-hidden="true"><Chorister/></svg></div>
     <figcaption>children()</figcaption>
   </figure>
+}
+
+// Plays the three from left to right. Your own voice always gets the same note, whatever its pitch.
+fn listen(heard: Heard) {
+  for i, height in [heard.left, :level, heard.right] {
+    tones.sing([interval(height)], 550ms, delay: 600ms * i)
+  }
+}
+
+table interval(height: Comparison) -> Int {
+  :higher => 1
+  :level => 0
+  :lower => -1
 }
