@@ -49,6 +49,7 @@ h2 { font-family: var(--font-heading); font-size: 1.4rem }
 .voice-11 { --hue: 210 }
 .swatch { display: inline-block; flex: none; width: 0.75rem; height: 0.75rem; border-radius: 50%; background: var(--voice) }
 
+.welcome { align-items: center; align-content: center; min-height: 85dvh }
 .sign-in { width: 100%; max-width: 24rem; margin-inline: auto }
 .signed-out { visibility: hidden }
 .sign-in-again { width: 26rem; border: 0; background: none; box-shadow: none }
@@ -56,3 +57,4 @@ h2 { font-family: var(--font-heading); font-size: 1.4rem }
 .sign-in-again > .row { order: -1 }
 .sign-in-again::backdrop { background: var(--background) }
 fieldset[name=code] { display: contents }
+.choir-list a { font: 600 1.3rem var(--font-heading) }

@@ -6,6 +6,7 @@ import ./layout { Layout }
 import ./account_screen
 import ./choir_screen
 import ./home_screen
+import ./how_to_play { HowToPlay }
 import ./join_screen
 import ./people_screen
 import ./performance_screen
@@ -20,7 +21,7 @@ const config = site.Config {}
 view ErrorPage(error: CallError) at else in Layout {
   // If a session has just ended, the layout is already offering a sign-in.
   if error.kind is :signed_out and not Server.session_ended {
-    <main class="flow narrow"><SignInForm/></main>
+    <main class="flow"><div class="halves welcome"><HowToPlay/><SignInForm/></div></main>
   } else {
     <main class="flow narrow">
       <h1>{error.message}</h1>

@@ -13,7 +13,7 @@ polyline { fill: none; stroke: var(--voice); stroke-width: 3; stroke-linejoin: r
 .band { fill: #7fd6e824; background: #7fd6e855 }
 .unison { fill: #ff7a9c29; background: #ff7a9c66 }
 
-.key { justify-content: center; column-gap: 1.4rem; font-size: 0.85rem }
+.key { max-width: none; justify-content: center; column-gap: 1.4rem; font-size: 0.85rem }
 .key span { display: flex; align-items: center; gap: 0.45rem }
 i { width: 0.85rem; height: 0.85rem; border-radius: 2px }
 .fork-mark { rotate: 45deg; border: 2px solid #fff; background: var(--voice, transparent) }

@@ -18,7 +18,13 @@ pub view DriftChart(drift: Drift, followed: Int?, playing: Int?) {
       <svg viewBox="0 {@scale.top()} {chart_width} {@scale.height()}" preserveAspectRatio="none">
         <Backdrop drift={drift} scale={@scale}/>
         if playing is some(verse) {
-          <rect class="playing" x={x_of(verse)} y={@scale.top()} width={verse_width} height={@scale.height()}/>
+          <rect
+            class="playing"
+            x={x_of(verse)}
+            y={@scale.top()}
+            width={verse_width}
+            height={@scale.height()}
+          />
         }
         for seat, voice in drift.voices key seat {
           <polyline

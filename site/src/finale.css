@@ -4,3 +4,4 @@ hgroup h2 { font-size: clamp(1.8rem, 4vw, 2.6rem) }
 .followable button { border: 1px solid var(--border); border-radius: 2rem; background: none }
 .followable button[aria-pressed="true"] { border-color: var(--voice); background: #ffffff1f }
 .encore { align-self: start; padding: 1.25rem }
+.summary { text-wrap: balance }

@@ -21,7 +21,9 @@ pub view HistoryTable(choir_id: Str, past: List<PastPerformance>) {
 
   <hgroup>
     <h2>"Past performances"</h2>
-    <p>"The choir stayed afloat in {@won} of the {@finished} that it finished."</p>
+    if @finished > 0 {
+      <p>"The choir stayed afloat in {@won} of the {@finished} that it finished."</p>
+    }
   </hgroup>
   <data_table.Table table={@table} label="Past performances" style.max-height="28rem">
     view cell(row, field) {

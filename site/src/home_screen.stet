@@ -2,6 +2,7 @@
 import router
 import ../../src/choirs { ListedChoir }
 import ../../src/invitations
+import ./how_to_play { HowToPlay }
 import ./layout { Field, GameLayout }
 
 view HomeScreen() at "/" in GameLayout {
@@ -15,7 +16,7 @@ view HomeScreen() at "/" in GameLayout {
       for choir in @my_choirs { <ChoirRow choir={choir}/> }
     </ul>
   }
-  <div class="halves"><FoundForm/><JoinForm/></div>
+  <div class="halves"><div class="stack"><FoundForm/><JoinForm/></div><HowToPlay/></div>
 }
 
 view ChoirRow(choir: ListedChoir) {

@@ -4,3 +4,4 @@ li[aria-current] { border-color: var(--primary-text) }
 small { color: var(--muted-foreground) }
 .ahead { border-style: dashed }
 .noted-reading { margin: 0.3rem -0.3rem 0; padding: 0.1rem 0.3rem; border-radius: 5px; background: var(--gold); color: var(--deep); font-size: 0.85rem }
+li p { margin: 0 }

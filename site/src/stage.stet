@@ -23,7 +23,7 @@ pub view Stage(shown: ShownPerformance, known: Singing) {
       <MoveButtons cue={@cue} chosen={@heard.move}/>
       <p class="muted centered">
         if @heard.move is none {
-          "Nobody sees your choice. All the voices move together."
+          "Your choice is secret until the end. All the voices move together."
         } else {
           "You can change your mind until the last singer chooses."
         }

@@ -16,7 +16,9 @@ pub view Trio(ring: [Singer], seat: Size, heard: Heard) {
       <strong>{heard.left.name}</strong>
     </Figure>
     <Figure seat={seat} height={:level}>
-      <button class="ghost small icon" aria-label="Listen" on.click={listen(heard)}><Icon name={icons.volume_2}/></button>
+      <button class="ghost small icon" aria-label="Listen" on.click={listen(heard)}>
+        <Icon name={icons.volume_2}/>
+      </button>
       <strong>"You"</strong>
     </Figure>
     <Figure seat={@right} height={heard.right}>
@@ -42,6 +44,6 @@ fn listen(heard: Heard) {
 
 table interval(height: Comparison) -> Int {
   :higher => 1
-  :level => 0
-  :lower => -1
+  :level  => 0
+  :lower  => -1
 }
