@@ -3,6 +3,7 @@
 // No pitch is stored. Each is worked out from the drops and from the verses that have ended, so a
 // choice can't be heard early, and a verse's choices can only take effect together.
 part fair_play
+part truth
 
 import calls
 import server/store
@@ -63,10 +64,16 @@ pub fn Performance.is_finished(self) -> Bool { @sung.size == verse_count }
 pub fn Performance.is_over(self) -> Bool { @is_finished() or @is_called_off }
 
 // The verse that's being sung, or else the last one.
-pub fn Performance.verse(self) -> Int { min(@sung.size + 1, verse_count) }
+pub fn Performance.verse(self) -> Int {
+  claim result == if @sung.size == 8 { 8 } else { @sung.size + 1 }
+
+  min(@sung.size + 1, verse_count)
+}
 
 // A stand-in never keeps the choir waiting.
 pub fn Performance.has_chosen(self, seat: Size) -> Bool {
+  require seat < @ring.size
+
   @chosen[seat] is not none or is_stand_in(@ring[seat])
 }
 
@@ -109,20 +116,6 @@ fn Performance.pitch_after(self, seat: Size, verse: Size) -> Int {
   moved - @drops[..verse].count(seats => seats.has(seat))
 }
 
-// A voice starts on the true note, and then moves only by its drops and by its own choices.
-pub proof fn moves_by_steps(game: Performance, seat: Size, verse: Size) {
-  require seat < game.ring.size and 1 <= verse <= game.sung.size
-
-  spec before = game.pitch_after(seat, verse - 1)
-  spec during = if game.drops[verse - 1].has(seat) { before - 1 } else { before }
-  claim game.pitch_after(seat, 0) == 0 and game.pitch_during(seat, verse) == during
-  claim game.pitch_after(seat, verse) == match game.sung[verse - 1][seat] {
-    some(:up) => during + 1
-    some(:down) => during - 1
-    some(:hold) | none => during
-  }
-}
-
 // Where a voice stood while a verse was sung, which is after its drop and before its adjustment.
 fn Performance.pitch_during(self, seat: Size, verse: Size) -> Int {
   require seat < @ring.size and 1 <= verse <= @verse()
@@ -140,6 +133,7 @@ pub fn Performance.heard_by(self, seat: Size, verse: Size) -> Heard {
   require seat < @ring.size and 1 <= verse <= @verse()
   claim (result.reading is not none) == @strikes.has(Strike { seat, verse })
   claim if result.reading is some(pitch) { pitch == @pitch_during(seat, verse) }
+  claim @is_heard_as(seat, verse, result)
 
   own = @pitch_during(seat, verse)
   Heard {

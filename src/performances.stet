@@ -27,6 +27,10 @@ pub data ShownPerformance {
 }
 
 export query one(user: User, db: State, choir_id: Text, number: Int) -> ShownPerformance {
+  claim if succeeds {
+    db.saved_performance(choir_id, number) is some(game) and shows(result.progress, user.id, game)
+  }
+
   choir = access.choir(db, user, choir_id)
   game = access.performance(db, user, choir_id, number)
   ShownPerformance {
@@ -35,6 +39,17 @@ export query one(user: User, db: State, choir_id: Text, number: Int) -> ShownPer
     hall: game.hall,
     ring: singers.describe(db, user, choir.host_id, game.ring),
     progress: progress_for(user, game),
+  }
+}
+
+spec fn shows(progress: Progress, user_id: Str, game: Performance) -> Bool {
+  match progress {
+    :singing(known) => not game.is_over()
+      and game.ring.get(known.seat) == user_id
+      and known.heard.size == game.verse()
+      and every i in 0..known.heard.size { game.is_heard_as(known.seat, i + 1, known.heard[i]) }
+    :finished(_) => game.is_finished()
+    :called_off => game.is_called_off
   }
 }
 

@@ -36,6 +36,11 @@ pub fn State.put_performance(edit self, choir_id: Str, number: Int, take game: P
   @performances.put((choir_id, number), Private(choir_id, game))
 }
 
+// For claims, which may look inside any row.
+pub spec fn State.saved_performance(self, choir_id: Str, number: Int) -> Performance? {
+  try (try @performances.row((choir_id, number))).read(private_rows.read_as(choir_id))
+}
+
 pub const database = saved_state.Database<State>.new()
 
 // Users sign in with an email address that they've shown is theirs. Their session is in a cookie.
