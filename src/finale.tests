@@ -1,12 +1,12 @@
 // Scenes of the page once a performance is finished.
-import test_tabs { css }
+import test_tabs { BrowserTab, css }
 import server/scenarios { becomes_true, wait }
 import ../share/music { Move }
 import ./account { joined }
-import ./choirs { Gathering }
+import ./choirs { Gathering, gather }
 import ./main { play }
-import ./performances { quartet }
-import ./singing { sing, strike }
+import ./performances { begin_with, quartet }
+import ./singing { cue, sing, strike }
 import ./stage { open_stage }
 import ./rings
 
@@ -45,6 +45,88 @@ test "one voice that ends two steps flat sinks the choir, and the chart shows ho
     heights = points.map(point => Text(point.cut(',').1 else ""))
     expect List.filled_by(8, i => heights[4 * i + 1]).join(" ") == "0 100 200 100 200 200 100 300"
     expect List.filled_by(8, i => heights[4 * i + 4]).join(" ") == "0 100 100 100 200 100 200 200"
+  })
+}
+
+// The pitches along one voice's line: in each verse, as it was sung and once it had moved.
+fn line_of(tab: BrowserTab, seat: Int) -> Text {
+  points = tab.attribute(css("polyline.voice-{seat}"), "points") else ""
+  pitches = points.words().list().map(point => {
+    height = point.cut(',').1?.to_int() else panic("a point has a height")
+    0 - height / 100
+  })
+
+  List.filled_by(8, i => "{pitches[4 * i + 1]}>{pitches[4 * i + 4]}").join(" ")
+}
+
+// Seven people and five stand-ins. Ann climbs and ends sharp, with Neptune on her right following
+// her, and Fay sinks. Gus strikes the fork when he's sharp, and sits out the last verse.
+fn sing_with_twelve() -> Gathering {
+  larks = gather(["Ann", "Bo", "Cy", "Di", "Eve", "Fay", "Gus"])
+  for _ in 0..5 { larks.host().send(Server.rings.add_stand_in(larks.id)) }
+  begin_with(larks, [[1], [2], [3], [4], [5], [5], [9], [0, 11]])
+  sing(larks, 1, [:hold, :up, :hold, :hold, :hold, :hold, :hold])
+  sing(larks, 2, [:hold, :hold, :hold, :hold, :hold, :hold, :hold])
+  sing(larks, 3, [:hold, :hold, :hold, :up, :hold, :hold, :hold])
+  sing(larks, 4, [:hold, :hold, :hold, :up, :up, :hold, :hold])
+  sing(larks, 5, [:up, :hold, :hold, :hold, :hold, :hold, :hold])
+  sing(larks, 6, [:up, :hold, :hold, :hold, :hold, :down, :up])
+  strike(larks, 6, 7, 2)
+  sing(larks, 7, [:up, :hold, :hold, :hold, :hold, :hold, :hold])
+  sing(larks, 8, [:up, :hold, :hold, :hold, :down, :hold])
+  wait(1m)
+  larks.host().send(Server.singing.go_on(cue(larks, 8)))
+  larks
+}
+
+test "the chart of a full ring has every voice's line, whether it ended sharp or flat" {
+  play(() => {
+    bo = open_stage(sing_with_twelve(), 1)
+    expect bo.count(css("polyline")) == 12
+    expect List.filled_by(12, seat => line_of(bo, seat)) == [
+      "0>0 0>0 0>0 0>0 0>1 1>2 2>3 2>3",                // Ann
+      "-1>0 0>0 0>0 0>0 0>0 0>0 0>0 0>0",               // Bo
+      "0>0 -1>-1 -1>-1 -1>-1 -1>-1 -1>-1 -1>-1 -1>-1",  // Cy
+      "0>0 0>0 -1>0 0>1 1>1 1>1 1>1 1>1",               // Di
+      "0>0 0>0 0>0 -1>0 0>0 0>0 0>0 0>-1",              // Eve
+      "0>0 0>0 0>0 0>0 -1>-1 -2>-3 -3>-3 -3>-3",        // Fay
+      "0>0 0>0 0>0 0>0 0>0 0>1 1>1 1>1",                // Gus
+      "0>0 0>0 0>0 0>0 0>0 0>0 0>1 1>1",                // Echo
+      "0>0 0>0 0>0 0>0 0>0 0>0 0>0 0>1",                // Marina
+      "0>0 0>0 0>0 0>0 0>0 0>0 -1>0 0>1",               // Triton
+      "0>0 0>0 0>0 0>0 0>0 0>0 0>1 1>1",                // Pearl
+      "0>0 0>0 0>0 0>0 0>0 0>1 1>2 1>2",                // Neptune
+    ]
+    expect bo.texts(css(".pitches span")) == ["+3", "+2", "+1", "True", "−1", "−2", "−3"]
+    expect bo.attribute(css(".plot svg"), "viewBox") == "0 -350 86 700"
+    expect bo.attribute(css(".plot .fork-mark.voice-6"), "style") == "left: 75%; top: 36.1%;"
+
+    // Lines on one pitch lie apart, and each stays within its pitch's row, which is 100 high.
+    shifts = List.filled_by(12, seat => bo.attribute(css("polyline.voice-{seat}"), "transform"))
+    expect shifts == List.filled_by(12, seat => some("translate(0 {6 * seat - 33})"))
+  })
+}
+
+test "a voice that ends sharp sinks the choir too, and the table has all twelve" {
+  play(() => {
+    bo = open_stage(sing_with_twelve(), 1)
+    expect bo.is_visible("The choir sank")
+    expect bo.texts(css(".summary")) == ["9 of 12 voices ended within one step of the true note."]
+    expect bo.texts(css("td")).chunks(5).list().map(row => row.join(", ")) == [
+      "Ann, 1, 4, 0, 3 steps sharp",
+      "You, 1, 1, 0, on the true note",
+      "Cy, 1, 0, 0, 1 step flat",
+      "Di, 1, 2, 0, 1 step sharp",
+      "Eve, 1, 1, 1, 1 step flat",
+      "Fay, 2, 0, 1, 3 steps flat",
+      "Gus, 0, 1, 0, 1 step sharp",
+      "Echo, 0, 1, 0, 1 step sharp",
+      "Marina, 0, 1, 0, 1 step sharp",
+      "Triton, 1, 2, 0, 1 step sharp",
+      "Pearl, 0, 1, 0, 1 step sharp",
+      "Neptune, 1, 3, 0, 2 steps sharp",
+    ]
+    expect bo.texts(css("td .danger")) == ["3 steps sharp", "3 steps flat", "2 steps sharp"]
   })
 }
 

@@ -23,6 +23,13 @@ export query list(user: User, db: State, choir_id: Text) -> List<PastPerformance
 }
 
 fn outcome_of(game: Performance) -> Outcome? {
+  claim match result {
+    none => not game.is_finished() and not game.is_called_off
+    some(:called_off) => game.is_called_off
+    some(:won) => not game.is_called_off and game.drift()?.is_won == true
+    some(:lost) => not game.is_called_off and game.drift()?.is_won == false
+  }
+
   if not game.is_over() { return none }
   if game.is_called_off { :called_off } else if game.is_won() { :won } else { :lost }
 }

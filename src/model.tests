@@ -1,10 +1,17 @@
 // Plays whole performances beside a plain model, which keeps each voice's pitch. The model is
 // written from NOTES.md, and calls none of the game's helpers.
 import random
+import ../share/drift { Drift, Step, Voice }
 import ../share/music { Comparison, Heard, Move, Strike }
 import ./performance { Performance }
 
-data ModelVoice { is_stand_in: Bool, pitch: Int = 0, heard: List<Heard> = [] }
+data ModelVoice {
+  is_stand_in: Bool,
+  pitch: Int = 0,
+  heard: List<Heard> = [],
+  steps: List<Step> = [],
+}
+
 data Model { voices: List<ModelVoice>, strikes: List<Strike> = [] }
 
 fn Model.begin_verse(edit self, verse: Int, dropped: [Int]) {
@@ -24,15 +31,26 @@ fn Model.has_everyone_chosen(self, verse: Int) -> Bool {
   @voices.all(voice => voice.is_stand_in or voice.heard[verse - 1].move is not none)
 }
 
-fn Model.end_verse(edit self, verse: Int) {
-  for edit voice in @voices {
+fn Model.end_verse(edit self, verse: Int, dropped: [Int]) {
+  for seat, edit voice in @voices {
     edit heard = voice.heard[verse - 1]
     if voice.is_stand_in {
       heard.move = if [heard.left, heard.right].has(:higher) { :up } else { :hold }
     }
 
+    during = voice.pitch
     if heard.move == :up { voice.pitch += 1 }
     if heard.move == :down { voice.pitch -= 1 }
+    step = Step { is_dropped: dropped.has(seat), during, move: heard.move, after: voice.pitch }
+    voice.steps.push(step)
+  }
+}
+
+fn Model.chart(self) -> Drift {
+  Drift {
+    voices: @voices.map(voice => Voice { steps: voice.steps }),
+    strikes: @strikes,
+    is_won: @voices.all(voice => voice.pitch is -1..=1),
   }
 }
 
@@ -92,12 +110,13 @@ test "a ring of any size, with stand-ins and absent singers, matches the model" 
     var game = Performance(ring, :chapel, drops, Moment.epoch())
     var model = Model { voices: ring.map(id => ModelVoice { is_stand_in: not id.has(' ') }) }
     for verse in 1..=8 {
+      expect game.drift() is none
       model.begin_verse(verse, drops[verse - 1])
       sing_verse(edit game, edit model, edit rng, verse)
-      model.end_verse(verse)
+      model.end_verse(verse, drops[verse - 1])
     }
 
     expect_same_hearing(game, model)
-    expect game.is_finished() and game.strikes == model.strikes
+    expect game.drift() == model.chart()
   }
 }

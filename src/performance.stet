@@ -88,6 +88,7 @@ pub fn Performance.is_won(self) -> Bool {
 
 pub fn Performance.drift(self) -> Drift? {
   claim (result is none) == (@sung.size < 8)
+  claim if result is some(chart) { @is_charted_as(chart) }
 
   if not @is_finished() { return none }
   voices = List.filled_by(@ring.size, seat => Voice {

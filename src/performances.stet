@@ -48,7 +48,7 @@ spec fn shows(progress: Progress, user_id: Str, game: Performance) -> Bool {
       and game.ring.get(known.seat) == user_id
       and known.heard.size == game.verse()
       and every i in 0..known.heard.size { game.is_heard_as(known.seat, i + 1, known.heard[i]) }
-    :finished(_) => game.is_finished()
+    :finished(drift) => not game.is_called_off and game.is_charted_as(drift)
     :called_off => game.is_called_off
   }
 }

@@ -52,3 +52,38 @@ pub proof fn neighbors_agree(game: Performance, seat: Size, verse: Size) {
   spec i_sound = game.heard_by(left_of(seat, game.ring.size), verse).right
   claim (they_sound, i_sound) is (:higher, :lower) | (:level, :level) | (:lower, :higher)
 }
+
+// ## The chart
+
+// Each voice's line has its own drops, pitches and moves, and the verdict is the one that those
+// lines show.
+pub spec fn Performance.is_charted_as(self, drift: Drift) -> Bool {
+  @sung.size == 8
+    and drift.voices.size == @ring.size
+    and (every seat, voice in drift.voices { @is_line_of(seat, voice) })
+    and drift.strikes == @strikes
+    and drift.is_won == every voice in drift.voices { voice.steps[7].after.abs() <= 1 }
+}
+
+spec fn Performance.is_line_of(self, seat: Size, voice: Voice) -> Bool {
+  voice.steps.size == 8 and every i, step in voice.steps {
+    step.is_dropped == @drops[i].has(seat)
+      and step.during == @pitch_during(seat, i + 1)
+      and step.move == @sung[i][seat]
+      and step.after == @pitch_after(seat, i + 1)
+  }
+}
+
+// The chart never contradicts what a singer was told, or what they did.
+pub proof fn chart_agrees_with_notes(game: Performance, seat: Size, verse: Size) {
+  require seat < game.ring.size and 1 <= verse <= game.verse()
+
+  spec heard = game.heard_by(seat, verse)
+  claim if game.drift() is some(drift) {
+    own = drift.voices[seat].pitch_during(verse)
+    left = drift.voices[left_of(seat, game.ring.size)].pitch_during(verse)
+    heard.left == music.compare(left, own)
+      and heard.move == drift.voices[seat].steps[verse - 1].move
+      and (heard.reading is none or heard.reading == own)
+  }
+}

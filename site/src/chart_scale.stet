@@ -14,6 +14,13 @@ pub data Scale { highest: Int, lowest: Int }
 
 // The rows always include the three that win, and one to sink into.
 pub fn Scale.new(drift: Drift) -> Scale {
+  // There's a row for each dip, and for wherever a voice moved to.
+  claim every voice in drift.voices {
+    every step in voice.steps {
+      result.lowest <= min(step.during, step.after) and step.after <= result.highest
+    }
+  }
+
   var scale = Scale { highest: 1, lowest: -2 }
   for voice in drift.voices {
     for step in voice.steps {
