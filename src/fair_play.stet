@@ -1,6 +1,6 @@
 // How a saved performance may change, for `State.rules`. Each function compares it as it was with
 // what it's about to become. None uses the game's own methods, so a slip in those isn't in here
-// too.
+// too. The exception is `pitch_during`, which `moves_by_steps` proves right.
 part of performance
 
 pub fn Performance.is_fresh(self) -> Bool {
@@ -24,6 +24,23 @@ pub fn chooses_only_for(user_id: Str, was: Performance, next: Performance) -> Bo
   every seat in 0..was.ring.size {
     was.ring[seat] == user_id or is_stand_in(was.ring[seat]) or keeps_choice(seat, was, next)
   }
+}
+
+// As a verse ends, each stand-in goes up if a neighbor was higher in it, and otherwise holds.
+pub fn stand_ins_sing_by_ear(was: Performance, next: Performance) -> Bool {
+  ended = next.sung.get(was.sung.size) else return true
+  every seat in 0..was.ring.size {
+    not is_stand_in(was.ring[seat]) or ended.get(seat) == some(some(move_by_ear(was, seat)))
+  }
+}
+
+fn move_by_ear(game: Performance, seat: Size) -> Move {
+  require seat < game.ring.size and game.sung.size < verse_count
+
+  (size, verse) = (game.ring.size, game.sung.size + 1)
+  left = game.pitch_during((seat + 1) % size, verse)
+  right = game.pitch_during((seat + size - 1) % size, verse)
+  if max(left, right) > game.pitch_during(seat, verse) { :up } else { :hold }
 }
 
 fn keeps_choice(seat: Size, was: Performance, next: Performance) -> Bool {

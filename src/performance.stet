@@ -73,6 +73,7 @@ pub fn Performance.verse(self) -> Int {
 // A stand-in never keeps the choir waiting.
 pub fn Performance.has_chosen(self, seat: Size) -> Bool {
   require seat < @ring.size
+  claim if is_stand_in(@ring[seat]) { result } else { result == (@chosen[seat] is not none) }
 
   @chosen[seat] is not none or is_stand_in(@ring[seat])
 }
@@ -161,17 +162,36 @@ pub fn Performance.choose(edit self, seat: Size, verse: Int, move: Move, now: Mo
     @sung.size == verse and (is_stand_in(@ring[seat]) or @sung[verse - 1][seat] == move)
   }
 
+  claim stand_ins_sing_by_ear(old self, self) and waits_for_everyone(now, old self, self)
+  claim chooses_only_for(@ring[seat], old self, self)
+
   @check_singing(verse)
   @chosen[seat] = move
   if every other in 0..@ring.size { @has_chosen(other) } { @end_verse(now) }
 }
 
 pub fn Performance.may_go_on(self, seat: Size, now: Moment) -> Bool {
+  require seat < @ring.size
+  claim result == (@has_chosen(seat) and (now - @verse_began).ms() >= 60_000)
+
   @has_chosen(seat) and now - @verse_began >= time_to_choose
 }
 
 // Ends the verse without those who haven't chosen, whose voices hold.
 pub fn Performance.go_on(edit self, seat: Size, verse: Int, now: Moment) {
+  require seat < @ring.size
+  spec is_current = not old @is_over() and verse == old @sung.size + 1
+  claim succeeds == (is_current and (old self).may_go_on(seat, now))
+  claim if fails { self == old self } else { @sung.size == verse }
+  claim stand_ins_sing_by_ear(old self, self)
+
+  // Nobody's choice is lost, and nobody who was passed over is moved.
+  claim if succeeds {
+    every other in 0..@ring.size {
+      is_stand_in(@ring[other]) or @sung[verse - 1][other] == (old @chosen)[other]
+    }
+  }
+
   @check_singing(verse)
   if not @may_go_on(seat, now) {
     fail calls.invalid("Make your own choice first, and give the others a minute.")
@@ -226,5 +246,9 @@ fn Performance.end_verse(edit self, now: Moment) {
 }
 
 fn Performance.final_choice(self, seat: Size) -> Move? {
+  require seat < @ring.size and not @is_finished()
+  claim result
+    == if is_stand_in(@ring[seat]) { some(move_by_ear(self, seat)) } else { @chosen[seat] }
+
   if is_stand_in(@ring[seat]) { stand_ins.choose(@heard_by(seat, @verse())) } else { @chosen[seat] }
 }

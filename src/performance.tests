@@ -68,6 +68,15 @@ test "a stand-in goes up to a higher neighbor, holds otherwise, and can't hear t
   expect game.sung == [[some(:up), some(:hold), some(:hold)]]
 }
 
+test "going on is due at exactly a minute, keeps each choice, and has stand-ins sing" {
+  var game = Performance(["ann", "bo", "echo"], :chapel, List.filled(8, [2]), start)
+  game.choose(0, 1, :down, start + 30s)
+  expect game.go_on(0, 1, start + each(-1m, 59_999ms)) fails _
+  expect game.go_on(1, 1, start + 1m) fails _
+  game.go_on(0, 1, start + each(1m, 1000h))
+  expect game.sung == [[some(:down), none, some(:up)]]
+}
+
 data Turn { is_dropped: Bool, move: Move }
 
 test "a performance matches a model that keeps each pitch" (verses: [[Turn; 4]; 8]) {
@@ -90,7 +99,12 @@ test "a performance matches a model that keeps each pitch" (verses: [[Turn; 4]; 
   expect List.filled_by(4, seat => game.pitch_after(seat, 8)) == pitches.list()
 }
 
-// ## Changes that the game's own methods can't make, so state.tests can't try them
+// ## Changes that the game's own methods can't make
+
+// For state.tests, which can't reach the private fields.
+pub fn forge_move(edit game: Performance, verse: Int, seat: Int, move: Move?) {
+  game.sung[verse - 1][seat] = move
+}
 
 test "a verse that has ended isn't rewritten, and a use of the fork isn't given back" {
   var was = quartet([0])

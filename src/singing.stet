@@ -1,13 +1,28 @@
 // What a singer does in a verse. Each call names the verse that they were shown, so one that
 // arrives late can't count in the next.
 import server/backend { Now, Tx, User }
-import ../share/music { Move }
+import ../share/music { Move, Strike }
 import ./access
+import ./performance { Performance }
+import ./stand_ins { is_stand_in }
 import ./state { State }
 
 pub data Cue { choir_id: Text, number: Int, verse: Int }
 
+// The performance and the user's seat in it, if they're singing the verse that the cue names.
+spec fn on_cue(db: State, user: User, cue: Cue) -> (Performance, Size)? {
+  game = try db.saved_performance(cue.choir_id, cue.number)
+  choir = try db.choirs.row(cue.choir_id)
+  if not choir.ring.has(user.id) or game.is_over() or game.verse() != cue.verse { return none }
+  (game, try game.ring.find(user.id))
+}
+
 export mutation choose(user: User, edit db: State, edit tx: Tx, cue: Cue, move: Move) {
+  claim succeeds == (on_cue(old db, user, cue) is not none)
+  claim if on_cue(old db, user, cue) is some((_, seat)) and not is_stand_in(user.id) {
+    db.saved_performance(cue.choir_id, cue.number)?.heard_by(seat, cue.verse).move == move
+  }
+
   var game = access.performance(db, user, cue.choir_id, cue.number)
   game.choose(access.seat(user, game), cue.verse, move, tx.now)
   db.put_performance(cue.choir_id, cue.number, game)
@@ -15,6 +30,12 @@ export mutation choose(user: User, edit db: State, edit tx: Tx, cue: Cue, move: 
 
 // The reading isn't returned, but appears in what this singer has heard, so a reload can't lose it.
 export mutation strike_fork(user: User, edit db: State, cue: Cue, uses_seen: Int) {
+  claim if succeeds {
+    on_cue(old db, user, cue) is some((was, seat))
+      and db.saved_performance(cue.choir_id, cue.number) is some(next)
+      and next.strikes == was.strikes + [Strike { seat, verse: cue.verse }]
+  }
+
   var game = access.performance(db, user, cue.choir_id, cue.number)
   game.strike_fork(access.seat(user, game), cue.verse, uses_seen)
   db.put_performance(cue.choir_id, cue.number, game)
@@ -27,6 +48,12 @@ export query may_go_on(user: User, db: State, now: Now, cue: Cue) -> Bool {
 
 // This isn't left to the host, since it may be the host who has wandered off.
 export mutation go_on(user: User, edit db: State, edit tx: Tx, cue: Cue) {
+  claim succeeds == (on_cue(old db, user, cue) is some((was, seat)) and was.may_go_on(seat, tx.now))
+  claim if succeeds {
+    db.saved_performance(cue.choir_id, cue.number) is some(next)
+      and if cue.verse == 8 { next.is_finished() } else { next.verse() == cue.verse + 1 }
+  }
+
   var game = access.performance(db, user, cue.choir_id, cue.number)
   game.go_on(access.seat(user, game), cue.verse, tx.now)
   db.put_performance(cue.choir_id, cue.number, game)

@@ -99,6 +99,10 @@ pub State is saved_state.Stored {
     kept_choices = tx.keeps_rule("nobody chooses for another person", own_choice)
     proved require kept_choices
 
+    by_ear = all_turns(before, after, performance.stand_ins_sing_by_ear)
+    kept_stand_ins = tx.keeps_rule("a stand-in's move follows from what it hears", by_ear)
+    proved require kept_stand_ins
+
     own_strike =
       all_turns(before, after, (was, next) => performance.strikes_only_for(tx.user_id, was, next))
     kept_strikes = tx.keeps_rule("nobody strikes the fork for someone else", own_strike)

@@ -1,16 +1,31 @@
 // These tests break each rule in `State.rules` on purpose. The mutations never do, so nothing else
 // would notice if a rule were weakened or removed.
 
-// Returns whether the rules let `user_id` make this edit, starting from a State in which Ann
-// hosts a choir that has been singing for 30 seconds.
-fn is_allowed(user_id: Str, role: Int = 0, make_edit: fn(edit State)) -> Bool {
-  var before = State {}
-  before.choirs.insert("1", anns_choir(["ann", "bo", "cy"]))
-  before.put_performance("1", 1, sample_game())
+import ../share/music { Move }
+
+// Returns the name of the rule that stops `user_id` from making this edit, or else "".
+fn objection(before: State, user_id: Str, role: Int = 0, make_edit: fn(edit State)) -> Text {
   var after = copy before, tx = saved_state.fake_tx(user_id, saved_at, role)
   make_edit(edit after)
   saved_state.run_rules(before, after, edit tx)
-  tx.broken_rule is none  // It's an Error, whose text() is the rule's message, or else its name.
+  if tx.broken_rule is some(broken) { "{broken.text()}" } else { "" }
+}
+
+// A State in which Ann's choir has given, or is giving, this performance.
+fn with_game(game: Performance) -> State {
+  var state = State {}
+  state.choirs.insert("1", anns_choir(game.ring))
+  state.put_performance("1", 1, game)
+  state
+}
+
+// Starts from a choir that has been singing for 30 seconds.
+fn is_allowed(user_id: Str, role: Int = 0, make_edit: fn(edit State)) -> Bool {
+  objection(with_game(sample_game()), user_id, role, make_edit).is_empty()
+}
+
+fn objection_to_turn(user_id: Str, was: Performance, next: Performance) -> Text {
+  objection(with_game(was), user_id, it => it.put_performance("1", 1, next))
 }
 
 const began = Moment.epoch()
@@ -90,4 +105,16 @@ test "nobody chooses, or strikes the fork, for someone else" {
 
 test "nobody is passed over before they've had a minute" {
   expect not may_play("ann", game => game.go_on(0, 1, began + 1m))
+}
+
+test "nobody picks a stand-in's move, not even the host" {
+  // Echo has dropped, so it should go up. Marina should hold.
+  was = Performance(["ann", "echo", "marina"], :chapel, List.filled(8, [1]), began - 1m)
+  var next = copy was
+  next.choose(0, 1, :hold, saved_at)
+  expect objection_to_turn("ann", was, next) == ""
+
+  (seat, move) = each((1, some(Move.hold)), (1, some(:down)), (1, none), (2, some(:up)))
+  performance.forge_move(edit next, 1, seat, move)
+  expect objection_to_turn("ann", was, next) == "a stand-in's move follows from what it hears"
 }
