@@ -7,9 +7,22 @@ pub fn Performance.is_fresh(self) -> Bool {
   @sung.is_empty() and @strikes.is_empty() and @chosen.all(choice => choice is none)
 }
 
+// All of the rules below. A method that can end a verse claims this, which keeps the proofs about
+// saved changes short.
+spec fn is_fair_turn(user_id: Str, now: Moment, was: Performance, next: Performance) -> Bool {
+  keeps_the_past(was, next)
+    and strikes_only_for(user_id, was, next)
+    and counts_in_its_verse(was, next)
+    and chooses_only_for(user_id, was, next)
+    and stand_ins_sing_by_ear(was, next)
+    and waits_for_everyone(now, was, next)
+    and is_ended_by_a_chooser(user_id, was, next)
+}
+
 pub fn keeps_the_past(was: Performance, next: Performance) -> Bool {
   if was.is_called_off or was.sung.size == verse_count { return next == was }
   next.ring == was.ring
+    and next.hall == was.hall
     and next.drops == was.drops
     and next.sung.starts_with(was.sung)
     and next.strikes.starts_with(was.strikes)
@@ -17,6 +30,18 @@ pub fn keeps_the_past(was: Performance, next: Performance) -> Bool {
 
 pub fn strikes_only_for(user_id: Str, was: Performance, next: Performance) -> Bool {
   every i in was.strikes.size..next.strikes.size { was.ring.get(next.strikes[i].seat) == user_id }
+}
+
+// A new use of the fork is for the verse that's being sung, and isn't a repeat. No choice is
+// carried into the next verse.
+pub fn counts_in_its_verse(was: Performance, next: Performance) -> Bool {
+  if next.sung.size != was.sung.size and not next.chosen.all(choice => choice is none) {
+    return false
+  }
+
+  every i in was.strikes.size..next.strikes.size {
+    next.strikes[i].verse == was.sung.size + 1 and not next.strikes[..i].has(next.strikes[i])
+  }
 }
 
 // Every other person's choice stays as it was, or else is sung as it was.
@@ -54,4 +79,15 @@ pub fn waits_for_everyone(now: Moment, was: Performance, next: Performance) -> B
   next.sung.size == was.sung.size + 1
     and next.verse_began == now
     and (ended.all(choice => choice is not none) or now - was.verse_began >= 1m)
+}
+
+// Only a singer who has chosen ends a verse, and the last person to choose always does.
+pub fn is_ended_by_a_chooser(user_id: Str, was: Performance, next: Performance) -> Bool {
+  if next.sung.get(was.sung.size) is some(ended) {
+    return any seat in 0..next.ring.size { next.ring[seat] == user_id and ended[seat] is not none }
+  }
+
+  next.chosen == was.chosen or any seat in 0..next.ring.size {
+    next.chosen[seat] is none and not is_stand_in(next.ring[seat])
+  }
 }

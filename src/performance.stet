@@ -162,8 +162,7 @@ pub fn Performance.choose(edit self, seat: Size, verse: Int, move: Move, now: Mo
     @sung.size == verse and (is_stand_in(@ring[seat]) or @sung[verse - 1][seat] == move)
   }
 
-  claim stand_ins_sing_by_ear(old self, self) and waits_for_everyone(now, old self, self)
-  claim chooses_only_for(@ring[seat], old self, self)
+  claim if succeeds { is_fair_turn(@ring[seat], now, old self, self) }
 
   @check_singing(verse)
   @chosen[seat] = move
@@ -183,7 +182,7 @@ pub fn Performance.go_on(edit self, seat: Size, verse: Int, now: Moment) {
   spec is_current = not old @is_over() and verse == old @sung.size + 1
   claim succeeds == (is_current and (old self).may_go_on(seat, now))
   claim if fails { self == old self } else { @sung.size == verse }
-  claim stand_ins_sing_by_ear(old self, self)
+  claim if succeeds { is_fair_turn(@ring[seat], now, old self, self) }
 
   // Nobody's choice is lost, and nobody who was passed over is moved.
   claim if succeeds {

@@ -112,6 +112,28 @@ pub State is saved_state.Stored {
       all_turns(before, after, (was, next) => performance.waits_for_everyone(tx.now, was, next))
     kept_waiting = tx.keeps_rule("nobody is passed over before they've had a minute", has_waited)
     proved require kept_waiting
+
+    by_a_chooser = all_turns(
+      before,
+      after,
+      (was, next) => performance.is_ended_by_a_chooser(tx.user_id, was, next),
+    )
+    kept_ending =
+      tx.keeps_rule("a verse is ended by its last chooser, or by one who goes on", by_a_chooser)
+    proved require kept_ending
+
+    in_its_verse = all_turns(before, after, performance.counts_in_its_verse)
+    kept_verse = tx.keeps_rule("a choice or a fork counts once, in its own verse", in_its_verse)
+    proved require kept_verse
+
+    host_calls_off = performances.all_changes(before.performances, (key, old_row, new_row) => {
+      (some(was), some(next)) = (old_row, new_row) else return true
+      open(next).is_called_off == open(was).is_called_off
+        or before.choirs.get(key.0)?.host_id == tx.user_id
+    })
+
+    kept_calling_off = tx.keeps_rule("only the host calls a performance off", host_calls_off)
+    proved require kept_calling_off
   }
 }
 

@@ -1,7 +1,7 @@
 // These tests break each rule in `State.rules` on purpose. The mutations never do, so nothing else
 // would notice if a rule were weakened or removed.
 
-import ../share/music { Move }
+import ../share/music { Move, Strike }
 
 // Returns the name of the rule that stops `user_id` from making this edit, or else "".
 fn objection(before: State, user_id: Str, role: Int = 0, make_edit: fn(edit State)) -> Text {
@@ -117,4 +117,52 @@ test "nobody picks a stand-in's move, not even the host" {
   (seat, move) = each((1, some(Move.hold)), (1, some(:down)), (1, none), (2, some(:up)))
   performance.forge_move(edit next, 1, seat, move)
   expect objection_to_turn("ann", was, next) == "a stand-in's move follows from what it hears"
+}
+
+test "only the host calls a performance off, and nobody changes its hall" {
+  user_id = each("ann", "bo", "mal", "")
+  var called_off = sample_game(), moved = sample_game()
+  called_off.call_off()
+  expect objection_to_turn(user_id, sample_game(), called_off)
+    == if user_id == "ann" { "" } else { "only the host calls a performance off" }
+
+  performance.forge_hall(edit moved, :abbey)
+  expect objection_to_turn(user_id, sample_game(), moved) == "what has been sung is never rewritten"
+}
+
+// Ann and Bo have chosen in the second verse, which began a minute before `saved_at`.
+fn waiting_for_cy() -> Performance {
+  var game = new_game([0])
+  for seat in 0..3 { game.choose(seat, 1, :hold, saved_at - 1m) }
+  for seat in 0..2 { game.choose(seat, 2, :up, saved_at - 1m) }
+  game
+}
+
+const in_its_verse = "a choice or a fork counts once, in its own verse"
+
+test "the fork isn't struck for an earlier verse or a later one, or twice in one" {
+  (was, verse) = (waiting_for_cy(), each(0, 1, 2, 3))
+  var next = copy was
+  performance.forge_strike(edit next, Strike { seat: 1, verse })
+  expect objection_to_turn("bo", was, next) == if verse == 2 { "" } else { in_its_verse }
+  performance.forge_strike(edit next, Strike { seat: 1, verse })
+  expect objection_to_turn("bo", was, next) == in_its_verse
+}
+
+test "the choice that ends a verse isn't carried into the next" {
+  var next = waiting_for_cy()
+  next.choose(2, 2, :down, saved_at)
+  expect objection_to_turn("cy", waiting_for_cy(), next) == ""
+  performance.forge_choice(edit next, 2, :down)
+  expect objection_to_turn("cy", waiting_for_cy(), next) == in_its_verse
+}
+
+test "only a singer who has chosen goes on, and the last choice can't leave a verse open" {
+  rule = "a verse is ended by its last chooser, or by one who goes on"
+  var gone_on = waiting_for_cy(), stuck = waiting_for_cy()
+  gone_on.go_on(0, 2, saved_at)
+  (user_id, has_chosen) = each(("ann", true), ("bo", true), ("cy", false), ("mal", false))
+  expect objection_to_turn(user_id, waiting_for_cy(), gone_on) == if has_chosen { "" } else { rule }
+  performance.forge_choice(edit stuck, 2, :hold)
+  expect objection_to_turn("cy", waiting_for_cy(), stuck) == rule
 }
