@@ -3,8 +3,12 @@
 // too. The exception is `pitch_during`, which `moves_by_steps` proves right.
 part of performance
 
-pub fn Performance.is_fresh(self) -> Bool {
-  @sung.is_empty() and @strikes.is_empty() and @chosen.all(choice => choice is none)
+pub fn Performance.is_fresh(self, now: Moment) -> Bool {
+  @sung.is_empty()
+    and @strikes.is_empty()
+    and @chosen.all(choice => choice is none)
+    and not @is_called_off
+    and @verse_began == now
 }
 
 // All of the rules below. A method that can end a verse claims this, which keeps the proofs about

@@ -42,7 +42,7 @@ pub Performance is store.Row
 pub fn Performance.new(take ring: Ring, hall: Hall, take drops: Drops, now: Moment) -> Performance {
   claim succeeds == (ring.size >= 3)
   claim if succeeds {
-    result.is_fresh() and result.ring == ring and result.drops == drops
+    result.is_fresh(now) and result.ring == ring and result.hall == hall and result.drops == drops
   }
 
   check_enough_voices(ring)
@@ -61,7 +61,12 @@ fn nothing_chosen(size: Size) -> Moves { List.filled(size, none) }
 // ## What the whole choir knows
 
 pub fn Performance.is_finished(self) -> Bool { @sung.size == verse_count }
-pub fn Performance.is_over(self) -> Bool { @is_finished() or @is_called_off }
+
+pub fn Performance.is_over(self) -> Bool {
+  claim result == (@sung.size == 8 or @is_called_off)
+
+  @is_finished() or @is_called_off
+}
 
 // The verse that's being sung, or else the last one.
 pub fn Performance.verse(self) -> Int {

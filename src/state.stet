@@ -79,16 +79,53 @@ pub State is saved_state.Stored {
       tx.keeps_rule("only the host changes a choir, apart from joining and leaving", only_host)
     proved require kept_only_host
 
+    ring_is_fixed = choirs.all_changes(before.choirs, (id, old_choir, new_choir) => {
+      was = old_choir else return true
+      not is_under_way(before, id, was.performance_count)
+        or (new_choir is some(next)
+          and next.ring == was.ring
+          and next.performance_count == was.performance_count)
+    })
+
+    kept_ring = tx.keeps_rule(
+      "while a choir sings, its ring is fixed and it can't begin again",
+      ring_is_fixed,
+    )
+    proved require kept_ring
+
+    // With this, the count names the only performance that can be under way.
+    count_is_right = choirs.all_changes(before.choirs, (id, old_choir, new_choir) => {
+      next = new_choir else return performances.count_under(id) == 0
+      was = old_choir else return next.performance_count == 0
+      latest = (id, next.performance_count)
+      next.performance_count == was.performance_count
+        or (performances.has(latest) and not before.performances.has(latest))
+    })
+
+    kept_count =
+      tx.keeps_rule("a choir counts its performances, and takes them with it", count_is_right)
+    proved require kept_count
+
     host_begins = performances.all_changes(before.performances, (key, old_row, new_row) => {
       (old_row is not none and new_row is not none)
         or (before.choirs.get(key.0)?.host_id == tx.user_id
-          and if new_row is some(row) { open(row).is_fresh() } else { not choirs.has(key.0) })
+          and if new_row is some(row) { open(row).is_fresh(tx.now) } else { not choirs.has(key.0) })
     })
 
-    tx.guard_rule(
+    kept_beginning = tx.keeps_rule(
       "the host begins a performance afresh, and it lasts as long as its choir",
       host_begins,
     )
+    proved require kept_beginning
+
+    fits_choir = performances.all_changes(before.performances, (key, old_row, new_row) => {
+      row = new_row else return true
+      row.owner == key.0
+        and (old_row is not none or is_next_for_choir(before, after, key, open(row)))
+    })
+
+    kept_fit = tx.keeps_rule("a new performance is its choir's next, and has its ring", fits_choir)
+    proved require kept_fit
 
     past_is_fixed = all_turns(before, after, performance.keeps_the_past)
     kept_past = tx.keeps_rule("what has been sung is never rewritten", past_is_fixed)
@@ -151,6 +188,21 @@ fn all_turns(
 
 fn open(row: Private<Performance>) -> read Performance {
   row.read(private_rows.read_as(row.owner)) else panic("a row's owner can read it")
+}
+
+fn is_under_way(state: State, choir_id: Str, number: Int) -> Bool {
+  row = state.performances.get((choir_id, number)) else return false
+  row.owner == choir_id and not open(row).is_over()
+}
+
+fn is_next_for_choir(before: State, after: State, key: (Text, Int), game: Performance) -> Bool {
+  (choir_id, number) = key
+  (some(was), some(next)) =
+    (before.choirs.get(choir_id), after.choirs.get(choir_id)) else return false
+  number - 1 == was.performance_count
+    and number == next.performance_count
+    and game.ring == was.ring
+    and game.ring == next.ring
 }
 
 fn may_change_choir(user_id: Str, old_choir: Choir?, new_choir: Choir?) -> Bool {

@@ -19,9 +19,15 @@ fn with_game(game: Performance) -> State {
   state
 }
 
-// Starts from a choir that has been singing for 30 seconds.
+// Ann's choir has called off its first performance.
+fn resting() -> State {
+  var game = sample_game()
+  game.call_off() catch _ { never }
+  with_game(game)
+}
+
 fn is_allowed(user_id: Str, role: Int = 0, make_edit: fn(edit State)) -> Bool {
-  objection(with_game(sample_game()), user_id, role, make_edit).is_empty()
+  objection(resting(), user_id, role, make_edit).is_empty()
 }
 
 fn objection_to_turn(user_id: Str, was: Performance, next: Performance) -> Text {
@@ -35,7 +41,7 @@ fn new_game(dropped: List<Int>) -> Performance {
   Performance(["ann", "bo", "cy"], :chapel, List.filled(8, dropped), began) catch _ { never }
 }
 
-// Only Ann has chosen.
+// It has been sung for 30 seconds, and only Ann has chosen.
 fn sample_game() -> Performance {
   var game = new_game([0])
   game.choose(0, 1, :up, began) catch _ { never }
@@ -45,11 +51,11 @@ fn sample_game() -> Performance {
 fn may_play<E>(user_id: Str, turn: fn(edit Performance) fails E) -> Bool {
   var game = sample_game()
   turn(edit game)
-  is_allowed(user_id, it => it.put_performance("1", 1, game))
+  objection_to_turn(user_id, sample_game(), game).is_empty()
 }
 
 fn anns_choir(ring: List<Text>) -> Choir {
-  Choir { title: "Larks", host_id: "ann", code: "LARKS", ring }
+  Choir { title: "Larks", host_id: "ann", code: "LARKS", ring, performance_count: 1 }
 }
 
 test "only staff can set someone else's name" {
@@ -64,10 +70,16 @@ test "only the host changes a choir" {
   expect is_allowed(user_id, it => it.choirs.put("2", Choir {
     ..anns_choir(["ann"]),
     code: "OWLS",
+    performance_count: 0,
   })) == is_host
 
   expect is_allowed(user_id, it => it.choirs.put("1", anns_choir(["bo", "ann", "cy"]))) == is_host
-  expect is_allowed(user_id, it => it.choirs.remove("1")) == is_host
+  expect is_allowed(user_id, it => disband(edit it)) == is_host
+}
+
+fn disband(edit state: State) {
+  state.choirs.remove("1")
+  state.performances.remove(("1", 1))
 }
 
 test "anyone else may only put themselves in a ring, or take themselves out" {
@@ -85,11 +97,70 @@ test "anyone else may only put themselves in a ring, or take themselves out" {
   expect not is_allowed("bo", it => it.choirs.put("1", tampered))
 }
 
+fn encore(ring: List<Text> = ["ann", "bo", "cy"], now: Moment = saved_at) -> Performance {
+  Performance(ring, :chapel, List.filled(8, [0]), now) catch _ { never }
+}
+
+fn set_count(edit state: State, count: Int) {
+  _ = state.choirs.update("1", choir => { choir.performance_count = count })
+}
+
+fn begin(edit state: State, number: Int, game: Performance) {
+  set_count(edit state, number)
+  state.put_performance("1", number, game)
+}
+
 test "the host begins a performance afresh, and it lasts as long as its choir" {
-  expect is_allowed("ann", it => it.put_performance("1", 2, new_game([0])))
-  expect not is_allowed("bo", it => it.put_performance("1", 2, new_game([0])))
-  expect not is_allowed("ann", it => it.put_performance("1", 2, sample_game()))
-  expect not is_allowed("ann", it => it.performances.remove(("1", 1)))
+  rule = "the host begins a performance afresh, and it lasts as long as its choir"
+  expect is_allowed("ann", it => begin(edit it, 2, encore()))
+  expect not is_allowed("bo", it => begin(edit it, 2, encore()))
+  expect objection(resting(), "bo", it => it.put_performance("1", 2, encore())) == rule
+  expect objection(resting(), "ann", it => it.performances.remove(("1", 1))) == rule
+
+  var chosen = encore(), struck = encore(), called_off = encore()
+  chosen.choose(0, 1, :up, saved_at)
+  struck.strike_fork(0, 1, 2)
+  called_off.call_off()
+  for stale in [chosen, struck, called_off, encore(now: saved_at - 1m)] {
+    expect objection(resting(), "ann", it => begin(edit it, 2, stale)) == rule
+  }
+}
+
+test "a new performance is its choir's next, and has its ring" {
+  rule = "a new performance is its choir's next, and has its ring"
+  other_ring: List<Text> =
+    each(["ann", "cy", "bo"], ["ann", "bo", "mal"], ["ann", "bo", "cy", "di"])
+  expect objection(resting(), "ann", it => begin(edit it, 2, encore(ring: other_ring))) == rule
+  expect objection(resting(), "ann", it => begin(edit it, 3, encore())) == rule
+  expect objection(resting(), "ann", it => it.put_performance("1", 2, encore())) == rule
+  expect objection(resting(), "ann", it => {
+    set_count(edit it, 2)
+    it.performances.put(("1", 2), Private("another choir", encore()))
+  }) == rule
+}
+
+test "a choir counts its performances, and takes them with it" {
+  rule = "a choir counts its performances, and takes them with it"
+  count = each(0, 2)
+  expect objection(resting(), "ann", it => set_count(edit it, count)) == rule
+  expect objection(resting(), "ann", it => it.choirs.remove("1")) == rule
+  expect objection(State {}, "ann", it => it.choirs.put("1", anns_choir(["ann"]))) == rule
+}
+
+test "while a choir sings, its ring is fixed and it can't begin again" {
+  (singing, rule) =
+    (with_game(sample_game()), "while a choir sings, its ring is fixed and it can't begin again")
+  (user_id, changed) = each(
+    ("ann", anns_choir(["bo", "ann", "cy"])),
+    ("bo", anns_choir(["ann", "cy"])),
+    ("di", anns_choir(["ann", "bo", "cy", "di"])),
+  )
+  expect objection(singing, user_id, it => it.choirs.put("1", changed)) == rule
+  expect objection(singing, "ann", it => begin(edit it, 2, encore())) == rule
+  expect objection(singing, "ann", it => disband(edit it)) == rule
+
+  new_code = Choir { ..anns_choir(["ann", "bo", "cy"]), code: "NEW" }
+  expect objection(singing, "ann", it => it.choirs.put("1", new_code)) == ""
 }
 
 test "not even the host can change the drops" {
