@@ -9,6 +9,7 @@ pub fn Performance.is_fresh(self, now: Moment) -> Bool {
     and @chosen.all(choice => choice is none)
     and not @is_called_off
     and @verse_began == now
+    and @drops.all(seats => seats.any(seat => 0 <= seat < @ring.size))
 }
 
 // All of the rules below. A method that can end a verse claims this, which keeps the proofs about

@@ -17,6 +17,11 @@ import ./stand_ins { is_stand_in }
 pub type Drops = List<List<Int>>
   where it.size == verse_count and it.all(seats => not seats.is_empty())
 
+// A seat that isn't in the ring would drop nobody.
+pub fn drops_only_within(ring_size: Size, drops: Drops) -> Bool {
+  drops.all(seats => seats.all(seat => 0 <= seat < ring_size))
+}
+
 // One verse's choices, by seat. It's none for a singer who hasn't chosen.
 type Moves = List<Move?>
 
@@ -40,6 +45,7 @@ pub type Performance {
 pub Performance is store.Row
 
 pub fn Performance.new(take ring: Ring, hall: Hall, take drops: Drops, now: Moment) -> Performance {
+  require drops_only_within(ring.size, drops)
   claim succeeds == (ring.size >= 3)
   claim if succeeds {
     result.is_fresh(now) and result.ring == ring and result.hall == hall and result.drops == drops

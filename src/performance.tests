@@ -108,6 +108,7 @@ pub fn forge_move(edit game: Performance, verse: Int, seat: Int, move: Move?) {
 
 pub fn forge_choice(edit game: Performance, seat: Int, move: Move) { game.chosen[seat] = move }
 pub fn forge_strike(edit game: Performance, strike: Strike) { game.strikes.push(strike) }
+pub fn forge_drops(edit game: Performance, drops: Drops) { game.drops = drops }
 pub fn forge_hall(edit game: Performance, hall: Hall) { game.hall = hall }
 
 test "a verse that has ended isn't rewritten, and a use of the fork isn't given back" {

@@ -40,6 +40,15 @@ test "only the host begins, with three voices or more, and with the ring that th
   })
 }
 
+test "a performance is sung in the hall that the host picked, with drops drawn for it" {
+  play(() => {
+    (larks, hall) = (gather(["Ann", "Bo", "Cy", "Di"]), each(Hall.chapel, :cathedral, :abbey))
+    _ = larks.host().send(Server.performances.begin(larks.id, larks.ids(), hall))
+    expect Tide.draw.calls.map(call => (call.args.hall, call.args.ring_size)) == [(hall, 4)]
+    expect larks.host().send(Server.performances.one(larks.id, 1)).hall == hall
+  })
+}
+
 test "while a choir sings, its ring is fixed and it can't begin again" {
   play(() => {
     larks = quartet()

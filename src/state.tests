@@ -117,11 +117,12 @@ test "the host begins a performance afresh, and it lasts as long as its choir" {
   expect objection(resting(), "bo", it => it.put_performance("1", 2, encore())) == rule
   expect objection(resting(), "ann", it => it.performances.remove(("1", 1))) == rule
 
-  var chosen = encore(), struck = encore(), called_off = encore()
+  var chosen = encore(), struck = encore(), called_off = encore(), dropless = encore()
   chosen.choose(0, 1, :up, saved_at)
   struck.strike_fork(0, 1, 2)
   called_off.call_off()
-  for stale in [chosen, struck, called_off, encore(now: saved_at - 1m)] {
+  performance.forge_drops(edit dropless, [[0], [0], [0], [0], [0], [0], [0], [3]])
+  for stale in [chosen, struck, called_off, dropless, encore(now: saved_at - 1m)] {
     expect objection(resting(), "ann", it => begin(edit it, 2, stale)) == rule
   }
 }

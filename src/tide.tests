@@ -11,3 +11,8 @@ test "a quarter of the cathedral's verses drop everyone, and no seat is favored"
     expect 850 < verses.count(seats => seats == dropped) < 1150
   }
 }
+
+test "each verse gets its own draw" {
+  drops = Dice {}.draw(:abbey, 12)
+  expect Set.of(drops).size > 4
+}
