@@ -60,12 +60,25 @@ fn progress_for(user: User, game: Performance) -> Progress {
 }
 
 fn singing_at(seat: Size, game: Performance) -> Singing {
+  require seat < game.ring.size
+
   Singing {
     seat,
     heard: List.filled_by(game.verse(), i => game.heard_by(seat, i + 1)),
     has_chosen: List.filled_by(game.ring.size, other => game.has_chosen(other)),
     strikes: game.strikes,
   }
+}
+
+// For secrecy.stet.
+pub proof fn alike_games_look_alike(seat: Size, one: Performance, other: Performance) {
+  require performance.seem_alike(seat, one, other)
+  claim identical(singing_at(seat, one), singing_at(seat, other))
+
+  prove one.verse() == other.verse()
+  prove every verse in 1..=one.verse() { one.heard_by(seat, verse) == other.heard_by(seat, verse) }
+  prove singing_at(seat, one).heard == singing_at(seat, other).heard
+  prove singing_at(seat, one).has_chosen == singing_at(seat, other).has_chosen
 }
 
 // `ring` is the one that the host was shown. Returns the new performance's number.

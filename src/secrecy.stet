@@ -1,7 +1,12 @@
 // Proofs that one singer's secrets make no difference to what another hears. Nothing calls these.
+import calls { CallError }
+import error
+import server/backend { User }
 import ../share/music { Move }
-import ./performance { Performance }
+import ./performance { Performance, seem_alike }
+import ./performances
 import ./stand_ins { is_stand_in }
+import ./state { State }
 
 // A choice changes nothing for any other person, in this verse or an earlier one. Stand-ins are
 // left out, since the last choice of a verse is what prompts theirs.
@@ -36,4 +41,79 @@ pub fn keeps_a_reading(
   before = game.heard_by(listener, verse)
   game.strike_fork(striker, game.verse(), uses_seen) catch _ {}
   listener == striker or game.heard_by(listener, verse) == before
+}
+
+// ## Two performances that a singer has no right to tell apart
+
+type Outcome<T> = replied(T) | refused(CallError) | failed(error.Error)
+
+fn outcome<T>(call: fn() -> T fails CallError | error.Error) -> Outcome<T> {
+  :replied(call() catch failure {
+    return match failure {
+      CallError(refusal) => :refused(refusal)
+      error.Error(fault) => :failed(fault)
+    }
+  })
+}
+
+// Whether the user is in this saved performance, and has no right to tell it from `other`.
+spec fn may_not_tell(
+  db: State,
+  user: User,
+  choir_id: Str,
+  number: Int,
+  other: Performance,
+) -> Bool {
+  db.saved_performance(choir_id, number) is some(game)
+    and game.ring.find(user.id) is some(seat)
+    and seem_alike(seat, game, other)
+}
+
+// A singer, even the host, is shown just the same if the secrets are swapped for others.
+pub fn shows_no_secret(
+  edit db: State,
+  user: User,
+  choir_id: Text,
+  number: Int,
+  other: Performance,
+) -> ProofOnly<Bool> fails nothing {
+  claim if may_not_tell(old db, user, choir_id, number, other) { result }
+
+  proof if db.saved_performance(choir_id, number) is some(game)
+      and game.ring.find(user.id) is some(seat)
+      and seem_alike(seat, game, other) {
+    performances.alike_games_look_alike(seat, game, other)
+  }
+
+  before = outcome(() => performances.one(user, db, choir_id, number))
+  db.put_performance(choir_id, number, other)
+  after = outcome(() => performances.one(user, db, choir_id, number))
+  proof_only(identical(before, after))
+}
+
+pub type Turn = choose(Move) | strike_fork(uses_seen: Int) | go_on | call_off
+
+fn take_turn(edit game: Performance, seat: Size, verse: Int, turn: Turn, now: Moment) {
+  match turn {
+    :choose(move) => game.choose(seat, verse, move, now)
+    :strike_fork(uses_seen) => game.strike_fork(seat, verse, uses_seen)
+    :go_on => game.go_on(seat, verse, now)
+    :call_off => game.call_off()
+  }
+}
+
+// And whatever they try, the game accepts it just the same, or refuses it in the same words.
+pub fn refuses_with_no_secret(
+  edit one: Performance,
+  edit other: Performance,
+  seat: Size,
+  verse: Int,
+  turn: Turn,
+  now: Moment,
+) -> ProofOnly<Bool> fails nothing {
+  claim if seem_alike(seat, old one, old other) { result }
+
+  first = outcome(() => take_turn(edit one, seat, verse, turn, now))
+  second = outcome(() => take_turn(edit other, seat, verse, turn, now))
+  proof_only(identical(first, second))
 }

@@ -44,6 +44,34 @@ pub spec fn Performance.is_heard_as(self, seat: Size, verse: Size, heard: Heard)
     }
 }
 
+// Whether two performances that aren't finished agree in all that the singer in this seat may know.
+// Their drops, their pitches and everyone else's choices can be anything at all.
+pub spec fn seem_alike(seat: Size, one: Performance, other: Performance) -> Bool {
+  one.sung.size < 8
+    and seat < one.ring.size
+    and (one.ring, one.hall, one.verse_began) == (other.ring, other.hall, other.verse_began)
+    and (one.strikes, one.is_called_off) == (other.strikes, other.is_called_off)
+    and one.sung.size == other.sung.size
+    and (every anyone in 0..one.ring.size { one.has_chosen(anyone) == other.has_chosen(anyone) })
+    and every verse in 1..=one.verse() { other.is_heard_as(seat, verse, one.heard_by(seat, verse)) }
+}
+
+// That isn't empty: a singer may not know whether everyone has dropped, or only a distant voice.
+pub proof fn sinking_seems_like_staying(ring: Ring, hall: Hall, now: Moment) {
+  require ring.size == 4
+
+  spec sinking = Performance {
+    ring,
+    hall,
+    verse_began: now,
+    drops: List.filled(8, [0, 1, 2, 3]),
+    sung: [],
+    chosen: nothing_chosen(4),
+  }
+
+  claim seem_alike(0, sinking, Performance { ..sinking, drops: List.filled(8, [2]) })
+}
+
 // Two neighbors are never told different stories, which would have them chase each other.
 pub proof fn neighbors_agree(game: Performance, seat: Size, verse: Size) {
   require seat < game.ring.size and 1 <= verse <= game.verse()
