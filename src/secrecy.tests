@@ -1,13 +1,44 @@
 // Each of these plays a scene twice, changing only a secret, and fails if any route then sends
 // another singer something different.
-import server/scenarios { Reply }
+import server/scenarios { Reply, TestClient, checkpoint, wait }
 import server/two_worlds
+import ./account { joined, mailed_code }
 import ./choirs { Gathering, gather }
 import ./main { play }
 import ./performances { begin_with, quartet }
-import ./singing { cue, sing, strike }
+import ./singing { cue, known_to, sing, strike }
+import ./tide { Tide }
+import ./rings
+import ./reset
+import ./invitations
 
 with scenarios
+
+// two_worlds tries only the writes that it has seen work, so this has an outsider use the rarer
+// ones, away from the secret.
+fn use_rare_writes(outsider: TestClient, helper_name: Str) {
+  (helper, id) = (joined(helper_name), outsider.send(Server.choirs.found("Wrens")))
+  _ = helper.send(Server.invitations.accept(outsider.send(Server.choirs.one(id)).code))
+  wrens = Gathering { id, code: "", singers: [outsider, helper] }
+  outsider.send(Server.rings.add_stand_in(id))
+  outsider.send(Server.rings.move(id, "echo", none))
+  begin_with(wrens, List.filled(8, [0]))
+  sing(wrens, 1, [:hold])
+  wait(1m)
+  outsider.send(Server.singing.go_on(cue(wrens, 1)))
+
+  owls = helper.send(Server.choirs.found("Owls"))
+  _ = outsider.send(Server.invitations.accept(helper.send(Server.choirs.one(owls)).code))
+  outsider.send(Server.rings.leave(owls))
+
+  since = checkpoint()
+  helper.send(Server.reset.send_link("{helper_name}@example.com"))
+  outsider.send(Server.reset.set_password(mailed_code(helper_name, since), "a-new-password"))
+}
+
+fn go_on(choir: Gathering, seat: Int, verse: Int) {
+  choir.singers[seat].send(Server.singing.go_on(cue(choir, verse)))
+}
 
 test "not even the host can tell what her neighbor has chosen" {
   set_time_limit(5m)
@@ -21,6 +52,8 @@ test "not even the host can tell what her neighbor has chosen" {
       () => bo.post_call(Server.singing.choose(cue(larks, 1), :down)),
     )
     strike(larks, 0, 1, 2)
+    expect go_on(larks, 0, 1) fails _
+    use_rare_writes(larks.host(), "fay")
   })
 }
 
@@ -38,6 +71,10 @@ test "a singer can't tell how far off a neighbor is, or what they chose in a ver
     )
     strike(larks, 0, 2, 2)
     strike(larks, 1, 2, 1)
+    for seat, name in ["fay", "gus"] {
+      expect go_on(larks, seat, 2) fails _
+      use_rare_writes(larks.singers[seat], name)
+    }
   })
 }
 
@@ -51,10 +88,94 @@ test "a singer can't tell whether the whole choir has dropped, or what the fork 
       () => begin_and_strike(larks, [3]),
       () => begin_and_strike(larks, [0, 1, 2, 3, 4]),
     )
+    expect go_on(larks, 1, 1) fails _
+    use_rare_writes(larks.singers[1], "fay")
   })
 }
 
 fn begin_and_strike(choir: Gathering, dropped: List<Int>) -> Reply {
   begin_with(choir, List.filled(8, dropped))
   choir.host().post_call(Server.singing.strike_fork(cue(choir, 1), 2))
+}
+
+// Ann begins a performance for five, which drops either Cy or everyone. It's all level for her.
+fn begin_with_secret_drops(edit worlds: two_worlds.Worlds) -> Gathering {
+  larks = gather(["Ann", "Bo", "Cy", "Di", "Eve"])
+  cy = larks.singers[2]
+  _ = worlds.secretly_either(
+    owner: cy,
+    outsiders: [larks.host()],
+    () => set_tide(cy, [2]),
+    () => set_tide(cy, [0, 1, 2, 3, 4]),
+  )
+  _ = larks.host().send(Server.performances.begin(larks.id, larks.ids(), :abbey))
+  strike(larks, 2, 1, 2)
+  expect known_to(larks, 2).heard[0].reading == -1
+  larks
+}
+
+fn set_tide(owner: TestClient, dropped: List<Int>) -> Reply {
+  Tide.draw.answer_next(List.filled(8, dropped))
+  owner.post_call(Server.choirs.mine())
+}
+
+test "the host can't tell who has dropped, from beginning it to going on without the rest" {
+  set_time_limit(5m)
+  two_worlds.run(play, worlds => {
+    larks = begin_with_secret_drops(edit worlds)
+    sing(larks, 1, [:hold])
+    expect go_on(larks, 0, 1) fails _
+    wait(1m)
+    go_on(larks, 0, 1)
+    use_rare_writes(larks.host(), "fay")
+  })
+}
+
+test "calling a performance off doesn't show the host its drops" {
+  set_time_limit(5m)
+  two_worlds.run(play, worlds => {
+    larks = begin_with_secret_drops(edit worlds)
+    sing(larks, 1, [:hold, :hold, :hold, :hold, :hold])
+    larks.host().send(Server.performances.call_off(larks.id, 1))
+    use_rare_writes(larks.host(), "fay")
+  })
+}
+
+test "going on, and then calling it off, shows nobody what a distant singer chose" {
+  set_time_limit(5m)
+  two_worlds.run(play, worlds => {
+    larks = quartet()
+    (bo, di) = (larks.singers[1], larks.singers[3])
+    _ = worlds.secretly_either(
+      owner: di,
+      outsiders: [bo],
+      () => di.post_call(Server.singing.choose(cue(larks, 1), :up)),
+      () => di.post_call(Server.singing.choose(cue(larks, 1), :down)),
+    )
+    bo.send(Server.singing.choose(cue(larks, 1), :hold))
+    expect go_on(larks, 1, 1) fails _
+    wait(1m)
+    go_on(larks, 1, 1)
+    strike(larks, 1, 2, 2)
+
+    // Di can see her choice only until it's called off.
+    _ = (known_to(larks, 1), known_to(larks, 3))
+    larks.host().send(Server.performances.call_off(larks.id, 1))
+    use_rare_writes(bo, "fay")
+  })
+}
+
+test "a singer who has left can't tell what the choir has sung since" {
+  set_time_limit(5m)
+  two_worlds.run(play, worlds => {
+    larks = gather(["Ann", "Bo", "Cy", "Di"])
+    di = larks.singers[3]
+    di.send(Server.rings.leave(larks.id))
+    _ = worlds.secretly(owner: larks.host(), outsiders: [di], () => {
+      begin_with(larks, List.filled(8, [0]))
+      larks.host().post_call(Server.performances.call_off(larks.id, 1))
+    })
+
+    use_rare_writes(di, "fay")
+  })
 }
