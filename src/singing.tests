@@ -1,9 +1,9 @@
-import tasks
 import server/scenarios { kill, start, wait }
 import ./account { joined }
 import ./choirs { Gathering }
 import ./main { play }
 import ./performances { Singing, quartet }
+import ./races { each_order, race }
 
 with scenarios
 
@@ -23,11 +23,13 @@ pub fn known_to(choir: Gathering, seat: Int) -> Singing {
 }
 
 test "four singers who choose at once end one verse, with every choice in it" {
+  set_time_limit(5m)
+  order = each_order(4)
   play(() => {
     larks = quartet()
     simulate(only: [], () => {
       moves = [Move.up, :hold, :down, :hold]
-      _ = tasks.map_index(4, seat => {
+      _ = race(order, 0s, seat => {
         larks.singers[seat].post_call(Server.singing.choose(cue(larks, 1), moves[seat]))
       })
 
@@ -89,12 +91,14 @@ pub fn strike(choir: Gathering, seat: Int, verse: Int, uses_seen: Int) {
 }
 
 test "of three singers who race for the last use, one gets a reading" {
+  set_time_limit(5m)
+  (order, gap) = (each_order(3), each(0s, 1ms, 10ms))
   play(() => {
     larks = quartet()
     strike(larks, 3, 1, 2)
     simulate(only: [], () => {
       striking = Server.singing.strike_fork(cue(larks, 1), 1)
-      replies = tasks.map_index(3, seat => larks.singers[seat].post_call(striking))
+      replies = race(order, gap, seat => larks.singers[seat].post_call(striking))
       expect replies.count(reply => reply.contains("last use has been spent")) == 2
       for seat, reply in replies {
         expect (known_to(larks, seat).heard[0].reading is not none) == (reply.status() == 200)

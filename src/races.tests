@@ -1,0 +1,95 @@
+// Different calls that overlap. Starting the server makes each run long, and a simulation then
+// tries only about ten orders. So each race is also run for every order in which its calls can set
+// out.
+import tasks
+import server/scenarios { Reply, wait }
+import ./account { joined }
+import ./choirs { gather }
+import ./invitations
+import ./main { play }
+import ./performances { quartet }
+import ./singing { cue, known_to, sing }
+import ../share/music { Move }
+
+with scenarios
+
+// Runs the test once for each order of the numbers below `count`.
+pub fn each_order(count: Int) -> List<Int> {
+  var order = List<Int>()
+  for next in 0..count { order.insert(each(0..=next), next) }
+  order
+}
+
+// Starts the calls in this order, `gap` apart, and gives their replies by each call's number.
+pub fn race(order: [Int], gap: Duration, call: concurrent fn(Int) -> Reply) -> List<Reply> {
+  by_start = tasks.map_index(order.size, place => {
+    if gap > 0s { wait(gap * place) }
+    call(order[place])
+  })
+
+  List.filled_by(order.size, i => by_start[order.find(i) else never])
+}
+
+fn worked(replies: [Reply]) -> List<Bool> { replies.map(reply => reply.status() == 200) }
+
+test "two who go on, as the last singer chooses, end one verse between them" {
+  set_time_limit(5m)
+  (order, gap) = (each_order(3), each(0s, 10ms))
+  play(() => {
+    larks = quartet()
+    sing(larks, 1, [:up, :hold, :hold])
+    wait(1m)
+    (going_on, choosing) =
+      (Server.singing.go_on(cue(larks, 1)), Server.singing.choose(cue(larks, 1), :down))
+    replies = simulate(only: [], () => race(order, gap, i => {
+      if i == 2 {
+        larks.singers[3].post_call(choosing)
+      } else {
+        larks.singers[i].post_call(going_on)
+      }
+    }))
+
+    expect worked(replies).count(it => it) == 1
+    expect replies.count(reply => reply.contains("on verse 2 now")) == 2
+    sung = if worked(replies)[2] { some(Move.down) } else { none }
+    expect known_to(larks, 3).heard.map(heard => heard.move) == [sung, none]
+  })
+}
+
+test "a strike and a change of mind, as the verse ends, count in that verse or not at all" {
+  set_time_limit(5m)
+  (order, gap) = (each_order(3), each(0s, 10ms))
+  play(() => {
+    larks = quartet()
+    sing(larks, 1, [:up, :hold, :hold])
+    first = cue(larks, 1)
+    replies = simulate(only: [], () => race(order, gap, i => match i {
+      0 => larks.host().post_call(Server.singing.strike_fork(first, 2))
+      1 => larks.host().post_call(Server.singing.choose(first, :down))
+      else => larks.singers[3].post_call(Server.singing.choose(first, :hold))
+    }))
+
+    [struck, changed, true] = worked(replies) else panic("the last choice was refused")
+    heard = known_to(larks, 0).heard
+    expect heard.map(it => it.reading) == [if struck { some(-1) } else { none }, none]
+    expect heard.map(it => it.move) == [if changed { some(Move.down) } else { some(:up) }, none]
+  })
+}
+
+test "a host who begins twice, as someone joins, gets one performance or one more singer" {
+  set_time_limit(5m)
+  (order, gap) = (each_order(3), each(0s, 10ms))
+  play(() => {
+    (larks, di) = (gather(["Ann", "Bo", "Cy"]), joined("Di"))
+    beginning = Server.performances.begin(larks.id, larks.ids(), :chapel)
+    accepting = Server.invitations.accept(larks.code)
+    replies = simulate(only: [], () => race(order, gap, i => {
+      if i == 2 { di.post_call(accepting) } else { larks.host().post_call(beginning) }
+    }))
+
+    expect worked(replies).count(it => it) == 1
+    shown = larks.host().send(Server.choirs.one(larks.id))
+    expect (shown.ring.size, shown.under_way)
+      == if worked(replies)[2] { (4, none) } else { (3, some(1)) }
+  })
+}
