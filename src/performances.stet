@@ -27,8 +27,15 @@ pub data ShownPerformance {
 }
 
 export query one(user: User, db: State, choir_id: Text, number: Int) -> ShownPerformance {
-  claim if succeeds {
-    db.saved_performance(choir_id, number) is some(game) and shows(result.progress, user.id, game)
+  spec is_member = db.choirs.row(choir_id) is some(saved) and saved.ring.has(user.id)
+  claim succeeds
+    == (is_member
+      and db.saved_performance(choir_id, number) is some(game)
+      and (game.is_over() or game.ring.has(user.id)))
+  claim if succeeds and db.saved_performance(choir_id, number) is some(game) {
+    shows(result.progress, user.id, game)
+      and result.hall == game.hall
+      and result.ring.map(singer => singer.id) == game.ring
   }
 
   choir = access.choir(db, user, choir_id)
@@ -47,7 +54,10 @@ spec fn shows(progress: Progress, user_id: Str, game: Performance) -> Bool {
     :singing(known) => not game.is_over()
       and game.ring.get(known.seat) == user_id
       and known.heard.size == game.verse()
-      and every i in 0..known.heard.size { game.is_heard_as(known.seat, i + 1, known.heard[i]) }
+      and (every i in 0..known.heard.size { game.is_heard_as(known.seat, i + 1, known.heard[i]) })
+      and known.strikes == game.strikes
+      and known.has_chosen.size == game.ring.size
+      and every seat, has_chosen in known.has_chosen { has_chosen == game.has_chosen(seat) }
     :finished(drift) => not game.is_called_off and game.is_charted_as(drift)
     :called_off => game.is_called_off
   }

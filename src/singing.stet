@@ -30,6 +30,11 @@ export mutation choose(user: User, edit db: State, edit tx: Tx, cue: Cue, move: 
 
 // The reading isn't returned, but appears in what this singer has heard, so a reload can't lose it.
 export mutation strike_fork(user: User, edit db: State, cue: Cue, uses_seen: Int) {
+  claim succeeds
+    == (on_cue(old db, user, cue) is some((was, seat))
+      and not was.strikes.has(Strike { seat, verse: cue.verse })
+      and 0 < uses_seen
+      and uses_seen == 2 - was.strikes.size)
   claim if succeeds {
     on_cue(old db, user, cue) is some((was, seat))
       and db.saved_performance(cue.choir_id, cue.number) is some(next)

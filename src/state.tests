@@ -74,7 +74,12 @@ test "only the host changes a choir" {
   })) == is_host
 
   expect is_allowed(user_id, it => it.choirs.put("1", anns_choir(["bo", "ann", "cy"]))) == is_host
-  expect is_allowed(user_id, it => disband(edit it)) == is_host
+  expect objection(resting(), user_id, it => disband(edit it))
+    == if is_host {
+      ""
+    } else {
+      "only the host changes a choir, apart from joining and leaving"
+    }
 }
 
 fn disband(edit state: State) {
