@@ -24,7 +24,7 @@
 8. The fork is used at most twice in a performance, so two singers can't both spend the last use.
 9. The fork tells me my true pitch, and tells nobody else.
 10. The choir wins if every voice ends within one step of the true note, and only then.
-11. What has been sung is never rewritten, and nor are a performance's drops or its ring.
+11. What has been sung is never rewritten, and nor are a performance's drops, its ring or its hall.
 12. Only the host changes a choir, except that I can join or leave it myself.
 13. Nobody stands in a ring twice, and its host is always in it.
 14. Nobody outside a choir sees its ring or its performances.

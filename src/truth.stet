@@ -1,5 +1,5 @@
-// What the game's answers have to be, in the words of NOTES.md. The claims in performance.stet and
-// performances.stet use these, and no running code does.
+// What the game's answers have to be, in the words of NOTES.md. Claims use these, and no running
+// code does.
 part of performance
 
 import ../share/music { Comparison }
