@@ -2,6 +2,7 @@ import test_tabs { css }
 import server/scenarios { wait }
 import ./choirs { gather }
 import ./main { play }
+import ./invitations
 
 with scenarios
 
@@ -40,6 +41,19 @@ test "the host can't leave, or move someone who has gone" {
     host.send(Server.rings.remove(larks.id, bo_id))
     expect host.send(Server.rings.move(larks.id, bo_id, none)) fails e
       and e.message == "That singer is no longer in the choir."
+    expect larks.names() == ["Ann", "Cy"]
+  })
+}
+
+test "a singer who is removed can't come back with the last code that they saw" {
+  play(() => {
+    larks = gather(["Ann", "Bo", "Cy"])
+    (host, bo) = (larks.host(), larks.singers[1])
+    host.send(Server.invitations.replace(larks.id))
+    code = bo.send(Server.choirs.one(larks.id)).code
+    host.send(Server.rings.remove(larks.id, larks.ids()[1]))
+    expect bo.send(Server.invitations.read(code)) fails e and e.kind is :not_found
+    expect bo.send(Server.invitations.accept(code)) fails e and e.kind is :not_found
     expect larks.names() == ["Ann", "Cy"]
   })
 }
