@@ -7,6 +7,7 @@ import server/store
 import ./choir { Choir }
 import ./performance { Performance }
 import ./roles { Role }
+import ./stand_ins { is_stand_in }
 
 // A form shows the message that follows each `where`.
 pub type UserName = Text
@@ -78,6 +79,16 @@ pub State is saved_state.Stored {
     kept_only_host =
       tx.keeps_rule("only the host changes a choir, apart from joining and leaving", only_host)
     proved require kept_only_host
+
+    // Every singer has seen the code, and it's all that they would need to come back.
+    removal_lasts = choirs.all_changes(before.choirs, (_, old_choir, new_choir) => {
+      (some(was), some(next)) = (old_choir, new_choir) else return true
+      next.code != was.code
+        or was.ring.all(id => next.ring.has(id) or id == tx.user_id or is_stand_in(id))
+    })
+
+    kept_removal = tx.keeps_rule("removing a person ends the code that they know", removal_lasts)
+    proved require kept_removal
 
     ring_is_fixed = choirs.all_changes(before.choirs, (id, old_choir, new_choir) => {
       was = old_choir else return true

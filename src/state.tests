@@ -102,6 +102,13 @@ test "anyone else may only put themselves in a ring, or take themselves out" {
   expect not is_allowed("bo", it => it.choirs.put("1", tampered))
 }
 
+test "removing a person ends the code that they know" {
+  without_bo = anns_choir(["ann", "cy"])
+  expect objection(resting(), "ann", it => it.choirs.put("1", without_bo))
+    == "removing a person ends the code that they know"
+  expect is_allowed("ann", it => it.choirs.put("1", Choir { ..without_bo, code: "NEW" }))
+}
+
 fn encore(ring: List<Text> = ["ann", "bo", "cy"], now: Moment = saved_at) -> Performance {
   Performance(ring, :chapel, List.filled(8, [0]), now) catch _ { never }
 }
