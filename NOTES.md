@@ -28,6 +28,7 @@
 12. Only the host changes a choir, except that I can join or leave it myself.
 13. Nobody stands in a ring twice, and its host is always in it.
 14. Nobody outside a choir sees its ring or its performances.
+15. A person who is removed can't come back with any code that they saw.
 
 ## Other rules that a user would notice
 - A ring has room for 12 voices, and needs 3 to sing, so that everyone has two different neighbors.
@@ -38,5 +39,6 @@
 - A stand-in hears what a person would. It goes up if a neighbor is higher, and otherwise holds. It never uses the fork. There are five of them.
 - The host picks a hall for each performance. In the chapel, 15% of verses drop every voice, and the rest drop up to a third of them. In the cathedral that's 25% and a half, and in the sunken abbey 35% and two thirds.
 - A performance that's called off has no chart, and counts as neither won nor lost.
-- A newcomer sees the choir's earlier charts. Someone who leaves or is removed sees none, but can come back with the invitation until the host replaces it.
+- A newcomer sees the choir's earlier charts. Someone who leaves or is removed sees none.
+- Someone who leaves can come back with the same invitation. Removing a person replaces it, so friends who haven't yet joined need the new one. Removing a stand-in doesn't.
 - The host can't leave. Disbanding a choir deletes its performances.

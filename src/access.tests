@@ -81,9 +81,10 @@ fn use_choir(host: TestClient, friend: TestClient, leaver: TestClient) {
   ring = host.send(Server.choirs.one(id)).ring
   host.send(Server.rings.move(id, ring[0].id, ring[0].id))
   host.send(Server.rings.remove(id, ring[1].id))
-  _ = friend.send(accepting)
+  returning = Server.invitations.accept(host.send(Server.choirs.one(id)).code)
+  _ = friend.send(returning)
   friend.send(Server.rings.leave(id))
-  _ = friend.send(accepting)
+  _ = friend.send(returning)
 }
 
 // The same for a performance, which needs a choir of its own, since it fixes the ring.

@@ -26,6 +26,12 @@ pub fn Choir.remove(edit self, singer_id: Str) {
   @ring = @ring.filter(id => id != singer_id)
 }
 
+pub fn Choir.replace_code(edit self, code: Str) {
+  require code != @code  // A code is 50 random bits, so only a bug would draw the same one.
+
+  @code = code
+}
+
 // Puts a singer just before another, or else last.
 pub fn Choir.move(edit self, singer_id: Str, before: Str?) {
   claim is_permutation(@ring, old @ring)

@@ -38,7 +38,7 @@ data NewCode { choir_id: Text, code: Text }
 NewCode is backend.Change {
   fn save(self, user: User, edit db: State, edit _tx: Tx) {
     var choir = access.hosted_choir(db, user, @choir_id)
-    choir.code = @code
+    choir.replace_code(@code)
     db.choirs.put(@choir_id, choir)
   }
 }

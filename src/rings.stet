@@ -1,8 +1,9 @@
 // Changing who stands where in a choir's ring.
 import calls
-import server/backend { User }
+import server/backend { After, Tx, User }
 import ./access
-import ./stand_ins { StandIn }
+import ./invitation_code
+import ./stand_ins { StandIn, is_stand_in }
 import ./state { State }
 
 // Puts a singer just before another, or last. Unlike a whole new order, that still makes sense if
@@ -23,11 +24,21 @@ export mutation add_stand_in(user: User, edit db: State, choir_id: Text) {
   db.choirs.put(choir_id, choir)
 }
 
-export mutation remove(user: User, edit db: State, choir_id: Text, singer_id: Text) {
-  var choir = access.hosted_choir(db, user, choir_id)
-  access.check_resting(db, choir_id)
-  choir.remove(singer_id)
-  db.choirs.put(choir_id, choir)
+// Removing a person replaces the code too, even if they've just left, since they've seen it.
+export mutation remove(_: User, choir_id: Text, singer_id: Text) -> After<Removal, ()> {
+  After(Removal { choir_id, singer_id, code: invitation_code.draw() })
+}
+
+data Removal { choir_id: Text, singer_id: Text, code: Text }
+
+Removal is backend.Change {
+  fn save(self, user: User, edit db: State, edit _tx: Tx) {
+    var choir = access.hosted_choir(db, user, @choir_id)
+    access.check_resting(db, @choir_id)
+    choir.remove(@singer_id)
+    if not is_stand_in(@singer_id) { choir.replace_code(@code) }
+    db.choirs.put(@choir_id, choir)
+  }
 }
 
 export mutation leave(user: User, edit db: State, choir_id: Text) {

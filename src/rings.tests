@@ -58,6 +58,28 @@ test "a singer who is removed can't come back with the last code that they saw" 
   })
 }
 
+test "leaving just before being removed doesn't save the code" {
+  play(() => {
+    larks = gather(["Ann", "Bo"])
+    (bo, removing) = (larks.singers[1], Server.rings.remove(larks.id, larks.ids()[1]))
+    bo.send(Server.rings.leave(larks.id))
+    larks.host().send(removing)
+    expect bo.send(Server.invitations.accept(larks.code)) fails e and e.kind is :not_found
+  })
+}
+
+test "the code still works after a singer leaves, or a stand-in is removed" {
+  play(() => {
+    larks = gather(["Ann", "Bo"])
+    (host, bo) = (larks.host(), larks.singers[1])
+    bo.send(Server.rings.leave(larks.id))
+    host.send(Server.rings.add_stand_in(larks.id))
+    host.send(Server.rings.remove(larks.id, "echo"))
+    _ = bo.send(Server.invitations.accept(larks.code))
+    expect larks.names() == ["Ann", "Bo"]
+  })
+}
+
 test "the picture puts you at the bottom, and the next singer on your left" with test_tabs {
   play(() => {
     larks = gather(["Ann", "Bo", "Cy", "Di"])
@@ -80,7 +102,10 @@ test "on the page, the host moves and removes singers, and another leaves" with 
     expect larks.names() == ["Ann", "Cy", "Bo"]
     wait(1s)
     ann.click("Remove Cy")
+    expect ann.is_visible("The choir will get a new invitation code.")
     ann.click("Remove")
+    new_code = larks.host().send(Server.choirs.one(larks.id)).code
+    expect ann.texts(css(".invitation-code")) == [new_code] and new_code != larks.code
 
     bo = larks.singers[1].open_tab("/choirs/{larks.id}")
     expect not bo.is_visible("Move Bo") and not bo.is_visible("Disband choir")

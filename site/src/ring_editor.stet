@@ -68,15 +68,15 @@ view SingerName(ring: [Singer], singer: Singer) {
 }
 
 view RemoveButton(choir_id: Str, singer: Singer) {
-  <button
-    class="ghost icon small"
-    aria-label="Remove {singer.name}"
-    on.click={
-      if await dialog.confirm("Remove {singer.name} from the choir?", accept: "Remove") {
-        await Server.rings.remove(choir_id, singer.id)
-      }
+  fn remove() {
+    question = "Remove {singer.name} from the choir?"
+    detail = if singer.is_stand_in { "" } else { "The choir will get a new invitation code." }
+    if await dialog.confirm(question, detail: detail, accept: "Remove") {
+      await Server.rings.remove(choir_id, singer.id)
     }
-  >
+  }
+
+  <button class="ghost icon small" aria-label="Remove {singer.name}" on.click={await remove()}>
     <Icon name={icons.x}/>
   </button>
 }
