@@ -137,6 +137,17 @@ test "after a minute a singer goes on without the host, who then calls it off" {
   })
 }
 
+test "a singer who is left looking at a called-off performance is brought into the next" {
+  play(() => {
+    larks = quartet()
+    bo = open_stage(larks, 1)
+    larks.host().send(Server.performances.call_off(larks.id, 1))
+    expect becomes_true(2s, () => bo.is_visible("The host called this performance off."))
+    _ = larks.host().send(Server.performances.begin(larks.id, larks.ids(), :abbey))
+    expect becomes_true(2s, () => bo.is_visible("Performance 2 · Sunken abbey"))
+  })
+}
+
 test "one person can sing with two stand-ins" {
   play(() => {
     larks = gather(["Ann"])
