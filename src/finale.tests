@@ -168,6 +168,25 @@ test "an encore takes everyone along, and has both uses of the fork again" {
   })
 }
 
+// Someone who is there as it begins is taken along, and someone who comes later is shown the way.
+test "however a performance ended, each of the choir's screens leads to the next" {
+  (path, is_finished, is_open_first) = (each("", "/1"), each(true, false), each(true, false))
+  play(() => {
+    larks = quartet()
+    if is_finished {
+      sing_through(larks, :hold)
+    } else {
+      larks.host().send(Server.performances.call_off(larks.id, 1))
+    }
+
+    begin = Server.performances.begin(larks.id, larks.ids(), :abbey)
+    if not is_open_first { _ = larks.host().send(begin) }
+    bo = larks.singers[1].open_tab("/choirs/{larks.id}{path}")
+    if is_open_first { _ = larks.host().send(begin) } else { bo.click("Take your place") }
+    expect becomes_true(2s, () => bo.is_visible("Performance 2 · Sunken abbey"))
+  })
+}
+
 test "a newcomer sees the choir's record, and a chart of the ring as it was" {
   play(() => {
     (larks, (move, outcome, wins)) =
