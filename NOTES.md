@@ -38,6 +38,7 @@
 - If someone uses the fork while I'm reaching for it, I'm told, and nothing is spent until I ask again.
 - A stand-in hears what a person would. It goes up if a neighbor is higher, and otherwise holds. It never uses the fork. There are five of them.
 - The host picks a hall for each performance. In the chapel, 15% of verses drop every voice, and the rest drop up to a third of them. In the cathedral that's 25% and a half, and in the sunken abbey 35% and two thirds.
+- When the host begins, anyone who is looking at the choir, or at one of its performances that's over, is taken to the stage.
 - A performance that's called off has no chart, and counts as neither won nor lost.
 - A newcomer sees the choir's earlier charts. Someone who leaves or is removed sees none.
 - Someone who leaves can come back with the same invitation. Removing a person replaces it, so friends who haven't yet joined need the new one. Removing a stand-in doesn't.

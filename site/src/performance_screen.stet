@@ -5,6 +5,7 @@ import ../../src/choirs
 import ../../src/performances
 import ./finale { Finale }
 import ./layout { GameLayout }
+import ./next_performance { NextPerformance }
 import ./stage { Stage }
 
 view PerformanceScreen(id: Text, number: Int) at "/choirs/{id}/{number}" in GameLayout {
@@ -32,7 +33,10 @@ view PerformanceScreen(id: Text, number: Int) at "/choirs/{id}/{number}" in Game
   </header>
   match @shown.progress {
     :singing(known) => <Stage shown={@shown} known={known}/>
-    :called_off => <p class="empty">"The host called this performance off."</p>
+    :called_off => <div class="depths dark stack centered">
+      <p role="status">"The host called this performance off."</p>
+      <NextPerformance choir={@choir}/>
+    </div>
     :finished(drift) => <Finale choir={@choir} ring={@shown.ring} drift={drift}/>
   }
 }
