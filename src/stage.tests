@@ -62,6 +62,21 @@ test "the last singer's choice counts once, whatever the network does" {
   })
 }
 
+test "on a slow connection, a singer can go back to the move that they chose first" {
+  play(() => {
+    larks = quartet()
+    bo = open_stage(larks, 1)
+    bo.set_network(:late_reply(1800ms))
+    for label in ["Go up", "Go down", "Go up"] {
+      bo.click(label)
+      wait(600ms)
+    }
+
+    wait(5s)
+    expect known_to(larks, 1).heard[0].move == :up
+  })
+}
+
 test "a change of mind that arrives after the verse has ended is refused, and says why" {
   play(() => {
     larks = quartet()
