@@ -1,6 +1,7 @@
 // Scenes of the page while a performance is under way.
 import test_tabs { BrowserTab, css }
 import server/scenarios { becomes_true, wait }
+import ../share/music { Move }
 import ./choirs { Gathering, gather }
 import ./main { play }
 import ./performances { quartet }
@@ -74,6 +75,39 @@ test "on a slow connection, a singer can go back to the move that they chose fir
 
     wait(5s)
     expect known_to(larks, 1).heard[0].move == :up
+  })
+}
+
+table label_of(move: Move) -> Str {
+  :up   => "Go up"
+  :hold => "Hold"
+  :down => "Go down"
+}
+
+// Any three presses are like these, once the buttons are renamed.
+const press_patterns: [[Move; 3]] = [
+  [:up, :up, :up],
+  [:up, :up, :down],
+  [:up, :down, :up],
+  [:up, :down, :down],
+  [:up, :down, :hold],
+]
+
+test "a singer's last press is their choice, however quick they are or slow the network is" {
+  set_time_limit(2m)
+  (presses, gap) = (press_patterns[each(0..press_patterns.size)], each(150ms, 600ms))
+  play(() => {
+    larks = quartet()
+    bo = open_stage(larks, 1)
+    bo.set_network(each(:ok, :late_request(5s), :late_reply(5s), :lost_request(1), :lost_reply(1)))
+    for move in presses {
+      bo.click(label_of(move))
+      wait(gap)
+    }
+
+    wait(20s)
+    expect known_to(larks, 1).heard[0].move == presses[2]
+    expect bo.texts(css(".moves [aria-pressed=true]")) == [label_of(presses[2])]
   })
 }
 
