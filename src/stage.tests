@@ -63,6 +63,20 @@ test "the last singer's choice counts once, whatever the network does" {
   })
 }
 
+test "the last singer's second tap on Enter doesn't count in the next verse" {
+  play(() => {
+    larks = quartet()
+    sing(larks, 1, [:up, :hold, :hold])
+    di = open_stage(larks, 3)
+    di.set_network(each(:ok, :late_reply(100ms), :late_reply(2s)))
+    di.press_in("Go up", "enter")
+    wait(each(150ms, 400ms))
+    di.press("enter")
+    wait(10s)
+    expect known_to(larks, 3).heard.map(heard => heard.move) == [some(:up), none]
+  })
+}
+
 test "on a slow connection, a singer can go back to the move that they chose first" {
   play(() => {
     larks = quartet()
@@ -70,6 +84,7 @@ test "on a slow connection, a singer can go back to the move that they chose fir
     bo.set_network(:late_reply(1800ms))
     for label in ["Go up", "Go down", "Go up"] {
       bo.click(label)
+      expect bo.texts(css(".moves [aria-pressed=true]")) == [label]
       wait(600ms)
     }
 

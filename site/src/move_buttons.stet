@@ -3,11 +3,21 @@ import icons { Icon }
 import ../../share/music { Move }
 import ../../src/singing { Cue }
 
-pub view MoveButtons(cue: Cue, chosen: Move?) {
+pub view MoveButtons(cue: Cue, saved: Move?) {
+  live chosen = Server.singing.choose.pending_for(cue)?.move else saved
+
+  // A button that awaited this itself would ignore presses meanwhile, and lose a change of mind. A
+  // queue would count both halves of a double click, and the second could land in the next verse.
+  action choose(move: Move) {
+    overlap if running
+
+    await Server.singing.choose(cue, move)
+  }
+
   <fieldset class="moves">
     <legend>"What will your voice do?"</legend>
     for move in Move.all {
-      <button aria-pressed={chosen == move} on.click={await Server.singing.choose(cue, move)}>
+      <button aria-pressed={@chosen == move} on.click={choose(move)}>
         match move {
           :up => { <Icon name={icons.arrow_up}/> "Go up" }
           :hold => { <Icon name={icons.minus}/> "Hold" }

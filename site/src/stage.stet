@@ -20,7 +20,7 @@ pub view Stage(shown: ShownPerformance, known: Singing) {
         <p class="lyric" key={@heard.verse}>{words.hymn[@heard.verse - 1]}</p>
       </hgroup>
       <Trio ring={shown.ring} seat={known.seat} heard={@heard}/>
-      <MoveButtons cue={@cue} chosen={@heard.move}/>
+      <MoveButtons cue={@cue} saved={@heard.move}/>
       <p class="muted centered">
         if @heard.move is none {
           "Your choice is secret until the end. All the voices move together."
