@@ -1,4 +1,5 @@
 // How the page puts the game into words.
+import unicode
 import ../../share/music { Move }
 import ../../src/singers { Singer }
 
@@ -34,8 +35,7 @@ pub fn name_or_you(singer: Singer) -> Text {
 
 // A name that fits under a figure.
 pub fn short_name(singer: Singer) -> Text {
-  name = name_or_you(singer)
-  if name.char_count() <= 10 { name } else { "{name.first_bytes(9).trim()}…" }
+  unicode.truncate(unicode.trim(name_or_you(singer)), 10)
 }
 
 pub fn list_names(names: [Text]) -> Text {
