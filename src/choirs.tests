@@ -59,3 +59,20 @@ test "only the host disbands a choir, which ends its invitation too" {
     expect bo.send(Server.invitations.accept(larks.code)) fails e and e.kind is :not_found
   })
 }
+
+test "a person can sing in 100 choirs, and has to give one up to found or join another" {
+  set_time_limit(2m)
+  play(() => {
+    (larks, bo) = (gather(["Ann"]), joined("Bo"))
+    ids = List.filled_by(100, i => bo.send(Server.choirs.found("Choir {i}")))
+    (founding, accepting) = (Server.choirs.found("Wrens"), Server.invitations.accept(larks.code))
+    for call in [founding, accepting] {
+      expect bo.send(call) fails e
+        and e.message == "You're in 100 choirs, which is the limit. Leave or disband one first."
+    }
+
+    bo.send(Server.choirs.disband(ids[0]))
+    for _ in 0..2 { expect bo.send(accepting) == larks.id }
+    expect bo.send(Server.choirs.mine()).size == 100
+  })
+}
