@@ -13,10 +13,21 @@ import ./stand_ins { is_stand_in }
 pub type UserName = Text
   where not it.is_blank() and it.char_count() <= 100, "Enter a name of up to 100 characters."
 
+// This bounds what one account can save, and the list on its first screen.
+pub const most_choirs = 100
+
 pub data ChoirIndexes { singer: store.Index<Text>, code: store.Index<Text> }
 
 pub ChoirIndexes is store.Indexes<Text, Choir> {
   fn add_keys(edit self, _id: Text, choir: Choir) {
+    claim every id: Text {
+      @singer.has(id) == (old @singer.has(id) or choir.ring.has(id))
+    }
+
+    claim every code: Text {
+      @code.has(code) == (old @code.has(code) or code == choir.code)
+    }
+
     @code.add_unique(choir.code)
     for singer_id in choir.ring { @singer.add(singer_id) }
   }
@@ -79,6 +90,13 @@ pub State is saved_state.Stored {
     kept_only_host =
       tx.keeps_rule("only the host changes a choir, apart from joining and leaving", only_host)
     proved require kept_only_host
+
+    has_room = choirs.all_changes(before.choirs, (_, old_choir, new_choir) => {
+      newcomers(old_choir, new_choir).all(id => choirs.count_by(it => it.singer, id) <= most_choirs)
+    })
+
+    kept_room = tx.keeps_rule("nobody enters more choirs than the limit", has_room)
+    proved require kept_room
 
     // Every singer has seen the code, and it's all that they would need to come back.
     removal_lasts = choirs.all_changes(before.choirs, (_, old_choir, new_choir) => {
@@ -214,6 +232,12 @@ fn is_next_for_choir(before: State, after: State, key: (Text, Int), game: Perfor
     and number == next.performance_count
     and game.ring == was.ring
     and game.ring == next.ring
+}
+
+// The people who have entered a ring, as its founder or by joining.
+fn newcomers(old_choir: Choir?, new_choir: Choir?) -> List<Text> {
+  next = new_choir else return []
+  next.ring.filter(id => not is_stand_in(id) and old_choir?.ring.has(id) != true)
 }
 
 fn may_change_choir(user_id: Str, old_choir: Choir?, new_choir: Choir?) -> Bool {

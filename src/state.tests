@@ -102,6 +102,24 @@ test "anyone else may only put themselves in a ring, or take themselves out" {
   expect not is_allowed("bo", it => it.choirs.put("1", tampered))
 }
 
+// Ann's choir is resting, and Di hosts this many of her own.
+fn with_dis_choirs(count: Int) -> State {
+  var state = resting()
+  for i in 0..count { state.choirs.insert("di {i}", dis_choir("DI{i}")) }
+  state
+}
+
+fn dis_choir(code: Str) -> Choir { Choir { title: "Wrens", host_id: "di", code, ring: ["di"] } }
+
+test "nobody enters more choirs than the limit, but anyone who is over it keeps theirs" {
+  count = each(99, 100, 101)
+  (state, joined) = (with_dis_choirs(count), anns_choir(["ann", "bo", "cy", "di"]))
+  expected = if count < 100 { "" } else { "nobody enters more choirs than the limit" }
+  expect objection(state, "di", it => it.choirs.put("new", dis_choir("NEW"))) == expected
+  expect objection(state, "di", it => it.choirs.put("1", joined)) == expected
+  expect objection(state, "di", it => it.choirs.put("di 0", dis_choir("NEW"))) == ""
+}
+
 test "removing a person ends the code that they know" {
   without_bo = anns_choir(["ann", "cy"])
   expect objection(resting(), "ann", it => it.choirs.put("1", without_bo))
