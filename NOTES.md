@@ -32,6 +32,7 @@
 
 ## Other rules that a user would notice
 - A ring has room for 12 voices, and needs 3 to sing, so that everyone has two different neighbors.
+- I can be in up to 100 choirs, including those that I host.
 - A choir sings one performance at a time. Meanwhile nobody joins, leaves or changes places, and it can't be disbanded.
 - I can change my choice until the verse ends.
 - The fork reads my pitch after this verse's drop and before my adjustment. I can't strike it twice in one verse, since it would say the same.

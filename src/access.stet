@@ -6,13 +6,21 @@ import server/private_rows
 import ./choir { Choir }
 import ./invitation_code
 import ./performance { Performance }
-import ./state { State }
+import ./state { State, most_choirs }
 
 // ## Choirs
 
 // The choirs that the user sings in, with their ids, oldest first.
 pub fn own_choirs(db: State, user: User) -> List<(Text, Choir)> {
   db.choirs.all_with_key(it => it.singer, user.id).to_list()
+}
+
+pub fn check_room_for_a_choir(db: State, user: User) {
+  if db.choirs.count_by(it => it.singer, user.id) >= most_choirs {
+    fail calls.invalid(
+      "You're in {most_choirs} choirs, which is the limit. Leave or disband one first.",
+    )
+  }
 }
 
 // A stranger gets the same answer as for a choir that doesn't exist.

@@ -51,6 +51,7 @@ data Founding { title: Title, code: Text }
 
 Founding is backend.Change {
   fn save(self, user: User, edit db: State, edit tx: Tx) -> Text {
+    access.check_room_for_a_choir(db, user)
     id = tx.new_id()
     db.choirs.insert(id, Choir { title: @title, host_id: user.id, code: @code, ring: [user.id] })
     id

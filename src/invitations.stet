@@ -23,6 +23,7 @@ export mutation accept(user: User, edit db: State, code: Text) -> Text {
   var (id, choir) = access.inviting_choir(db, code)
   if choir.ring.has(user.id) { return id }
   access.check_resting(db, id)
+  access.check_room_for_a_choir(db, user)
   choir.add(user.id)
   db.choirs.put(id, choir)
   id
