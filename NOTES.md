@@ -25,7 +25,7 @@
 9. The fork tells me my true pitch, and tells nobody else.
 10. The choir wins if every voice ends within one step of the true note, and only then.
 11. What has been sung is never rewritten, and nor are a performance's drops, its ring or its hall.
-12. Only the host changes a choir, except that I can join or leave it myself.
+12. Only the host changes a choir, except that I can join or leave it myself. Nobody else can put me in one.
 13. Nobody stands in a ring twice, and its host is always in it.
 14. Nobody outside a choir sees its ring or its performances.
 15. A person who is removed can't come back with any code that they saw.

@@ -41,6 +41,10 @@ pub fn hosted_choir(db: State, user: User, id: Str) -> Choir {
 
 // Knowing a choir's code is all that it takes to be invited.
 pub fn inviting_choir(db: State, code: Str) -> (Text, Choir) {
+  claim if succeeds {
+    db.choirs.row(result.0) == result.1 and result.1.code == invitation_code.tidy(code)
+  }
+
   db.choirs.find(it => it.code, invitation_code.tidy(code))
     else fail calls.not_found("No choir has that code. Ask the host for a new invitation.")
 }

@@ -20,6 +20,14 @@ export query read(user: User, db: State, code: Text) -> Invitation {
 
 // Returns the choir's id. Someone who is in it already keeps their place.
 export mutation accept(user: User, edit db: State, code: Text) -> Text {
+  // The rules on saved changes can't see a request, so only this ties joining to the code.
+  claim if succeeds {
+    (old db).choirs.row(result)?.code == invitation_code.tidy(code)
+      and db.choirs.differs_only_at(old db.choirs, result)
+      and db.choirs.row(result) is some(joined)
+      and joined.ring.has(user.id)
+  }
+
   var (id, choir) = access.inviting_choir(db, code)
   if choir.ring.has(user.id) { return id }
   access.check_resting(db, id)

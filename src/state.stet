@@ -83,6 +83,10 @@ pub State is saved_state.Stored {
       only_own_name or tx.role >= Role.staff.rank(),
     )
 
+    // Every account is given a name as it's made.
+    is_person = names.all_changes(before.names, (member_id, _, _) => not is_stand_in(member_id))
+    tx.guard_rule("no account has a stand-in's id", is_person)
+
     only_host = choirs.all_changes(before.choirs, (_, old_choir, new_choir) => {
       may_change_choir(tx.user_id, old_choir, new_choir)
     })
@@ -90,6 +94,13 @@ pub State is saved_state.Stored {
     kept_only_host =
       tx.keeps_rule("only the host changes a choir, apart from joining and leaving", only_host)
     proved require kept_only_host
+
+    by_choice = choirs.all_changes(before.choirs, (_, old_choir, new_choir) => {
+      newcomers(old_choir, new_choir).all(id => id == tx.user_id)
+    })
+
+    kept_choice = tx.keeps_rule("nobody is put in a ring by someone else", by_choice)
+    proved require kept_choice
 
     has_room = choirs.all_changes(before.choirs, (_, old_choir, new_choir) => {
       newcomers(old_choir, new_choir).all(id => choirs.count_by(it => it.singer, id) <= most_choirs)

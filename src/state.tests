@@ -64,6 +64,11 @@ test "only staff can set someone else's name" {
   expect is_allowed("bo", Role.staff.rank(), current => current.names.put("ann", "Ann"))
 }
 
+test "no account has a stand-in's id" {
+  expect objection(State {}, "echo", it => it.names.put("echo", "Ann"))
+    == "no account has a stand-in's id"
+}
+
 test "only the host changes a choir" {
   user_id = each("ann", "bo", "di", "")
   is_host = user_id == "ann"
@@ -100,6 +105,14 @@ test "anyone else may only put themselves in a ring, or take themselves out" {
     Choir { ..anns_choir(["ann", "cy"]), code: "MINE" },
   )
   expect not is_allowed("bo", it => it.choirs.put("1", tampered))
+}
+
+test "the host can put a stand-in in a ring, but not another person" {
+  (id, expected) = each(("echo", ""), ("di", "nobody is put in a ring by someone else"))
+  grown = anns_choir(["ann", "bo", "cy", id])
+  founded = Choir { ..anns_choir(["ann", id]), code: "OWLS", performance_count: 0 }
+  expect objection(resting(), "ann", it => it.choirs.put("1", grown)) == expected
+  expect objection(resting(), "ann", it => it.choirs.put("2", founded)) == expected
 }
 
 // Ann's choir is resting, and Di hosts this many of her own.
