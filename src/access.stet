@@ -18,7 +18,7 @@ pub fn own_choirs(db: State, user: User) -> List<(Text, Choir)> {
 pub fn check_room_for_a_choir(db: State, user: User) {
   if db.choirs.count_by(it => it.singer, user.id) >= most_choirs {
     fail calls.invalid(
-      "You're in {most_choirs} choirs, which is the limit. Leave or disband one first.",
+      "You're in {most_choirs} choirs, which is the limit. Leave or disband one first."
     )
   }
 }

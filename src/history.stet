@@ -12,6 +12,19 @@ pub data PastPerformance { number: Int, hall: Hall, voice_count: Int, outcome: O
 pub PastPerformance is fields.Fields
 
 export query list(user: User, db: State, choir_id: Text) -> List<PastPerformance> {
+  // The access test can't judge this query, whose reply has no text that names a customer.
+  claim if succeeds {
+    db.choirs.row(choir_id) is some(saved) and saved.ring.has(user.id)
+  }
+
+  claim if succeeds {
+    every row in result {
+      db.saved_performance(choir_id, row.number) is some(game)
+        and outcome_of(game) == row.outcome
+        and (row.hall, row.voice_count) == (game.hall, Int(game.ring.size))
+    }
+  }
+
   var past = List<PastPerformance>()
   for number in 1..=access.choir(db, user, choir_id).performance_count {
     game = access.performance(db, user, choir_id, number)

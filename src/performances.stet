@@ -117,6 +117,14 @@ Opening is backend.Change {
 }
 
 export mutation call_off(user: User, edit db: State, choir_id: Text, number: Int) {
+  claim succeeds
+    == ((old db).choirs.row(choir_id)?.host_id == user.id
+      and (old db).saved_performance(choir_id, number) is some(was)
+      and not was.is_over())
+  claim if succeeds {
+    db.saved_performance(choir_id, number)?.is_called_off == true
+  }
+
   _ = access.hosted_choir(db, user, choir_id)
   var game = access.performance(db, user, choir_id, number)
   game.call_off()

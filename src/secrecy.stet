@@ -1,10 +1,12 @@
 // Proofs that one singer's secrets make no difference to what another hears. Nothing calls these.
 import calls { CallError }
 import error
-import server/backend { User }
+import server/backend { Now, User }
 import ../share/music { Move }
+import ./choirs
 import ./performance { Performance, seem_alike }
 import ./performances
+import ./singing { Cue }
 import ./stand_ins { is_stand_in }
 import ./state { State }
 
@@ -89,6 +91,24 @@ pub fn shows_no_secret(
   db.put_performance(choir_id, number, other)
   after = outcome(() => performances.one(user, db, choir_id, number))
   proof_only(identical(before, after))
+}
+
+// So are the choir's own screen, and the offer to go on.
+pub fn hints_at_no_secret(
+  edit db: State,
+  user: User,
+  now: Now,
+  cue: Cue,
+  other: Performance,
+) -> ProofOnly<Bool> fails nothing {
+  claim if may_not_tell(old db, user, cue.choir_id, cue.number, other) { result }
+
+  choir_before = outcome(() => choirs.one(user, db, cue.choir_id))
+  offer_before = outcome(() => singing.may_go_on(user, db, now, cue))
+  db.put_performance(cue.choir_id, cue.number, other)
+  choir_after = outcome(() => choirs.one(user, db, cue.choir_id))
+  offer_after = outcome(() => singing.may_go_on(user, db, now, cue))
+  proof_only(identical(choir_before, choir_after) and identical(offer_before, offer_after))
 }
 
 pub type Turn = choose(Move) | strike_fork(uses_seen: Int) | go_on | call_off

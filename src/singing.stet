@@ -47,6 +47,11 @@ export mutation strike_fork(user: User, edit db: State, cue: Cue, uses_seen: Int
 }
 
 export query may_go_on(user: User, db: State, now: Now, cue: Cue) -> Bool {
+  // In the verse that's being sung, this offers going on exactly when `go_on` would accept it.
+  claim if on_cue(db, user, cue) is some((game, seat)) {
+    succeeds and result == game.may_go_on(seat, now)
+  }
+
   game = access.performance(db, user, cue.choir_id, cue.number)
   game.may_go_on(access.seat(user, game), now)
 }
