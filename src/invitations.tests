@@ -1,9 +1,9 @@
-import tasks
 import test_tabs { css, open_tab }
 import server/scenarios { becomes_true }
 import ./account { join_by_form, joined }
 import ./choirs { gather }
 import ./main { play }
+import ./races { each_order, race }
 
 with scenarios
 
@@ -16,13 +16,17 @@ test "accepting an invitation twice leaves a singer in one place" {
 }
 
 test "of three people who race for the last place, one gets it" {
+  set_time_limit(5m)
+  order = each_order(3)
   play(() => {
     larks = gather(["a", "b", "c", "d", "e", "f", "g", "h", "i", "j", "k"])
     latecomers = ["x", "y", "z"].map(name => joined(name))
     accepting = Server.invitations.accept(larks.code)
-    replies = tasks.map_index(3, i => latecomers[i].post_call(accepting))
+    replies = simulate(only: [], () => race(order, 0s, i => latecomers[i].post_call(accepting)))
     expect replies.count(reply => reply.contains("The ring is full.")) == 2
     expect larks.ring().size == 12
+    winner = replies.find_where(reply => reply.status() == 200) else panic("nobody got in")
+    expect larks.names()[11] == ["x", "y", "z"][winner]
   })
 }
 

@@ -8,6 +8,7 @@ import ./choirs { gather }
 import ./invitations
 import ./main { play }
 import ./performances { quartet }
+import ./rings
 import ./singing { cue, known_to, sing }
 import ../share/music { Move }
 
@@ -73,6 +74,23 @@ test "a strike and a change of mind, as the verse ends, count in that verse or n
     heard = known_to(larks, 0).heard
     expect heard.map(it => it.reading) == [if struck { some(-1) } else { none }, none]
     expect heard.map(it => it.move) == [if changed { some(Move.down) } else { some(:up) }, none]
+  })
+}
+
+test "a singer who asks to come back, as the host removes them, ends up outside" {
+  set_time_limit(5m)
+  (order, gap) = (each_order(2), each(0s, 10ms))
+  play(() => {
+    larks = gather(["Ann", "Bo", "Cy"])
+    (bo, removing) = (larks.singers[1], Server.rings.remove(larks.id, larks.ids()[1]))
+    bo.send(Server.rings.leave(larks.id))
+    accepting = Server.invitations.accept(larks.code)
+    replies = simulate(only: [], () => race(order, gap, i => {
+      if i == 0 { larks.host().post_call(removing) } else { bo.post_call(accepting) }
+    }))
+
+    expect worked(replies)[0] and larks.names() == ["Ann", "Cy"]
+    expect bo.send(accepting) fails e and e.kind is :not_found
   })
 }
 
