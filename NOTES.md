@@ -3,8 +3,12 @@
 ## Open questions about the spec
 - **May "some voices" be all of them?** We say yes: each verse drops at least one voice, and now and then all. Otherwise a ring of three could never lose, since everyone hears everyone.
 - **Is it a secret who used the fork?** We say no. The choir sees who struck it and in which verse, which tells them whom to follow. Only the reading is secret.
-- **Does a reading stay secret after the end?** It can't. The final chart shows every pitch, so it shows what the fork read.
-- **What if a singer walks away?** The brief has no timer. After a minute, anyone who has chosen may go on without the rest, who hold.
+- **Does a reading stay secret after the end?** It can't. The final chart shows every pitch, so it shows what the fork read, to later newcomers too. The alternative is never to say who struck it or when.
+- **What if a singer walks away?** The brief has no timer. After a minute, anyone who has chosen may go on without the rest, who hold. The minute is by the clock, so it also runs while the server is down.
+- **What if the host walks away, or a singer wants out?** Nobody else can become host, so a choir whose host is gone or disabled never begins again. To leave during a performance, a singer has to see it out, which takes up to eight minutes alone. The alternatives are to hand on the choir, and to let a leaver's voice hold.
+- **May a host call off a performance that looks lost?** We say yes, even in the last verse, and the record doesn't count it as a loss. The alternative is to count it once a verse has been sung.
+- **How much may one account keep?** Choirs are limited to 100, and performances aren't. A script can add 50,000 a day, after which the choir's record is a reply of 3.5 MB, and anyone can make more accounts. The alternatives are a limit, dropping the oldest charts, or joining by invitation only.
+- **Must names differ?** We say no. A person can be called "You" or "Echo", and two long names that begin alike are shortened alike, so that only their colors tell them apart.
 
 ## Who may see and do what
 - **A visitor** can create an account and sign in, and sees nothing else.
