@@ -76,6 +76,22 @@ test "a performance is hidden from strangers, admins and visitors" {
   })
 }
 
+test "a stranger who tries to change a choir isn't told that it's singing" {
+  play(() => {
+    (larks, mal) = (quartet(), joined("Mal"))
+    bo_id = larks.ids()[1]
+    replies = [
+      mal.post_call(Server.performances.begin(larks.id, larks.ids(), :chapel)),
+      mal.post_call(Server.choirs.disband(larks.id)),
+      mal.post_call(Server.rings.move(larks.id, bo_id, none)),
+      mal.post_call(Server.rings.add_stand_in(larks.id)),
+      mal.post_call(Server.rings.remove(larks.id, bo_id)),
+      mal.post_call(Server.rings.leave(larks.id)),
+    ]
+    expect replies.all(reply => reply.contains("You aren't in this choir"))
+  })
+}
+
 test "only the host calls a performance off, and its screens can't act in the next" {
   play(() => {
     larks = quartet()

@@ -13,7 +13,7 @@ import ./stand_ins { is_stand_in }
 pub type UserName = Text
   where not it.is_blank() and it.char_count() <= 100, "Enter a name of up to 100 characters."
 
-// This bounds what one account can save, and the list on its first screen.
+// Without a limit, one account could make its own list of choirs too large for the server to send.
 pub const most_choirs = 100
 
 pub data ChoirIndexes { singer: store.Index<Text>, code: store.Index<Text> }
