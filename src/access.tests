@@ -6,6 +6,7 @@ import ./account { joined, signed_in }
 import ./main { play }
 import ./people { invited }
 import ./choirs
+import ./hosting
 import ./invitations
 import ./rings
 import ./performances
@@ -85,6 +86,8 @@ fn use_choir(host: TestClient, friend: TestClient, leaver: TestClient) {
   _ = friend.send(returning)
   friend.send(Server.rings.leave(id))
   _ = friend.send(returning)
+  host.send(Server.hosting.hand_on(id, ring[1].id))
+  friend.send(Server.hosting.hand_on(id, ring[0].id))
 }
 
 // The same for a performance, which needs a choir of its own, since it fixes the ring.

@@ -1,6 +1,7 @@
 // A choir is a host and a ring of singers, who may give any number of performances.
 import calls
 import ../share/ring { Ring, most_voices }
+import ./stand_ins { is_stand_in }
 
 pub type Title = Text
   where not it.is_blank() and it.char_count() <= 60, "Name your choir, in up to 60 characters."
@@ -20,7 +21,7 @@ pub fn Choir.add(edit self, singer_id: Str) {
 
 pub fn Choir.remove(edit self, singer_id: Str) {
   if singer_id == @host_id {
-    fail calls.invalid("The host can't leave, but can disband the choir.")
+    fail calls.invalid("The host can't leave, but can hand the choir on or disband it.")
   }
 
   @ring = @ring.filter(id => id != singer_id)
@@ -30,6 +31,14 @@ pub fn Choir.replace_code(edit self, code: Str) {
   require code != @code  // A code is 50 random bits, so only a bug would draw the same one.
 
   @code = code
+}
+
+// Makes another person in the ring its host.
+pub fn Choir.pass_to(edit self, singer_id: Str) {
+  if singer_id == @host_id { fail calls.invalid("You're the host already.") }
+  if is_stand_in(singer_id) { fail calls.invalid("A stand-in can't be the host.") }
+  _ = @place_of(singer_id)
+  @host_id = singer_id
 }
 
 // Puts a singer just before another, or else last.

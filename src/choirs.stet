@@ -13,6 +13,7 @@ pub data ListedChoir { key id: Text, title: Text, host: Text, voice_count: Int, 
 pub data ShownChoir {
   id: Text,
   title: Text,
+  host: Text,
   code: Text,
   ring: List<Singer>,
   is_host: Bool,
@@ -35,6 +36,7 @@ export query one(user: User, db: State, id: Text) -> ShownChoir {
   ShownChoir {
     id,
     title: choir.title,
+    host: account.name_of(db, choir.host_id),
     code: choir.code,
     ring: singers.describe(db, user, choir.host_id, choir.ring),
     is_host: choir.host_id == user.id,

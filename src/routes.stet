@@ -5,6 +5,7 @@ import ./account
 import ./account_mail
 import ./choirs
 import ./history
+import ./hosting
 import ./invitations
 import ./people
 import ./performances
@@ -25,6 +26,7 @@ pub fn add(edit router: backend.Router) {
   account.add_routes(edit router)
   choirs.add_routes(edit router)
   history.add_routes(edit router)
+  hosting.add_routes(edit router)
   invitations.add_routes(edit router)
   people.add_routes(edit router)
   performances.add_routes(edit router)

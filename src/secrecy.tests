@@ -10,6 +10,7 @@ import ./singing { cue, known_to, sing, strike }
 import ./tide { Tide }
 import ./rings
 import ./reset
+import ./hosting
 import ./invitations
 
 with scenarios
@@ -26,6 +27,7 @@ fn use_rare_writes(outsider: TestClient, helper_name: Str) {
   sing(wrens, 1, [:hold])
   wait(1m)
   outsider.send(Server.singing.go_on(cue(wrens, 1)))
+  outsider.send(Server.hosting.hand_on(id, wrens.ids()[1]))
 
   owls = helper.send(Server.choirs.found("Owls"))
   _ = outsider.send(Server.invitations.accept(helper.send(Server.choirs.one(owls)).code))

@@ -95,6 +95,29 @@ pub State is saved_state.Stored {
       tx.keeps_rule("only the host changes a choir, apart from joining and leaving", only_host)
     proved require kept_only_host
 
+    // A founder is an account, and no account has a stand-in's id.
+    to_a_person = choirs.all_changes(before.choirs, (_, old_choir, new_choir) => {
+      (some(was), some(next)) = (old_choir, new_choir) else return true
+      next.host_id == was.host_id or not is_stand_in(next.host_id)
+    })
+
+    kept_person = tx.keeps_rule("a choir never passes to a stand-in", to_a_person)
+    proved require kept_person
+
+    keeps_choir = choirs.all_changes(before.choirs, (_, old_choir, new_choir) => {
+      (some(was), some(next)) = (old_choir, new_choir) else return true
+      next.host_id == was.host_id or next == Choir { ..was, host_id: next.host_id }
+    })
+
+    keeps_performances = performances.all_changes(before.performances, (key, _, _) => {
+      (some(was), some(next)) = (before.choirs.get(key.0), choirs.get(key.0)) else return true
+      next.host_id == was.host_id
+    })
+
+    kept_the_rest =
+      tx.keeps_rule("a change of host changes nothing else", keeps_choir and keeps_performances)
+    proved require kept_the_rest
+
     by_choice = choirs.all_changes(before.choirs, (_, old_choir, new_choir) => {
       newcomers(old_choir, new_choir).all(id => id == tx.user_id)
     })

@@ -20,10 +20,12 @@ fn with_game(game: Performance) -> State {
 }
 
 // Ann's choir has called off its first performance.
-fn resting() -> State {
+fn resting() -> State { with_game(called_off_game()) }
+
+fn called_off_game() -> Performance {
   var game = sample_game()
   game.call_off() catch _ { never }
-  with_game(game)
+  game
 }
 
 fn is_allowed(user_id: Str, role: Int = 0, make_edit: fn(edit State)) -> Bool {
@@ -280,4 +282,30 @@ test "only a singer who has chosen goes on, and the last choice can't leave a ve
   expect objection_to_turn(user_id, waiting_for_cy(), gone_on) == if has_chosen { "" } else { rule }
   performance.forge_choice(edit stuck, 2, :hold)
   expect objection_to_turn("cy", waiting_for_cy(), stuck) == rule
+}
+
+test "a choir never passes to a stand-in" {
+  var state = resting()
+  choir = anns_choir(["ann", "bo", "echo"])
+  state.choirs.put("1", choir)
+  (host_id, expected) = each(("bo", ""), ("echo", "a choir never passes to a stand-in"))
+  expect objection(state, "ann", it => it.choirs.put("1", Choir { ..choir, host_id })) == expected
+}
+
+test "a change of host changes nothing else" {
+  rule = "a change of host changes nothing else"
+  bos = Choir { ..anns_choir(["ann", "bo", "cy"]), host_id: "bo" }
+  tampered = each(
+    Choir { ..bos, code: "NEW" },
+    Choir { ..bos, title: "Owls" },
+    Choir { ..bos, ring: ["bo", "cy"] },
+  )
+  expect objection(resting(), "ann", it => it.choirs.put("1", tampered)) == rule
+
+  singing = with_game(sample_game())
+  expect objection(singing, "ann", it => it.choirs.put("1", bos)) == ""
+  expect objection(singing, "ann", it => {
+    it.choirs.put("1", bos)
+    it.put_performance("1", 1, called_off_game())
+  }) == rule
 }

@@ -37,7 +37,7 @@ view ChoirScreen(id: Text) at "/choirs/{id}" in GameLayout {
           <p class="muted">"Drag singers into place. The last stands beside the first."</p>
           <RingEditor choir={@choir}/>
         } else {
-          <RingList ring={@choir.ring}/>
+          <RingList choir={@choir}/>
         }
       </div>
       <InvitationCard choir={@choir}/>

@@ -24,7 +24,11 @@ view PerformanceScreen(id: Text, number: Int) at "/choirs/{id}/{number}" in Game
   <header>
     <hgroup>
       <h1>{@choir.title}</h1>
-      <p>"Performance {number} · {@shown.hall.title}"</p>
+      <p>
+        <span>"Performance {number} · {@shown.hall.title}"</span>
+        " · "
+        <span>"The host is {@choir.host}"</span>
+      </p>
     </hgroup>
     if @choir.is_host and @shown.progress is :singing(_) {
       <button class="ghost" on.click={await call_off()}>"Call off"</button>

@@ -1,14 +1,20 @@
-// The list of a choir's singers, which its host can rearrange.
+// The list of a choir's singers, which its host can rearrange, and hand the choir to.
 import icons { Icon }
 import extra/sortable { Sortable }
 import widgets/dialog
 import ../../src/choirs { ShownChoir }
+import ../../src/hosting
 import ../../src/rings
 import ../../src/singers { Singer }
 
-pub view RingList(ring: [Singer]) {
+pub view RingList(choir: ShownChoir) {
   <ol class="list">
-    for singer in ring { <li><SingerName ring={ring} singer={singer}/></li> }
+    for singer in choir.ring {
+      <li>
+        <SingerName ring={choir.ring} singer={singer}/>
+        <HandOnButton choir={choir} singer={singer}/>
+      </li>
+    }
   </ol>
 }
 
@@ -47,6 +53,7 @@ pub view RingEditor(choir: ShownChoir) {
     view row(singer) {
       <div class="singer-row">
         <SingerName ring={@ring} singer={singer}/>
+        <HandOnButton choir={choir} singer={singer}/>
         if not singer.is_host { <RemoveButton choir_id={choir.id} singer={singer}/> }
       </div>
     }
@@ -61,10 +68,31 @@ view SingerName(ring: [Singer], singer: Singer) {
   <span class="singer voice-{ring.find(singer) else 0}">
     <span class="swatch"></span>
     <span class="singer-name">{singer.name}</span>
-    if singer.is_host { <span class="badge">"Host"</span> }
+    if singer.is_host { <span class="badge host">"Host"</span> }
     if singer.is_stand_in { <span class="badge">"Stand-in"</span> }
     if singer.is_you { <span class="badge primary">"You"</span> }
   </span>
+}
+
+// Shows only to the host, and only beside another person.
+view HandOnButton(choir: ShownChoir, singer: Singer) {
+  fn hand_on() {
+    question = "Hand {choir.title} to {singer.name}?"
+    detail = "They'll be its host at once, and you'll keep your place in the ring."
+    if await dialog.confirm(question, detail: detail, accept: "Hand it on") {
+      await Server.hosting.hand_on(choir.id, singer.id)
+    }
+  }
+
+  if choir.is_host and not singer.is_host and not singer.is_stand_in {
+    <button
+      class="ghost small hand-on"
+      aria-label="Make {singer.name} host"
+      on.click={await hand_on()}
+    >
+      "Make host"
+    </button>
+  }
 }
 
 view RemoveButton(choir_id: Str, singer: Singer) {

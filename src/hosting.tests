@@ -1,0 +1,142 @@
+import test_tabs { BrowserTab, css }
+import server/scenarios { becomes_true, wait }
+import ./account { joined }
+import ./choirs { Gathering, gather }
+import ./finale { sing_through }
+import ./main { play }
+import ./performances { quartet }
+import ./singing { cue, known_to, sing, strike }
+import ./stage { open_stage }
+import ./history
+import ./rings
+
+with scenarios
+
+fn open_choir(choir: Gathering, seat: Int) -> BrowserTab {
+  choir.singers[seat].open_tab("/choirs/{choir.id}")
+}
+
+// Everyone who has the host's badge.
+fn hosts_on(tab: BrowserTab) -> List<Text> { tab.texts(css(".singer:has(.host) .singer-name")) }
+
+// ## Handing on
+
+test "a choir that's handed on keeps its ring, its code and its record, and obeys its new host" {
+  play(() => {
+    larks = quartet()
+    sing_through(larks, :hold)
+    ([ann, bo, _, _], ids) = (larks.singers, larks.ids()) else never
+    record = ann.send(Server.history.list(larks.id))
+    chart = ann.send(Server.performances.one(larks.id, 1)).progress
+    ann.send(Server.hosting.hand_on(larks.id, ids[1]))
+
+    shown = bo.send(Server.choirs.one(larks.id))
+    expect shown.is_host and shown.code == larks.code and larks.ids() == ids
+    expect bo.send(Server.history.list(larks.id)) == record and record.size == 1
+    expect bo.send(Server.performances.one(larks.id, 1)).progress == chart
+    replies = [
+      ann.post_call(Server.performances.begin(larks.id, ids, :chapel)),
+      ann.post_call(Server.rings.remove(larks.id, ids[2])),
+      ann.post_call(Server.choirs.disband(larks.id)),
+      ann.post_call(Server.hosting.hand_on(larks.id, ids[2])),
+    ]
+    expect replies.all(reply => reply.contains("Only the host can do that."))
+    expect bo.send(Server.rings.leave(larks.id)) fails e and e.message.contains("can't leave")
+
+    ann.send(Server.rings.leave(larks.id))
+    expect bo.send(Server.performances.begin(larks.id, ids[1..], :chapel)) == 2
+    expect bo.send(Server.performances.one(larks.id, 2)).ring.map(it => it.name)
+      == ["Bo", "Cy", "Di"]
+  })
+}
+
+test "only the host hands a choir on, and only to another person in its ring" {
+  play(() => {
+    (larks, eve) = (gather(["Ann", "Bo", "Cy", "Di"]), joined("Eve"))
+    ([ann, bo, _, _], ids) = (larks.singers, larks.ids()) else never
+    ann.send(Server.rings.add_stand_in(larks.id))
+    eve_id = eve.send(Server.choirs.one(eve.send(Server.choirs.found("Owls")))).ring[0].id
+    expect ann.send(Server.hosting.hand_on(larks.id, "echo")) fails e
+      and e.message == "A stand-in can't be the host."
+    expect ann.send(Server.hosting.hand_on(larks.id, ids[0])) fails e
+      and e.message == "You're the host already."
+    expect ann.send(Server.hosting.hand_on(larks.id, eve_id)) fails e
+      and e.message == "That singer is no longer in the choir."
+    expect bo.send(Server.hosting.hand_on(larks.id, ids[2])) fails e and e.kind is :forbidden
+    expect eve.send(Server.hosting.hand_on(larks.id, eve_id)) fails e and e.kind is :not_found
+    expect ann.send(Server.choirs.one(larks.id)).is_host
+  })
+}
+
+test "handing on in the middle of a verse changes only who can call it off" {
+  play(() => {
+    larks = quartet()
+    [ann, _, cy, di] = larks.singers else never
+    for verse in 1..=2 { sing(larks, verse, [:hold, :hold, :hold, :hold]) }
+    strike(larks, 1, 3, 2)
+    cy.send(Server.singing.choose(cue(larks, 3), :up))
+    known = List.filled_by(4, seat => known_to(larks, seat))
+    wait(40s)
+    ann.send(Server.hosting.hand_on(larks.id, larks.ids()[3]))
+
+    expect List.filled_by(4, seat => known_to(larks, seat)) == known
+    expect known.map(it => it.heard.size) == [3, 3, 3, 3] and known[2].heard[2].move == :up
+    expect known.map(it => it.heard[2].reading) == [none, some(-2), none, none]
+    expect not cy.send(Server.singing.may_go_on(cue(larks, 3)))
+    wait(20s)
+    expect cy.send(Server.singing.may_go_on(cue(larks, 3)))
+
+    calling_off = Server.performances.call_off(larks.id, 1)
+    expect ann.send(calling_off) fails e and e.kind is :forbidden
+    ann.send(Server.singing.choose(cue(larks, 3), :down))
+    di.send(calling_off)
+  })
+}
+
+test "the host hands on after confirming, and every open screen follows" with test_tabs {
+  play(() => {
+    larks = quartet()
+    sing_through(larks, :hold)
+    larks.host().send(Server.rings.add_stand_in(larks.id))
+    (ann, bo) = (open_choir(larks, 0), open_choir(larks, 1))
+    (cy, di) = (larks.singers[2].open_tab("/"), open_stage(larks, 3))
+    expect ann.count(css("button", text: "Make host")) == 3 and not bo.is_visible("Make Cy host")
+    expect di.is_visible("The host is Ann")
+    ann.click("Make Bo host")
+    expect ann.is_visible("Hand Larks to Bo?")
+    ann.click("Cancel")
+    expect hosts_on(ann) == ["Ann"]
+
+    wait(1s)
+    ann.click("Make Bo host")
+    ann.click("Hand it on")
+    wait(2s)
+    expect hosts_on(ann) == ["Bo"] and hosts_on(bo) == ["Bo"]
+    expect cy.is_visible("Hosted by Bo · 5 voices") and di.is_visible("The host is Bo")
+    for power in [
+      "Begin the performance",
+      "Disband choir",
+      "New code",
+      "Remove Cy",
+      "Make Cy host",
+    ] {
+      expect bo.is_visible(power) and not ann.is_visible(power)
+    }
+
+    expect ann.is_visible("Leave choir") and bo.is_visible("Remove Ann")
+  })
+}
+
+test "the page offers handing on during a performance, and the stage follows" with test_tabs {
+  play(() => {
+    larks = quartet()
+    (ann, anns_stage, di) = (open_choir(larks, 0), open_stage(larks, 0), open_stage(larks, 3))
+    expect anns_stage.is_visible("Call off") and not di.is_visible("Call off")
+    ann.click("Make Di host")
+    ann.click("Hand it on")
+    expect becomes_true(
+      2s,
+      () => di.is_visible("Call off") and not anns_stage.is_visible("Call off"),
+    )
+  })
+}
