@@ -39,6 +39,13 @@ pub fn hosted_choir(db: State, user: User, id: Str) -> Choir {
   found
 }
 
+// For what any singer but the host may do.
+pub fn choir_hosted_by_another(db: State, user: User, id: Str) -> Choir {
+  found = choir(db, user, id)
+  if found.host_id == user.id { fail calls.forbidden("You're the host already.") }
+  found
+}
+
 // Knowing a choir's code is all that it takes to be invited.
 pub fn inviting_choir(db: State, code: Str) -> (Text, Choir) {
   claim if succeeds {

@@ -86,6 +86,8 @@ fn use_choir(host: TestClient, friend: TestClient, leaver: TestClient) {
   _ = friend.send(returning)
   friend.send(Server.rings.leave(id))
   _ = friend.send(returning)
+  friend.send(Server.hosting.ask(id))
+  host.send(Server.hosting.answer(id))
   host.send(Server.hosting.hand_on(id, ring[1].id))
   friend.send(Server.hosting.hand_on(id, ring[0].id))
 }

@@ -6,8 +6,22 @@ import ./stand_ins { is_stand_in }
 pub type Title = Text
   where not it.is_blank() and it.char_count() <= 60, "Name your choir, in up to 60 characters."
 
-pub data Choir { title: Title, host_id: Text, code: Text, ring: Ring, performance_count: Int = 0 }
-  where ring.has(host_id)
+// How long a host has to say that they're still there, before the choir can be taken over.
+const time_to_answer = 24h * 7
+
+// A singer has asked whether the host is still there. They may have left the choir since.
+pub data Question { asker_id: Text, asked_at: Moment }
+
+pub fn Question.deadline(self) -> Moment { @asked_at + time_to_answer }
+
+pub data Choir {
+  title: Title,
+  host_id: Text,
+  code: Text,
+  ring: Ring,
+  performance_count: Int = 0,
+  question: Question? = none,
+} where ring.has(host_id)
 
 pub fn Choir.add(edit self, singer_id: Str) {
   require not @ring.has(singer_id)
@@ -39,6 +53,7 @@ pub fn Choir.pass_to(edit self, singer_id: Str) {
   if is_stand_in(singer_id) { fail calls.invalid("A stand-in can't be the host.") }
   _ = @place_of(singer_id)
   @host_id = singer_id
+  @question = none
 }
 
 // Puts a singer just before another, or else last.

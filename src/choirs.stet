@@ -7,7 +7,17 @@ import ./invitation_code
 import ./singers { Singer }
 import ./state { State }
 
-pub data ListedChoir { key id: Text, title: Text, host: Text, voice_count: Int, is_singing: Bool }
+pub data ListedChoir {
+  key id: Text,
+  title: Text,
+  host: Text,
+  voice_count: Int,
+  is_singing: Bool,
+  awaits_your_answer: Bool,
+}
+
+// Who asked whether the host is still there, and from when the choir can be taken over.
+pub data ShownQuestion { asker: Text, deadline: Moment }
 
 // `under_way` is the number of the performance that's being sung.
 pub data ShownChoir {
@@ -18,6 +28,7 @@ pub data ShownChoir {
   ring: List<Singer>,
   is_host: Bool,
   under_way: Int?,
+  question: ShownQuestion?,
 }
 
 // Gives the newest first.
@@ -28,6 +39,7 @@ export query mine(user: User, db: State) -> List<ListedChoir> {
     host: account.name_of(db, choir.host_id),
     voice_count: choir.ring.size,
     is_singing: access.is_singing(db, id),
+    awaits_your_answer: choir.host_id == user.id and choir.question is not none,
   })
 }
 
@@ -41,6 +53,10 @@ export query one(user: User, db: State, id: Text) -> ShownChoir {
     ring: singers.describe(db, user, choir.host_id, choir.ring),
     is_host: choir.host_id == user.id,
     under_way: if access.is_singing(db, id) { choir.performance_count } else { none },
+    question: choir.question.map(question => ShownQuestion {
+      asker: account.name_of(db, question.asker_id),
+      deadline: question.deadline(),
+    }),
   }
 }
 

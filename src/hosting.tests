@@ -1,13 +1,15 @@
 import test_tabs { BrowserTab, css }
-import server/scenarios { becomes_true, wait }
+import time
+import server/scenarios { becomes_true, checkpoint, move_clock, wait }
 import ./account { joined }
-import ./choirs { Gathering, gather }
+import ./choirs { Gathering, ShownQuestion, gather }
 import ./finale { sing_through }
 import ./main { play }
 import ./performances { quartet }
 import ./singing { cue, known_to, sing, strike }
 import ./stage { open_stage }
 import ./history
+import ./invitations
 import ./rings
 
 with scenarios
@@ -138,5 +140,93 @@ test "the page offers handing on during a performance, and the stage follows" wi
       2s,
       () => di.is_visible("Call off") and not anns_stage.is_visible("Call off"),
     )
+  })
+}
+
+// ## Asking
+
+fn server_time() -> Moment { Moment.checked_from_ms(checkpoint().at) else never }
+
+// Sets the server's clock to a day and a time in March 2027, whose first day is a Monday.
+fn set_date(day: Int, time_of_day: Str) {
+  date = time.parse("2027-03-{day.zero_pad(2)}T{time_of_day}Z") else panic("that's a time")
+  move_clock(date - server_time())
+}
+
+fn question_in(choir: Gathering) -> ShownQuestion? {
+  choir.singers[0].send(Server.choirs.one(choir.id)).question
+}
+
+test "the host can't ask about herself, and nobody answers for her" {
+  play(() => {
+    larks = gather(["Ann", "Bo", "Cy", "Di"])
+    [ann, bo, cy, _] = larks.singers else never
+    expect ann.send(Server.hosting.ask(larks.id)) fails e and e.kind is :forbidden
+    expect question_in(larks) is none
+    bo.send(Server.hosting.ask(larks.id))
+    for singer in [bo, cy] {
+      expect singer.send(Server.hosting.answer(larks.id)) fails e and e.kind is :forbidden
+    }
+
+    expect question_in(larks)?.asker == "Bo"
+  })
+}
+
+test "a question outlasts all but an answer, a beginning or a new host" {
+  ending = each("answer", "begin", "hand on")
+  play(() => {
+    larks = quartet()
+    ([ann, bo, cy, di], ids) = (larks.singers, larks.ids()) else never
+    bo.send(Server.hosting.ask(larks.id))
+    asked = question_in(larks) else panic("Bo has asked")
+    wait(1m)
+    for singer in [bo, cy] { singer.send(Server.hosting.ask(larks.id)) }
+    sing(larks, 1, [:hold, :hold, :hold, :hold])
+    ann.send(Server.performances.call_off(larks.id, 1))
+    di.send(Server.rings.leave(larks.id))
+    _ = di.send(Server.invitations.accept(larks.code))
+    ann.send(Server.rings.move(larks.id, ids[2], none))
+    ann.send(Server.rings.add_stand_in(larks.id))
+    ann.send(Server.invitations.replace(larks.id))
+    ann.send(Server.rings.remove(larks.id, ids[1]))
+    expect ann.send(Server.performances.begin(larks.id, ids, :chapel)) fails _
+    expect question_in(larks) == asked
+
+    match ending {
+      "answer" => ann.send(Server.hosting.answer(larks.id))
+      "begin" => _ = ann.send(Server.performances.begin(larks.id, larks.ids(), :chapel))
+      else => ann.send(Server.hosting.hand_on(larks.id, ids[2]))
+    }
+
+    expect question_in(larks) is none
+  })
+}
+
+test "everyone sees who asked and the deadline, until the host answers" with test_tabs {
+  play(() => {
+    larks = gather(["Ann", "Bo", "Cy"])
+    _ = larks.host().send(Server.choirs.found("Owls"))
+    (ann, bo, cy) = (larks.host().open_tab("/"), open_choir(larks, 1), open_choir(larks, 2))
+    set_date(1, "20:00:00")
+    bo.click("Ask if the host is still there")
+    wait(2s)
+    expect cy.texts(css(".question p")) == [
+      "Bo has asked whether Ann is still there.",
+      "With no answer, any other singer can take over from Monday, March 8, 2027 at 8:00 PM.",
+    ]
+    expect not cy.is_visible("Ask if the host is still there")
+      and not cy.is_visible("I'm still here")
+    expect ann.texts(css(".choir-list li:has(.warning) a")) == ["Larks"]
+    expect not larks.singers[2].open_tab("/").is_visible("Are you still there?")
+    expect ann.is_visible("Are you still there?")
+
+    ann.click("Larks")
+    expect ann.is_visible("Bo has asked whether you're still there.")
+    ann.click("I'm still here")
+    expect becomes_true(2s, () => cy.count(css(".question")) == 0)
+    expect cy.is_visible("Ask if the host is still there")
+    expect not ann.is_visible("Ask if the host is still there")
+    ann.click("The Sinking Choir")
+    expect not ann.is_visible("Are you still there?")
   })
 }

@@ -110,6 +110,7 @@ Opening is backend.Change {
     game = Performance(choir.ring, @hall, @drops, tx.now)
     number = choir.performance_count + 1
     choir.performance_count = number
+    choir.question = none  // A host who begins is still there.
     db.choirs.put(@choir_id, choir)
     db.performances.insert((@choir_id, number), Private(@choir_id, game))
     number

@@ -28,6 +28,7 @@ fn use_rare_writes(outsider: TestClient, helper_name: Str) {
   wait(1m)
   outsider.send(Server.singing.go_on(cue(wrens, 1)))
   outsider.send(Server.hosting.hand_on(id, wrens.ids()[1]))
+  outsider.send(Server.hosting.ask(id))
 
   owls = helper.send(Server.choirs.found("Owls"))
   _ = outsider.send(Server.invitations.accept(helper.send(Server.choirs.one(owls)).code))

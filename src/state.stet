@@ -4,7 +4,7 @@ import server/members
 import server/private_rows { Private }
 import server/saved_state
 import server/store
-import ./choir { Choir }
+import ./choir { Choir, Question }
 import ./performance { Performance }
 import ./roles { Role }
 import ./stand_ins { is_stand_in }
@@ -92,7 +92,7 @@ pub State is saved_state.Stored {
     })
 
     kept_only_host =
-      tx.keeps_rule("only the host changes a choir, apart from joining and leaving", only_host)
+      tx.keeps_rule("only the host changes a choir, apart from what any singer may do", only_host)
     proved require kept_only_host
 
     // A founder is an account, and no account has a stand-in's id.
@@ -106,7 +106,7 @@ pub State is saved_state.Stored {
 
     keeps_choir = choirs.all_changes(before.choirs, (_, old_choir, new_choir) => {
       (some(was), some(next)) = (old_choir, new_choir) else return true
-      next.host_id == was.host_id or next == Choir { ..was, host_id: next.host_id }
+      next.host_id == was.host_id or next == Choir { ..was, host_id: next.host_id, question: none }
     })
 
     keeps_performances = performances.all_changes(before.performances, (key, _, _) => {
@@ -114,9 +114,38 @@ pub State is saved_state.Stored {
       next.host_id == was.host_id
     })
 
-    kept_the_rest =
-      tx.keeps_rule("a change of host changes nothing else", keeps_choir and keeps_performances)
+    kept_the_rest = tx.keeps_rule(
+      "a change of host ends the question, and changes nothing else",
+      keeps_choir and keeps_performances,
+    )
     proved require kept_the_rest
+
+    asks_now = choirs.all_changes(before.choirs, (_, old_choir, new_choir) => {
+      asked = new_choir?.question else return true
+      was = old_choir else return false
+      if was.question is some(standing) { return asked == standing }
+      asked == Question { asker_id: tx.user_id, asked_at: tx.now }
+        and was.ring.has(tx.user_id)
+        and was.host_id != tx.user_id
+    })
+
+    kept_asking =
+      tx.keeps_rule("a question keeps the name of the singer who asked, and the time", asks_now)
+    proved require kept_asking
+
+    ends_by_host = choirs.all_changes(before.choirs, (_, old_choir, new_choir) => {
+      (some(was), some(next)) = (old_choir, new_choir) else return true
+      if next.host_id != was.host_id or next.performance_count != was.performance_count {
+        return next.question is none
+      }
+
+      is_answer = was.host_id == tx.user_id and next == Choir { ..was, question: none }
+      was.question is none or next.question is not none or is_answer
+    })
+
+    kept_question =
+      tx.keeps_rule("a question ends just with an answer, a beginning or a new host", ends_by_host)
+    proved require kept_question
 
     by_choice = choirs.all_changes(before.choirs, (_, old_choir, new_choir) => {
       newcomers(old_choir, new_choir).all(id => id == tx.user_id)
@@ -274,12 +303,14 @@ fn newcomers(old_choir: Choir?, new_choir: Choir?) -> List<Text> {
   next.ring.filter(id => not is_stand_in(id) and old_choir?.ring.has(id) != true)
 }
 
+// A singer may join, leave, or ask whether the host is still there.
 fn may_change_choir(user_id: Str, old_choir: Choir?, new_choir: Choir?) -> Bool {
   was = old_choir else return new_choir?.host_id == user_id
   if was.host_id == user_id { return true }
   now = new_choir else return false
   if (now.title, now.host_id, now.code) != (was.title, was.host_id, was.code) { return false }
   if now.performance_count != was.performance_count { return false }
+  if now.question != was.question { return was.question is none and now.ring == was.ring }
   now.ring == was.ring.filter(id => id != user_id)
     or was.ring == now.ring.filter(id => id != user_id)
 }

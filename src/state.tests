@@ -85,7 +85,7 @@ test "only the host changes a choir" {
     == if is_host {
       ""
     } else {
-      "only the host changes a choir, apart from joining and leaving"
+      "only the host changes a choir, apart from what any singer may do"
     }
 }
 
@@ -292,13 +292,14 @@ test "a choir never passes to a stand-in" {
   expect objection(state, "ann", it => it.choirs.put("1", Choir { ..choir, host_id })) == expected
 }
 
-test "a change of host changes nothing else" {
-  rule = "a change of host changes nothing else"
+test "a change of host ends the question, and changes nothing else" {
+  rule = "a change of host ends the question, and changes nothing else"
   bos = Choir { ..anns_choir(["ann", "bo", "cy"]), host_id: "bo" }
   tampered = each(
     Choir { ..bos, code: "NEW" },
     Choir { ..bos, title: "Owls" },
     Choir { ..bos, ring: ["bo", "cy"] },
+    Choir { ..bos, question: bos_question },
   )
   expect objection(resting(), "ann", it => it.choirs.put("1", tampered)) == rule
 
@@ -308,4 +309,48 @@ test "a change of host changes nothing else" {
     it.choirs.put("1", bos)
     it.put_performance("1", 1, called_off_game())
   }) == rule
+}
+
+const bos_question = Question { asker_id: "bo", asked_at: saved_at }
+
+fn with_question(question: Question?) -> State {
+  var state = resting()
+  set_question(edit state, question)
+  state
+}
+
+fn set_question(edit state: State, question: Question?) {
+  _ = state.choirs.update("1", choir => { choir.question = question })
+}
+
+test "a question keeps the name of the singer who asked, and the time" {
+  rule = "a question keeps the name of the singer who asked, and the time"
+  expect is_allowed("bo", it => set_question(edit it, bos_question))
+  (user_id, asker_id, asked_at) = each(
+    ("bo", "bo", saved_at - 1s),
+    ("bo", "bo", saved_at + 1s),
+    ("cy", "bo", saved_at),
+    ("ann", "ann", saved_at),
+    ("mal", "mal", saved_at),
+  )
+  forged = Question { asker_id, asked_at }
+  expect objection(resting(), user_id, it => set_question(edit it, forged)) == rule
+
+  standing = with_question(Question { asker_id: "cy", asked_at: began })
+  expect objection(standing, "ann", it => set_question(edit it, forged)) == rule
+  expect objection(standing, "bo", it => set_question(edit it, bos_question)) != ""
+}
+
+test "a question ends just with an answer, a beginning or a new host" {
+  rule = "a question ends just with an answer, a beginning or a new host"
+  asked = with_question(bos_question)
+  expect objection(asked, "ann", it => set_question(edit it, none)) == ""
+  expect objection(asked, "bo", it => set_question(edit it, none)) != ""
+  expect objection(asked, "bo", it => it.choirs.put("1", anns_choir(["ann", "cy"]))) != ""
+  expect objection(asked, "ann", it => it.choirs.put("1", anns_choir(["bo", "ann", "cy"]))) == rule
+  expect objection(asked, "ann", it => begin(edit it, 2, encore())) == rule
+  expect objection(asked, "ann", it => {
+    begin(edit it, 2, encore())
+    set_question(edit it, none)
+  }) == ""
 }

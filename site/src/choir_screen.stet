@@ -9,6 +9,7 @@ import ../../src/history
 import ../../src/invitations
 import ../../src/rings
 import ./history_table { HistoryTable }
+import ./host_question { AskButton, HostQuestion }
 import ./layout { GameLayout }
 import ./next_performance { NextPerformance }
 import ./ring_editor { RingEditor, RingList }
@@ -25,6 +26,7 @@ view ChoirScreen(id: Text) at "/choirs/{id}" in GameLayout {
       if @choir.is_host { <DisbandButton choir={@choir}/> } else { <LeaveButton choir={@choir}/> }
     }
   </header>
+  if @choir.question is some(question) { <HostQuestion choir={@choir} question={question}/> }
   <div class="halves">
     <div class="depths dark stack">
       <RingPicture ring={@choir.ring}/>
@@ -39,6 +41,7 @@ view ChoirScreen(id: Text) at "/choirs/{id}" in GameLayout {
         } else {
           <RingList choir={@choir}/>
         }
+        if not @choir.is_host and @choir.question is none { <AskButton choir={@choir}/> }
       </div>
       <InvitationCard choir={@choir}/>
     </div>
