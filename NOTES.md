@@ -53,4 +53,4 @@
 - The question ends when the host answers "I'm still here", when the host begins a performance, or when the host changes. Nothing else ends it, not even the asker's leaving.
 - Once it has stood for seven days by the clock, any person in the ring but the host may take over, after confirming. That never happens by itself, and until someone does it the host can still answer. If two try at once, one becomes host and the other is told so.
 - Handing on, asking, answering and taking over all work during a performance too.
-- A new host has all of a host's powers at once, and open screens follow without a reload. The old host has none, keeps their place in the ring, and can leave or be removed like anyone else.
+- A new host has all of a host's powers at once, and open screens follow without a reload. The choir's screen announces the change. The old host has none, keeps their place in the ring, and can leave or be removed like anyone else.

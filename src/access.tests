@@ -1,5 +1,5 @@
 import server/access_test { Customer }
-import server/scenarios { TestClient, anonymous, wait }
+import server/scenarios { TestClient, anonymous, move_clock, wait }
 import server/two_worlds
 import ../share/hall { Hall }
 import ./account { joined, signed_in }
@@ -89,7 +89,9 @@ fn use_choir(host: TestClient, friend: TestClient, leaver: TestClient) {
   friend.send(Server.hosting.ask(id))
   host.send(Server.hosting.answer(id))
   host.send(Server.hosting.hand_on(id, ring[1].id))
-  friend.send(Server.hosting.hand_on(id, ring[0].id))
+  host.send(Server.hosting.ask(id))
+  move_clock(168h)
+  host.send(Server.hosting.take_over(id, ring[1].id))
 }
 
 // The same for a performance, which needs a choir of its own, since it fixes the ring.

@@ -47,6 +47,11 @@ pub fn Choir.replace_code(edit self, code: Str) {
   @code = code
 }
 
+// Whether the host has left the question unanswered for long enough to lose the choir.
+pub fn Choir.may_be_taken_over(self, now: Moment) -> Bool {
+  @question is some(question) and now >= question.deadline()
+}
+
 // Makes another person in the ring its host.
 pub fn Choir.pass_to(edit self, singer_id: Str) {
   if singer_id == @host_id { fail calls.invalid("You're the host already.") }

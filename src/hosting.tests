@@ -1,11 +1,12 @@
 import test_tabs { BrowserTab, css }
 import time
-import server/scenarios { becomes_true, checkpoint, move_clock, wait }
+import server/scenarios { becomes_true, checkpoint, kill, move_clock, start, wait }
 import ./account { joined }
 import ./choirs { Gathering, ShownQuestion, gather }
 import ./finale { sing_through }
 import ./main { play }
 import ./performances { quartet }
+import ./races { each_order, race }
 import ./singing { cue, known_to, sing, strike }
 import ./stage { open_stage }
 import ./history
@@ -228,5 +229,175 @@ test "everyone sees who asked and the deadline, until the host answers" with tes
     expect not ann.is_visible("Ask if the host is still there")
     ann.click("The Sinking Choir")
     expect not ann.is_visible("Are you still there?")
+  })
+}
+
+// ## Taking over
+
+const too_soon = "The host has seven days to answer, and they aren't up yet."
+const nothing_asked = "The host has no question to answer."
+
+// Ann hosts Bo, Cy and Di, and Bo's question has stood for seven days.
+fn abandoned() -> Gathering {
+  larks = gather(["Ann", "Bo", "Cy", "Di"])
+  larks.singers[1].send(Server.hosting.ask(larks.id))
+  move_clock(168h)
+  larks
+}
+
+fn hosts_of(choir: Gathering) -> List<Text> {
+  choir.ring().filter(singer => singer.is_host).map(singer => singer.name)
+}
+
+test "a stranger who asks or takes over is answered as if there were no such choir" {
+  play(() => {
+    (larks, eve) = (abandoned(), joined("Eve"))
+    ann_id = larks.ids()[0]
+    answers = [larks.id, "nowhere"].map(
+      id => [
+        eve.post_call(Server.hosting.ask(id)),
+        eve.post_call(Server.hosting.take_over(id, ann_id)),
+        eve.post_call(Server.hosting.may_take_over(id)),
+        eve.post_call(Server.hosting.answer(id)),
+      ].map(reply => (reply.status(), reply.body))
+    )
+    expect answers[0] == answers[1] and answers[0].all(it => it.0 == 404)
+    expect hosts_of(larks) == ["Ann"]
+  })
+}
+
+test "seven days after the first asking, one of two who try at once takes over" {
+  set_time_limit(5m)
+  (order, gap) = (each_order(2), each(0s, 10ms))
+  play(() => {
+    larks = gather(["Ann", "Bo", "Cy", "Di"])
+    [_, bo, cy, di] = larks.singers else never
+    taking_over = Server.hosting.take_over(larks.id, larks.ids()[0])
+    expect bo.send(taking_over) fails e and e.message == nothing_asked
+    set_date(1, "20:00:00")
+    bo.send(Server.hosting.ask(larks.id))
+    set_date(4, "12:00:00")
+    cy.send(Server.hosting.ask(larks.id))
+    bo.send(Server.rings.leave(larks.id))
+    kill()
+    start([])
+    asked = question_in(larks) else panic("Bo has asked")
+    expect asked.asker == "Bo" and "{asked.deadline}".starts_with("2027-03-08T20:00:00")
+
+    move_clock(asked.deadline - 1s - server_time())
+    expect not cy.send(Server.hosting.may_take_over(larks.id))
+    expect cy.send(taking_over) fails e and e.message == too_soon
+    move_clock(asked.deadline - server_time())
+    replies = simulate(only: [], () => race(order, gap, i => {
+      if i == 0 { cy.post_call(taking_over) } else { di.post_call(taking_over) }
+    }))
+
+    (winner, loser) = if replies[0].status() == 200 { (0, 1) } else { (1, 0) }
+    name = ["Cy", "Di"][winner]
+    expect replies[winner].status() == 200 and hosts_of(larks) == [name]
+    expect replies[loser].contains("{name} has just become the host.")
+    expect question_in(larks) is none and larks.names() == ["Ann", "Cy", "Di"]
+  })
+}
+
+test "a host who answers late keeps the choir, and the next question takes seven days again" {
+  play(() => {
+    larks = abandoned()
+    [ann, bo, cy, _] = larks.singers else never
+    taking_over = Server.hosting.take_over(larks.id, larks.ids()[0])
+    wait(24h)
+    expect hosts_of(larks) == ["Ann"] and ann.send(Server.choirs.mine())[0].awaits_your_answer
+    expect ann.send(taking_over) fails e and e.kind is :forbidden
+    expect not ann.send(Server.hosting.may_take_over(larks.id))
+    expect cy.send(Server.hosting.answer(larks.id)) fails e and e.kind is :forbidden
+    ann.send(Server.hosting.answer(larks.id))
+    expect bo.send(taking_over) fails e and e.message == nothing_asked
+
+    bo.send(Server.hosting.ask(larks.id))
+    move_clock(168h - 1s)
+    expect bo.send(taking_over) fails e and e.message == too_soon
+    move_clock(1s)
+    bo.send(taking_over)
+    expect hosts_of(larks) == ["Bo"]
+  })
+}
+
+test "a singer takes over from a host who left in the middle of a performance" {
+  play(() => {
+    larks = gather(["Ann", "Bo", "Cy", "Di"])
+    ([ann, bo, cy, _], ids) = (larks.singers, larks.ids()) else never
+    taking_over = Server.hosting.take_over(larks.id, ids[0])
+    bo.send(Server.hosting.ask(larks.id))
+    move_clock(24h)
+    _ = ann.send(Server.performances.begin(larks.id, ids, :chapel))
+    expect question_in(larks) is none
+    cy.send(Server.hosting.ask(larks.id))
+    move_clock(144h)
+    expect bo.send(taking_over) fails e and e.message == too_soon
+
+    move_clock(24h)
+    known = known_to(larks, 1)
+    bo.send(taking_over)
+    expect known_to(larks, 1) == known
+    expect bo.send(Server.choirs.one(larks.id)).code == larks.code
+    bo.send(Server.performances.call_off(larks.id, 1))
+    bo.send(Server.rings.remove(larks.id, ids[0]))
+    expect bo.send(Server.performances.begin(larks.id, ids[1..], :chapel)) == 2
+  })
+}
+
+test "of a taking over and the host's own answer, handing on or beginning, just one works" {
+  set_time_limit(5m)
+  (order, gap, hosts_move) = (each_order(2), each(0s, 10ms), each("answer", "hand on", "begin"))
+  play(() => {
+    larks = abandoned()
+    ([ann, bo, _, _], ids) = (larks.singers, larks.ids()) else never
+    replies = simulate(only: [], () => race(order, gap, i => {
+      if i == 0 {
+        return bo.post_call(Server.hosting.take_over(larks.id, ids[0]))
+      }
+
+      match hosts_move {
+        "answer" => ann.post_call(Server.hosting.answer(larks.id))
+        "hand on" => ann.post_call(Server.hosting.hand_on(larks.id, ids[2]))
+        else => ann.post_call(Server.performances.begin(larks.id, ids, :chapel))
+      }
+    }))
+
+    expect replies.count(reply => reply.status() == 200) == 1 and question_in(larks) is none
+    anns_pick = if hosts_move == "hand on" { "Cy" } else { "Ann" }
+    expect hosts_of(larks) == [if replies[0].status() == 200 { "Bo" } else { anns_pick }]
+  })
+}
+
+test "the page offers taking over when it's time, and tells the slower of two" with test_tabs {
+  play(() => {
+    larks = gather(["Ann", "Bo", "Cy", "Di"])
+    larks.singers[1].send(Server.hosting.ask(larks.id))
+    move_clock(168h - 10s)
+    (ann, cy, di) = (open_choir(larks, 0), open_choir(larks, 2), open_choir(larks, 3))
+    wait(5s)
+    expect not cy.is_visible("Take over")
+    wait(10s)
+    expect ann.is_visible("I'm still here") and not ann.is_visible("Take over")
+    for tab in [cy, di] { tab.click("Take over") }
+    expect cy.is_visible("Take over Larks?") and hosts_of(larks) == ["Ann"]
+
+    // Cy wins either while Di is still confirming, or while her request is on its way.
+    has_confirmed = each(true, false)
+    if has_confirmed {
+      di.set_network(:late_request(2s), only: "/_calls/hosting/take_over")
+      di.click("Take it over")
+    }
+
+    cy.click("Take it over")
+    wait(3s)
+    expect di.is_visible("Cy is the host now.") and cy.is_visible("You're the host now.")
+    expect di.is_visible("Cy has just become the host.") == has_confirmed
+    for tab in [ann, cy, di] {
+      expect hosts_on(tab) == ["Cy"] and tab.count(css(".question")) == 0
+    }
+
+    expect cy.is_visible("Begin the performance") and ann.is_visible("Leave choir")
   })
 }

@@ -1,6 +1,6 @@
 // Each of these plays a scene twice, changing only a secret, and fails if any route then sends
 // another singer something different.
-import server/scenarios { Reply, TestClient, checkpoint, wait }
+import server/scenarios { Reply, TestClient, checkpoint, move_clock, wait }
 import server/two_worlds
 import ./account { joined, mailed_code }
 import ./choirs { Gathering, gather }
@@ -29,6 +29,8 @@ fn use_rare_writes(outsider: TestClient, helper_name: Str) {
   outsider.send(Server.singing.go_on(cue(wrens, 1)))
   outsider.send(Server.hosting.hand_on(id, wrens.ids()[1]))
   outsider.send(Server.hosting.ask(id))
+  move_clock(168h)
+  outsider.send(Server.hosting.take_over(id, wrens.ids()[1]))
 
   owls = helper.send(Server.choirs.found("Owls"))
   _ = outsider.send(Server.invitations.accept(helper.send(Server.choirs.one(owls)).code))

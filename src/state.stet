@@ -95,6 +95,17 @@ pub State is saved_state.Stored {
       tx.keeps_rule("only the host changes a choir, apart from what any singer may do", only_host)
     proved require kept_only_host
 
+    stays_mine = choirs.all_changes(before.choirs, (_, old_choir, new_choir) => {
+      (some(was), some(next)) = (old_choir, new_choir) else return true
+      next.host_id == was.host_id
+        or was.host_id == tx.user_id
+        or (was.question is some(question) and tx.now - question.asked_at >= 168h)
+    })
+
+    kept_host =
+      tx.keeps_rule("a host loses a choir only by choice, or by seven days' silence", stays_mine)
+    proved require kept_host
+
     // A founder is an account, and no account has a stand-in's id.
     to_a_person = choirs.all_changes(before.choirs, (_, old_choir, new_choir) => {
       (some(was), some(next)) = (old_choir, new_choir) else return true
@@ -106,7 +117,7 @@ pub State is saved_state.Stored {
 
     keeps_choir = choirs.all_changes(before.choirs, (_, old_choir, new_choir) => {
       (some(was), some(next)) = (old_choir, new_choir) else return true
-      next.host_id == was.host_id or next == Choir { ..was, host_id: next.host_id, question: none }
+      next.host_id == was.host_id or is_only_new_host(was, next)
     })
 
     keeps_performances = performances.all_changes(before.performances, (key, _, _) => {
@@ -303,11 +314,17 @@ fn newcomers(old_choir: Choir?, new_choir: Choir?) -> List<Text> {
   next.ring.filter(id => not is_stand_in(id) and old_choir?.ring.has(id) != true)
 }
 
-// A singer may join, leave, or ask whether the host is still there.
+fn is_only_new_host(was: Choir, next: Choir) -> Bool {
+  was.ring.has(next.host_id) and next == Choir { ..was, host_id: next.host_id, question: none }
+}
+
+// A singer may join, leave, ask whether the host is still there, or take over. Other rules say
+// when.
 fn may_change_choir(user_id: Str, old_choir: Choir?, new_choir: Choir?) -> Bool {
   was = old_choir else return new_choir?.host_id == user_id
   if was.host_id == user_id { return true }
   now = new_choir else return false
+  if now.host_id == user_id and is_only_new_host(was, now) { return true }
   if (now.title, now.host_id, now.code) != (was.title, was.host_id, was.code) { return false }
   if now.performance_count != was.performance_count { return false }
   if now.question != was.question { return was.question is none and now.ring == was.ring }

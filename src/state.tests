@@ -354,3 +354,23 @@ test "a question ends just with an answer, a beginning or a new host" {
     set_question(edit it, none)
   }) == ""
 }
+
+test "a host loses a choir only by choice, or by seven days' silence" {
+  rule = "a host loses a choir only by choice, or by seven days' silence"
+  bos = Choir { ..anns_choir(["ann", "bo", "cy"]), host_id: "bo" }
+  expect objection(resting(), "bo", it => it.choirs.put("1", bos)) == rule
+
+  (age, expected) = each((-168h, rule), (0s, rule), (168h - 1ms, rule), (168h, ""), (9000h, ""))
+  asked = with_question(Question { asker_id: "di", asked_at: saved_at - age })
+  expect objection(asked, "bo", it => it.choirs.put("1", bos)) == expected
+  expect objection(asked, "ann", it => it.choirs.put("1", bos)) == ""
+  expect objection(asked, "cy", it => it.choirs.put("1", bos))
+    == "only the host changes a choir, apart from what any singer may do"
+}
+
+test "a stranger can't join and take over in one change" {
+  abandoned = with_question(Question { asker_id: "bo", asked_at: saved_at - 168h })
+  mals = Choir { ..anns_choir(["ann", "bo", "cy", "mal"]), host_id: "mal" }
+  expect objection(abandoned, "mal", it => it.choirs.put("1", mals))
+    == "only the host changes a choir, apart from what any singer may do"
+}

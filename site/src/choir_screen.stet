@@ -9,7 +9,7 @@ import ../../src/history
 import ../../src/invitations
 import ../../src/rings
 import ./history_table { HistoryTable }
-import ./host_question { AskButton, HostQuestion }
+import ./host_question { AskButton, HostNews, HostQuestion }
 import ./layout { GameLayout }
 import ./next_performance { NextPerformance }
 import ./ring_editor { RingEditor, RingList }
@@ -26,6 +26,7 @@ view ChoirScreen(id: Text) at "/choirs/{id}" in GameLayout {
       if @choir.is_host { <DisbandButton choir={@choir}/> } else { <LeaveButton choir={@choir}/> }
     }
   </header>
+  <HostNews choir={@choir}/>
   if @choir.question is some(question) { <HostQuestion choir={@choir} question={question}/> }
   <div class="halves">
     <div class="depths dark stack">
