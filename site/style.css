@@ -11,6 +11,7 @@
 }
 
 h1 { font-size: 2.1rem; overflow-wrap: anywhere }
+hgroup { overflow-wrap: anywhere }
 h2 { font-family: var(--font-heading); font-size: 1.4rem }
 .card.stack { --gap: 0.7rem }
 .brand { font-family: var(--font-heading); font-size: 1.2rem }

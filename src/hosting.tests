@@ -401,3 +401,22 @@ test "the page offers taking over when it's time, and tells the slower of two" w
     expect cy.is_visible("Begin the performance") and ann.is_visible("Leave choir")
   })
 }
+
+test "long names fit a phone, wherever the host or the asker is named" with test_tabs {
+  play(() => {
+    larks = gather(["Ann"])
+    [asker, heir] = ["W", "M"].map(letter => joined(letter.repeat(60))) else never
+    for singer in [asker, heir] { _ = singer.send(Server.invitations.accept(larks.code)) }
+    _ = larks.host().send(Server.performances.begin(larks.id, larks.ids(), :chapel))
+    larks.host().send(Server.hosting.hand_on(larks.id, larks.ids()[2]))
+    asker.send(Server.hosting.ask(larks.id))
+    for singer in [asker, heir] {
+      tab = singer.open_tab("/")
+      tab.resize(390, 800)
+      for path in ["/", "/choirs/{larks.id}", "/choirs/{larks.id}/1"] {
+        tab.visit(path)
+        expect not tab.overflows_horizontally(css("html"))
+      }
+    }
+  })
+}

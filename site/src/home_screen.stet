@@ -24,8 +24,8 @@ view ChoirRow(choir: ListedChoir) {
     <div>
       <a href="/choirs/{choir.id}">{choir.title}</a>
       <small>"Hosted by {choir.host} · {choir.voice_count.with_noun("voice", "voices")}"</small>
+      if choir.awaits_your_answer { <span class="status warning">"Are you still there?"</span> }
     </div>
-    if choir.awaits_your_answer { <span class="status warning">"Are you still there?"</span> }
     if choir.is_singing { <span class="status success">"Singing now"</span> }
   </li>
 }
