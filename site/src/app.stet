@@ -12,6 +12,9 @@ import ./people_screen
 import ./performance_screen
 import ./reset_screens
 import ./sign_in { SignInForm }
+import ./tones { Speaker, WebAudio }
+
+with Speaker = WebAudio {}
 
 // The page's settings, which an ordinary app leaves as they are.
 const config = site.Config {}

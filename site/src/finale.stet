@@ -6,7 +6,7 @@ import ../../src/choirs { ShownChoir }
 import ../../src/singers { Singer }
 import ./drift_chart { DriftChart }
 import ./next_performance { NextPerformance }
-import ./tones
+import ./tones { Speaker }
 import ./voice_table { VoiceTable }
 import ./words { list_names, short_name }
 
@@ -20,13 +20,13 @@ pub view Finale(choir: ShownChoir, ring: [Singer], drift: Drift) {
 
     for verse in 1..=verse_count {
       @playing = verse
-      tones.sing(drift.voices.map(voice => voice.pitch_during(verse)), 900ms)
+      Speaker.sing(drift.voices.map(voice => voice.pitch_during(verse)), 900ms, delay: 0s)
       await sleep(900ms)
     }
 
     @playing = verse_count + 1
-    tones.sing(drift.voices.map(voice => voice.final_pitch()), 2s)
-    tones.ring_fork(3s)
+    Speaker.sing(drift.voices.map(voice => voice.final_pitch()), 2s, delay: 0s)
+    Speaker.ring_fork(3s)
     await sleep(3s)
     @playing = none
   }

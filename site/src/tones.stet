@@ -6,17 +6,28 @@ const true_note_hertz = 293.66
 // A browser allows sound only after a click or a key press, so this is made for the first note.
 var audio: AudioContext? = none
 
-// Sings these pitches together, starting after `delay`.
-pub fn sing(pitches: [Int], length: Duration, delay: Duration = 0s) {
-  for i, pitch in pitches {
-    // Real voices never quite match, and without that a unison would sound like one voice.
-    wobble = 0.03 * F64(i % 5 - 2)
-    play(F64(pitch) + wobble, :triangle, 0.3 / F64(pitches.size), length, delay)
-  }
+// This is a port so that a test can hear what's played.
+pub port Speaker {
+  // Sings these pitches together, starting after `delay`.
+  sing(pitches: [Int], length: Duration, delay: Duration)
+
+  // Sounds the true note, in the fork's pure tone.
+  ring_fork(length: Duration)
 }
 
-// Sounds the true note, in the fork's pure tone.
-pub fn ring_fork(length: Duration) { play(0.0, :sine, 0.15, length, 0s) }
+pub data WebAudio {}
+
+pub WebAudio is Speaker {
+  fn sing(self, pitches: [Int], length: Duration, delay: Duration) {
+    for i, pitch in pitches {
+      // Real voices never quite match, and without that a unison would sound like one voice.
+      wobble = 0.03 * F64(i % 5 - 2)
+      play(F64(pitch) + wobble, :triangle, 0.3 / F64(pitches.size), length, delay)
+    }
+  }
+
+  fn ring_fork(self, length: Duration) { play(0.0, :sine, 0.15, length, 0s) }
+}
 
 fn play(pitch: F64, wave: OscillatorType, loudness: F64, length: Duration, delay: Duration) {
   if @audio is none and window.supports("AudioContext") { @audio = AudioContext() }

@@ -4,7 +4,7 @@ import ../../share/music { Comparison, Heard }
 import ../../share/ring { left_of, right_of }
 import ../../src/singers { Singer }
 import ./chorister { Chorister }
-import ./tones
+import ./tones { Speaker }
 
 pub view Trio(ring: [Singer], seat: Size, heard: Heard) {
   live left = left_of(seat, ring.size)
@@ -38,7 +38,7 @@ view Figure(seat: Size, height: Comparison, children: view()) {
 // Plays the three from left to right. Your own voice always gets the same note, whatever its pitch.
 fn listen(heard: Heard) {
   for i, height in [heard.left, :level, heard.right] {
-    tones.sing([interval(height)], 550ms, delay: 600ms * i)
+    Speaker.sing([interval(height)], 550ms, delay: 600ms * i)
   }
 }
 
