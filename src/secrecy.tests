@@ -103,6 +103,27 @@ fn begin_and_strike(choir: Gathering, dropped: List<Int>) -> Reply {
   choir.host().post_call(Server.singing.strike_fork(cue(choir, 1), 2))
 }
 
+test "becoming the host, in either way, doesn't show a singer the drops or the old host's reading" {
+  set_time_limit(5m)
+  two_worlds.run(play, worlds => {
+    larks = gather(["Ann", "Bo", "Cy", "Di", "Eve"])
+    ([ann, bo, ..], ids) = (larks.singers, larks.ids()) else never
+    _ = worlds.secretly_either(
+      owner: ann,
+      outsiders: [bo],
+      () => begin_and_strike(larks, [3]),
+      () => begin_and_strike(larks, [0, 1, 2, 3, 4]),
+    )
+    bo.send(Server.hosting.ask(larks.id))
+    move_clock(168h)
+    bo.send(Server.hosting.take_over(larks.id, ids[0]))
+    bo.send(Server.hosting.hand_on(larks.id, ids[0]))
+    ann.send(Server.hosting.hand_on(larks.id, ids[1]))
+    expect go_on(larks, 1, 1) fails _
+    use_rare_writes(bo, "fay")
+  })
+}
+
 // Ann begins a performance for five, which drops either Cy or everyone. It's all level for her.
 fn begin_with_secret_drops(edit worlds: two_worlds.Worlds) -> Gathering {
   larks = gather(["Ann", "Bo", "Cy", "Di", "Eve"])
