@@ -14,6 +14,9 @@ fn has_no_repeats(ids: [Text]) -> Bool {
   }
 }
 
+// The ids of the people in a ring who are away.
+pub type Away = Set<Text>
+
 pub fn left_of(seat: Size, size: Size) -> Size {
   require seat < size
   claim result == (seat + 1) % size

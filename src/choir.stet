@@ -1,6 +1,6 @@
 // A choir is a host and a ring of singers, who may give any number of performances.
 import calls
-import ../share/ring { Ring, most_voices }
+import ../share/ring { Away, Ring, most_voices }
 import ./stand_ins { is_stand_in }
 
 pub type Title = Text
@@ -21,7 +21,8 @@ pub data Choir {
   ring: Ring,
   performance_count: Int = 0,
   question: Question? = none,
-} where ring.has(host_id)
+  away: Away = Set(),
+} where ring.has(host_id) and away.all(id => ring.has(id))
 
 pub fn Choir.add(edit self, singer_id: Str) {
   require not @ring.has(singer_id)
@@ -38,6 +39,7 @@ pub fn Choir.remove(edit self, singer_id: Str) {
     fail calls.invalid("The host can't leave, but can hand the choir on or disband it.")
   }
 
+  @away.swap_remove(singer_id)
   @ring = @ring.filter(id => id != singer_id)
 }
 

@@ -50,7 +50,7 @@ export query one(user: User, db: State, id: Text) -> ShownChoir {
     title: choir.title,
     host: account.name_of(db, choir.host_id),
     code: choir.code,
-    ring: singers.describe(db, user, choir.host_id, choir.ring),
+    ring: singers.describe(db, user, choir, choir.ring),
     is_host: choir.host_id == user.id,
     under_way: if access.is_singing(db, id) { choir.performance_count } else { none },
     question: choir.question.map(question => ShownQuestion {

@@ -29,7 +29,7 @@ spec fn is_only_change(
     and after.choirs.row(choir_id) is some(next)
     and (next.host_id, next.question) == (host_id, question)
     and (next.title, next.code, next.ring) == (was.title, was.code, was.ring)
-    and next.performance_count == was.performance_count
+    and (next.performance_count, next.away) == (was.performance_count, was.away)
     and after.choirs.differs_only_at(before.choirs, choir_id)
     and identical(after.performances, before.performances)
 }

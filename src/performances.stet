@@ -44,7 +44,7 @@ export query one(user: User, db: State, choir_id: Text, number: Int) -> ShownPer
     choir_id,
     number,
     hall: game.hall,
-    ring: singers.describe(db, user, choir.host_id, game.ring),
+    ring: singers.describe(db, user, choir, game.ring),
     progress: progress_for(user, game),
   }
 }
@@ -111,6 +111,7 @@ Opening is backend.Change {
     number = choir.performance_count + 1
     choir.performance_count = number
     choir.question = none  // A host who begins is still there.
+    choir.away.swap_remove(user.id)
     db.choirs.put(@choir_id, choir)
     db.performances.insert((@choir_id, number), Private(@choir_id, game))
     number

@@ -9,6 +9,7 @@ import ./hosting
 import ./invitations
 import ./people
 import ./performances
+import ./presence
 import ./reset
 import ./rings
 import ./singing
@@ -30,6 +31,7 @@ pub fn add(edit router: backend.Router) {
   invitations.add_routes(edit router)
   people.add_routes(edit router)
   performances.add_routes(edit router)
+  presence.add_routes(edit router)
   reset.add_routes(edit router)
   rings.add_routes(edit router)
   singing.add_routes(edit router)

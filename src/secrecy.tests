@@ -12,6 +12,7 @@ import ./rings
 import ./reset
 import ./hosting
 import ./invitations
+import ./presence
 
 with scenarios
 
@@ -27,6 +28,8 @@ fn use_rare_writes(outsider: TestClient, helper_name: Str) {
   sing(wrens, 1, [:hold])
   wait(1m)
   outsider.send(Server.singing.go_on(cue(wrens, 1)))
+  outsider.send(Server.presence.step_away(id))
+  outsider.send(Server.presence.come_back(id))
   outsider.send(Server.hosting.hand_on(id, wrens.ids()[1]))
   outsider.send(Server.hosting.ask(id))
   move_clock(168h)
@@ -153,6 +156,7 @@ test "the host can't tell who has dropped, from beginning it to going on without
     expect go_on(larks, 0, 1) fails _
     wait(1m)
     go_on(larks, 0, 1)
+    strike(larks, 2, 2, 1)  // With a use left, Ann could fairly hear her own pitch.
     use_rare_writes(larks.host(), "fay")
   })
 }

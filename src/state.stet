@@ -172,6 +172,22 @@ pub State is saved_state.Stored {
     kept_room = tx.keeps_rule("nobody enters more choirs than the limit", has_room)
     proved require kept_room
 
+    goes_willingly = choirs.all_changes(before.choirs, (_, old_choir, new_choir) => {
+      next = new_choir else return true
+      next.away.all(id => old_choir?.away.has(id) == true or id == tx.user_id)
+    })
+
+    kept_going = tx.keeps_rule("I become away only by my own wish", goes_willingly)
+    proved require kept_going
+
+    returns_willingly = choirs.all_changes(before.choirs, (_, old_choir, new_choir) => {
+      (some(was), some(next)) = (old_choir, new_choir) else return true
+      was.away.all(id => next.away.has(id) or id == tx.user_id or not next.ring.has(id))
+    })
+
+    kept_returning = tx.keeps_rule("only I can bring myself back", returns_willingly)
+    proved require kept_returning
+
     // Every singer has seen the code, and it's all that they would need to come back.
     removal_lasts = choirs.all_changes(before.choirs, (_, old_choir, new_choir) => {
       (some(was), some(next)) = (old_choir, new_choir) else return true
@@ -318,8 +334,8 @@ fn is_only_new_host(was: Choir, next: Choir) -> Bool {
   was.ring.has(next.host_id) and next == Choir { ..was, host_id: next.host_id, question: none }
 }
 
-// A singer may join, leave, ask whether the host is still there, or take over. Other rules say
-// when.
+// A singer may join, leave, ask whether the host is still there, take over, or change who is away.
+// Other rules say when.
 fn may_change_choir(user_id: Str, old_choir: Choir?, new_choir: Choir?) -> Bool {
   was = old_choir else return new_choir?.host_id == user_id
   if was.host_id == user_id { return true }
@@ -327,7 +343,11 @@ fn may_change_choir(user_id: Str, old_choir: Choir?, new_choir: Choir?) -> Bool 
   if now.host_id == user_id and is_only_new_host(was, now) { return true }
   if (now.title, now.host_id, now.code) != (was.title, was.host_id, was.code) { return false }
   if now.performance_count != was.performance_count { return false }
-  if now.question != was.question { return was.question is none and now.ring == was.ring }
-  now.ring == was.ring.filter(id => id != user_id)
+  if now.question != was.question {
+    return was.question is none and now.ring == was.ring and now.away == was.away
+  }
+
+  now.ring == was.ring
+    or now.ring == was.ring.filter(id => id != user_id)
     or was.ring == now.ring.filter(id => id != user_id)
 }

@@ -374,3 +374,32 @@ test "a stranger can't join and take over in one change" {
   expect objection(abandoned, "mal", it => it.choirs.put("1", mals))
     == "only the host changes a choir, apart from what any singer may do"
 }
+
+// ## Being away
+
+fn set_away(edit state: State, ids: [Text]) {
+  _ = state.choirs.update("1", choir => { choir.away = Set.of(ids) })
+}
+
+test "nobody, not even the host, marks someone else away or brings them back" {
+  user_id = each("ann", "bo", "cy", "mal")
+  expect objection(resting(), user_id, it => set_away(edit it, ["bo"]))
+    == if user_id == "bo" { "" } else { "I become away only by my own wish" }
+
+  var without_bo = resting()
+  set_away(edit without_bo, ["bo"])
+  expect objection(without_bo, user_id, it => set_away(edit it, []))
+    == if user_id == "bo" { "" } else { "only I can bring myself back" }
+}
+
+test "stepping away neither asks nor answers whether the host is still there" {
+  (user_id, was, next) = each<(Text, Question?, Question?)>(
+    ("bo", none, some(bos_question)),
+    ("ann", some(bos_question), none),
+  )
+  expect objection(with_question(was), user_id, it => set_question(edit it, next)) == ""
+  expect objection(with_question(was), user_id, it => {
+    set_question(edit it, next)
+    set_away(edit it, [user_id])
+  }) != ""
+}
