@@ -2,8 +2,8 @@
 import ./music { Move, Strike }
 
 // What became of one voice in one verse. `during` is its pitch once it had dropped, and `after` is
-// its pitch once it had moved.
-pub data Step { is_dropped: Bool, during: Int, move: Move?, after: Int }
+// its pitch once it had moved. `move` is none if it was passed over.
+pub data Step { is_dropped: Bool, during: Int, move: Move?, is_sung_for: Bool, after: Int }
 
 pub data Voice { steps: List<Step> }
 

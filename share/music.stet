@@ -15,9 +15,16 @@ pub table Move | step: Int {
 
 pub type Comparison = higher | level | lower
 
-// All that one singer knows of one verse. `move` is none if they haven't chosen, and `reading` is
-// their pitch if they struck the fork.
-pub data Heard { key verse: Int, left: Comparison, right: Comparison, move: Move?, reading: Int? }
+// All that one singer knows of one verse. `move` is none if they haven't chosen, unless it was sung
+// for them as the verse ended. `reading` is their pitch if they struck the fork.
+pub data Heard {
+  key verse: Int,
+  left: Comparison,
+  right: Comparison,
+  move: Move?,
+  is_sung_for: Bool,
+  reading: Int?,
+}
 
 // A use of the tuning fork, as the whole choir sees it.
 pub data Strike { seat: Size, verse: Int }

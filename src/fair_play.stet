@@ -1,6 +1,7 @@
 // How a saved performance may change, for `State.rules`. Each function compares it as it was with
 // what it's about to become. None uses the game's own methods, so a slip in those isn't in here
-// too. The exception is `pitch_during`, which `moves_by_steps` proves right.
+// too. The exception is `pitch_during`, which `moves_by_steps` proves right. `away` is who is
+// away once the change is saved.
 part of performance
 
 pub fn Performance.is_fresh(self, now: Moment) -> Bool {
@@ -14,14 +15,22 @@ pub fn Performance.is_fresh(self, now: Moment) -> Bool {
 
 // All of the rules below. A method that can end a verse claims this, which keeps the proofs about
 // saved changes short.
-spec fn is_fair_turn(user_id: Str, now: Moment, was: Performance, next: Performance) -> Bool {
+spec fn is_fair_turn(
+  user_id: Str,
+  now: Moment,
+  away: Away,
+  was: Performance,
+  next: Performance,
+) -> Bool {
   keeps_the_past(was, next)
     and strikes_only_for(user_id, was, next)
     and counts_in_its_verse(was, next)
     and chooses_only_for(user_id, was, next)
     and stand_ins_sing_by_ear(was, next)
+    and sings_only_for(away, was, next)
     and waits_for_everyone(now, was, next)
-    and is_ended_by_a_chooser(user_id, was, next)
+    and has_a_chooser(was, next)
+    and is_ended_by_a_chooser(user_id, away, was, next)
 }
 
 pub fn keeps_the_past(was: Performance, next: Performance) -> Bool {
@@ -30,6 +39,7 @@ pub fn keeps_the_past(was: Performance, next: Performance) -> Bool {
     and next.hall == was.hall
     and next.drops == was.drops
     and next.sung.starts_with(was.sung)
+    and (every i in 0..was.sung.size { next.sung_for[i] == was.sung_for[i] })
     and next.strikes.starts_with(was.strikes)
 }
 
@@ -49,7 +59,8 @@ pub fn counts_in_its_verse(was: Performance, next: Performance) -> Bool {
   }
 }
 
-// Every other person's choice stays as it was, or else is sung as it was.
+// Every other person's choice stays as it was, or else is sung as it was. If they made none, their
+// part may be marked as sung for them, and `sings_only_for` says when.
 pub fn chooses_only_for(user_id: Str, was: Performance, next: Performance) -> Bool {
   every seat in 0..was.ring.size {
     was.ring[seat] == user_id or is_stand_in(was.ring[seat]) or keeps_choice(seat, was, next)
@@ -61,6 +72,19 @@ pub fn stand_ins_sing_by_ear(was: Performance, next: Performance) -> Bool {
   ended = next.sung.get(was.sung.size) else return true
   every seat in 0..was.ring.size {
     not is_stand_in(was.ring[seat]) or ended.get(seat) == some(some(move_by_ear(was, seat)))
+  }
+}
+
+// As a verse ends, a person is sung for just if they're away and haven't chosen, and then by ear.
+pub fn sings_only_for(away: Away, was: Performance, next: Performance) -> Bool {
+  ended = next.sung.get(was.sung.size) else return next.sung_for == was.sung_for
+  every seat in 0..was.ring.size {
+    if away.has(was.ring[seat]) and was.chosen[seat] is none and not is_stand_in(was.ring[seat]) {
+      next.sung_for[was.sung.size].has(seat)
+        and ended.get(seat) == some(some(move_by_ear(was, seat)))
+    } else {
+      not next.sung_for[was.sung.size].has(seat)
+    }
   }
 }
 
@@ -76,7 +100,8 @@ fn move_by_ear(game: Performance, seat: Size) -> Move {
 fn keeps_choice(seat: Size, was: Performance, next: Performance) -> Bool {
   if next.ring.size != was.ring.size { return false }
   ended = next.sung.get(was.sung.size) else return next.chosen[seat] == was.chosen[seat]
-  ended[seat] == was.chosen[seat] and next.chosen[seat] is none
+  is_sung_for = was.chosen[seat] is none and next.sung_for[was.sung.size].has(seat)
+  (is_sung_for or ended[seat] == was.chosen[seat]) and next.chosen[seat] is none
 }
 
 pub fn waits_for_everyone(now: Moment, was: Performance, next: Performance) -> Bool {
@@ -86,13 +111,38 @@ pub fn waits_for_everyone(now: Moment, was: Performance, next: Performance) -> B
     and (ended.all(choice => choice is not none) or now - was.verse_began >= 1m)
 }
 
-// Only a singer who has chosen ends a verse, and the last person to choose always does.
-pub fn is_ended_by_a_chooser(user_id: Str, was: Performance, next: Performance) -> Bool {
+// Whether a person's own choice was sung in this seat, in a verse that has ended.
+fn chose(game: Performance, seat: Size, verse_index: Size) -> Bool {
+  game.sung[verse_index][seat] is not none
+    and not game.sung_for[verse_index].has(seat)
+    and not is_stand_in(game.ring[seat])
+}
+
+pub fn has_a_chooser(was: Performance, next: Performance) -> Bool {
+  next.sung.size <= was.sung.size
+    or any seat in 0..next.ring.size { chose(next, seat, was.sung.size) }
+}
+
+// Only a singer who has chosen ends a verse, or one who is away and leaves it waiting for nobody.
+// The last person to choose always does.
+pub fn is_ended_by_a_chooser(
+  user_id: Str,
+  away: Away,
+  was: Performance,
+  next: Performance,
+) -> Bool {
   if next.sung.get(was.sung.size) is some(ended) {
-    return any seat in 0..next.ring.size { next.ring[seat] == user_id and ended[seat] is not none }
+    return (away.has(user_id) and ended.all(choice => choice is not none))
+      or any seat in 0..next.ring.size {
+        next.ring[seat] == user_id and chose(next, seat, was.sung.size)
+      }
   }
 
-  next.chosen == was.chosen or any seat in 0..next.ring.size {
-    next.chosen[seat] is none and not is_stand_in(next.ring[seat])
-  }
+  next.chosen == was.chosen or not next.is_ready(away)
+}
+
+// Whether everyone who isn't away has chosen, and at least one person has.
+pub fn Performance.is_ready(self, away: Away) -> Bool {
+  (every seat, id in @ring { @chosen[seat] is not none or is_stand_in(id) or away.has(id) })
+    and any seat, id in @ring { @chosen[seat] is not none and not is_stand_in(id) }
 }

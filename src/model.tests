@@ -7,6 +7,7 @@ import ./performance { Performance }
 
 data ModelVoice {
   is_stand_in: Bool,
+  is_away: Bool = false,
   pitch: Int = 0,
   heard: List<Heard> = [],
   steps: List<Step> = [],
@@ -20,28 +21,52 @@ fn Model.begin_verse(edit self, verse: Int, dropped: [Int]) {
   size = pitches.size
   for seat, own in pitches {
     (left, right) = (pitches[(seat + 1) % size] - own, pitches[(seat + size - 1) % size] - own)
-    heard = Heard { verse, left: sound_of(left), right: sound_of(right), move: none, reading: none }
+    heard = Heard {
+      verse,
+      left: sound_of(left),
+      right: sound_of(right),
+      move: none,
+      is_sung_for: false,
+      reading: none,
+    }
+
     @voices[seat].heard.push(heard)
   }
 }
 
 fn sound_of(gap: Int) -> Comparison { [Comparison.lower, :level, :higher][gap.clamp(-1, 1) + 1] }
 
+fn Model.awaited(self, verse: Int) -> List<ModelVoice> {
+  @voices.filter(it => not it.is_stand_in and not it.is_away and it.heard[verse - 1].move is none)
+}
+
 fn Model.has_everyone_chosen(self, verse: Int) -> Bool {
-  @voices.all(voice => voice.is_stand_in or voice.heard[verse - 1].move is not none)
+  @awaited(verse).is_empty() and @voices.any(voice => voice.heard[verse - 1].move is not none)
+}
+
+fn Model.away(self, ring: [Text]) -> Set<Text> {
+  Set.of(ring.filter(id => @voices[ring.find(id) else never].is_away))
 }
 
 fn Model.end_verse(edit self, verse: Int, dropped: [Int]) {
   for seat, edit voice in @voices {
     edit heard = voice.heard[verse - 1]
-    if voice.is_stand_in {
+    heard.is_sung_for = voice.is_away and heard.move is none
+    if voice.is_stand_in or heard.is_sung_for {
       heard.move = if [heard.left, heard.right].has(:higher) { :up } else { :hold }
     }
 
     during = voice.pitch
     if heard.move == :up { voice.pitch += 1 }
     if heard.move == :down { voice.pitch -= 1 }
-    step = Step { is_dropped: dropped.has(seat), during, move: heard.move, after: voice.pitch }
+    step = Step {
+      is_dropped: dropped.has(seat),
+      during,
+      move: heard.move,
+      is_sung_for: heard.is_sung_for,
+      after: voice.pitch,
+    }
+
     voice.steps.push(step)
   }
 }
@@ -70,27 +95,33 @@ fn draw_seats(edit rng: random.Rng, size: Size) -> List<Int> {
   seats
 }
 
-// People choose in any order, change their minds and reach for the fork, until all have chosen or
-// one of them goes on without the rest.
+// People choose in any order, change their minds, reach for the fork and step away, until all who
+// are there have chosen or one of them goes on without the rest.
 fn sing_verse(edit game: Performance, edit model: Model, edit rng: random.Rng, verse: Int) {
   began = game.verse_began
   while not model.has_everyone_chosen(verse) {
     expect_same_hearing(game, model)
     seat = rng.below(model.voices.size)
     if model.voices[seat].is_stand_in { continue }
-    edit voice = model.voices[seat]
-    edit heard = voice.heard[verse - 1]
+    heard = model.voices[seat].heard[verse - 1]
     match rng.below(16) {
       0 if heard.reading is none and model.strikes.size < 2 => {
+        model.voices[seat].is_away = false
         game.strike_fork(seat, verse, 2 - model.strikes.size)
         model.strikes.push(Strike { seat, verse })
-        heard.reading = voice.pitch
+        model.voices[seat].heard[verse - 1].reading = model.voices[seat].pitch
       }
-      1 if heard.move is not none => return game.go_on(seat, verse, began + 1m)
+      1 if heard.move is not none =>
+        return game.go_on(seat, verse, model.away(game.ring), began + 1m)
+      2..=6 => {
+        model.voices[seat].is_away = true
+        game.end_verse_if_ready(model.away(game.ring), began)
+      }
       else => {
         move = Move.all[rng.below(3)]
-        game.choose(seat, verse, move, began)
-        heard.move = move
+        model.voices[seat].is_away = false
+        game.choose(seat, verse, move, model.away(game.ring), began)
+        model.voices[seat].heard[verse - 1].move = move
       }
     }
   }

@@ -2,6 +2,8 @@
 //
 // No pitch is stored. Each is worked out from the drops and from the verses that have ended, so a
 // choice can't be heard early, and a verse's choices can only take effect together.
+//
+// Being away outlasts a performance, so the choir keeps that, and passes it in as `away`.
 part fair_play
 part truth
 
@@ -10,7 +12,7 @@ import server/store
 import ../share/drift { Drift, Step, Voice }
 import ../share/hall { Hall }
 import ../share/music { Heard, Move, Strike, fork_uses, time_to_choose, verse_count }
-import ../share/ring { Ring, fewest_voices, left_of, right_of }
+import ../share/ring { Away, Ring, fewest_voices, left_of, right_of }
 import ./stand_ins { is_stand_in }
 
 // For each verse, the seats whose voices drop as it begins.
@@ -35,12 +37,16 @@ pub type Performance {
   drops: Drops,
   sung: List<Moves>,  // the verses that have ended
   chosen: Moves,      // the verse that's being sung
+
+  // For each verse, the seats of the people whose part was sung for them.
+  sung_for: List<List<Int>> = List.filled(verse_count, []),
 }
   where ring.size >= fewest_voices
     and strikes.size <= fork_uses
     and sung.size <= verse_count
     and chosen.size == ring.size
     and sung.all(moves => moves.size == ring.size)
+    and sung_for.size == verse_count
 
 pub Performance is store.Row
 
@@ -89,6 +95,18 @@ pub fn Performance.has_chosen(self, seat: Size) -> Bool {
   @chosen[seat] is not none or is_stand_in(@ring[seat])
 }
 
+fn Performance.has_own_choice(self, seat: Size) -> Bool {
+  require seat < @ring.size
+
+  @has_chosen(seat) and not is_stand_in(@ring[seat])
+}
+
+fn Performance.is_waiting_for(self, seat: Size, away: Away) -> Bool {
+  require seat < @ring.size
+
+  not @has_chosen(seat) and not away.has(@ring[seat])
+}
+
 // This is false until the end, so it gives nothing away.
 pub fn Performance.is_won(self) -> Bool {
   claim result
@@ -115,8 +133,13 @@ fn Performance.step(self, seat: Size, verse: Size) -> Step {
     is_dropped: @drop(seat, verse) == 1,
     during: @pitch_during(seat, verse),
     move: @sung[verse - 1][seat],
+    is_sung_for: @was_sung_for(seat, verse),
     after: @pitch_after(seat, verse),
   }
+}
+
+fn Performance.was_sung_for(self, seat: Size, verse: Size) -> Bool {
+  verse <= @sung.size and @sung_for[verse - 1].has(seat)
 }
 
 // ## Pitches
@@ -154,6 +177,7 @@ pub fn Performance.heard_by(self, seat: Size, verse: Size) -> Heard {
     left: music.compare(@pitch_during(left_of(seat, @ring.size), verse), own),
     right: music.compare(@pitch_during(right_of(seat, @ring.size), verse), own),
     move: if verse <= @sung.size { @sung[verse - 1][seat] } else { @chosen[seat] },
+    is_sung_for: @was_sung_for(seat, verse),
     reading: if @strikes.has(Strike { seat, verse }) { own } else { none },
   }
 }
@@ -161,44 +185,57 @@ pub fn Performance.heard_by(self, seat: Size, verse: Size) -> Heard {
 // ## Singing
 
 // `verse` is the one that the singer was shown. The last singer to choose ends it.
-pub fn Performance.choose(edit self, seat: Size, verse: Int, move: Move, now: Moment) {
+pub fn Performance.choose(edit self, seat: Size, verse: Int, move: Move, away: Away, now: Moment) {
   require seat < @ring.size
+  spec is_person = not is_stand_in(old @ring[seat])
   spec is_last = every other in 0..(old @ring).size {
-    other == seat or (old self).has_chosen(other)
+    other == seat or (old self).has_chosen(other) or away.has((old @ring)[other])
   }
 
   claim succeeds == (not old @is_over() and verse == old @sung.size + 1)
   claim if succeeds and not is_last { @sung == old @sung and @chosen[seat] == move }
-  claim if succeeds and is_last {
-    @sung.size == verse and (is_stand_in(@ring[seat]) or @sung[verse - 1][seat] == move)
+  claim if succeeds and is_last and is_person {
+    @sung.size == verse and @sung[verse - 1][seat] == move and not @was_sung_for(seat, verse)
   }
 
-  claim if succeeds { is_fair_turn(@ring[seat], now, old self, self) }
+  claim if succeeds { is_fair_turn(@ring[seat], now, away, old self, self) }
 
   @check_singing(verse)
   @chosen[seat] = move
-  if every other in 0..@ring.size { @has_chosen(other) } { @end_verse(now) }
+  @end_verse_if_ready(away, now)
+}
+
+// A verse ends as soon as it's waiting for nobody, provided that a person has chosen in it.
+pub fn Performance.end_verse_if_ready(edit self, away: Away, now: Moment) {
+  require not @is_over()
+
+  is_waiting = any seat in 0..@ring.size { @is_waiting_for(seat, away) }
+  if not is_waiting and any seat in 0..@ring.size { @has_own_choice(seat) } {
+    @end_verse(away, now)
+  }
 }
 
 pub fn Performance.may_go_on(self, seat: Size, now: Moment) -> Bool {
   require seat < @ring.size
-  claim result == (@has_chosen(seat) and (now - @verse_began).ms() >= 60_000)
+  claim result == (@has_own_choice(seat) and (now - @verse_began).ms() >= 60_000)
 
-  @has_chosen(seat) and now - @verse_began >= time_to_choose
+  @has_own_choice(seat) and now - @verse_began >= time_to_choose
 }
 
-// Ends the verse without those who haven't chosen, whose voices hold.
-pub fn Performance.go_on(edit self, seat: Size, verse: Int, now: Moment) {
+// Ends the verse without those that it's waiting for, whose voices hold.
+pub fn Performance.go_on(edit self, seat: Size, verse: Int, away: Away, now: Moment) {
   require seat < @ring.size
   spec is_current = not old @is_over() and verse == old @sung.size + 1
   claim succeeds == (is_current and (old self).may_go_on(seat, now))
   claim if fails { self == old self } else { @sung.size == verse }
-  claim if succeeds { is_fair_turn(@ring[seat], now, old self, self) }
+  claim if succeeds { is_fair_turn(@ring[seat], now, away, old self, self) }
 
   // Nobody's choice is lost, and nobody who was passed over is moved.
   claim if succeeds {
     every other in 0..@ring.size {
-      is_stand_in(@ring[other]) or @sung[verse - 1][other] == (old @chosen)[other]
+      is_stand_in(@ring[other])
+        or (away.has(@ring[other]) and (old @chosen)[other] is none)
+        or @sung[verse - 1][other] == (old @chosen)[other]
     }
   }
 
@@ -207,7 +244,7 @@ pub fn Performance.go_on(edit self, seat: Size, verse: Int, now: Moment) {
     fail calls.invalid("Make your own choice first, and give the others a minute.")
   }
 
-  @end_verse(now)
+  @end_verse(away, now)
 }
 
 // `uses_seen` is how many uses the singer thought were left, so nobody spends the last unawares.
@@ -248,17 +285,33 @@ fn Performance.check_singing(self, verse: Int) {
   }
 }
 
-fn Performance.end_verse(edit self, now: Moment) {
-  moves = List.filled_by(@ring.size, seat => @final_choice(seat))
+fn Performance.end_verse(edit self, away: Away, now: Moment) {
+  moves = List.filled_by(@ring.size, seat => @final_choice(seat, away))
+  seats: List<Int> = List.filled_by(@ring.size, seat => seat)
+  @sung_for[@sung.size] = seats.filter(seat => @needs_singing_for(seat, away))
   @sung.push(moves)
   @chosen = nothing_chosen(@ring.size)
   @verse_began = now
 }
 
-fn Performance.final_choice(self, seat: Size) -> Move? {
+fn Performance.needs_singing_for(self, seat: Size, away: Away) -> Bool {
+  require seat < @ring.size
+
+  away.has(@ring[seat]) and not @has_chosen(seat)
+}
+
+fn Performance.final_choice(self, seat: Size, away: Away) -> Move? {
   require seat < @ring.size and not @is_finished()
   claim result
-    == if is_stand_in(@ring[seat]) { some(move_by_ear(self, seat)) } else { @chosen[seat] }
+    == if is_stand_in(@ring[seat]) or @needs_singing_for(seat, away) {
+      some(move_by_ear(self, seat))
+    } else {
+      @chosen[seat]
+    }
 
-  if is_stand_in(@ring[seat]) { stand_ins.choose(@heard_by(seat, @verse())) } else { @chosen[seat] }
+  if is_stand_in(@ring[seat]) or @needs_singing_for(seat, away) {
+    return stand_ins.choose(@heard_by(seat, @verse()))
+  }
+
+  @chosen[seat]
 }

@@ -1,4 +1,5 @@
 const start = Moment.epoch()
+pub const nobody: Away = Set()
 
 // Ann, Bo, Cy and Di, of whom these seats drop in every verse.
 fn quartet(dropped: List<Int>) -> Performance {
@@ -7,7 +8,7 @@ fn quartet(dropped: List<Int>) -> Performance {
 
 fn Performance.sing(edit self, moves: [Move]) {
   verse = @verse()
-  for seat, move in moves { @choose(seat, verse, move, start) }
+  for seat, move in moves { @choose(seat, verse, move, nobody, start) }
 }
 
 // What each singer hears now, on their left and on their right.
@@ -29,11 +30,12 @@ test "a dropped voice is heard by its two neighbors, across the ends of the list
 test "no choice is heard until the last is made, and one can be changed until then" {
   var game = quartet([0, 1, 2, 3])
   game.sing([:down, :hold, :hold])
-  game.choose(0, 1, :up, start)
+  game.choose(0, 1, :up, nobody, start)
   expect game.verse() == 1 and game.sounds().all(sound => sound == "level level")
-  game.choose(3, 1, :down, start)
+  game.choose(3, 1, :down, nobody, start)
   expect game.sounds() == ["lower lower", "level higher", "lower level", "higher higher"]
-  expect game.choose(0, each(0, 1, 3), :up, start) fails e and e.message.contains("on verse 2 now")
+  expect game.choose(0, each(0, 1, 3), :up, nobody, start) fails e
+    and e.message.contains("on verse 2 now")
 }
 
 test "a choir can agree perfectly, and sink" {
@@ -44,7 +46,7 @@ test "a choir can agree perfectly, and sink" {
   }
 
   expect game.is_finished() and not game.is_won() and game.pitch_after(0, 8) == -8
-  expect game.choose(0, each(8, 9), :up, start) fails e and e.message.contains("has ended")
+  expect game.choose(0, each(8, 9), :up, nobody, start) fails e and e.message.contains("has ended")
 }
 
 test "one voice that ends two steps out, either way, loses it for everyone" {
@@ -70,10 +72,10 @@ test "a stand-in goes up to a higher neighbor, holds otherwise, and can't hear t
 
 test "going on is due at exactly a minute, keeps each choice, and has stand-ins sing" {
   var game = Performance(["ann", "bo", "echo"], :chapel, List.filled(8, [2]), start)
-  game.choose(0, 1, :down, start + 30s)
-  expect game.go_on(0, 1, start + each(-1m, 59_999ms)) fails _
-  expect game.go_on(1, 1, start + 1m) fails _
-  game.go_on(0, 1, start + each(1m, 1000h))
+  game.choose(0, 1, :down, nobody, start + 30s)
+  expect game.go_on(0, 1, nobody, start + each(-1m, 59_999ms)) fails _
+  expect game.go_on(1, 1, nobody, start + 1m) fails _
+  game.go_on(0, 1, nobody, start + each(1m, 1000h))
   expect game.sung == [[some(:down), none, some(:up)]]
 }
 
@@ -90,7 +92,7 @@ test "a performance matches a model that keeps each pitch" (verses: [[Turn; 4]; 
     for seat, turn in turns {
       gaps = [1, 3].map(offset => (pitches[(seat + offset) % 4] - pitches[seat]).clamp(-1, 1))
       expect game.sounds()[seat] == "{words[gaps[0] + 1]} {words[gaps[1] + 1]}"
-      game.choose(seat, i + 1, turn.move, start)
+      game.choose(seat, i + 1, turn.move, nobody, start)
     }
 
     for seat, turn in turns { pitches[seat] += turn.move.step }
@@ -107,6 +109,12 @@ pub fn forge_move(edit game: Performance, verse: Int, seat: Int, move: Move?) {
 }
 
 pub fn forge_choice(edit game: Performance, seat: Int, move: Move) { game.chosen[seat] = move }
+
+pub fn forge_sung_for(edit game: Performance, verse: Int, seats: List<Int>) {
+  game.sung_for[verse - 1] = seats
+}
+
+pub fn forge_ending(edit game: Performance, away: Away, now: Moment) { game.end_verse(away, now) }
 pub fn forge_strike(edit game: Performance, strike: Strike) { game.strikes.push(strike) }
 pub fn forge_drops(edit game: Performance, drops: Drops) { game.drops = drops }
 pub fn forge_hall(edit game: Performance, hall: Hall) { game.hall = hall }
@@ -125,7 +133,7 @@ test "a verse doesn't end early, or with a choice that wasn't made" {
   was = quartet([0])
   (now, is_due) = each((start + 59s, false), (start + 60s, true))
   var next = copy was
-  next.end_verse(now)
+  next.end_verse(nobody, now)
   expect waits_for_everyone(now, was, next) == is_due and chooses_only_for("ann", was, next)
   next.sung[0][1] = :down
   expect not chooses_only_for("ann", was, next)

@@ -1,10 +1,14 @@
-import server/scenarios
+import server/scenarios { wait }
+import ../share/drift { Drift }
+import ../share/music { Move }
 import ./account { joined }
 import ./choirs { Gathering, gather }
 import ./main { play }
+import ./performances { begin_with }
+import ./races { each_order, race }
+import ./singing { cue, known_to, sing, strike }
 import ./hosting
 import ./invitations
-import ./performances
 import ./rings
 
 with scenarios
@@ -82,5 +86,139 @@ test "a host who is away keeps every power, and using them brings nobody back" {
     bo.send(Server.rings.remove(larks.id, ids[3]))
     _ = di.send(Server.invitations.accept(bo.send(Server.choirs.one(larks.id)).code))
     expect away_from(larks) == ["Ann", "Bo", "Cy"]
+  })
+}
+
+// ## In a performance
+
+// The Larks, in verse 1. These verses come first, and the rest drop only Di.
+pub fn larks_singing(first_drops: List<List<Int>>, away: [Int] = []) -> Gathering {
+  larks = larks_at_rest()
+  send_away(larks, away)
+  begin_with(larks, first_drops + List.filled(8 - first_drops.size, [3]))
+  larks
+}
+
+pub fn hold_through(choir: Gathering, first: Int, last: Int) {
+  for verse in first..=last { sing(choir, verse, [:hold, :hold, :hold]) }
+}
+
+fn verse_of(choir: Gathering) -> Int { known_to(choir, 0).heard.size }
+
+fn chart_of(choir: Gathering) -> Drift {
+  :finished(drift) =
+    choir.host().send(Server.performances.one(choir.id, 1)).progress else panic("it's unfinished")
+  drift
+}
+
+// Only the chart has the pitches, so this has everyone hold to the end.
+fn pitches_after(choir: Gathering, verse: Int) -> List<Int> {
+  for seat in 0..4 { bring_back(choir, seat) }
+  for rest in verse_of(choir)..=8 { sing(choir, rest, [:hold, :hold, :hold, :hold]) }
+  chart_of(choir).voices.map(voice => voice.steps[verse - 1].after)
+}
+
+// A singer's own moves, and whether each was sung for them.
+fn notes_of(choir: Gathering, seat: Int) -> List<(Move?, Bool)> {
+  known_to(choir, seat).heard.map(heard => (heard.move, heard.is_sung_for))
+}
+
+test "no verse waits for a singer who is away, whose part is sung by ear" {
+  play(() => {
+    larks = larks_singing([], away: [3])
+    (ann, di) = (larks.host(), larks.singers[3])
+    owls = di.send(Server.choirs.found("Owls"))
+    for verse in 1..=8 {
+      sing(larks, verse, [:hold, :hold])
+      expect verse_of(larks) == verse
+      larks.singers[2].send(Server.singing.choose(cue(larks, verse), :hold))
+    }
+
+    chart = chart_of(larks)
+    expect chart.is_won and chart.voices[3].steps.all(it => it.during == -1 and it.after == 0)
+    expect chart.voices.map(voice => voice.steps.count(step => step.is_sung_for)) == [0, 0, 0, 8]
+    expect ann.send(Server.performances.begin(larks.id, larks.ids(), :chapel)) == 2
+    expect away_from(larks) == ["Di"] and not di.send(Server.choirs.one(owls)).ring[0].is_away
+  })
+}
+
+test "a choice that was made before stepping away stands, and only its singer's notes show it" {
+  play(() => {
+    larks = larks_singing([[3], [0]])
+    larks.singers[3].send(Server.singing.choose(cue(larks, 1), :down))
+    send_away(larks, [3])
+    hold_through(larks, 1, 2)
+    expect notes_of(larks, 3) == [(some(:down), false), (some(:up), true), (none, false)]
+    for seat in 0..3 {
+      expect notes_of(larks, seat) == [(some(:hold), false), (some(:hold), false), (none, false)]
+    }
+
+    expect pitches_after(larks, 1)[3] == -2 and chart_of(larks).voices[3].steps[1].after == -1
+  })
+}
+
+test "stepping away ends a verse that was waiting only for that singer" {
+  play(() => {
+    larks = larks_singing([])
+    hold_through(larks, 1, 1)
+    send_away(larks, [3, 3])
+    expect verse_of(larks) == 2 and pitches_after(larks, 1) == [0, 0, 0, 0]
+  })
+}
+
+test "a choir whose people are all away waits, until one of them chooses" {
+  is_called_off = each(true, false)
+  play(() => {
+    larks = larks_singing([[0]])
+    [ann, bo, _, _] = larks.singers else never
+    send_away(larks, [0, 1, 2, 3])
+    wait(1h)
+    expect verse_of(larks) == 1 and not ann.send(Server.singing.may_go_on(cue(larks, 1)))
+    expect ann.send(Server.singing.go_on(cue(larks, 1))) fails e and e.kind is :invalid
+    bo.send(Server.singing.choose(cue(larks, 1), :down))
+    expect verse_of(larks) == 2 and away_from(larks) == ["Ann", "Cy", "Di"]
+    if is_called_off {
+      ann.send(Server.performances.call_off(larks.id, 1))
+      expect away_from(larks) == ["Ann", "Cy", "Di"]
+    } else {
+      bo.send(Server.singing.choose(cue(larks, 2), :hold))
+      expect verse_of(larks) == 3 and pitches_after(larks, 1) == [0, -1, 0, 0]
+    }
+  })
+}
+
+test "a choice that races the end of its verse brings its singer back, or changes nothing" {
+  set_time_limit(5m)
+  (order, gap) = (each_order(2), each(0s, 10ms))
+  play(() => {
+    larks = larks_singing([], away: [3])
+    sing(larks, 1, [:hold, :hold])
+    replies = simulate(only: [], () => race(order, gap, i => {
+      larks.singers[2 + i].post_call(Server.singing.choose(cue(larks, 1), [Move.hold, :down][i]))
+    }))
+
+    is_accepted = replies[1].status() == 200
+    expect replies[0].status() == 200 and (is_accepted or replies[1].contains("on verse 2 now"))
+    expect verse_of(larks) == 2 and known_to(larks, 0).has_chosen == [false, false, false, false]
+    expect away_from(larks).size == if is_accepted { 0 } else { 1 }
+    expect pitches_after(larks, 1)[3] == if is_accepted { -2 } else { 0 }
+  })
+}
+
+test "a part that's sung by ear ignores the fork, and striking it brings a singer back" {
+  play(() => {
+    larks = larks_singing([[0, 1, 2, 3]])
+    strike(larks, 3, 1, 2)
+    send_away(larks, [3])
+    expect strike(larks, 3, 1, 1) fails e and e.message.contains("already heard the fork")
+    hold_through(larks, 1, 1)
+    expect notes_of(larks, 3)[0] == (some(:hold), true) and away_from(larks) == ["Di"]
+    expect List.filled_by(4, seat => known_to(larks, seat).heard[0].reading)
+      == [none, none, none, some(-1)]
+
+    strike(larks, 3, 2, 1)
+    hold_through(larks, 2, 2)
+    expect away_from(larks).is_empty() and known_to(larks, 0).strikes.size == 2
+    expect verse_of(larks) == 2
   })
 }

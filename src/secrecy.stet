@@ -2,7 +2,8 @@
 import calls { CallError }
 import error
 import server/backend { Now, User }
-import ../share/music { Move }
+import ../share/music { Heard, Move }
+import ../share/ring { Away }
 import ./choirs
 import ./performance { Performance, seem_alike }
 import ./performances
@@ -10,12 +11,22 @@ import ./singing { Cue }
 import ./stand_ins { is_stand_in }
 import ./state { State }
 
-// A choice changes nothing for any other person, in this verse or an earlier one. Stand-ins are
-// left out, since the last choice of a verse is what prompts theirs.
+// Whether a person knows just what they did of a verse. If they're away and hadn't chosen, they may
+// also have been sung for, with a move that follows from what they had heard already.
+fn is_no_wiser(before: Heard, after: Heard, is_away: Bool) -> Bool {
+  after == before
+    or (is_away
+      and before.move is none
+      and after == Heard { ..before, move: stand_ins.choose(before), is_sung_for: true })
+}
+
+// A choice tells no other person anything, in this verse or an earlier one. Stand-ins are left out,
+// since the last choice of a verse is what prompts theirs.
 pub fn keeps_a_choice(
   edit game: Performance,
   chooser: Size,
   move: Move,
+  away: Away,
   now: Moment,
   listener: Size,
   verse: Size,
@@ -25,8 +36,9 @@ pub fn keeps_a_choice(
   claim result
 
   before = game.heard_by(listener, verse)
-  game.choose(chooser, game.verse(), move, now) catch _ {}
-  listener == chooser or game.heard_by(listener, verse) == before
+  game.choose(chooser, game.verse(), move, away, now) catch _ {}
+  listener == chooser
+    or is_no_wiser(before, game.heard_by(listener, verse), away.has(game.ring[listener]))
 }
 
 // Nor does a use of the fork.
@@ -113,11 +125,11 @@ pub fn hints_at_no_secret(
 
 pub type Turn = choose(Move) | strike_fork(uses_seen: Int) | go_on | call_off
 
-fn take_turn(edit game: Performance, seat: Size, verse: Int, turn: Turn, now: Moment) {
+fn take_turn(edit game: Performance, seat: Size, verse: Int, turn: Turn, away: Away, now: Moment) {
   match turn {
-    :choose(move) => game.choose(seat, verse, move, now)
+    :choose(move) => game.choose(seat, verse, move, away, now)
     :strike_fork(uses_seen) => game.strike_fork(seat, verse, uses_seen)
-    :go_on => game.go_on(seat, verse, now)
+    :go_on => game.go_on(seat, verse, away, now)
     :call_off => game.call_off()
   }
 }
@@ -129,11 +141,12 @@ pub fn refuses_with_no_secret(
   seat: Size,
   verse: Int,
   turn: Turn,
+  away: Away,
   now: Moment,
 ) -> ProofOnly<Bool> fails nothing {
   claim if seem_alike(seat, old one, old other) { result }
 
-  first = outcome(() => take_turn(edit one, seat, verse, turn, now))
-  second = outcome(() => take_turn(edit other, seat, verse, turn, now))
+  first = outcome(() => take_turn(edit one, seat, verse, turn, away, now))
+  second = outcome(() => take_turn(edit other, seat, verse, turn, away, now))
   proof_only(identical(first, second))
 }

@@ -4,6 +4,7 @@ import server/backend { Now, Tx, User }
 import ../share/music { Move, Strike }
 import ./access
 import ./performance { Performance }
+import ./presence
 import ./stand_ins { is_stand_in }
 import ./state { State }
 
@@ -24,7 +25,8 @@ export mutation choose(user: User, edit db: State, edit tx: Tx, cue: Cue, move: 
   }
 
   var game = access.performance(db, user, cue.choir_id, cue.number)
-  game.choose(access.seat(user, game), cue.verse, move, tx.now)
+  away = presence.mark_present(user, edit db, cue.choir_id)
+  game.choose(access.seat(user, game), cue.verse, move, away, tx.now)
   db.put_performance(cue.choir_id, cue.number, game)
 }
 
@@ -42,6 +44,7 @@ export mutation strike_fork(user: User, edit db: State, cue: Cue, uses_seen: Int
   }
 
   var game = access.performance(db, user, cue.choir_id, cue.number)
+  _ = presence.mark_present(user, edit db, cue.choir_id)
   game.strike_fork(access.seat(user, game), cue.verse, uses_seen)
   db.put_performance(cue.choir_id, cue.number, game)
 }
@@ -65,6 +68,7 @@ export mutation go_on(user: User, edit db: State, edit tx: Tx, cue: Cue) {
   }
 
   var game = access.performance(db, user, cue.choir_id, cue.number)
-  game.go_on(access.seat(user, game), cue.verse, tx.now)
+  away = access.choir(db, user, cue.choir_id).away
+  game.go_on(access.seat(user, game), cue.verse, away, tx.now)
   db.put_performance(cue.choir_id, cue.number, game)
 }

@@ -4,6 +4,7 @@ import server/members
 import server/private_rows { Private }
 import server/saved_state
 import server/store
+import ../share/ring { Away }
 import ./choir { Choir, Question }
 import ./performance { Performance }
 import ./roles { Role }
@@ -259,6 +260,11 @@ pub State is saved_state.Stored {
     kept_stand_ins = tx.keeps_rule("a stand-in's move follows from what it hears", by_ear)
     proved require kept_stand_ins
 
+    only_the_away = all_turns_with_away(before, after, performance.sings_only_for)
+    kept_covers =
+      tx.keeps_rule("my part is sung by ear just when I'm away and haven't chosen", only_the_away)
+    proved require kept_covers
+
     own_strike =
       all_turns(before, after, (was, next) => performance.strikes_only_for(tx.user_id, was, next))
     kept_strikes = tx.keeps_rule("nobody strikes the fork for someone else", own_strike)
@@ -269,13 +275,19 @@ pub State is saved_state.Stored {
     kept_waiting = tx.keeps_rule("nobody is passed over before they've had a minute", has_waited)
     proved require kept_waiting
 
-    by_a_chooser = all_turns(
+    someone_chose = all_turns(before, after, performance.has_a_chooser)
+    kept_chooser = tx.keeps_rule("no verse ends unless a person has chosen in it", someone_chose)
+    proved require kept_chooser
+
+    by_a_chooser = all_turns_with_away(
       before,
       after,
-      (was, next) => performance.is_ended_by_a_chooser(tx.user_id, was, next),
+      (away, was, next) => performance.is_ended_by_a_chooser(tx.user_id, away, was, next),
     )
-    kept_ending =
-      tx.keeps_rule("a verse is ended by its last chooser, or by one who goes on", by_a_chooser)
+    kept_ending = tx.keeps_rule(
+      "a verse is ended by the last that it waits for, or by one who goes on",
+      by_a_chooser,
+    )
     proved require kept_ending
 
     in_its_verse = all_turns(before, after, performance.counts_in_its_verse)
@@ -302,6 +314,18 @@ fn all_turns(
   after.performances.all_changes(before.performances, (_, old_row, new_row) => {
     (some(was), some(next)) = (old_row, new_row) else return true
     is_fair(open(was), open(next))
+  })
+}
+
+// The same, for a test that has to know who is away after the change.
+fn all_turns_with_away(
+  before: State,
+  after: State,
+  is_fair: pure fn(Away, Performance, Performance) -> Bool,
+) -> Bool {
+  after.performances.all_changes(before.performances, (key, old_row, new_row) => {
+    (some(was), some(next)) = (old_row, new_row) else return true
+    after.choirs.get(key.0) is some(choir) and is_fair(choir.away, open(was), open(next))
   })
 }
 

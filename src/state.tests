@@ -2,6 +2,7 @@
 // would notice if a rule were weakened or removed.
 
 import ../share/music { Move, Strike }
+import ./performance { nobody }
 
 // Returns the name of the rule that stops `user_id` from making this edit, or else "".
 fn objection(before: State, user_id: Str, role: Int = 0, make_edit: fn(edit State)) -> Text {
@@ -46,7 +47,7 @@ fn new_game(dropped: List<Int>) -> Performance {
 // It has been sung for 30 seconds, and only Ann has chosen.
 fn sample_game() -> Performance {
   var game = new_game([0])
-  game.choose(0, 1, :up, began) catch _ { never }
+  game.choose(0, 1, :up, nobody, began) catch _ { never }
   game
 }
 
@@ -163,7 +164,7 @@ test "the host begins a performance afresh, and it lasts as long as its choir" {
   expect objection(resting(), "ann", it => it.performances.remove(("1", 1))) == rule
 
   var chosen = encore(), struck = encore(), called_off = encore(), dropless = encore()
-  chosen.choose(0, 1, :up, saved_at)
+  chosen.choose(0, 1, :up, nobody, saved_at)
   struck.strike_fork(0, 1, 2)
   called_off.call_off()
   performance.forge_drops(edit dropless, [[0], [0], [0], [0], [0], [0], [0], [3]])
@@ -216,19 +217,19 @@ test "not even the host can change the drops" {
 
 test "nobody chooses, or strikes the fork, for someone else" {
   user_id = each("ann", "bo", "mal")
-  expect may_play(user_id, game => game.choose(1, 1, :up, saved_at)) == (user_id == "bo")
+  expect may_play(user_id, game => game.choose(1, 1, :up, nobody, saved_at)) == (user_id == "bo")
   expect may_play(user_id, game => game.strike_fork(1, 1, 2)) == (user_id == "bo")
 }
 
 test "nobody is passed over before they've had a minute" {
-  expect not may_play("ann", game => game.go_on(0, 1, began + 1m))
+  expect not may_play("ann", game => game.go_on(0, 1, nobody, began + 1m))
 }
 
 test "nobody picks a stand-in's move, not even the host" {
   // Echo has dropped, so it should go up. Marina should hold.
   was = Performance(["ann", "echo", "marina"], :chapel, List.filled(8, [1]), began - 1m)
   var next = copy was
-  next.choose(0, 1, :hold, saved_at)
+  next.choose(0, 1, :hold, nobody, saved_at)
   expect objection_to_turn("ann", was, next) == ""
 
   (seat, move) = each((1, some(Move.hold)), (1, some(:down)), (1, none), (2, some(:up)))
@@ -250,8 +251,8 @@ test "only the host calls a performance off, and nobody changes its hall" {
 // Ann and Bo have chosen in the second verse, which began a minute before `saved_at`.
 fn waiting_for_cy() -> Performance {
   var game = new_game([0])
-  for seat in 0..3 { game.choose(seat, 1, :hold, saved_at - 1m) }
-  for seat in 0..2 { game.choose(seat, 2, :up, saved_at - 1m) }
+  for seat in 0..3 { game.choose(seat, 1, :hold, nobody, saved_at - 1m) }
+  for seat in 0..2 { game.choose(seat, 2, :up, nobody, saved_at - 1m) }
   game
 }
 
@@ -268,16 +269,16 @@ test "the fork isn't struck for an earlier verse or a later one, or twice in one
 
 test "the choice that ends a verse isn't carried into the next" {
   var next = waiting_for_cy()
-  next.choose(2, 2, :down, saved_at)
+  next.choose(2, 2, :down, nobody, saved_at)
   expect objection_to_turn("cy", waiting_for_cy(), next) == ""
   performance.forge_choice(edit next, 2, :down)
   expect objection_to_turn("cy", waiting_for_cy(), next) == in_its_verse
 }
 
 test "only a singer who has chosen goes on, and the last choice can't leave a verse open" {
-  rule = "a verse is ended by its last chooser, or by one who goes on"
+  rule = "a verse is ended by the last that it waits for, or by one who goes on"
   var gone_on = waiting_for_cy(), stuck = waiting_for_cy()
-  gone_on.go_on(0, 2, saved_at)
+  gone_on.go_on(0, 2, nobody, saved_at)
   (user_id, has_chosen) = each(("ann", true), ("bo", true), ("cy", false), ("mal", false))
   expect objection_to_turn(user_id, waiting_for_cy(), gone_on) == if has_chosen { "" } else { rule }
   performance.forge_choice(edit stuck, 2, :hold)
@@ -402,4 +403,59 @@ test "stepping away neither asks nor answers whether the host is still there" {
     set_question(edit it, next)
     set_away(edit it, [user_id])
   }) != ""
+}
+
+// As `objection_to_turn`, where these people are away before the turn, and these after it.
+fn objection_with_away(
+  user_id: Str,
+  was: Performance,
+  was_away: [Text],
+  next: Performance,
+  away: [Text],
+) -> Text {
+  var state = with_game(was)
+  set_away(edit state, was_away)
+  objection(state, user_id, it => {
+    set_away(edit it, away)
+    it.put_performance("1", 1, next)
+  })
+}
+
+// The performance, once its verse has been made to end as if these people were away.
+fn ended(take game: Performance, away: [Text]) -> Performance {
+  performance.forge_ending(edit game, Set.of(away), saved_at)
+  game
+}
+
+test "my part is sung by ear just when I'm away and haven't chosen" {
+  rule = "my part is sung by ear just when I'm away and haven't chosen"
+  (was, sung_for_cy) = (waiting_for_cy(), ended(waiting_for_cy(), ["cy"]))
+  expect objection_with_away("cy", was, [], sung_for_cy, ["cy"]) == ""
+  expect objection_with_away("ann", was, [], sung_for_cy, []) == rule
+  expect objection_with_away("cy", was, [], ended(was, []), ["cy"]) == rule
+
+  var steered = copy sung_for_cy, mislabeled = copy sung_for_cy, unmarked = copy sung_for_cy
+  performance.forge_move(edit steered, 2, 2, :down)
+  performance.forge_sung_for(edit mislabeled, 2, [1, 2])
+  performance.forge_sung_for(edit unmarked, 2, [])
+  for forged in [steered, mislabeled, unmarked] {
+    expect objection_with_away("cy", was, ["bo"], forged, ["bo", "cy"]) == rule
+  }
+
+  var rewritten = copy was
+  performance.forge_sung_for(edit rewritten, 1, [0])
+  expect objection_to_turn("ann", was, rewritten) == "what has been sung is never rewritten"
+}
+
+test "no verse ends unless a person has chosen in it" {
+  everyone: List<Text> = ["ann", "bo", "cy"]
+  expect objection_with_away("cy", encore(), ["ann", "bo"], ended(encore(), everyone), everyone)
+    == "no verse ends unless a person has chosen in it"
+}
+
+test "stepping away passes nobody over" {
+  var late = encore(now: saved_at - 1m)
+  late.choose(0, 1, :up, nobody, saved_at)
+  expect objection_with_away("bo", late, [], ended(late, ["bo"]), ["bo"])
+    == "a verse is ended by the last that it waits for, or by one who goes on"
 }

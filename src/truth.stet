@@ -37,6 +37,7 @@ pub spec fn Performance.is_heard_as(self, seat: Size, verse: Size, heard: Heard)
     and heard.left == @sound_from(seat, 1, verse)
     and heard.right == @sound_from(seat, @ring.size - 1, verse)
     and heard.move == (if verse <= @sung.size { @sung[verse - 1][seat] } else { @chosen[seat] })
+    and heard.is_sung_for == (verse <= @sung.size and @sung_for[verse - 1].has(seat))
     and if @strikes.has(Strike { seat, verse }) {
       heard.reading == @pitch_during(seat, verse)
     } else {
@@ -98,6 +99,7 @@ spec fn Performance.is_line_of(self, seat: Size, voice: Voice) -> Bool {
     step.is_dropped == @drops[i].has(seat)
       and step.during == @pitch_during(seat, i + 1)
       and step.move == @sung[i][seat]
+      and step.is_sung_for == @sung_for[i].has(seat)
       and step.after == @pitch_after(seat, i + 1)
   }
 }
@@ -112,6 +114,7 @@ pub proof fn chart_agrees_with_notes(game: Performance, seat: Size, verse: Size)
     left = drift.voices[left_of(seat, game.ring.size)].pitch_during(verse)
     heard.left == music.compare(left, own)
       and heard.move == drift.voices[seat].steps[verse - 1].move
+      and heard.is_sung_for == drift.voices[seat].steps[verse - 1].is_sung_for
       and (heard.reading is none or heard.reading == own)
   }
 }
