@@ -1,3 +1,5 @@
+import bytes
+import codec
 import test_tabs { css, open_tab }
 import server/scenarios { TestClient, anonymous }
 import ./account { join_by_form, joined, signed_in }
@@ -75,4 +77,11 @@ test "a person can sing in 100 choirs, and has to give one up to found or join a
     for _ in 0..2 { expect bo.send(accepting) == larks.id }
     expect bo.send(Server.choirs.mine()).size == 100
   })
+}
+
+test "a choir that was saved before anyone could be away opens with nobody away" {
+  row =
+    "86310c6c2dce3c7378c59590ae6443616e6e42626f426379446563686f454c61726b730143616e6e454c41524b53e0"
+  choir = bytes.read_row<Choir>(codec.from_hex(row) else never) else panic("it's unread")
+  expect choir.ring == ["ann", "bo", "cy", "echo"] and choir.away.is_empty()
 }

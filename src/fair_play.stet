@@ -4,13 +4,17 @@
 // away once the change is saved.
 part of performance
 
-pub fn Performance.is_fresh(self, now: Moment) -> Bool {
+pub fn Performance.is_fresh(self, away: Away, now: Moment) -> Bool {
   @sung.is_empty()
     and @strikes.is_empty()
     and @chosen.all(choice => choice is none)
     and not @is_called_off
-    and @verse_began == now
+    and @begins_verse(away, now)
     and @drops.all(seats => seats.any(seat => 0 <= seat < @ring.size))
+}
+
+fn Performance.begins_verse(self, away: Away, now: Moment) -> Bool {
+  @verse_began == now and @began_away.same_as(away) and @first_returns.is_empty()
 }
 
 // All of the rules below. A method that can end a verse claims this, which keeps the proofs about
@@ -28,6 +32,7 @@ spec fn is_fair_turn(
     and chooses_only_for(user_id, was, next)
     and stand_ins_sing_by_ear(was, next)
     and sings_only_for(away, was, next)
+    and keeps_time(user_id, now, away, was, next)
     and waits_for_everyone(now, was, next)
     and has_a_chooser(was, next)
     and is_ended_by_a_chooser(user_id, away, was, next)
@@ -104,11 +109,35 @@ fn keeps_choice(seat: Size, was: Performance, next: Performance) -> Bool {
   (is_sung_for or ended[seat] == was.chosen[seat]) and next.chosen[seat] is none
 }
 
+// A verse records when it began and who was away then, and each of those records their own first
+// return in it. None of that is rewritten.
+pub fn keeps_time(
+  user_id: Str,
+  now: Moment,
+  away: Away,
+  was: Performance,
+  next: Performance,
+) -> Bool {
+  if next.sung.size != was.sung.size { return next.begins_verse(away, now) }
+  next.verse_began == was.verse_began
+    and next.began_away == was.began_away
+    and was.first_returns.all((id, at) => next.first_returns.get(id) == at)
+    and next.first_returns.all(
+      (id, at) => was.first_returns.has(id) or (id == user_id and at == now)
+    )
+}
+
+// Someone who was away as the verse began has their minute from their first return in it.
+fn had_a_minute(game: Performance, singer_id: Str, now: Moment) -> Bool {
+  now - game.verse_began >= 1m
+    and (not game.began_away.has(singer_id)
+      or (game.first_returns.get(singer_id) is some(returned) and now - returned >= 1m))
+}
+
 pub fn waits_for_everyone(now: Moment, was: Performance, next: Performance) -> Bool {
-  ended = next.sung.get(was.sung.size) else return next.verse_began == was.verse_began
+  ended = next.sung.get(was.sung.size) else return true
   next.sung.size == was.sung.size + 1
-    and next.verse_began == now
-    and (ended.all(choice => choice is not none) or now - was.verse_began >= 1m)
+    and every seat, id in next.ring { ended[seat] is not none or had_a_minute(was, id, now) }
 }
 
 // Whether a person's own choice was sung in this seat, in a verse that has ended.

@@ -15,7 +15,7 @@ import ./rings
 
 with scenarios
 
-fn open_choir(choir: Gathering, seat: Int) -> BrowserTab {
+pub fn open_choir(choir: Gathering, seat: Int) -> BrowserTab {
   choir.singers[seat].open_tab("/choirs/{choir.id}")
 }
 
@@ -146,7 +146,7 @@ test "the page offers handing on during a performance, and the stage follows" wi
 
 // ## Asking
 
-fn server_time() -> Moment { Moment.checked_from_ms(checkpoint().at) else never }
+pub fn server_time() -> Moment { Moment.checked_from_ms(checkpoint().at) else never }
 
 // Sets the server's clock to a day and a time in March 2027, whose first day is a Monday.
 fn set_date(day: Int, time_of_day: Str) {

@@ -8,12 +8,13 @@ import ./performance { Performance }
 data ModelVoice {
   is_stand_in: Bool,
   is_away: Bool = false,
+  minute_began: Moment? = none,  // none until they've been there in this verse
   pitch: Int = 0,
   heard: List<Heard> = [],
   steps: List<Step> = [],
 }
 
-data Model { voices: List<ModelVoice>, strikes: List<Strike> = [] }
+data Model { voices: List<ModelVoice>, strikes: List<Strike> = [], now: Moment = Moment.epoch() }
 
 fn Model.begin_verse(edit self, verse: Int, dropped: [Int]) {
   for seat in dropped { @voices[seat].pitch -= 1 }
@@ -31,6 +32,7 @@ fn Model.begin_verse(edit self, verse: Int, dropped: [Int]) {
     }
 
     @voices[seat].heard.push(heard)
+    @voices[seat].minute_began = if @voices[seat].is_away { none } else { @now }
   }
 }
 
@@ -42,6 +44,16 @@ fn Model.awaited(self, verse: Int) -> List<ModelVoice> {
 
 fn Model.has_everyone_chosen(self, verse: Int) -> Bool {
   @awaited(verse).is_empty() and @voices.any(voice => voice.heard[verse - 1].move is not none)
+}
+
+fn Model.may_go_on(self, seat: Int, verse: Int) -> Bool {
+  @voices[seat].heard[verse - 1].move is not none
+    and @awaited(verse).all(voice => @now - (voice.minute_began else never) >= 60s)
+}
+
+fn Model.come_back(edit self, seat: Int) {
+  @voices[seat].is_away = false
+  if @voices[seat].minute_began is none { @voices[seat].minute_began = @now }
 }
 
 fn Model.away(self, ring: [Text]) -> Set<Text> {
@@ -95,33 +107,39 @@ fn draw_seats(edit rng: random.Rng, size: Size) -> List<Int> {
   seats
 }
 
-// People choose in any order, change their minds, reach for the fork and step away, until all who
-// are there have chosen or one of them goes on without the rest.
+// People choose in any order, change their minds, reach for the fork, step away and come back,
+// until all who are there have chosen or one of them goes on without the rest.
 fn sing_verse(edit game: Performance, edit model: Model, edit rng: random.Rng, verse: Int) {
-  began = game.verse_began
   while not model.has_everyone_chosen(verse) {
     expect_same_hearing(game, model)
-    seat = rng.below(model.voices.size)
+    model.now += 10s * rng.below(3)
+    (seat, now) = (rng.below(model.voices.size), model.now)
     if model.voices[seat].is_stand_in { continue }
-    heard = model.voices[seat].heard[verse - 1]
+    (id, heard) = (game.ring[seat], model.voices[seat].heard[verse - 1])
+    expect game.may_go_on(seat, model.away(game.ring), now) == model.may_go_on(seat, verse)
     match rng.below(16) {
       0 if heard.reading is none and model.strikes.size < 2 => {
-        model.voices[seat].is_away = false
         game.strike_fork(seat, verse, 2 - model.strikes.size)
+        game.note_return(id, now)
+        model.come_back(seat)
         model.strikes.push(Strike { seat, verse })
         model.voices[seat].heard[verse - 1].reading = model.voices[seat].pitch
       }
-      1 if heard.move is not none =>
-        return game.go_on(seat, verse, model.away(game.ring), began + 1m)
+      1 if model.may_go_on(seat, verse) =>
+        return game.go_on(seat, verse, model.away(game.ring), now)
       2..=6 => {
         model.voices[seat].is_away = true
-        game.end_verse_if_ready(model.away(game.ring), began)
+        game.end_verse_if_ready(model.away(game.ring), now)
+      }
+      7..=9 => {
+        model.come_back(seat)
+        game.note_return(id, now)
       }
       else => {
         move = Move.all[rng.below(3)]
-        model.voices[seat].is_away = false
-        game.choose(seat, verse, move, model.away(game.ring), began)
+        model.come_back(seat)
         model.voices[seat].heard[verse - 1].move = move
+        game.choose(seat, verse, move, model.away(game.ring), now)
       }
     }
   }
@@ -138,7 +156,7 @@ test "a ring of any size, with stand-ins and absent singers, matches the model" 
   for size in 3..=12 {
     ring = draw_ring(edit rng, size)
     drops = List.filled_by(8, _ => draw_seats(edit rng, size))
-    var game = Performance(ring, :chapel, drops, Moment.epoch())
+    var game = Performance(ring, :chapel, drops, Set(), Moment.epoch())
     var model = Model { voices: ring.map(id => ModelVoice { is_stand_in: not id.has(' ') }) }
     for verse in 1..=8 {
       expect game.drift() is none

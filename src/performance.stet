@@ -40,6 +40,10 @@ pub type Performance {
 
   // For each verse, the seats of the people whose part was sung for them.
   sung_for: List<List<Int>> = List.filled(verse_count, []),
+
+  // Who was away as this verse began, and when each of them first came back in it.
+  began_away: Away = Set(),
+  first_returns: Map<Text, Moment> = Map(),
 }
   where ring.size >= fewest_voices
     and strikes.size <= fork_uses
@@ -50,16 +54,25 @@ pub type Performance {
 
 pub Performance is store.Row
 
-pub fn Performance.new(take ring: Ring, hall: Hall, take drops: Drops, now: Moment) -> Performance {
+pub fn Performance.new(
+  take ring: Ring,
+  hall: Hall,
+  take drops: Drops,
+  take away: Away,
+  now: Moment,
+) -> Performance {
   require drops_only_within(ring.size, drops)
   claim succeeds == (ring.size >= 3)
   claim if succeeds {
-    result.is_fresh(now) and result.ring == ring and result.hall == hall and result.drops == drops
+    result.is_fresh(away, now)
+      and result.ring == ring
+      and result.hall == hall
+      and result.drops == drops
   }
 
   check_enough_voices(ring)
   chosen = nothing_chosen(ring.size)
-  Performance { ring, hall, verse_began: now, drops, sung: [], chosen }
+  Performance { ring, hall, verse_began: now, drops, sung: [], chosen, began_away: away }
 }
 
 pub fn check_enough_voices(ring: Ring) {
@@ -215,18 +228,38 @@ pub fn Performance.end_verse_if_ready(edit self, away: Away, now: Moment) {
   }
 }
 
-pub fn Performance.may_go_on(self, seat: Size, now: Moment) -> Bool {
-  require seat < @ring.size
-  claim result == (@has_own_choice(seat) and (now - @verse_began).ms() >= 60_000)
+// Starts the minute of someone who was away as the verse began. Only their first return does.
+pub fn Performance.note_return(edit self, singer_id: Str, now: Moment) {
+  if @began_away.has(singer_id) and not @first_returns.has(singer_id) {
+    @first_returns[singer_id] = now
+  }
+}
 
-  @has_own_choice(seat) and now - @verse_began >= time_to_choose
+fn Performance.has_had_time(self, singer_id: Str, now: Moment) -> Bool {
+  if not @began_away.has(singer_id) { return now - @verse_began >= time_to_choose }
+  @first_returns.get(singer_id) is some(returned) and now - returned >= time_to_choose
+}
+
+pub fn Performance.may_go_on(self, seat: Size, away: Away, now: Moment) -> Bool {
+  require seat < @ring.size
+  claim result
+    == (@chosen[seat] is not none
+      and not is_stand_in(@ring[seat])
+      and (now - @verse_began).ms() >= 60_000
+      and every other, id in @ring {
+        @chosen[other] is not none or is_stand_in(id) or away.has(id) or had_a_minute(self, id, now)
+      })
+
+  @has_own_choice(seat)
+    and now - @verse_began >= time_to_choose
+    and every other, id in @ring { not @is_waiting_for(other, away) or @has_had_time(id, now) }
 }
 
 // Ends the verse without those that it's waiting for, whose voices hold.
 pub fn Performance.go_on(edit self, seat: Size, verse: Int, away: Away, now: Moment) {
   require seat < @ring.size
   spec is_current = not old @is_over() and verse == old @sung.size + 1
-  claim succeeds == (is_current and (old self).may_go_on(seat, now))
+  claim succeeds == (is_current and (old self).may_go_on(seat, away, now))
   claim if fails { self == old self } else { @sung.size == verse }
   claim if succeeds { is_fair_turn(@ring[seat], now, away, old self, self) }
 
@@ -240,7 +273,7 @@ pub fn Performance.go_on(edit self, seat: Size, verse: Int, away: Away, now: Mom
   }
 
   @check_singing(verse)
-  if not @may_go_on(seat, now) {
+  if not @may_go_on(seat, away, now) {
     fail calls.invalid("Make your own choice first, and give the others a minute.")
   }
 
@@ -292,6 +325,8 @@ fn Performance.end_verse(edit self, away: Away, now: Moment) {
   @sung.push(moves)
   @chosen = nothing_chosen(@ring.size)
   @verse_began = now
+  @began_away = away
+  @first_returns.clear()
 }
 
 fn Performance.needs_singing_for(self, seat: Size, away: Away) -> Bool {

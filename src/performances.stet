@@ -107,11 +107,11 @@ Opening is backend.Change {
       fail calls.invalid("The ring has just changed. Look it over, and begin again.")
     }
 
-    game = Performance(choir.ring, @hall, @drops, tx.now)
+    choir.away.swap_remove(user.id)
+    game = Performance(choir.ring, @hall, @drops, choir.away, tx.now)
     number = choir.performance_count + 1
     choir.performance_count = number
     choir.question = none  // A host who begins is still there.
-    choir.away.swap_remove(user.id)
     db.choirs.put(@choir_id, choir)
     db.performances.insert((@choir_id, number), Private(@choir_id, game))
     number

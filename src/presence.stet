@@ -16,8 +16,15 @@ export mutation step_away(user: User, edit db: State, edit tx: Tx, choir_id: Tex
   db.put_performance(choir_id, choir.performance_count, game)
 }
 
-export mutation come_back(user: User, edit db: State, choir_id: Text) {
+export mutation come_back(user: User, edit db: State, edit tx: Tx, choir_id: Text) {
+  choir = access.choir(db, user, choir_id)
+  if not choir.away.has(user.id) { return }
   _ = mark_present(user, edit db, choir_id)
+  if not access.is_singing(db, choir_id) { return }
+
+  var game = access.performance(db, user, choir_id, choir.performance_count)
+  game.note_return(user.id, tx.now)
+  db.put_performance(choir_id, choir.performance_count, game)
 }
 
 // Returns who is still away. If the request is then refused, this isn't saved either.

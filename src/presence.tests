@@ -1,13 +1,13 @@
-import server/scenarios { wait }
+import server/scenarios { kill, move_clock, start, wait }
 import ../share/drift { Drift }
 import ../share/music { Move }
 import ./account { joined }
 import ./choirs { Gathering, gather }
 import ./main { play }
+import ./hosting { server_time }
 import ./performances { begin_with }
 import ./races { each_order, race }
 import ./singing { cue, known_to, sing, strike }
-import ./hosting
 import ./invitations
 import ./rings
 
@@ -220,5 +220,42 @@ test "a part that's sung by ear ignores the fork, and striking it brings a singe
     hold_through(larks, 2, 2)
     expect away_from(larks).is_empty() and known_to(larks, 0).strikes.size == 2
     expect verse_of(larks) == 2
+  })
+}
+
+// ## A minute after coming back
+
+fn may_go_on(choir: Gathering, seat: Int, verse: Int) -> Bool {
+  choir.singers[seat].send(Server.singing.may_go_on(cue(choir, verse)))
+}
+
+fn move_clock_to(moment: Moment) { move_clock(moment - server_time()) }
+
+test "someone who was away as a verse began has a minute from their first return, and no more" {
+  by_fork = each(false, true)
+  play(() => {
+    larks = larks_singing([], away: [3])
+    ann = larks.host()
+    hold_through(larks, 1, 2)
+    sing(larks, 3, [:hold, :hold])
+    wait(50s)
+    if by_fork { strike(larks, 3, 3, 2) } else { bring_back(larks, 3) }
+    returned = server_time()
+    wait(2s)
+    send_away(larks, [3])
+    wait(2s)
+    bring_back(larks, 3)
+    wait(1s)
+    larks.singers[2].send(Server.singing.choose(cue(larks, 3), :hold))
+    kill()
+    start([])
+
+    move_clock_to(returned + 59s)
+    expect verse_of(larks) == 3 and not may_go_on(larks, 0, 3)
+    expect ann.send(Server.singing.go_on(cue(larks, 3))) fails e and e.kind is :invalid
+    move_clock_to(returned + 60s)
+    expect may_go_on(larks, 0, 3)
+    ann.send(Server.singing.go_on(cue(larks, 3)))
+    expect notes_of(larks, 3)[2] == (none, false) and away_from(larks).is_empty()
   })
 }

@@ -2,6 +2,7 @@
 // arrives late can't count in the next.
 import server/backend { Now, Tx, User }
 import ../share/music { Move, Strike }
+import ../share/ring { Away }
 import ./access
 import ./performance { Performance }
 import ./presence
@@ -18,6 +19,8 @@ spec fn on_cue(db: State, user: User, cue: Cue) -> (Performance, Size)? {
   (game, try game.ring.find(user.id))
 }
 
+spec fn away_from(db: State, cue: Cue) -> Away { db.choirs.row(cue.choir_id)?.away else Set() }
+
 export mutation choose(user: User, edit db: State, edit tx: Tx, cue: Cue, move: Move) {
   claim succeeds == (on_cue(old db, user, cue) is not none)
   claim if on_cue(old db, user, cue) is some((_, seat)) and not is_stand_in(user.id) {
@@ -31,7 +34,7 @@ export mutation choose(user: User, edit db: State, edit tx: Tx, cue: Cue, move: 
 }
 
 // The reading isn't returned, but appears in what this singer has heard, so a reload can't lose it.
-export mutation strike_fork(user: User, edit db: State, cue: Cue, uses_seen: Int) {
+export mutation strike_fork(user: User, edit db: State, edit tx: Tx, cue: Cue, uses_seen: Int) {
   claim succeeds
     == (on_cue(old db, user, cue) is some((was, seat))
       and not was.strikes.has(Strike { seat, verse: cue.verse })
@@ -46,22 +49,25 @@ export mutation strike_fork(user: User, edit db: State, cue: Cue, uses_seen: Int
   var game = access.performance(db, user, cue.choir_id, cue.number)
   _ = presence.mark_present(user, edit db, cue.choir_id)
   game.strike_fork(access.seat(user, game), cue.verse, uses_seen)
+  game.note_return(user.id, tx.now)
   db.put_performance(cue.choir_id, cue.number, game)
 }
 
 export query may_go_on(user: User, db: State, now: Now, cue: Cue) -> Bool {
   // In the verse that's being sung, this offers going on exactly when `go_on` would accept it.
   claim if on_cue(db, user, cue) is some((game, seat)) {
-    succeeds and result == game.may_go_on(seat, now)
+    succeeds and result == game.may_go_on(seat, away_from(db, cue), now)
   }
 
   game = access.performance(db, user, cue.choir_id, cue.number)
-  game.may_go_on(access.seat(user, game), now)
+  game.may_go_on(access.seat(user, game), access.choir(db, user, cue.choir_id).away, now)
 }
 
 // This isn't left to the host, since it may be the host who has wandered off.
 export mutation go_on(user: User, edit db: State, edit tx: Tx, cue: Cue) {
-  claim succeeds == (on_cue(old db, user, cue) is some((was, seat)) and was.may_go_on(seat, tx.now))
+  claim succeeds
+    == (on_cue(old db, user, cue) is some((was, seat))
+      and was.may_go_on(seat, away_from(old db, cue), tx.now))
   claim if succeeds {
     db.saved_performance(cue.choir_id, cue.number) is some(next)
       and if cue.verse == 8 { next.is_finished() } else { next.verse() == cue.verse + 1 }

@@ -229,7 +229,11 @@ pub State is saved_state.Stored {
     host_begins = performances.all_changes(before.performances, (key, old_row, new_row) => {
       (old_row is not none and new_row is not none)
         or (before.choirs.get(key.0)?.host_id == tx.user_id
-          and if new_row is some(row) { open(row).is_fresh(tx.now) } else { not choirs.has(key.0) })
+          and if new_row is some(row) {
+            choirs.get(key.0) is some(choir) and open(row).is_fresh(choir.away, tx.now)
+          } else {
+            not choirs.has(key.0)
+          })
     })
 
     kept_beginning = tx.keeps_rule(
@@ -269,6 +273,14 @@ pub State is saved_state.Stored {
       all_turns(before, after, (was, next) => performance.strikes_only_for(tx.user_id, was, next))
     kept_strikes = tx.keeps_rule("nobody strikes the fork for someone else", own_strike)
     proved require kept_strikes
+
+    is_on_time = all_turns_with_away(
+      before,
+      after,
+      (away, was, next) => performance.keeps_time(tx.user_id, tx.now, away, was, next),
+    )
+    kept_time = tx.keeps_rule("a minute runs from the verse's start, or a first return", is_on_time)
+    proved require kept_time
 
     has_waited =
       all_turns(before, after, (was, next) => performance.waits_for_everyone(tx.now, was, next))

@@ -41,7 +41,9 @@ const began = Moment.epoch()
 const saved_at = began + 30s
 
 fn new_game(dropped: List<Int>) -> Performance {
-  Performance(["ann", "bo", "cy"], :chapel, List.filled(8, dropped), began) catch _ { never }
+  Performance(["ann", "bo", "cy"], :chapel, List.filled(8, dropped), nobody, began) catch _ {
+    never
+  }
 }
 
 // It has been sung for 30 seconds, and only Ann has chosen.
@@ -144,7 +146,7 @@ test "removing a person ends the code that they know" {
 }
 
 fn encore(ring: List<Text> = ["ann", "bo", "cy"], now: Moment = saved_at) -> Performance {
-  Performance(ring, :chapel, List.filled(8, [0]), now) catch _ { never }
+  Performance(ring, :chapel, List.filled(8, [0]), nobody, now) catch _ { never }
 }
 
 fn set_count(edit state: State, count: Int) {
@@ -227,7 +229,7 @@ test "nobody is passed over before they've had a minute" {
 
 test "nobody picks a stand-in's move, not even the host" {
   // Echo has dropped, so it should go up. Marina should hold.
-  was = Performance(["ann", "echo", "marina"], :chapel, List.filled(8, [1]), began - 1m)
+  was = Performance(["ann", "echo", "marina"], :chapel, List.filled(8, [1]), nobody, began - 1m)
   var next = copy was
   next.choose(0, 1, :hold, nobody, saved_at)
   expect objection_to_turn("ann", was, next) == ""
@@ -458,4 +460,38 @@ test "stepping away passes nobody over" {
   late.choose(0, 1, :up, nobody, saved_at)
   expect objection_with_away("bo", late, [], ended(late, ["bo"]), ["bo"])
     == "a verse is ended by the last that it waits for, or by one who goes on"
+}
+
+// A verse that began two minutes ago without Cy. Only Ann has chosen.
+fn begun_without_cy() -> Performance {
+  (away, start) = (Set.of<Text>(["cy"]), saved_at - 2m)
+  var game = Performance(["ann", "bo", "cy"], :chapel, List.filled(8, [0]), away, start)
+  game.choose(0, 1, :up, away, start)
+  game
+}
+
+fn returned(take game: Performance, at: Moment) -> Performance {
+  performance.forge_return(edit game, "cy", at)
+  game
+}
+
+test "a minute runs from the verse's start, or a first return" {
+  (was, rule) = (begun_without_cy(), "a minute runs from the verse's start, or a first return")
+  expect objection_with_away("cy", was, ["cy"], returned(was, saved_at), []) == ""
+  expect objection_with_away("cy", was, ["cy"], returned(was, saved_at + 1s), []) == rule
+  expect objection_with_away("ann", was, ["cy"], returned(was, saved_at), ["cy"]) == rule
+  back = returned(was, saved_at - 5s)
+  expect objection_with_away("cy", back, ["cy"], returned(was, saved_at), []) == rule
+  expect objection_to_turn("ann", back, was) == rule
+
+  var forgetful = each(copy was, ended(was, ["cy"]))
+  performance.forge_began_away(edit forgetful, nobody)
+  expect objection_with_away("ann", was, ["cy"], forgetful, ["cy"]) == rule
+}
+
+test "someone who has come back isn't passed over until a minute after that" {
+  rule = "nobody is passed over before they've had a minute"
+  (age, expected) = each((0s, rule), (1m - 1ms, rule), (1m, ""))
+  was = returned(begun_without_cy(), saved_at - age)
+  expect objection_to_turn("ann", was, ended(was, [])) == expected
 }

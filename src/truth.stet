@@ -52,6 +52,7 @@ pub spec fn seem_alike(seat: Size, one: Performance, other: Performance) -> Bool
     and seat < one.ring.size
     and (one.ring, one.hall, one.verse_began) == (other.ring, other.hall, other.verse_began)
     and (one.strikes, one.is_called_off) == (other.strikes, other.is_called_off)
+    and (one.began_away, one.first_returns) == (other.began_away, other.first_returns)
     and one.sung.size == other.sung.size
     and (every anyone in 0..one.ring.size { one.has_chosen(anyone) == other.has_chosen(anyone) })
     and every verse in 1..=one.verse() { other.is_heard_as(seat, verse, one.heard_by(seat, verse)) }
