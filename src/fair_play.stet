@@ -140,6 +140,21 @@ pub fn waits_for_everyone(now: Moment, was: Performance, next: Performance) -> B
     and every seat, id in next.ring { ended[seat] is not none or had_a_minute(was, id, now) }
 }
 
+// Whether a singer who had chosen has ended the verse, and this person had a minute and no choice.
+pub fn covers_for(
+  singer_id: Str,
+  user_id: Str,
+  now: Moment,
+  was: Performance,
+  next: Performance,
+) -> Bool {
+  next.sung.size == was.sung.size + 1
+    and had_a_minute(was, singer_id, now)
+    and not is_stand_in(singer_id)
+    and (any seat, id in was.ring { id == singer_id and was.chosen[seat] is none })
+    and any seat, id in was.ring { id == user_id and was.chosen[seat] is not none }
+}
+
 // Whether a person's own choice was sung in this seat, in a verse that has ended.
 fn chose(game: Performance, seat: Size, verse_index: Size) -> Bool {
   game.sung[verse_index][seat] is not none

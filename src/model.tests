@@ -108,7 +108,7 @@ fn draw_seats(edit rng: random.Rng, size: Size) -> List<Int> {
 }
 
 // People choose in any order, change their minds, reach for the fork, step away and come back,
-// until all who are there have chosen or one of them goes on without the rest.
+// until all who are there have chosen or one of them goes on or covers for the rest.
 fn sing_verse(edit game: Performance, edit model: Model, edit rng: random.Rng, verse: Int) {
   while not model.has_everyone_chosen(verse) {
     expect_same_hearing(game, model)
@@ -127,7 +127,17 @@ fn sing_verse(edit game: Performance, edit model: Model, edit rng: random.Rng, v
       }
       1 if model.may_go_on(seat, verse) =>
         return game.go_on(seat, verse, model.away(game.ring), now)
-      2..=6 => {
+      2 if model.may_go_on(seat, verse) => {
+        var away = model.away(game.ring)
+        game.cover(seat, verse, edit away, now)
+        for edit voice in model.voices {
+          if not voice.is_stand_in and voice.heard[verse - 1].move is none { voice.is_away = true }
+        }
+
+        expect away.same_as(model.away(game.ring))
+        return
+      }
+      3..=6 => {
         model.voices[seat].is_away = true
         game.end_verse_if_ready(model.away(game.ring), now)
       }

@@ -272,12 +272,29 @@ pub fn Performance.go_on(edit self, seat: Size, verse: Int, away: Away, now: Mom
     }
   }
 
+  @check_may_go_on(seat, verse, away, now)
+  @end_verse(away, now)
+}
+
+// Ends the verse too, but those that it's waiting for become away, and so are sung for in it.
+pub fn Performance.cover(edit self, seat: Size, verse: Int, edit away: Away, now: Moment) {
+  require seat < @ring.size
+
+  @check_may_go_on(seat, verse, away, now)
+  for other, id in @ring {
+    if not @has_chosen(other) { away.add(id) }
+  }
+
+  @end_verse(away, now)
+}
+
+fn Performance.check_may_go_on(self, seat: Size, verse: Int, away: Away, now: Moment) {
+  require seat < @ring.size
+
   @check_singing(verse)
   if not @may_go_on(seat, away, now) {
     fail calls.invalid("Make your own choice first, and give the others a minute.")
   }
-
-  @end_verse(away, now)
 }
 
 // `uses_seen` is how many uses the singer thought were left, so nobody spends the last unawares.

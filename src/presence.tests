@@ -7,7 +7,7 @@ import ./main { play }
 import ./hosting { server_time }
 import ./performances { begin_with }
 import ./races { each_order, race }
-import ./singing { cue, known_to, sing, strike }
+import ./singing { Cue, cue, known_to, sing, strike }
 import ./invitations
 import ./rings
 
@@ -54,13 +54,16 @@ test "being away neither asks nor answers the host's question, and ends with lea
   })
 }
 
-test "a stranger who steps away or comes back is answered as if there were no such choir" {
+test "a stranger who steps away, comes back or covers is answered as if there were no such choir" {
   play(() => {
-    (larks, eve) = (larks_at_rest(), joined("Eve"))
+    (larks, eve) = (larks_singing([]), joined("Eve"))
+    hold_through(larks, 1, 1)
+    wait(1m)
     answers = [larks.id, "nowhere"].map(
       id => [
         eve.post_call(Server.presence.step_away(id)),
         eve.post_call(Server.presence.come_back(id)),
+        eve.post_call(Server.singing.cover(Cue { choir_id: id, number: 1, verse: 1 })),
       ].map(reply => (reply.status(), reply.body))
     )
     expect answers[0] == answers[1] and answers[0].all(it => it.0 == 404)
@@ -173,8 +176,7 @@ test "a choir whose people are all away waits, until one of them chooses" {
     [ann, bo, _, _] = larks.singers else never
     send_away(larks, [0, 1, 2, 3])
     wait(1h)
-    expect verse_of(larks) == 1 and not ann.send(Server.singing.may_go_on(cue(larks, 1)))
-    expect ann.send(Server.singing.go_on(cue(larks, 1))) fails e and e.kind is :invalid
+    expect_no_going_on(larks, 0, 1)
     bo.send(Server.singing.choose(cue(larks, 1), :down))
     expect verse_of(larks) == 2 and away_from(larks) == ["Ann", "Cy", "Di"]
     if is_called_off {
@@ -229,10 +231,25 @@ fn may_go_on(choir: Gathering, seat: Int, verse: Int) -> Bool {
   choir.singers[seat].send(Server.singing.may_go_on(cue(choir, verse)))
 }
 
+pub fn cover(choir: Gathering, seat: Int, verse: Int) {
+  choir.singers[seat].send(Server.singing.cover(cue(choir, verse)))
+}
+
+// Neither going on nor covering is offered or accepted.
+fn expect_no_going_on(choir: Gathering, seat: Int, verse: Int) {
+  expect not may_go_on(choir, seat, verse)
+  for call in [Server.singing.go_on(cue(choir, verse)), Server.singing.cover(cue(choir, verse))] {
+    expect choir.singers[seat].send(call) fails e
+      and e.message == "Make your own choice first, and give the others a minute."
+  }
+
+  expect verse_of(choir) == verse
+}
+
 fn move_clock_to(moment: Moment) { move_clock(moment - server_time()) }
 
 test "someone who was away as a verse began has a minute from their first return, and no more" {
-  by_fork = each(false, true)
+  (by_fork, is_covered) = (each(false, true), each(false, true))
   play(() => {
     larks = larks_singing([], away: [3])
     ann = larks.host()
@@ -251,11 +268,107 @@ test "someone who was away as a verse began has a minute from their first return
     start([])
 
     move_clock_to(returned + 59s)
-    expect verse_of(larks) == 3 and not may_go_on(larks, 0, 3)
-    expect ann.send(Server.singing.go_on(cue(larks, 3))) fails e and e.kind is :invalid
+    expect_no_going_on(larks, 0, 3)
     move_clock_to(returned + 60s)
     expect may_go_on(larks, 0, 3)
-    ann.send(Server.singing.go_on(cue(larks, 3)))
-    expect notes_of(larks, 3)[2] == (none, false) and away_from(larks).is_empty()
+    if is_covered {
+      cover(larks, 0, 3)
+      expect notes_of(larks, 3)[2] == (some(:up), true) and away_from(larks) == ["Di"]
+    } else {
+      ann.send(Server.singing.go_on(cue(larks, 3)))
+      expect notes_of(larks, 3)[2] == (none, false) and away_from(larks).is_empty()
+    }
+  })
+}
+
+// ## Covering
+
+// Di never turns up. Bo goes on without her in verse 1, and covers for her in verse 2.
+pub fn sing_without_di() -> Gathering {
+  larks = larks_singing([])
+  began = server_time()
+  hold_through(larks, 1, 1)
+  move_clock_to(began + 59s)
+  expect_no_going_on(larks, 1, 1)
+  move_clock_to(began + 60s)
+  larks.singers[1].send(Server.singing.go_on(cue(larks, 1)))
+  hold_through(larks, 2, 2)
+  expect_no_going_on(larks, 1, 2)
+  expect away_from(larks).is_empty()
+  wait(1m)
+  cover(larks, 1, 2)
+  expect away_from(larks) == ["Di"]
+  hold_through(larks, 3, 8)
+  larks
+}
+
+test "going on passes a singer over once, and covering has her sung for from that very verse" {
+  play(() => {
+    chart = chart_of(sing_without_di())
+    expect chart.is_won and chart.voices.map(voice => voice.final_pitch()) == [0, 0, 0, -1]
+    expect chart.voices[3].steps.map(it => (it.during, it.move, it.is_sung_for, it.after))
+      == [(-1, none, false, -1)] + List.filled(7, (-2, some(Move.up), true, -1))
+  })
+}
+
+test "someone who was there as a verse began gets no more time by stepping away in it" {
+  play(() => {
+    larks = larks_singing([])
+    began = server_time()
+    sing(larks, 1, [:hold])
+    wait(50s)
+    send_away(larks, [2])
+    wait(4s)
+    bring_back(larks, 2)
+    move_clock_to(began + 60s)
+    expect_no_going_on(larks, 1, 1)
+    cover(larks, 0, 1)
+    expect verse_of(larks) == 2 and away_from(larks) == ["Bo", "Cy", "Di"]
+  })
+}
+
+test "a singer who chose and stepped away may go on or cover, and stays away" {
+  is_covered = each(false, true)
+  play(() => {
+    larks = larks_singing([], away: [3])
+    sing(larks, 1, [:down, :hold])
+    send_away(larks, [0])
+    wait(1m)
+    expect_no_going_on(larks, 3, 1)
+    if is_covered {
+      cover(larks, 0, 1)
+    } else {
+      larks.host().send(Server.singing.go_on(cue(larks, 1)))
+    }
+
+    expect away_from(larks).join(" ") == if is_covered { "Ann Cy Di" } else { "Ann Di" }
+    expect List.filled_by(4, seat => notes_of(larks, seat)[0]) == [
+      (some(:down), false),
+      (some(:hold), false),
+      if is_covered { (some(:hold), true) } else { (none, false) },
+      (some(:up), true),
+    ]
+  })
+}
+
+test "of covering, going on and the missing singer's own choice, just one ends the verse" {
+  set_time_limit(5m)
+  (order, gap) = (each_order(3), each(0s, 10ms))
+  play(() => {
+    larks = larks_singing([])
+    hold_through(larks, 1, 1)
+    wait(1m)
+    first = cue(larks, 1)
+    replies = simulate(only: [], () => race(order, gap, i => match i {
+      0 => larks.singers[0].post_call(Server.singing.cover(first))
+      1 => larks.singers[1].post_call(Server.singing.go_on(first))
+      else => larks.singers[3].post_call(Server.singing.choose(first, :down))
+    }))
+
+    expect replies.count(reply => reply.contains("on verse 2 now")) == 2
+    winner = replies.find_where(reply => reply.status() == 200) else panic("all were refused")
+    sung: [(Move?, Bool)] = [(some(:up), true), (none, false), (some(:down), false)]
+    expect notes_of(larks, 3) == [sung[winner], (none, false)]
+    expect away_from(larks).size == if winner == 0 { 1 } else { 0 }
   })
 }

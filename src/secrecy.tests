@@ -25,9 +25,13 @@ fn use_rare_writes(outsider: TestClient, helper_name: Str) {
   outsider.send(Server.rings.add_stand_in(id))
   outsider.send(Server.rings.move(id, "echo", none))
   begin_with(wrens, List.filled(8, [0]))
+  strike(wrens, 0, 1, 2)
   sing(wrens, 1, [:hold])
   wait(1m)
   outsider.send(Server.singing.go_on(cue(wrens, 1)))
+  sing(wrens, 2, [:hold])
+  wait(1m)
+  outsider.send(Server.singing.cover(cue(wrens, 2)))
   outsider.send(Server.presence.step_away(id))
   outsider.send(Server.presence.come_back(id))
   outsider.send(Server.hosting.hand_on(id, wrens.ids()[1]))

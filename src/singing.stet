@@ -54,7 +54,8 @@ export mutation strike_fork(user: User, edit db: State, edit tx: Tx, cue: Cue, u
 }
 
 export query may_go_on(user: User, db: State, now: Now, cue: Cue) -> Bool {
-  // In the verse that's being sung, this offers going on exactly when `go_on` would accept it.
+  // In the verse that's being sung, this is true exactly when `go_on` and `cover` would be
+  // accepted.
   claim if on_cue(db, user, cue) is some((game, seat)) {
     succeeds and result == game.may_go_on(seat, away_from(db, cue), now)
   }
@@ -76,5 +77,15 @@ export mutation go_on(user: User, edit db: State, edit tx: Tx, cue: Cue) {
   var game = access.performance(db, user, cue.choir_id, cue.number)
   away = access.choir(db, user, cue.choir_id).away
   game.go_on(access.seat(user, game), cue.verse, away, tx.now)
+  db.put_performance(cue.choir_id, cue.number, game)
+}
+
+// Goes on, and has everyone that the verse was waiting for sung for until they come back.
+export mutation cover(user: User, edit db: State, edit tx: Tx, cue: Cue) {
+  var choir = access.choir(db, user, cue.choir_id)
+  var game = access.performance(db, user, cue.choir_id, cue.number)
+  game.cover(access.seat(user, game), cue.verse, edit choir.away, tx.now)
+  if cue.number != choir.performance_count { panic("only a choir's latest can be under way") }
+  db.choirs.put(cue.choir_id, choir)
   db.put_performance(cue.choir_id, cue.number, game)
 }

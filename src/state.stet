@@ -173,12 +173,18 @@ pub State is saved_state.Stored {
     kept_room = tx.keeps_rule("nobody enters more choirs than the limit", has_room)
     proved require kept_room
 
-    goes_willingly = choirs.all_changes(before.choirs, (_, old_choir, new_choir) => {
+    goes_fairly = choirs.all_changes(before.choirs, (choir_id, old_choir, new_choir) => {
       next = new_choir else return true
-      next.away.all(id => old_choir?.away.has(id) == true or id == tx.user_id)
+      latest = (choir_id, next.performance_count)
+      next.away.all(id => {
+        if old_choir?.away.has(id) == true or id == tx.user_id { return true }
+        (some(was), some(sung)) =
+          (before.performances.get(latest), performances.get(latest)) else return false
+        performance.covers_for(id, tx.user_id, tx.now, open(was), open(sung))
+      })
     })
 
-    kept_going = tx.keeps_rule("I become away only by my own wish", goes_willingly)
+    kept_going = tx.keeps_rule("I become away only by my own wish, or after a minute", goes_fairly)
     proved require kept_going
 
     returns_willingly = choirs.all_changes(before.choirs, (_, old_choir, new_choir) => {

@@ -380,6 +380,8 @@ test "a stranger can't join and take over in one change" {
 
 // ## Being away
 
+const goes_fairly = "I become away only by my own wish, or after a minute"
+
 fn set_away(edit state: State, ids: [Text]) {
   _ = state.choirs.update("1", choir => { choir.away = Set.of(ids) })
 }
@@ -387,7 +389,7 @@ fn set_away(edit state: State, ids: [Text]) {
 test "nobody, not even the host, marks someone else away or brings them back" {
   user_id = each("ann", "bo", "cy", "mal")
   expect objection(resting(), user_id, it => set_away(edit it, ["bo"]))
-    == if user_id == "bo" { "" } else { "I become away only by my own wish" }
+    == if user_id == "bo" { "" } else { goes_fairly }
 
   var without_bo = resting()
   set_away(edit without_bo, ["bo"])
@@ -494,4 +496,20 @@ test "someone who has come back isn't passed over until a minute after that" {
   (age, expected) = each((0s, rule), (1m - 1ms, rule), (1m, ""))
   was = returned(begun_without_cy(), saved_at - age)
   expect objection_to_turn("ann", was, ended(was, [])) == expected
+}
+
+test "only a singer who has chosen covers, as a verse ends, for one who had a minute and didn't" {
+  (was, covered) = (waiting_for_cy(), ended(waiting_for_cy(), ["cy"]))
+  expect objection_with_away("bo", was, [], covered, ["cy"]) == ""
+  expect objection_with_away("mal", was, [], covered, ["cy"]) == goes_fairly
+  expect objection_with_away("bo", was, [], was, ["cy"]) == goes_fairly
+  expect objection_with_away("bo", was, [], ended(was, ["ann", "cy"]), ["ann", "cy"]) == goes_fairly
+
+  both: List<Text> = ["bo", "cy"]
+  (early, late) = (sample_game(), returned(begun_without_cy(), saved_at - 1m))
+  just_back = returned(begun_without_cy(), saved_at - 59_999ms)
+  expect objection_with_away("ann", late, [], ended(late, both), both) == ""
+  for (user_id, game) in [("bo", late), ("ann", early), ("ann", just_back)] {
+    expect objection_with_away(user_id, game, [], ended(game, both), both) == goes_fairly
+  }
 }
