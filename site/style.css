@@ -33,6 +33,7 @@ h2 { font-family: var(--font-heading); font-size: 1.4rem }
   color: var(--foreground);
   background: radial-gradient(90% 60% at 50% -10%, #3f8fb566, transparent), linear-gradient(#11395a, var(--deep));
 }
+.depths .step-away { justify-content: center }
 
 /* Each place in the ring has a color, which is far in hue from those beside it. */
 [class*="voice-"] { --voice: oklch(0.72 0.14 var(--hue)) }

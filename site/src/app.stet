@@ -24,7 +24,9 @@ const config = site.Config {}
 view ErrorPage(error: CallError) at else in Layout {
   // If a session has just ended, the layout is already offering a sign-in.
   if error.kind is :signed_out and not Server.session_ended {
-    <main class="flow"><div class="halves welcome"><HowToPlay/><SignInForm/></div></main>
+    <main class="flow">
+      <div class="halves welcome"><HowToPlay is_folded={true}/><SignInForm/></div>
+    </main>
   } else {
     <main class="flow narrow">
       <h1>{error.message}</h1>

@@ -8,6 +8,7 @@ import ../../src/choirs { ShownChoir }
 import ../../src/history
 import ../../src/invitations
 import ../../src/rings
+import ./away { AwayNotice, StepAwayButton }
 import ./history_table { HistoryTable }
 import ./host_question { AskButton, HostNews, HostQuestion }
 import ./layout { GameLayout }
@@ -27,6 +28,7 @@ view ChoirScreen(id: Text) at "/choirs/{id}" in GameLayout {
     }
   </header>
   <HostNews choir={@choir}/>
+  <AwayNotice choir_id={id} ring={@choir.ring}/>
   if @choir.question is some(question) { <HostQuestion choir={@choir} question={question}/> }
   <div class="halves">
     <div class="depths dark stack">
@@ -42,6 +44,7 @@ view ChoirScreen(id: Text) at "/choirs/{id}" in GameLayout {
         } else {
           <RingList choir={@choir}/>
         }
+        <StepAwayButton choir_id={id} ring={@choir.ring}/>
         if not @choir.is_host and @choir.question is none { <AskButton choir={@choir}/> }
       </div>
       <InvitationCard choir={@choir}/>

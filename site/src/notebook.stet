@@ -18,6 +18,7 @@ pub view Notebook(ring: [Singer], seat: Size, verses: [Heard]) {
         if heard.move is not none or heard.verse < verses.size {
           <p><strong>{describe_move(heard.move)}</strong></p>
         }
+        if heard.is_sung_for { <p><span class="badge warning">"Sung for you"</span></p> }
         if heard.reading is some(pitch) {
           <p class="noted-reading">"Fork: {describe_pitch(pitch)}"</p>
         }

@@ -3,6 +3,7 @@ import router
 import widgets/dialog
 import ../../src/choirs
 import ../../src/performances
+import ./away { AwayNotice }
 import ./finale { Finale }
 import ./layout { GameLayout }
 import ./next_performance { NextPerformance }
@@ -35,6 +36,7 @@ view PerformanceScreen(id: Text, number: Int) at "/choirs/{id}/{number}" in Game
     }
     <a class="button ghost" href="/choirs/{id}">"Back to the choir"</a>
   </header>
+  <AwayNotice choir_id={id} ring={@choir.ring}/>
   match @shown.progress {
     :singing(known) => <Stage shown={@shown} known={known}/>
     :called_off => <div class="depths dark stack centered">

@@ -70,6 +70,7 @@ view SingerName(ring: [Singer], singer: Singer) {
     <span class="singer-name">{singer.name}</span>
     if singer.is_host { <span class="badge host">"Host"</span> }
     if singer.is_stand_in { <span class="badge">"Stand-in"</span> }
+    if singer.is_away { <span class="badge warning away">"Away"</span> }
     if singer.is_you { <span class="badge primary">"You"</span> }
   </span>
 }

@@ -20,9 +20,12 @@ pub view RingPicture(ring: [Singer], has_chosen: [Bool] = [], children: view()) 
       (x, y) = ((-radius * angle.sin()).round() + 0.0, (radius * angle.cos()).round() + 0.0)
       <g class="place voice-{seat}" transform="translate({x.to_fixed(0)} {y.to_fixed(0)})">
         <g transform="scale({@scale})">
-          <Chorister is_singing={has_chosen.get(seat) else true}/>
+          <g class.absent={singer.is_away}>
+            <Chorister is_singing={has_chosen.get(seat) else (not singer.is_away)}/>
+          </g>
           if has_chosen.get(seat) == true { <Tick/> }
         </g>
+        if singer.is_away { <text class="away" y={26.0 * @scale}>"away"</text> }
         <text class="name" y={44.0 * @scale + 16.0}>{short_name(singer)}</text>
       </g>
     }

@@ -1,4 +1,4 @@
-// Who has chosen in this verse, and a way past those who have wandered off.
+// Who has chosen in this verse, who is away, and two ways past those who have wandered off.
 import widgets/dialog
 import ../../src/singers { Singer }
 import ../../src/singing { Cue }
@@ -8,12 +8,21 @@ import ./words
 pub view RollCall(cue: Cue, ring: [Singer], has_chosen: [Bool]) {
   live may_go_on = Server.singing.may_go_on(cue)
   live awaited = awaited_names(ring, has_chosen)
+  live away = words.list_names(ring.filter(singer => singer.is_away).map(name_of))
 
   fn go_on() {
     cue_seen = copy cue
-    detail = "Anyone who hasn't chosen will hold their note."
+    detail = "They'll hold their note in this verse."
     if await dialog.confirm("Go on without {@awaited}?", detail: detail, accept: "Go on") {
       await Server.singing.go_on(cue_seen)
+    }
+  }
+
+  fn cover() {
+    cue_seen = copy cue
+    detail = "They'll be marked away, and sung for by ear from this verse until they come back."
+    if await dialog.confirm("Cover for {@awaited}?", detail: detail, accept: "Cover") {
+      await Server.singing.cover(cue_seen)
     }
   }
 
@@ -22,9 +31,17 @@ pub view RollCall(cue: Cue, ring: [Singer], has_chosen: [Bool]) {
       <text class="tally">"{has_chosen.count(it => it)} of {ring.size}"</text>
       <text y="26">"have chosen"</text>
     </RingPicture>
-    <p class="centered" role="status">"Waiting for {@awaited}."</p>
+    <div class="centered" role="status">
+      if @awaited.is_empty() {
+        <p>"Everyone is away, so the verse waits for someone to come back and choose."</p>
+      } else {
+        if not @away.is_empty() { <p class="muted">"Away: {@away}."</p> }
+        <p>"Waiting for {@awaited}."</p>
+      }
+    </div>
     if @may_go_on == true {
       <button on.click={await go_on()}>"Go on without them"</button>
+      <button on.click={await cover()}>"Cover for them"</button>
     }
   </div>
 }
@@ -32,10 +49,12 @@ pub view RollCall(cue: Cue, ring: [Singer], has_chosen: [Bool]) {
 fn awaited_names(ring: [Singer], has_chosen: [Bool]) -> Text {
   var names = List<Text>()
   for seat, singer in ring {
-    if not has_chosen[seat] {
-      names.push(if singer.is_you { "you" } else { singer.name })
-    }
+    if not has_chosen[seat] and not singer.is_away { names.push(name_of(singer)) }
   }
 
   words.list_names(names)
+}
+
+fn name_of(singer: Singer) -> Text {
+  if singer.is_you { "you" } else { singer.name }
 }

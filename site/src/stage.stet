@@ -2,6 +2,7 @@
 import ../../share/music { verse_count }
 import ../../src/performances { ShownPerformance, Singing }
 import ../../src/singing { Cue }
+import ./away { StepAwayButton }
 import ./fork { ForkCard }
 import ./move_buttons { MoveButtons }
 import ./notebook { Notebook }
@@ -28,6 +29,7 @@ pub view Stage(shown: ShownPerformance, known: Singing) {
           "You can change your mind until the last singer chooses."
         }
       </p>
+      <StepAwayButton choir_id={shown.choir_id} ring={shown.ring}/>
     </div>
     <div class="stack">
       <ForkCard cue={@cue} ring={shown.ring} strikes={known.strikes} reading={@heard.reading}/>
