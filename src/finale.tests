@@ -61,7 +61,7 @@ fn line_of(tab: BrowserTab, seat: Int) -> Text {
 
 // Seven people and five stand-ins. Ann climbs and ends sharp, with Neptune on her right following
 // her, and Fay sinks. Gus strikes the fork when he's sharp, and sits out the last verse.
-fn sing_with_twelve() -> Gathering {
+pub fn sing_with_twelve() -> Gathering {
   larks = gather(["Ann", "Bo", "Cy", "Di", "Eve", "Fay", "Gus"])
   for _ in 0..5 { larks.host().send(Server.rings.add_stand_in(larks.id)) }
   begin_with(larks, [[1], [2], [3], [4], [5], [5], [9], [0, 11]])
@@ -99,11 +99,12 @@ test "the chart of a full ring has every voice's line, whether it ended sharp or
     ]
     expect bo.texts(css(".pitches span")) == ["+3", "+2", "+1", "True", "−1", "−2", "−3"]
     expect bo.attribute(css(".plot svg"), "viewBox") == "0 -350 86 700"
-    expect bo.attribute(css(".plot .fork-mark.voice-6"), "style") == "left: 75%; top: 36.1%;"
+    expect bo.attribute(css(".plot .fork-mark.voice-6"), "style") == "left: 75%; top: 36%;"
 
-    // Lines on one pitch lie apart, and each stays within its pitch's row, which is 100 high.
+    // Lines on one pitch lie apart, and each stays close to the middle of its row, which is 100
+    // high.
     shifts = List.filled_by(12, seat => bo.attribute(css("polyline.voice-{seat}"), "transform"))
-    expect shifts == List.filled_by(12, seat => some("translate(0 {6 * seat - 33})"))
+    expect shifts == List.filled_by(12, seat => some("translate(0 {3 * seat - 16})"))
   })
 }
 

@@ -38,9 +38,11 @@ pub fn Scale.height(self) -> Int { (@highest - @lowest + 1) * step_height }
 pub fn y_of(pitch: Int) -> Int { -pitch * step_height }
 pub fn x_of(verse: Int) -> Int { (verse - 1) * verse_width }
 
-// Voices on the same pitch are drawn side by side, so that none hides another.
+// Voices on the same pitch are drawn side by side, so that none hides another. Together they take
+// up a third of a step at most, so there's no doubt which pitch a line is on.
 pub fn nudge(seat: Int, ring_size: Int) -> Int {
-  (2 * seat - ring_size + 1) * min(4, 36 / ring_size)
+  gap = min(8, step_height / 3 / (ring_size - 1))
+  gap * seat - gap * (ring_size - 1) / 2
 }
 
 // In each verse a line falls if its voice drops, runs level while it's sung, and then moves.

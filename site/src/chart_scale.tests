@@ -18,3 +18,10 @@ test "the scale reaches a voice that went sharp, and a dip that didn't last" {
   expect scale == Scale { highest: 2, lowest: -3 }
   expect scale.top() == -250 and scale.height() == 600
 }
+
+test "in a ring of any size, the lines on one pitch lie apart, and within a sixth of a step of it" {
+  size = each(3..=12)
+  shifts = List.filled_by(size, seat => nudge(seat, size))
+  expect shifts.all(shift => shift.abs() <= 17)
+  expect every seat in 1..size { shifts[seat] - shifts[seat - 1] >= 3 }
+}

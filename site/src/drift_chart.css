@@ -8,6 +8,9 @@ line, polyline { vector-effect: non-scaling-stroke }
 line { stroke: #ffffff1c }
 .true-note { stroke: var(--gold); stroke-dasharray: 3 5 }
 polyline { fill: none; stroke: var(--voice); stroke-width: 3; stroke-linejoin: round; transition: opacity 0.2s }
+/* A large ring's lines lie close together, so they're finer and each pitch gets a taller row. */
+.crowded .pitches { grid-auto-rows: minmax(3.6rem, 1fr) }
+.crowded polyline { stroke-width: 1.75 }
 .dimmed { opacity: 0.13 }
 .playing { fill: #f2c87933 }
 .band { fill: #7fd6e824; background: #7fd6e855 }

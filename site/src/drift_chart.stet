@@ -10,7 +10,12 @@ import ./chart_scale {
 pub view DriftChart(drift: Drift, followed: Int?, playing: Int?) {
   live scale = Scale(drift)
 
-  <div class="chart" role="img" aria-label="Each voice's pitch, verse by verse">
+  <div
+    class="chart"
+    class.crowded={drift.voices.size > 6}
+    role="img"
+    aria-label="Each voice's pitch, verse by verse"
+  >
     <div class="pitches">
       for pitch in reverse @scale.lowest..=@scale.highest { <span>{pitch_label(pitch)}</span> }
     </div>
@@ -71,6 +76,9 @@ view Backdrop(drift: Drift, scale: Scale) {
       y1={scale.top()}
       y2={scale.top() + scale.height()}
     />
+  }
+  for pitch in scale.lowest..=scale.highest if pitch != 0 {
+    <line x2={chart_width} y1={y_of(pitch)} y2={y_of(pitch)}/>
   }
   <line class="true-note" x2={chart_width}/>
 }
