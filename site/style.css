@@ -60,3 +60,4 @@ h2 { font-family: var(--font-heading); font-size: 1.4rem }
 .sign-in-again::backdrop { background: var(--background) }
 fieldset[name=code] { display: contents }
 .choir-list a { font: 600 1.3rem var(--font-heading) }
+td.origins { white-space: pre-line }

@@ -6,6 +6,7 @@ import ./account { joined }
 import ./choirs { Gathering, gather }
 import ./main { play }
 import ./performances { begin_with, quartet }
+import ./presence { larks_singing, sing_without_di }
 import ./singing { cue, sing, strike }
 import ./stage { open_stage }
 import ./rings
@@ -113,7 +114,7 @@ test "a voice that ends sharp sinks the choir too, and the table has all twelve"
     bo = open_stage(sing_with_twelve(), 1)
     expect bo.is_visible("The choir sank")
     expect bo.texts(css(".summary")) == ["9 of 12 voices ended within one step of the true note."]
-    expect bo.texts(css("td")).chunks(5).list().map(row => row.join(", ")) == [
+    expect bo.texts(css("td:not(.origins)")).chunks(5).list().map(row => row.join(", ")) == [
       "Ann, 1, 4, 0, 3 steps sharp",
       "You, 1, 1, 0, on the true note",
       "Cy, 1, 0, 0, 1 step flat",
@@ -128,6 +129,15 @@ test "a voice that ends sharp sinks the choir too, and the table has all twelve"
       "Neptune, 1, 3, 0, 2 steps sharp",
     ]
     expect bo.texts(css("td .danger")) == ["3 steps sharp", "3 steps flat", "2 steps sharp"]
+    expect bo.texts(css("td.origins")) == List.filled_by(12, seat => {
+      Text(
+        if seat == 6 {
+          "Chosen in verses 1–7 Passed over in verse 8"
+        } else {
+          "Chosen in verses 1–8"
+        }
+      )
+    })
   })
 }
 
@@ -148,7 +158,7 @@ test "the table counts each voice's drops and moves, and marks the one that sank
     larks = quartet()
     sing_through(larks, :down)
     cy = open_stage(larks, 2)
-    expect cy.texts(css("td")).chunks(5).list().map(row => row.join(", ")) == [
+    expect cy.texts(css("td:not(.origins)")).chunks(5).list().map(row => row.join(", ")) == [
       "Ann, 4, 4, 0, on the true note",
       "Bo, 4, 3, 1, 2 steps flat",
       "You, 4, 3, 0, 1 step flat",
@@ -219,5 +229,53 @@ test "playing it back moves across the chart, and then stops" {
     expect ann.attribute(css("rect.playing"), "x") == "20"
     wait(10s)
     expect ann.count(css("rect.playing")) == 0 and not ann.is_disabled("Hear it back")
+  })
+}
+
+// The verse whose column each of these marks is in, and the pitch whose row it's in.
+fn marks_on(tab: BrowserTab, selector: Str) -> List<Text> {
+  (columns, rows) =
+    (tab.bounding_boxes(css(".verses > span")), tab.bounding_boxes(css(".pitches span")))
+  tab.bounding_boxes(css(".plot {selector}")).map(mark => {
+    (x, y) = (mark.x + mark.width / 2.0, mark.y + mark.height / 2.0)
+    column = columns.find_where(it => it.x <= x <= it.x + it.width) else panic("it's in no verse")
+    row = rows.find_where(it => it.y - 5.0 <= y <= it.y + it.height + 5.0)
+      else panic("it's on no pitch")
+    "{column + 1} at {tab.texts(css(".pitches span"))[row]}"
+  })
+}
+
+test "the chart and its table tell apart being passed over, being sung for and choosing" {
+  play(() => {
+    bo = open_stage(sing_without_di(), 1)
+    expect marks_on(bo, ".passed-over.voice-3") == ["1 at −1"] and bo.count(css(".plot i")) == 8
+    expect marks_on(bo, ".sung-for.voice-3") == List.filled_by(7, i => "{i + 2} at −2")
+    expect bo.texts(css(".key span"))[3..] == ["Chosen", "Sung for", "Passed over"]
+    expect bo.texts(css("td.origins"))[2..]
+      == ["Chosen in verses 1–8", "Sung for in verses 2–8 Passed over in verse 1"]
+    bo.click("Ann")
+    expect bo.count(css(".plot i.dimmed")) == 8
+
+    for width in [390, 660, 760, 920, 1100, 1280] {
+      bo.resize(width, 800)
+      edge = bo.bounding_box(css(".with-aside > :first-child"))
+      expect bo.bounding_boxes(css("td .badge"))
+        .all(it => it.x + it.width <= edge.x + edge.width + 1.0)
+    }
+  })
+}
+
+test "the chart marks all eight moves of singers who were away throughout, side by side" {
+  play(() => {
+    larks = larks_singing(List.filled(8, [2, 3]), away: [2, 3])
+    for verse in 1..=8 { sing(larks, verse, [:hold, :hold]) }
+    bo = open_stage(larks, 1)
+    for seat in [2, 3] {
+      expect marks_on(bo, ".sung-for.voice-{seat}") == List.filled_by(8, i => "{i + 1} at −1")
+    }
+
+    marks = bo.bounding_boxes(css(".plot i"))
+    expect marks.size == 16 and not marks[0].overlaps(marks[8])
+    expect bo.texts(css("td.origins"))[3] == "Sung for in verses 1–8"
   })
 }

@@ -55,3 +55,15 @@ pub fn line_points(voice: Voice) -> Text {
 
   "{points} {chart_width},{y_of(voice.final_pitch())}"
 }
+
+// The mark for a move that wasn't chosen goes where the move starts. Others in that verse and on
+// that pitch are spread back along the level stretch, so that none hides another.
+pub fn mark_x(drift: Drift, seat: Int, verse: Int) -> F64 {
+  pitch = drift.voices[seat].pitch_during(verse)
+  is_beside = drift.voices.map(voice => {
+    voice.pitch_during(verse) == pitch and voice.steps[verse - 1].origin() != :chosen
+  })
+
+  (place, count) = (is_beside[..seat].count(it => it), is_beside.count(it => it))
+  F64(x_of(verse) + 7) - 5.0 * F64(place) / F64(max(count - 1, 2))
+}

@@ -20,4 +20,14 @@ polyline { fill: none; stroke: var(--voice); stroke-width: 3; stroke-linejoin: r
 .key span { display: flex; align-items: center; gap: 0.45rem }
 i { width: 0.85rem; height: 0.85rem; border-radius: 2px }
 .fork-mark { rotate: 45deg; border: 2px solid #fff; background: var(--voice, transparent) }
-.plot .fork-mark { position: absolute; translate: -50% -50% }
+.chosen { height: 3px; background: #fff }
+.sung-for { width: 0.7rem; height: 0.7rem; border: 2px solid var(--voice, #fff); border-radius: 50%; background: var(--deep) }
+.passed-over {
+  --bar: linear-gradient(var(--voice, #fff) 0 0) center no-repeat;
+  rotate: 45deg;
+  background: var(--bar), var(--bar);
+  background-size: 100% 3px, 3px 100%;
+  filter: drop-shadow(0 0 1px var(--deep)) drop-shadow(0 0 1px var(--deep));
+}
+
+.plot i { position: absolute; translate: -50% -50% }

@@ -3,7 +3,7 @@
 import ../../share/drift { Drift }
 import ../../share/music { Strike, verse_count }
 import ./chart_scale {
-  Scale, chart_width, line_points, nudge, step_height, verse_width, x_of, y_of,
+  Scale, chart_width, line_points, mark_x, nudge, step_height, verse_width, x_of, y_of,
 }
 
 // If a seat is `followed`, the others are dimmed. `playing` is the verse that's being played back.
@@ -43,6 +43,14 @@ pub view DriftChart(drift: Drift, followed: Int?, playing: Int?) {
       for i, strike in drift.strikes key i {
         <ForkMark drift={drift} scale={@scale} strike={strike}/>
       }
+      for seat in 0..drift.voices.size {
+        <MoveMarks
+          drift={drift}
+          scale={@scale}
+          seat={seat}
+          is_dimmed={(followed else seat) != seat}
+        />
+      }
     </div>
     <div class="verses">
       for verse in 1..=verse_count {
@@ -55,6 +63,9 @@ pub view DriftChart(drift: Drift, followed: Int?, playing: Int?) {
     <span><i class="band"></i>"Within one step"</span>
     <span><i class="unison"></i>"Agreed on a wrong note"</span>
     <span><i class="fork-mark"></i>"Fork struck"</span>
+    <span><i class="chosen"></i>"Chosen"</span>
+    <span><i class="sung-for"></i>"Sung for"</span>
+    <span><i class="passed-over"></i>"Passed over"</span>
   </p>
 }
 
@@ -85,14 +96,31 @@ view Backdrop(drift: Drift, scale: Scale) {
 
 view ForkMark(drift: Drift, scale: Scale, strike: Strike) {
   live x = x_of(strike.verse) + verse_width / 2
-  live y = y_of(drift.voices[strike.seat].pitch_during(strike.verse))
-    + nudge(strike.seat, drift.voices.size)
 
   <i
     class="fork-mark voice-{strike.seat}"
     style.left="{100 * @x / chart_width}%"
-    style.top="{(100.0 * F64(@y - scale.top()) / F64(scale.height())).round_to(1)}%"
+    style.top="{percent_down(drift, scale, strike.seat, strike.verse)}%"
   ></i>
+}
+
+// Marks each of a voice's moves that it didn't choose.
+view MoveMarks(drift: Drift, scale: Scale, seat: Int, is_dimmed: Bool) {
+  for i, step in drift.voices[seat].steps key i {
+    if step.origin() == :chosen { continue }
+    <i
+      class="voice-{seat} {if step.origin() == :sung_for { "sung-for" } else { "passed-over" }}"
+      class.dimmed={is_dimmed}
+      style.left="{(100.0 * mark_x(drift, seat, i + 1) / F64(chart_width)).round_to(1)}%"
+      style.top="{percent_down(drift, scale, seat, i + 1)}%"
+    ></i>
+  }
+}
+
+// How far down the chart a voice's line runs in a verse.
+fn percent_down(drift: Drift, scale: Scale, seat: Int, verse: Int) -> F64 {
+  y = y_of(drift.voices[seat].pitch_during(verse)) + nudge(seat, drift.voices.size)
+  (100.0 * F64(y - scale.top()) / F64(scale.height())).round_to(1)
 }
 
 fn pitch_label(pitch: Int) -> Text {

@@ -5,3 +5,6 @@ hgroup h2 { font-size: clamp(1.8rem, 4vw, 2.6rem) }
 .followable button[aria-pressed="true"] { border-color: var(--voice); background: #ffffff1f }
 .encore { align-self: start; padding: 1.25rem }
 .summary { text-wrap: balance }
+
+/* The table needs more room than the stage does. */
+@media (max-width: 76rem) { .with-aside { grid-template-columns: minmax(0, 1fr) } }

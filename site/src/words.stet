@@ -1,5 +1,6 @@
 // How the page puts the game into words.
 import unicode
+import ../../share/drift { Origin }
 import ../../share/music { Move }
 import ../../src/singers { Singer }
 
@@ -20,6 +21,12 @@ pub table describe_move(move: Move?) -> Str {
   some(:hold) => "Held"
   some(:down) => "Went down"
   none        => "Didn't choose"
+}
+
+pub table describe_origin(origin: Origin) -> Str {
+  :chosen      => "Chosen"
+  :sung_for    => "Sung for"
+  :passed_over => "Passed over"
 }
 
 pub fn describe_pitch(pitch: Int) -> Text {
@@ -45,3 +52,17 @@ pub fn list_names(names: [Text]) -> Text {
 
 expect list_names(["Ann"]) == "Ann"
 expect list_names(["Ann", "Bo", "Cy"]) == "Ann, Bo and Cy"
+
+// Verses that follow one another are given as a run. They have to be in order.
+pub fn list_verses(verses: [Int]) -> Text {
+  firsts = verses.filter(verse => not verses.has(verse - 1))
+  lasts = verses.filter(verse => not verses.has(verse + 1))
+  runs = List.filled_by(firsts.size, i => {
+    if firsts[i] == lasts[i] { "{firsts[i]}" } else { "{firsts[i]}–{lasts[i]}" }
+  })
+
+  "{if verses.size == 1 { "verse" } else { "verses" }} {runs.join(", ")}"
+}
+
+expect list_verses([3]) == "verse 3"
+expect list_verses([1, 2, 4, 6, 7, 8]) == "verses 1–2, 4, 6–8"
