@@ -225,3 +225,21 @@ test "one person can sing with two stand-ins" {
     expect ann.is_visible("Verse 2 of 8")
   })
 }
+
+test "on a phone the fork comes before the moves, and on a wide screen it's beside them" {
+  play(() => {
+    ann = open_stage(quartet(), 0)
+    for width in [320, 390, 800, 1280] {
+      ann.resize(width, 800)
+      (fork, moves) = (ann.bounding_box(css(".fork")), ann.bounding_box(css(".moves")))
+      expect if width < 1280 {
+        fork.y + fork.height <= moves.y
+      } else {
+        fork.x > moves.x + moves.width
+      }
+
+      expect not fork.overlaps(ann.bounding_box(css(".trio")))
+      expect not ann.overflows_horizontally(css("html"))
+    }
+  })
+}

@@ -14,13 +14,20 @@ pub view Stage(shown: ShownPerformance, known: Singing) {
   live heard = known.heard.last() else panic("a performance begins in its first verse")
   live cue = Cue { choir_id: shown.choir_id, number: shown.number, verse: @heard.verse }
 
-  <div class="with-aside">
-    <div class="depths dark stack">
+  // The fork comes before the moves, since the last singer to choose ends the verse.
+  <div class="with-aside stage">
+    <div class="depths backdrop"></div>
+    <div class="depths dark stack hearing">
       <hgroup class="centered" aria-live="polite">
         <h2 class="eyebrow">"Verse {@heard.verse} of {verse_count}"</h2>
         <p class="lyric" key={@heard.verse}>{words.hymn[@heard.verse - 1]}</p>
       </hgroup>
       <Trio ring={shown.ring} seat={known.seat} heard={@heard}/>
+    </div>
+    <div class="tuning">
+      <ForkCard cue={@cue} ring={shown.ring} strikes={known.strikes} reading={@heard.reading}/>
+    </div>
+    <div class="depths dark stack choosing">
       <MoveButtons cue={@cue} saved={@heard.move}/>
       <p class="muted centered">
         if @heard.move is none {
@@ -31,8 +38,7 @@ pub view Stage(shown: ShownPerformance, known: Singing) {
       </p>
       <StepAwayButton choir_id={shown.choir_id} ring={shown.ring}/>
     </div>
-    <div class="stack">
-      <ForkCard cue={@cue} ring={shown.ring} strikes={known.strikes} reading={@heard.reading}/>
+    <div class="stack waiting">
       <RollCall cue={@cue} ring={shown.ring} has_chosen={known.has_chosen}/>
     </div>
   </div>
