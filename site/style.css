@@ -17,6 +17,7 @@ h2 { font-family: var(--font-heading); font-size: 1.4rem }
 .brand { font-family: var(--font-heading); font-size: 1.2rem }
 .eyebrow { color: var(--gold); font: 600 0.85rem var(--font-sans); letter-spacing: 0.12em; text-transform: uppercase }
 .centered { align-items: center; justify-items: center; text-align: center }
+.centered > button, p.centered { margin-inline: auto }
 .invitation-code { margin-inline-end: auto; font: 600 1.35rem ui-monospace, monospace; letter-spacing: 0.12em }
 .halves { display: grid; grid-template-columns: repeat(auto-fit, minmax(min(22rem, 100%), 1fr)); gap: 1.25rem; align-items: start }
 .with-aside { display: grid; grid-template-columns: minmax(0, 1fr); gap: 1.25rem }

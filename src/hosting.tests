@@ -11,6 +11,7 @@ import ./singing { cue, known_to, sing, strike }
 import ./stage { open_stage }
 import ./history
 import ./invitations
+import ./presence
 import ./rings
 
 with scenarios
@@ -410,6 +411,7 @@ test "long names fit a phone, wherever the host or the asker is named" with test
     _ = larks.host().send(Server.performances.begin(larks.id, larks.ids(), :chapel))
     larks.host().send(Server.hosting.hand_on(larks.id, larks.ids()[2]))
     asker.send(Server.hosting.ask(larks.id))
+    asker.send(Server.presence.step_away(larks.id))
     for singer in [asker, heir] {
       tab = singer.open_tab("/")
       tab.resize(390, 800)

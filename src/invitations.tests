@@ -65,3 +65,11 @@ test "one friend joins by the link and another by the code, as the host watches"
     expect becomes_true(2s, () => ann.texts(css(".singer-name")) == ["Ann", "Bo", "Cy"])
   })
 }
+
+test "an invitation's button is centered under its words" with test_tabs {
+  play(() => {
+    bo = joined("Bo").open_tab("/join/{gather(["Ann"]).code}")
+    (button, panel) = (bo.bounding_box("Join the choir"), bo.bounding_box(css(".depths")))
+    expect (button.x + button.width / 2.0 - panel.x - panel.width / 2.0).abs() < 1.0
+  })
+}

@@ -129,3 +129,15 @@ test "only the host adds stand-ins, of whom there are five" {
     expect larks.host().send(adding) fails e and e.message.contains("Every stand-in")
   })
 }
+
+test "a stand-in is offered only while the ring has room" with test_tabs {
+  play(() => {
+    larks = gather(["a", "b", "c", "d", "e", "f", "g", "h", "i", "j", "k"])
+    host = larks.host().open_tab("/choirs/{larks.id}")
+    host.click("Add a stand-in")
+    expect not host.is_visible("Add a stand-in") and host.is_visible("The ring is full.")
+    larks.singers[1].send(Server.rings.leave(larks.id))
+    wait(2s)
+    expect host.is_visible("Add a stand-in") and not host.is_visible("The ring is full.")
+  })
+}

@@ -243,3 +243,15 @@ test "on a phone the fork comes before the moves, and on a wide screen it's besi
     }
   })
 }
+
+// A ghost button has no fill until it's pointed at.
+test "no button with words on it looks like plain text, on the stage or the choir's screen" {
+  play(() => {
+    larks = quartet()
+    ann = open_stage(larks, 0)
+    expect ann.is_visible("Call off") and ann.count(css("main .ghost:not(.icon)")) == 0
+    ann.click("Back to the choir")
+    expect ann.is_visible("New code") and ann.is_visible("Make Bo host")
+    expect ann.count(css("main .ghost:not(.icon)")) == 0
+  })
+}

@@ -76,7 +76,7 @@ view InvitationCard(choir: ShownChoir) {
       <strong class="invitation-code">{choir.code}</strong>
       <button on.click={await copy_link()}><Icon name={icons.link}/>"Copy link"</button>
       if choir.is_host {
-        <button class="ghost" on.click={await replace_code()}>"New code"</button>
+        <button on.click={await replace_code()}>"New code"</button>
       }
     </div>
   </div>
@@ -91,7 +91,7 @@ view LeaveButton(choir: ShownChoir) {
     }
   }
 
-  <button class="ghost" on.click={await leave()}>"Leave choir"</button>
+  <button on.click={await leave()}>"Leave choir"</button>
 }
 
 view DisbandButton(choir: ShownChoir) {
@@ -103,5 +103,5 @@ view DisbandButton(choir: ShownChoir) {
     }
   }
 
-  <button class="ghost" on.click={await disband()}>"Disband choir"</button>
+  <button on.click={await disband()}>"Disband choir"</button>
 }

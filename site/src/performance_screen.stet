@@ -32,9 +32,9 @@ view PerformanceScreen(id: Text, number: Int) at "/choirs/{id}/{number}" in Game
       </p>
     </hgroup>
     if @choir.is_host and @shown.progress is :singing(_) {
-      <button class="ghost" on.click={await call_off()}>"Call off"</button>
+      <button on.click={await call_off()}>"Call off"</button>
     }
-    <a class="button ghost" href="/choirs/{id}">"Back to the choir"</a>
+    <a class="button" href="/choirs/{id}">"Back to the choir"</a>
   </header>
   <AwayNotice choir_id={id} ring={@choir.ring}/>
   match @shown.progress {

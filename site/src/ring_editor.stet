@@ -2,6 +2,7 @@
 import icons { Icon }
 import extra/sortable { Sortable }
 import widgets/dialog
+import ../../share/ring { most_voices }
 import ../../src/choirs { ShownChoir }
 import ../../src/hosting
 import ../../src/rings
@@ -58,10 +59,14 @@ pub view RingEditor(choir: ShownChoir) {
       </div>
     }
   </Sortable>
-  <div class="row">
-    <button on.click={add_stand_in()}><Icon name={icons.plus}/>"Add a stand-in"</button>
-    <small class="muted">"The app sings its part, by ear alone."</small>
-  </div>
+  if choir.ring.size < most_voices {
+    <div class="row">
+      <button on.click={add_stand_in()}><Icon name={icons.plus}/>"Add a stand-in"</button>
+      <small class="muted">"The app sings its part, by ear alone."</small>
+    </div>
+  } else {
+    <small class="muted">"The ring is full."</small>
+  }
 }
 
 view SingerName(ring: [Singer], singer: Singer) {
@@ -86,11 +91,7 @@ view HandOnButton(choir: ShownChoir, singer: Singer) {
   }
 
   if choir.is_host and not singer.is_host and not singer.is_stand_in {
-    <button
-      class="ghost small hand-on"
-      aria-label="Make {singer.name} host"
-      on.click={await hand_on()}
-    >
+    <button class="small hand-on" aria-label="Make {singer.name} host" on.click={await hand_on()}>
       "Make host"
     </button>
   }
