@@ -5,7 +5,7 @@ import ./account { joined }
 import ./choirs { gather }
 import ./hosting { open_choir }
 import ./main { play }
-import ./presence { away_from, bring_back, hold_through, larks_singing, send_away }
+import ./presence { who_is_away, bring_back, hold_through, larks_singing, send_away }
 import ./singing { sing }
 import ./stage { open_stage }
 
@@ -65,7 +65,7 @@ test "the stage offers covering with going on, and tells those who were covered 
     wait(10s)
     expect bo.is_visible("Go on without them") and not cy.is_visible("Cover for them")
     bo.click("Cover for them")
-    expect bo.is_visible("Cover for Cy and Di?") and away_from(larks).is_empty()
+    expect bo.is_visible("Cover for Cy and Di?") and who_is_away(larks).is_empty()
     bo.click("Cover")
     expect bo.is_visible("Verse 2 of 8") and bo.is_visible("Away: Cy and Di.")
     expect bo.is_visible("Waiting for Ann and you.") and not bo.is_visible("Cover for them")

@@ -26,6 +26,7 @@ pub data Choir {
 
 pub fn Choir.add(edit self, singer_id: Str) {
   require not @ring.has(singer_id)
+  claim if succeeds { @ring.filter(id => id != singer_id) == old @ring }
 
   if @ring.size >= most_voices {
     fail calls.invalid("The ring is full. It holds {most_voices} voices.")

@@ -72,6 +72,11 @@ pub fn chooses_only_for(user_id: Str, was: Performance, next: Performance) -> Bo
   }
 }
 
+// The same for every person, including whoever made the change.
+spec fn keeps_every_choice(was: Performance, next: Performance) -> Bool {
+  every seat, id in was.ring { is_stand_in(id) or keeps_choice(seat, was, next) }
+}
+
 // As a verse ends, each stand-in goes up if a neighbor was higher in it, and otherwise holds.
 pub fn stand_ins_sing_by_ear(was: Performance, next: Performance) -> Bool {
   ended = next.sung.get(was.sung.size) else return true
@@ -121,7 +126,11 @@ pub fn keeps_time(
   if next.sung.size != was.sung.size { return next.begins_verse(away, now) }
   next.verse_began == was.verse_began
     and next.began_away == was.began_away
-    and was.first_returns.all((id, at) => next.first_returns.get(id) == at)
+    and adds_only_return_of(user_id, now, was, next)
+}
+
+fn adds_only_return_of(user_id: Str, now: Moment, was: Performance, next: Performance) -> Bool {
+  was.first_returns.all((id, at) => next.first_returns.get(id) == at)
     and next.first_returns.all(
       (id, at) => was.first_returns.has(id) or (id == user_id and at == now)
     )
@@ -155,16 +164,14 @@ pub fn covers_for(
     and any seat, id in was.ring { id == user_id and was.chosen[seat] is not none }
 }
 
-// Whether a person's own choice was sung in this seat, in a verse that has ended.
+// Whether this seat's own choice was sung, in a verse that has ended.
 fn chose(game: Performance, seat: Size, verse_index: Size) -> Bool {
-  game.sung[verse_index][seat] is not none
-    and not game.sung_for[verse_index].has(seat)
-    and not is_stand_in(game.ring[seat])
+  game.sung[verse_index][seat] is not none and not game.sung_for[verse_index].has(seat)
 }
 
 pub fn has_a_chooser(was: Performance, next: Performance) -> Bool {
   next.sung.size <= was.sung.size
-    or any seat in 0..next.ring.size { chose(next, seat, was.sung.size) }
+    or any seat, id in next.ring { not is_stand_in(id) and chose(next, seat, was.sung.size) }
 }
 
 // Only a singer who has chosen ends a verse, or one who is away and leaves it waiting for nobody.

@@ -199,7 +199,7 @@ pub fn Performance.heard_by(self, seat: Size, verse: Size) -> Heard {
 
 // `verse` is the one that the singer was shown. The last singer to choose ends it.
 pub fn Performance.choose(edit self, seat: Size, verse: Int, move: Move, away: Away, now: Moment) {
-  require seat < @ring.size
+  require seat < @ring.size and not away.has(@ring[seat])  // Choosing brings a singer back.
   spec is_person = not is_stand_in(old @ring[seat])
   spec is_last = every other in 0..(old @ring).size {
     other == seat or (old self).has_chosen(other) or away.has((old @ring)[other])
@@ -208,7 +208,7 @@ pub fn Performance.choose(edit self, seat: Size, verse: Int, move: Move, away: A
   claim succeeds == (not old @is_over() and verse == old @sung.size + 1)
   claim if succeeds and not is_last { @sung == old @sung and @chosen[seat] == move }
   claim if succeeds and is_last and is_person {
-    @sung.size == verse and @sung[verse - 1][seat] == move and not @was_sung_for(seat, verse)
+    @sung.size == verse and @sung[verse - 1][seat] == move and not @sung_for[verse - 1].has(seat)
   }
 
   claim if succeeds { is_fair_turn(@ring[seat], now, away, old self, self) }
@@ -221,6 +221,17 @@ pub fn Performance.choose(edit self, seat: Size, verse: Int, move: Move, away: A
 // A verse ends as soon as it's waiting for nobody, provided that a person has chosen in it.
 pub fn Performance.end_verse_if_ready(edit self, away: Away, now: Moment) {
   require not @is_over()
+  claim if (old self).is_ready(away) {
+    @sung.size == old @sung.size + 1
+  } else {
+    identical(self, old self)
+  }
+
+  claim every id: Text {
+    if away.has(id) { is_fair_turn(id, now, away, old self, self) }
+  }
+
+  claim keeps_every_choice(old self, self)
 
   is_waiting = any seat in 0..@ring.size { @is_waiting_for(seat, away) }
   if not is_waiting and any seat in 0..@ring.size { @has_own_choice(seat) } {
@@ -230,6 +241,10 @@ pub fn Performance.end_verse_if_ready(edit self, away: Away, now: Moment) {
 
 // Starts the minute of someone who was away as the verse began. Only their first return does.
 pub fn Performance.note_return(edit self, singer_id: Str, now: Moment) {
+  claim @has_noted_return(old self, singer_id, now)
+  claim identical(self, Performance { ..old self, first_returns: @first_returns })
+  claim adds_only_return_of(singer_id, now, old self, self)
+
   if @began_away.has(singer_id) and not @first_returns.has(singer_id) {
     @first_returns[singer_id] = now
   }
@@ -260,7 +275,7 @@ pub fn Performance.go_on(edit self, seat: Size, verse: Int, away: Away, now: Mom
   require seat < @ring.size
   spec is_current = not old @is_over() and verse == old @sung.size + 1
   claim succeeds == (is_current and (old self).may_go_on(seat, away, now))
-  claim if fails { self == old self } else { @sung.size == verse }
+  claim if fails { identical(self, old self) } else { @sung.size == verse }
   claim if succeeds { is_fair_turn(@ring[seat], now, away, old self, self) }
 
   // Nobody's choice is lost, and nobody who was passed over is moved.
@@ -272,6 +287,8 @@ pub fn Performance.go_on(edit self, seat: Size, verse: Int, away: Away, now: Mom
     }
   }
 
+  claim keeps_every_choice(old self, self)
+
   @check_may_go_on(seat, verse, away, now)
   @end_verse(away, now)
 }
@@ -279,9 +296,30 @@ pub fn Performance.go_on(edit self, seat: Size, verse: Int, away: Away, now: Mom
 // Ends the verse too, but those that it's waiting for become away, and so are sung for in it.
 pub fn Performance.cover(edit self, seat: Size, verse: Int, edit away: Away, now: Moment) {
   require seat < @ring.size
+  spec is_current = not old @is_over() and verse == old @sung.size + 1
+  claim succeeds == (is_current and (old self).may_go_on(seat, old away, now))
+  claim if fails {
+    identical(self, old self) and identical(away, old away)
+  } else {
+    @sung.size == verse
+  }
+
+  claim if succeeds { is_fair_turn(@ring[seat], now, away, old self, self) }
+  claim keeps_every_choice(old self, self)
+  claim if succeeds {
+    every id: Text {
+      away.has(id) == ((old away).has(id) or (old self).lacks_choice_of(id))
+    }
+  }
 
   @check_may_go_on(seat, verse, away, now)
   for other, id in @ring {
+    invariant every anyone: Text {
+      away.has(anyone)
+        == ((old away).has(anyone)
+          or any earlier in 0..other { @ring[earlier] == anyone and not @has_chosen(earlier) })
+    }
+
     if not @has_chosen(other) { away.add(id) }
   }
 

@@ -8,6 +8,7 @@ import ../share/music { Heard, Strike }
 import ../share/ring { Ring }
 import ./access
 import ./performance { Drops, Performance }
+import ./presence { away_from }
 import ./singers { Singer }
 import ./state { State }
 import ./tide { Tide }
@@ -36,6 +37,7 @@ export query one(user: User, db: State, choir_id: Text, number: Int) -> ShownPer
     shows(result.progress, user.id, game)
       and result.hall == game.hall
       and result.ring.map(singer => singer.id) == game.ring
+      and every singer in result.ring { singer.is_away == away_from(db, choir_id).has(singer.id) }
   }
 
   choir = access.choir(db, user, choir_id)
@@ -101,6 +103,8 @@ data Opening { choir_id: Text, ring: Ring, hall: Hall, drops: Drops }
 
 Opening is backend.Change {
   fn save(self, user: User, edit db: State, edit tx: Tx) -> Int {
+    claim if succeeds { not away_from(db, @choir_id).has(user.id) }
+
     var choir = access.hosted_choir(db, user, @choir_id)
     access.check_resting(db, @choir_id)
     if choir.ring != @ring {

@@ -25,7 +25,7 @@ pub fn bring_back(choir: Gathering, seat: Int) {
   choir.singers[seat].send(Server.presence.come_back(choir.id))
 }
 
-pub fn away_from(choir: Gathering) -> List<Text> {
+pub fn who_is_away(choir: Gathering) -> List<Text> {
   choir.ring().filter(singer => singer.is_away).map(singer => singer.name)
 }
 
@@ -44,13 +44,13 @@ test "being away neither asks nor answers the host's question, and ends with lea
     bring_back(larks, 0)
     send_away(larks, [0, 3])
     expect ann.send(Server.choirs.one(larks.id)).question == asked
-    expect away_from(larks) == ["Ann", "Di"]
+    expect who_is_away(larks) == ["Ann", "Di"]
 
     di.send(Server.rings.leave(larks.id))
     _ = di.send(Server.invitations.accept(larks.code))
-    expect away_from(larks) == ["Ann"]
+    expect who_is_away(larks) == ["Ann"]
     _ = ann.send(Server.performances.begin(larks.id, larks.ids(), :chapel))
-    expect ann.send(Server.choirs.one(larks.id)).question is none and away_from(larks).is_empty()
+    expect ann.send(Server.choirs.one(larks.id)).question is none and who_is_away(larks).is_empty()
   })
 }
 
@@ -67,7 +67,7 @@ test "a stranger who steps away, comes back or covers is answered as if there we
       ].map(reply => (reply.status(), reply.body))
     )
     expect answers[0] == answers[1] and answers[0].all(it => it.0 == 404)
-    expect away_from(larks).is_empty()
+    expect who_is_away(larks).is_empty()
   })
 }
 
@@ -84,11 +84,11 @@ test "a host who is away keeps every power, and using them brings nobody back" {
     ann.send(Server.invitations.replace(larks.id))
     expect ann.send(Server.performances.begin(larks.id, ids, :chapel)) fails _
     ann.send(Server.hosting.hand_on(larks.id, ids[1]))
-    expect away_from(larks) == ["Ann", "Bo", "Cy", "Di"]
+    expect who_is_away(larks) == ["Ann", "Bo", "Cy", "Di"]
 
     bo.send(Server.rings.remove(larks.id, ids[3]))
     _ = di.send(Server.invitations.accept(bo.send(Server.choirs.one(larks.id)).code))
-    expect away_from(larks) == ["Ann", "Bo", "Cy"]
+    expect who_is_away(larks) == ["Ann", "Bo", "Cy"]
   })
 }
 
@@ -141,7 +141,7 @@ test "no verse waits for a singer who is away, whose part is sung by ear" {
     expect chart.is_won and chart.voices[3].steps.all(it => it.during == -1 and it.after == 0)
     expect chart.voices.map(voice => voice.steps.count(step => step.is_sung_for)) == [0, 0, 0, 8]
     expect ann.send(Server.performances.begin(larks.id, larks.ids(), :chapel)) == 2
-    expect away_from(larks) == ["Di"] and not di.send(Server.choirs.one(owls)).ring[0].is_away
+    expect who_is_away(larks) == ["Di"] and not di.send(Server.choirs.one(owls)).ring[0].is_away
   })
 }
 
@@ -178,10 +178,10 @@ test "a choir whose people are all away waits, until one of them chooses" {
     wait(1h)
     expect_no_going_on(larks, 0, 1)
     bo.send(Server.singing.choose(cue(larks, 1), :down))
-    expect verse_of(larks) == 2 and away_from(larks) == ["Ann", "Cy", "Di"]
+    expect verse_of(larks) == 2 and who_is_away(larks) == ["Ann", "Cy", "Di"]
     if is_called_off {
       ann.send(Server.performances.call_off(larks.id, 1))
-      expect away_from(larks) == ["Ann", "Cy", "Di"]
+      expect who_is_away(larks) == ["Ann", "Cy", "Di"]
     } else {
       bo.send(Server.singing.choose(cue(larks, 2), :hold))
       expect verse_of(larks) == 3 and pitches_after(larks, 1) == [0, -1, 0, 0]
@@ -202,7 +202,7 @@ test "a choice that races the end of its verse brings its singer back, or change
     is_accepted = replies[1].status() == 200
     expect replies[0].status() == 200 and (is_accepted or replies[1].contains("on verse 2 now"))
     expect verse_of(larks) == 2 and known_to(larks, 0).has_chosen == [false, false, false, false]
-    expect away_from(larks).size == if is_accepted { 0 } else { 1 }
+    expect who_is_away(larks).size == if is_accepted { 0 } else { 1 }
     expect pitches_after(larks, 1)[3] == if is_accepted { -2 } else { 0 }
   })
 }
@@ -214,13 +214,13 @@ test "a part that's sung by ear ignores the fork, and striking it brings a singe
     send_away(larks, [3])
     expect strike(larks, 3, 1, 1) fails e and e.message.contains("already heard the fork")
     hold_through(larks, 1, 1)
-    expect notes_of(larks, 3)[0] == (some(:hold), true) and away_from(larks) == ["Di"]
+    expect notes_of(larks, 3)[0] == (some(:hold), true) and who_is_away(larks) == ["Di"]
     expect List.filled_by(4, seat => known_to(larks, seat).heard[0].reading)
       == [none, none, none, some(-1)]
 
     strike(larks, 3, 2, 1)
     hold_through(larks, 2, 2)
-    expect away_from(larks).is_empty() and known_to(larks, 0).strikes.size == 2
+    expect who_is_away(larks).is_empty() and known_to(larks, 0).strikes.size == 2
     expect verse_of(larks) == 2
   })
 }
@@ -273,10 +273,10 @@ test "someone who was away as a verse began has a minute from their first return
     expect may_go_on(larks, 0, 3)
     if is_covered {
       cover(larks, 0, 3)
-      expect notes_of(larks, 3)[2] == (some(:up), true) and away_from(larks) == ["Di"]
+      expect notes_of(larks, 3)[2] == (some(:up), true) and who_is_away(larks) == ["Di"]
     } else {
       ann.send(Server.singing.go_on(cue(larks, 3)))
-      expect notes_of(larks, 3)[2] == (none, false) and away_from(larks).is_empty()
+      expect notes_of(larks, 3)[2] == (none, false) and who_is_away(larks).is_empty()
     }
   })
 }
@@ -294,10 +294,10 @@ pub fn sing_without_di() -> Gathering {
   larks.singers[1].send(Server.singing.go_on(cue(larks, 1)))
   hold_through(larks, 2, 2)
   expect_no_going_on(larks, 1, 2)
-  expect away_from(larks).is_empty()
+  expect who_is_away(larks).is_empty()
   wait(1m)
   cover(larks, 1, 2)
-  expect away_from(larks) == ["Di"]
+  expect who_is_away(larks) == ["Di"]
   hold_through(larks, 3, 8)
   larks
 }
@@ -323,7 +323,7 @@ test "someone who was there as a verse began gets no more time by stepping away 
     move_clock_to(began + 60s)
     expect_no_going_on(larks, 1, 1)
     cover(larks, 0, 1)
-    expect verse_of(larks) == 2 and away_from(larks) == ["Bo", "Cy", "Di"]
+    expect verse_of(larks) == 2 and who_is_away(larks) == ["Bo", "Cy", "Di"]
   })
 }
 
@@ -341,7 +341,7 @@ test "a singer who chose and stepped away may go on or cover, and stays away" {
       larks.host().send(Server.singing.go_on(cue(larks, 1)))
     }
 
-    expect away_from(larks).join(" ") == if is_covered { "Ann Cy Di" } else { "Ann Di" }
+    expect who_is_away(larks).join(" ") == if is_covered { "Ann Cy Di" } else { "Ann Di" }
     expect List.filled_by(4, seat => notes_of(larks, seat)[0]) == [
       (some(:down), false),
       (some(:hold), false),
@@ -369,6 +369,6 @@ test "of covering, going on and the missing singer's own choice, just one ends t
     winner = replies.find_where(reply => reply.status() == 200) else panic("all were refused")
     sung: [(Move?, Bool)] = [(some(:up), true), (none, false), (some(:down), false)]
     expect notes_of(larks, 3) == [sung[winner], (none, false)]
-    expect away_from(larks).size == if winner == 0 { 1 } else { 0 }
+    expect who_is_away(larks).size == if winner == 0 { 1 } else { 0 }
   })
 }

@@ -32,13 +32,34 @@ pub fn keeps_a_choice(
   verse: Size,
 ) -> Bool fails nothing {
   require chooser < game.ring.size and listener < game.ring.size and 1 <= verse <= game.verse()
-  require not is_stand_in(game.ring[listener])
+  require not is_stand_in(game.ring[listener]) and not away.has(game.ring[chooser])
   claim result
 
   before = game.heard_by(listener, verse)
   game.choose(chooser, game.verse(), move, away, now) catch _ {}
   listener == chooser
     or is_no_wiser(before, game.heard_by(listener, verse), away.has(game.ring[listener]))
+}
+
+// Nor does a verse that ends because someone has stepped away, gone on or covered, or a return.
+pub fn keeps_what_was_sung_for(
+  edit game: Performance,
+  seat: Size,
+  turn: Turn,
+  edit away: Away,
+  now: Moment,
+  listener: Size,
+  verse: Size,
+) -> Bool fails nothing {
+  require seat < game.ring.size and listener < game.ring.size and 1 <= verse <= game.verse()
+  require not is_stand_in(game.ring[listener]) and turn is :step_away | :come_back | :go_on | :cover
+  claim result
+
+  before = game.heard_by(listener, verse)
+  spec was = game
+  take_turn(edit game, seat, game.verse(), turn, edit away, now) catch _ {}
+  proof performance.hears_as_before(was, game, away, listener, verse)
+  is_no_wiser(before, game.heard_by(listener, verse), away.has(game.ring[listener]))
 }
 
 // Nor does a use of the fork.
@@ -105,8 +126,24 @@ pub fn shows_no_secret(
   proof_only(identical(before, after))
 }
 
-// So are the choir's own screen, and the offer to go on.
+// So is the choir's own screen.
 pub fn hints_at_no_secret(
+  edit db: State,
+  user: User,
+  choir_id: Text,
+  number: Int,
+  other: Performance,
+) -> ProofOnly<Bool> fails nothing {
+  claim if may_not_tell(old db, user, choir_id, number, other) { result }
+
+  before = outcome(() => choirs.one(user, db, choir_id))
+  db.put_performance(choir_id, number, other)
+  after = outcome(() => choirs.one(user, db, choir_id))
+  proof_only(identical(before, after))
+}
+
+// And so is the offer to go on or cover.
+pub fn offers_with_no_secret(
   edit db: State,
   user: User,
   now: Now,
@@ -115,21 +152,51 @@ pub fn hints_at_no_secret(
 ) -> ProofOnly<Bool> fails nothing {
   claim if may_not_tell(old db, user, cue.choir_id, cue.number, other) { result }
 
-  choir_before = outcome(() => choirs.one(user, db, cue.choir_id))
-  offer_before = outcome(() => singing.may_go_on(user, db, now, cue))
+  proof if db.saved_performance(cue.choir_id, cue.number) is some(game)
+      and game.ring.find(user.id) is some(seat)
+      and seem_alike(seat, game, other) {
+    performance.alike_games_wait_alike(seat, game, other, now)
+  }
+
+  before = outcome(() => singing.may_go_on(user, db, now, cue))
   db.put_performance(cue.choir_id, cue.number, other)
-  choir_after = outcome(() => choirs.one(user, db, cue.choir_id))
-  offer_after = outcome(() => singing.may_go_on(user, db, now, cue))
-  proof_only(identical(choir_before, choir_after) and identical(offer_before, offer_after))
+  after = outcome(() => singing.may_go_on(user, db, now, cue))
+  proof_only(identical(before, after))
 }
 
-pub type Turn = choose(Move) | strike_fork(uses_seen: Int) | go_on | call_off
+pub type Turn =
+  | choose(Move)
+  | strike_fork(uses_seen: Int)
+  | go_on
+  | cover
+  | step_away
+  | come_back
+  | call_off
 
-fn take_turn(edit game: Performance, seat: Size, verse: Int, turn: Turn, away: Away, now: Moment) {
+fn take_turn(
+  edit game: Performance,
+  seat: Size,
+  verse: Int,
+  turn: Turn,
+  edit away: Away,
+  now: Moment,
+) {
   match turn {
-    :choose(move) => game.choose(seat, verse, move, away, now)
+    :choose(move) => {
+      away.swap_remove(game.ring[seat])
+      game.choose(seat, verse, move, away, now)
+    }
     :strike_fork(uses_seen) => game.strike_fork(seat, verse, uses_seen)
     :go_on => game.go_on(seat, verse, away, now)
+    :cover => game.cover(seat, verse, edit away, now)
+    :step_away => {
+      away.add(game.ring[seat])
+      if not game.is_over() { game.end_verse_if_ready(away, now) }
+    }
+    :come_back => {
+      away.swap_remove(game.ring[seat])
+      if not game.is_over() { game.note_return(game.ring[seat], now) }
+    }
     :call_off => game.call_off()
   }
 }
@@ -146,7 +213,36 @@ pub fn refuses_with_no_secret(
 ) -> ProofOnly<Bool> fails nothing {
   claim if seem_alike(seat, old one, old other) { result }
 
-  first = outcome(() => take_turn(edit one, seat, verse, turn, away, now))
-  second = outcome(() => take_turn(edit other, seat, verse, turn, away, now))
+  proof if seem_alike(seat, one, other) {
+    performance.alike_games_wait_alike(seat, one, other, now)
+  }
+
+  var one_away = copy away, other_away = copy away
+  first = outcome(() => take_turn(edit one, seat, verse, turn, edit one_away, now))
+  second = outcome(() => take_turn(edit other, seat, verse, turn, edit other_away, now))
   proof_only(identical(first, second))
+}
+
+// Whether a verse ends, and who is away afterward, depend on no secret either, whoever's turn it
+// is.
+pub fn moves_on_with_no_secret(
+  edit one: Performance,
+  edit other: Performance,
+  watcher: Size,
+  seat: Size,
+  turn: Turn,
+  away: Away,
+  now: Moment,
+) -> ProofOnly<Bool> fails nothing {
+  claim if seem_alike(watcher, old one, old other) { result }
+
+  proof if seem_alike(watcher, one, other) {
+    performance.alike_games_wait_alike(watcher, one, other, now)
+  }
+
+  var one_away = copy away, other_away = copy away
+  take_turn(edit one, seat, one.verse(), turn, edit one_away, now) catch _ {}
+  take_turn(edit other, seat, other.verse(), turn, edit other_away, now) catch _ {}
+  is_same_verse = one.verse() == other.verse() and one.is_over() == other.is_over()
+  proof_only(is_same_verse and one_away.same_as(other_away))
 }

@@ -2,10 +2,9 @@
 // arrives late can't count in the next.
 import server/backend { Now, Tx, User }
 import ../share/music { Move, Strike }
-import ../share/ring { Away }
 import ./access
 import ./performance { Performance }
-import ./presence
+import ./presence { away_from, is_only_change }
 import ./stand_ins { is_stand_in }
 import ./state { State }
 
@@ -19,13 +18,13 @@ spec fn on_cue(db: State, user: User, cue: Cue) -> (Performance, Size)? {
   (game, try game.ring.find(user.id))
 }
 
-spec fn away_from(db: State, cue: Cue) -> Away { db.choirs.row(cue.choir_id)?.away else Set() }
-
 export mutation choose(user: User, edit db: State, edit tx: Tx, cue: Cue, move: Move) {
   claim succeeds == (on_cue(old db, user, cue) is not none)
   claim if on_cue(old db, user, cue) is some((_, seat)) and not is_stand_in(user.id) {
     db.saved_performance(cue.choir_id, cue.number)?.heard_by(seat, cue.verse).move == move
   }
+
+  claim if succeeds { is_only_change(old db, db, cue.choir_id, user, false) }
 
   var game = access.performance(db, user, cue.choir_id, cue.number)
   away = presence.mark_present(user, edit db, cue.choir_id)
@@ -44,7 +43,10 @@ export mutation strike_fork(user: User, edit db: State, edit tx: Tx, cue: Cue, u
     on_cue(old db, user, cue) is some((was, seat))
       and db.saved_performance(cue.choir_id, cue.number) is some(next)
       and next.strikes == was.strikes + [Strike { seat, verse: cue.verse }]
+      and next.has_noted_return(was, user.id, tx.now)
   }
+
+  claim if succeeds { is_only_change(old db, db, cue.choir_id, user, false) }
 
   var game = access.performance(db, user, cue.choir_id, cue.number)
   _ = presence.mark_present(user, edit db, cue.choir_id)
@@ -57,7 +59,7 @@ export query may_go_on(user: User, db: State, now: Now, cue: Cue) -> Bool {
   // In the verse that's being sung, this is true exactly when `go_on` and `cover` would be
   // accepted.
   claim if on_cue(db, user, cue) is some((game, seat)) {
-    succeeds and result == game.may_go_on(seat, away_from(db, cue), now)
+    succeeds and result == game.may_go_on(seat, away_from(db, cue.choir_id), now)
   }
 
   game = access.performance(db, user, cue.choir_id, cue.number)
@@ -68,11 +70,13 @@ export query may_go_on(user: User, db: State, now: Now, cue: Cue) -> Bool {
 export mutation go_on(user: User, edit db: State, edit tx: Tx, cue: Cue) {
   claim succeeds
     == (on_cue(old db, user, cue) is some((was, seat))
-      and was.may_go_on(seat, away_from(old db, cue), tx.now))
+      and was.may_go_on(seat, away_from(old db, cue.choir_id), tx.now))
   claim if succeeds {
     db.saved_performance(cue.choir_id, cue.number) is some(next)
       and if cue.verse == 8 { next.is_finished() } else { next.verse() == cue.verse + 1 }
   }
+
+  claim identical(db.choirs, old db.choirs)
 
   var game = access.performance(db, user, cue.choir_id, cue.number)
   away = access.choir(db, user, cue.choir_id).away
@@ -82,6 +86,19 @@ export mutation go_on(user: User, edit db: State, edit tx: Tx, cue: Cue) {
 
 // Goes on, and has everyone that the verse was waiting for sung for until they come back.
 export mutation cover(user: User, edit db: State, edit tx: Tx, cue: Cue) {
+  spec was_away = away_from(old db, cue.choir_id)
+  claim succeeds
+    == (on_cue(old db, user, cue) is some((was, seat)) and was.may_go_on(seat, was_away, tx.now))
+  claim if succeeds {
+    db.saved_performance(cue.choir_id, cue.number)?.has_sung(cue.verse) == true
+  }
+
+  claim if succeeds and on_cue(old db, user, cue) is some((was, _)) {
+    every id: Text {
+      away_from(db, cue.choir_id).has(id) == (was_away.has(id) or was.lacks_choice_of(id))
+    }
+  }
+
   var choir = access.choir(db, user, cue.choir_id)
   var game = access.performance(db, user, cue.choir_id, cue.number)
   game.cover(access.seat(user, game), cue.verse, edit choir.away, tx.now)

@@ -52,10 +52,25 @@ pub spec fn seem_alike(seat: Size, one: Performance, other: Performance) -> Bool
     and seat < one.ring.size
     and (one.ring, one.hall, one.verse_began) == (other.ring, other.hall, other.verse_began)
     and (one.strikes, one.is_called_off) == (other.strikes, other.is_called_off)
-    and (one.began_away, one.first_returns) == (other.began_away, other.first_returns)
+    and identical(one.began_away, other.began_away)
+    and identical(one.first_returns, other.first_returns)
     and one.sung.size == other.sung.size
     and (every anyone in 0..one.ring.size { one.has_chosen(anyone) == other.has_chosen(anyone) })
     and every verse in 1..=one.verse() { other.is_heard_as(seat, verse, one.heard_by(seat, verse)) }
+}
+
+// Two such performances are waiting for the same people, and have waited as long.
+pub proof fn alike_games_wait_alike(seat: Size, one: Performance, other: Performance, now: Moment) {
+  require seem_alike(seat, one, other)
+  claim one.verse() == other.verse() and one.is_over() == other.is_over()
+  claim every away: Away { one.is_ready(away) == other.is_ready(away) }
+  claim every away: Away {
+    every anyone in 0..one.ring.size {
+      one.may_go_on(anyone, away, now) == other.may_go_on(anyone, away, now)
+    }
+  }
+
+  claim every id: Text { one.lacks_choice_of(id) == other.lacks_choice_of(id) }
 }
 
 // That isn't empty: a singer may not know whether everyone has dropped, or only a distant voice.
@@ -81,6 +96,55 @@ pub proof fn neighbors_agree(game: Performance, seat: Size, verse: Size) {
   spec they_sound = game.heard_by(seat, verse).left
   spec i_sound = game.heard_by(left_of(seat, game.ring.size), verse).right
   claim (they_sound, i_sound) is (:higher, :lower) | (:level, :level) | (:lower, :higher)
+}
+
+// ## Being away
+
+// Whether this is the last verse to have ended.
+pub spec fn Performance.has_sung(self, verse: Int) -> Bool { @sung.size == verse }
+
+// Whether this is a person in the ring who hasn't chosen in this verse.
+pub spec fn Performance.lacks_choice_of(self, singer_id: Str) -> Bool {
+  not is_stand_in(singer_id) and any seat, id in @ring { id == singer_id and @chosen[seat] is none }
+}
+
+// Whether the singer's minute runs from now, if they began the verse away and hadn't come back yet.
+// Otherwise it runs as it did.
+pub spec fn Performance.has_noted_return(
+  self,
+  was: Performance,
+  singer_id: Str,
+  now: Moment,
+) -> Bool {
+  if was.began_away.has(singer_id) and not was.first_returns.has(singer_id) {
+    @first_returns.get(singer_id) == now
+  } else {
+    @first_returns.get(singer_id) == was.first_returns.get(singer_id)
+  }
+}
+
+// After a turn that isn't their own choice or a strike, a person knows of a verse what they did
+// before, and at most the move that was sung for them.
+pub proof fn hears_as_before(
+  was: Performance,
+  next: Performance,
+  away: Away,
+  seat: Size,
+  verse: Size,
+) {
+  require seat < was.ring.size and 1 <= verse <= was.verse() and not is_stand_in(was.ring[seat])
+  require keeps_the_past(was, next) and next.strikes == was.strikes
+  require keeps_choice(seat, was, next) and sings_only_for(away, was, next)
+
+  spec before = was.heard_by(seat, verse)
+  spec after = next.heard_by(seat, verse)
+  claim (after.verse, after.left, after.right, after.reading)
+    == (before.verse, before.left, before.right, before.reading)
+  claim (after.move, after.is_sung_for) == (before.move, before.is_sung_for)
+    or (away.has(was.ring[seat])
+      and before.move is none
+      and after.is_sung_for
+      and after.move == stand_ins.choose(before))
 }
 
 // ## The chart
