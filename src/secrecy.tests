@@ -199,6 +199,46 @@ test "going on, and then calling it off, shows nobody what a distant singer chos
   })
 }
 
+// Di is sung up if she has dropped, and holds if Cy has. It's all level for Ann either way.
+test "nobody else learns what was sung for a singer, whether she stepped away or was covered for" {
+  set_time_limit(5m)
+  is_covered = each(false, true)
+  two_worlds.run(play, worlds => {
+    larks = gather(["Ann", "Bo", "Cy", "Di", "Eve"])
+    [ann, _, _, di, eve] = larks.singers else never
+    _ = worlds.secretly_either(
+      owner: di,
+      outsiders: [ann],
+      () => set_tide(di, [3]),
+      () => set_tide(di, [2]),
+    )
+    _ = ann.send(Server.performances.begin(larks.id, larks.ids(), :abbey))
+    sing(larks, 1, [:hold, :hold, :hold])
+    eve.send(Server.singing.choose(cue(larks, 1), :hold))
+    wait(1m)
+    if is_covered {
+      ann.send(Server.singing.cover(cue(larks, 1)))
+    } else {
+      di.send(Server.presence.step_away(larks.id))
+    }
+
+    expect known_to(larks, 3).heard[0].is_sung_for
+    use_rare_writes(ann, "fay")
+  })
+}
+
+test "a host who is away, and is sung for, can't tell who has dropped" {
+  set_time_limit(5m)
+  two_worlds.run(play, worlds => {
+    larks = begin_with_secret_drops(edit worlds)
+    larks.host().send(Server.presence.step_away(larks.id))
+    for singer in larks.singers[1..] { singer.send(Server.singing.choose(cue(larks, 1), :hold)) }
+    strike(larks, 2, 2, 1)  // With a use left, Ann could fairly hear her own pitch.
+    expect known_to(larks, 0).heard[0].is_sung_for
+    use_rare_writes(larks.host(), "fay")
+  })
+}
+
 test "a singer who has left can't tell what the choir has sung since" {
   set_time_limit(5m)
   two_worlds.run(play, worlds => {
