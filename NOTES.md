@@ -1,7 +1,7 @@
 # Notes
 
 ## Open questions about the spec
-- **Should someone who steps away in the middle of a verse get a fresh minute?** We say no, as the ticket's case 4 does. So if everyone steps away during a verse and returns an hour later, the first to choose can at once cover for the others, or pass them over. The alternative is to restart the verse's minute whenever a choir that was all away gets someone back.
+- **Should keeping track count a drop that comes after my reading?** We say no. The ticket asks for where my voice stands, but my true pitch in each verse would tell me whenever I was dropped, which rule 3 forbids and the ticket doesn't lift. So the line is my latest reading plus my own moves since, and the stage says that I may be flatter. It's my true pitch unless I've been dropped since that reading, which happens in none of the ticket's cases. The alternative is to show the true pitch and loosen rule 3. One strike would then be as good as a reading in every later verse, and striking again would tell me nothing.
 
 ## Who may see and do what
 - **A visitor** can create an account and sign in, and sees nothing else.
@@ -29,6 +29,7 @@
 16. Nobody gets my choir unless I hand it to them, or I've left the question unanswered for seven days.
 17. A change of host leaves the ring, the invitation, the record, who is away and any performance as they were, and tells nobody a secret.
 18. I become away only by my own wish, or by being covered for after I've had a full minute. Only I can bring myself back.
+19. Keeping track of my pitch tells me nothing that I couldn't work out from my notes, and nobody else is shown it. It moves no voice, and spends no use of the fork.
 
 ## Other rules that a user would notice
 - A ring has room for 12 voices, and needs 3 to sing, so that everyone has two different neighbors.
@@ -44,14 +45,19 @@
 - Stepping away can end a verse. A choir whose people are all away waits.
 - I come back by "I'm back", by choosing, by striking the fork or, as host, by beginning. Nothing else brings me back: not a refused request, and not going on or covering on a choice that I made before I stepped away.
 - If I was away as a verse began, my minute runs from my first return in it. Otherwise it runs from the verse's beginning. Stepping away and returning again buys no more time, and my minute holds nobody up while I'm away or once I've chosen.
+- Stepping away in the middle of a verse earns no fresh minute, even if everyone does it. So if they all return an hour later, the first to choose can at once cover for the others, or pass them over.
 - Stepping away when I'm away, or coming back when I'm not, changes nothing.
 - The choir's screen and the stage show who is away. If I am, they say so and offer "I'm back", and so does the screen of a performance that's over.
 - My notes mark each move that was sung for me. The final chart and its table tell apart a move that was chosen, one that was sung for someone, and being passed over. A stand-in's moves count as chosen.
 - The choir sees who struck the fork, and in which verse.
 - The fork reads my pitch after this verse's drop and before my adjustment. I can't strike it twice in one verse, since it would say the same.
+- From the verse in which I first strike the fork until the performance ends, the stage keeps track of my pitch in the fork's words, even while I'm away. That's my latest reading plus my moves since, and leaves out any later drop. Each of those verses keeps its line in my notes, and earlier ones have none.
+- Like a reading, that line is from before its verse's adjustment, so choosing doesn't alter it. A move that was sung for me counts, and being passed over is holding.
+- In a verse in which I strike the fork, the reading is that verse's line. Striking again starts the count afresh from the new reading, and leaves earlier verses' lines as they were.
 - If someone uses the fork while I'm reaching for it, I'm told, and nothing is spent until I ask again.
 - A stand-in hears what a person would. It goes up if a neighbor is higher, and otherwise holds. It never uses the fork. There are five of them.
 - The host picks a hall for each performance. In the chapel, 15% of verses drop every voice, and the rest drop up to a third of them. In the cathedral that's 25% and a half, and in the sunken abbey 35% and two thirds.
+- "Encore?" starts on the hall of the performance that's shown. Anywhere else, the choice starts on the chapel.
 - When the host begins, anyone who is looking at the choir, or at one of its performances that's over, is taken to the stage.
 - The host can call off a performance even in its last verse. It then has no chart, and counts as neither won nor lost.
 - A newcomer sees the choir's earlier charts. Someone who leaves or is removed sees none.
