@@ -3,6 +3,7 @@
 import random
 import ../share/drift { Drift, Step, Voice }
 import ../share/music { Comparison, Heard, Move, Strike }
+import ../share/tracking { tracked_pitch }
 import ./performance { Performance }
 
 data ModelVoice {
@@ -10,7 +11,9 @@ data ModelVoice {
   is_away: Bool = false,
   minute_began: Moment? = none,  // none until they've been there in this verse
   pitch: Int = 0,
+  supposed_pitch: Int? = none,  // set by the fork, and then moved by everything but a drop
   heard: List<Heard> = [],
+  tracked: List<Int?> = [],  // by verse
   steps: List<Step> = [],
 }
 
@@ -32,6 +35,7 @@ fn Model.begin_verse(edit self, verse: Int, dropped: [Int]) {
     }
 
     @voices[seat].heard.push(heard)
+    @voices[seat].tracked.push(@voices[seat].supposed_pitch)
     @voices[seat].minute_began = if @voices[seat].is_away { none } else { @now }
   }
 }
@@ -71,6 +75,7 @@ fn Model.end_verse(edit self, verse: Int, dropped: [Int]) {
     during = voice.pitch
     if heard.move == :up { voice.pitch += 1 }
     if heard.move == :down { voice.pitch -= 1 }
+    voice.supposed_pitch = voice.supposed_pitch.map(pitch => pitch + voice.pitch - during)
     step = Step {
       is_dropped: dropped.has(seat),
       during,
@@ -123,7 +128,10 @@ fn sing_verse(edit game: Performance, edit model: Model, edit rng: random.Rng, v
         game.note_return(id, now)
         model.come_back(seat)
         model.strikes.push(Strike { seat, verse })
-        model.voices[seat].heard[verse - 1].reading = model.voices[seat].pitch
+        edit voice = model.voices[seat]
+        voice.heard[verse - 1].reading = voice.pitch
+        voice.tracked[verse - 1] = voice.pitch
+        voice.supposed_pitch = voice.pitch
       }
       1 if model.may_go_on(seat, verse) =>
         return game.go_on(seat, verse, model.away(game.ring), now)
@@ -157,7 +165,9 @@ fn sing_verse(edit game: Performance, edit model: Model, edit rng: random.Rng, v
 
 fn expect_same_hearing(game: Performance, model: Model) {
   for seat, voice in model.voices {
-    expect List.filled_by(game.verse(), i => game.heard_by(seat, i + 1)) == voice.heard
+    notes = List.filled_by(game.verse(), i => game.heard_by(seat, i + 1))
+    expect notes == voice.heard
+    expect List.filled_by(notes.size, i => tracked_pitch(notes, i + 1)) == voice.tracked
   }
 }
 
