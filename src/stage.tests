@@ -157,7 +157,7 @@ test "the fork's reading shows only to its user, and stays in their notes" {
     expect ann.texts(css(".notebook p")) == [
       "Bo higher", "Di higher", "Held",
       "Bo higher", "Di level", "Went up", "Fork: 2 steps flat",
-      "Bo level", "Di lower",
+      "Bo level", "Di lower", "By your moves: 1 step flat",
     ]
   })
 }

@@ -1,11 +1,12 @@
-// The tuning fork: its uses that are left, who spent the rest, and what it has just told you.
+// The tuning fork: its uses that are left, who spent the rest, what it has just told you, and
+// where your moves have taken you since.
 import widgets/dialog
 import ../../share/music { Strike, fork_uses }
 import ../../src/singers { Singer }
 import ../../src/singing { Cue }
 import ./words
 
-pub view ForkCard(cue: Cue, ring: [Singer], strikes: [Strike], reading: Int?) {
+pub view ForkCard(cue: Cue, ring: [Singer], strikes: [Strike], reading: Int?, tracked: Int?) {
   live uses_left = fork_uses - strikes.size
 
   fn strike() {
@@ -36,6 +37,9 @@ pub view ForkCard(cue: Cue, ring: [Singer], strikes: [Strike], reading: Int?) {
     <div role="status">
       if reading is some(pitch) {
         <p class="reading">"You are {words.describe_pitch(pitch)}"</p>
+      } else if tracked is some(pitch) {
+        <p class="tracked">"By your moves, you are " <strong>{words.describe_pitch(pitch)}</strong></p>
+        <p class="caveat muted">"Any drop since your last reading is secret, so you may be flatter."</p>
       }
       for i, spent in strikes key i {
         <p class="strike muted">

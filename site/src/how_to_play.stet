@@ -21,6 +21,9 @@ pub view HowToPlay(is_folded: Bool = false) {
       "You hear only whether each neighbor is higher, lower or level. Then, with no talking, you go up, go down or hold."
     </p>
     <p>"The choir shares two uses of a tuning fork, which tells one singer their true pitch."</p>
+    <p>
+      "Once you've struck it, your stage and your notes keep track for you alone. Each verse shows your last reading plus your moves since, before that verse's own move. Later drops stay secret, so you may be flatter."
+    </p>
     <p><strong>"You win together if every voice ends within one step of the true note."</strong></p>
     <details open={not is_folded}>
       <summary>"When someone is missing"</summary>

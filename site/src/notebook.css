@@ -4,4 +4,6 @@ li[aria-current] { border-color: var(--primary-text) }
 small { color: var(--muted-foreground) }
 .ahead { border-style: dashed }
 .noted-reading { margin: 0.3rem -0.3rem 0; padding: 0.1rem 0.3rem; border-radius: 5px; background: var(--gold); color: var(--deep); font-size: 0.85rem }
+.noted-tracked { margin: 0.3rem -0.3rem 0; padding: 0.1rem 0.3rem; border: 1px dashed light-dark(#b07d1a, var(--gold)); border-radius: 5px; font-size: 0.85rem }
+.noted-tracked span { display: inline-block }
 li p { margin: 0 }

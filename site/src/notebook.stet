@@ -1,6 +1,7 @@
 // What a singer has heard and done in each verse, so that they needn't remember it.
 import ../../share/music { Heard, verse_count }
 import ../../share/ring { left_of, right_of }
+import ../../share/tracking { tracked_pitch }
 import ../../src/singers { Singer }
 import ./words { describe_move, describe_pitch, short_name }
 
@@ -21,6 +22,8 @@ pub view Notebook(ring: [Singer], seat: Size, verses: [Heard]) {
         if heard.is_sung_for { <p><span class="badge warning">"Sung for you"</span></p> }
         if heard.reading is some(pitch) {
           <p class="noted-reading">"Fork: {describe_pitch(pitch)}"</p>
+        } else if tracked_pitch(verses, heard.verse) is some(pitch) {
+          <p class="noted-tracked">"By your moves: " <span>{describe_pitch(pitch)}</span></p>
         }
       </li>
     }

@@ -1,5 +1,6 @@
 // A performance that's under way, from one singer's place in it.
 import ../../share/music { verse_count }
+import ../../share/tracking { tracked_pitch }
 import ../../src/performances { ShownPerformance, Singing }
 import ../../src/singing { Cue }
 import ./away { StepAwayButton }
@@ -25,7 +26,7 @@ pub view Stage(shown: ShownPerformance, known: Singing) {
       <Trio ring={shown.ring} seat={known.seat} heard={@heard}/>
     </div>
     <div class="tuning">
-      <ForkCard cue={@cue} ring={shown.ring} strikes={known.strikes} reading={@heard.reading}/>
+      <ForkCard cue={@cue} ring={shown.ring} strikes={known.strikes} reading={@heard.reading} tracked={tracked_pitch(known.heard, known.heard.size)}/>
     </div>
     <div class="depths dark stack choosing">
       <MoveButtons cue={@cue} saved={@heard.move}/>
