@@ -1,12 +1,12 @@
 // Scenes of the page once a performance is finished.
-import test_tabs { BrowserTab, css }
+import test_tabs { BoundingBox, BrowserTab, css }
 import server/scenarios { becomes_true, wait }
 import ../share/music { Move }
 import ./account { joined }
 import ./choirs { Gathering, gather }
 import ./main { play }
 import ./performances { begin_with, quartet }
-import ./presence { larks_singing, sing_without_di }
+import ./presence { bring_back, hold_through, larks_singing, send_away, sing_without_di }
 import ./singing { cue, sing, strike }
 import ./stage { open_stage }
 import ./rings
@@ -277,5 +277,42 @@ test "the chart marks all eight moves of singers who were away throughout, side 
     marks = bo.bounding_boxes(css(".plot i"))
     expect marks.size == 16 and not marks[0].overlaps(marks[8])
     expect bo.texts(css("td.origins"))[3] == "Sung for in verses 1–8"
+  })
+}
+
+// Whether these are side by side, from left to right.
+fn is_one_row(boxes: [BoundingBox]) -> Bool {
+  every i in 1..boxes.size { boxes[i].y == boxes[0].y and boxes[i].x > boxes[i - 1].x }
+}
+
+// The last singer has the widest name that is shown in full, and all three kinds of move.
+test "in a wide window the table has its headings once, and a row for each voice" {
+  play(() => {
+    larks = gather(["Ann", "Bo", "Cy", "WWWWWWWWWW"])
+    begin_with(larks, List.filled(8, [3]))
+    for verse in 1..=8 {
+      hold_through(larks, verse, verse)
+      wait(1m)
+      if verse is 1 | 4 | 7 {
+        larks.singers[3].send(Server.singing.choose(cue(larks, verse), :hold))
+      } else if verse is 2 | 5 | 8 {
+        larks.host().send(Server.singing.go_on(cue(larks, verse)))
+      } else {
+        send_away(larks, [3])
+        bring_back(larks, 3)
+      }
+    }
+
+    ann = open_stage(larks, 0)
+    for width in [1100, 1220, 1280, 1920] {
+      ann.resize(width, 800)
+      expect ann.texts(css("th")) == ["Singer", "Dropped", "Went up", "Went down", "Moves", "Ended"]
+      rows = ann.bounding_boxes(css("th, td")).chunks(6).list().map(is_one_row)
+      expect rows == List.filled(5, true)
+      edge = ann.bounding_box(css(".with-aside > :first-child"))
+      expect ann.bounding_boxes(css("td .badge"))
+        .all(it => it.x + it.width <= edge.x + edge.width + 1.0)
+      expect not ann.overflows_horizontally(css(".encore"))
+    }
   })
 }

@@ -6,5 +6,6 @@ hgroup h2 { font-size: clamp(1.8rem, 4vw, 2.6rem) }
 .encore { align-self: start; padding: 1.25rem }
 .summary { text-wrap: balance }
 
-/* The table needs more room than the stage does. */
+/* The table turns into cards below about 48rem, so the encore is narrow, and goes under it sooner. */
+.with-aside { grid-template-columns: minmax(0, 1fr) 21rem }
 @media (max-width: 76rem) { .with-aside { grid-template-columns: minmax(0, 1fr) } }
