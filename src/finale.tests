@@ -7,7 +7,7 @@ import ./choirs { Gathering, gather }
 import ./main { play }
 import ./performances { begin_with, quartet }
 import ./presence { bring_back, hold_through, larks_singing, send_away, sing_without_di }
-import ./singing { cue, sing, strike }
+import ./singing { Cue, cue, sing, strike }
 import ./stage { open_stage }
 import ./rings
 
@@ -174,8 +174,34 @@ test "an encore takes everyone along, and has both uses of the fork again" {
     sing_through(larks, :hold)
     (ann, bo) = (open_stage(larks, 0), open_stage(larks, 1))
     ann.click("Begin the performance")
-    expect becomes_true(2s, () => bo.is_visible("Performance 2 · Chapel"))
+    expect becomes_true(2s, () => bo.is_visible("Performance 2 · Cathedral"))
     expect bo.is_visible("Verse 1 of 8") and bo.is_visible("2 uses left for the choir")
+  })
+}
+
+fn picked_hall(tab: BrowserTab) -> Text? {
+  tab.attribute(css(".halls [aria-pressed=true]"), "aria-label")
+}
+
+test "an encore starts on the hall of the performance that's shown, and another can be picked" {
+  play(() => {
+    larks = quartet()
+    sing_through(larks, :hold)
+    ann = open_stage(larks, 0)
+    expect picked_hall(ann) == "Cathedral"
+    ann.click("Sunken abbey")
+    ann.click("Begin the performance")
+    expect becomes_true(2s, () => ann.is_visible("Performance 2 · Sunken abbey"))
+    for verse in 1..=8 {
+      holding = Server.singing.choose(Cue { choir_id: larks.id, number: 2, verse }, :hold)
+      for singer in larks.singers { singer.send(holding) }
+    }
+
+    expect becomes_true(2s, () => ann.is_visible("Encore?")) and picked_hall(ann) == "Sunken abbey"
+    ann.back()
+    expect ann.is_visible("Performance 1 · Cathedral") and picked_hall(ann) == "Cathedral"
+    ann.click("Back to the choir")
+    expect picked_hall(ann) == "Chapel"
   })
 }
 

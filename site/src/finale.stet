@@ -1,6 +1,7 @@
 // The end of a performance: the verdict, and the drift that nobody could hear.
 import icons { Icon }
 import ../../share/drift { Drift }
+import ../../share/hall { Hall }
 import ../../share/music { is_in_tune, verse_count }
 import ../../src/choirs { ShownChoir }
 import ../../src/singers { Singer }
@@ -10,7 +11,7 @@ import ./tones { Speaker }
 import ./voice_table { VoiceTable }
 import ./words { list_names, short_name }
 
-pub view Finale(choir: ShownChoir, ring: [Singer], drift: Drift) {
+pub view Finale(choir: ShownChoir, hall: Hall, ring: [Singer], drift: Drift) {
   var followed: Int? = none
   var playing: Int? = none
 
@@ -59,7 +60,7 @@ pub view Finale(choir: ShownChoir, ring: [Singer], drift: Drift) {
     <div><VoiceTable ring={ring} drift={drift}/></div>
     <div class="depths dark stack encore">
       <h2 class="eyebrow centered">"Encore?"</h2>
-      <NextPerformance choir={choir}/>
+      <NextPerformance choir={choir} first_pick={hall}/>
     </div>
   </div>
 }

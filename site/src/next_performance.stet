@@ -5,7 +5,8 @@ import ../../share/ring { fewest_voices }
 import ../../src/choirs { ShownChoir }
 import ../../src/performances
 
-pub view NextPerformance(choir: ShownChoir) {
+// `first_pick` is the hall that's picked until the host picks another.
+pub view NextPerformance(choir: ShownChoir, first_pick: Hall = :chapel) {
   var last_seen = choir.under_way
 
   // Everyone who is here when a performance begins is taken to it.
@@ -21,14 +22,14 @@ pub view NextPerformance(choir: ShownChoir) {
   if choir.under_way is some(number) {
     <a class="button primary" href="/choirs/{choir.id}/{number}">"Take your place"</a>
   } else if choir.is_host {
-    <BeginForm choir={choir}/>
+    <BeginForm choir={choir} first_pick={first_pick}/>
   } else {
     <p class="muted centered">"Stay here, and you'll be brought in when the host begins."</p>
   }
 }
 
-view BeginForm(choir: ShownChoir) {
-  var chosen = Hall.chapel
+view BeginForm(choir: ShownChoir, first_pick: Hall) {
+  var chosen = first_pick
   live missing = fewest_voices - choir.ring.size
 
   <div class="halls" role="group" aria-label="Hall">

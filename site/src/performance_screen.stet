@@ -43,6 +43,6 @@ view PerformanceScreen(id: Text, number: Int) at "/choirs/{id}/{number}" in Game
       <p role="status">"The host called this performance off."</p>
       <NextPerformance choir={@choir}/>
     </div>
-    :finished(drift) => <Finale choir={@choir} ring={@shown.ring} drift={drift}/>
+    :finished(drift) => <Finale choir={@choir} hall={@shown.hall} ring={@shown.ring} drift={drift}/>
   }
 }
