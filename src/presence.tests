@@ -327,6 +327,18 @@ test "someone who was there as a verse began gets no more time by stepping away 
   })
 }
 
+test "nobody gets a fresh minute even if everyone steps away in the middle of a verse" {
+  play(() => {
+    larks = larks_singing([])
+    send_away(larks, [0, 1, 2, 3])
+    wait(1h)
+    for seat in 0..4 { bring_back(larks, seat) }
+    sing(larks, 1, [:hold])
+    cover(larks, 0, 1)
+    expect verse_of(larks) == 2 and who_is_away(larks) == ["Bo", "Cy", "Di"]
+  })
+}
+
 test "a singer who chose and stepped away may go on or cover, and stays away" {
   is_covered = each(false, true)
   play(() => {
