@@ -239,6 +239,32 @@ test "a host who is away, and is sung for, can't tell who has dropped" {
   })
 }
 
+// Verse 1 drops Cy, and the rest drop either Cy or everyone. It's all level for Ann either way.
+test "a singer who has struck the fork can't tell whether a later verse drops her" {
+  set_time_limit(5m)
+  two_worlds.run(play, worlds => {
+    larks = gather(["Ann", "Bo", "Cy", "Di", "Eve"])
+    [ann, bo, ..] = larks.singers else never
+    _ = worlds.secretly_either(
+      owner: bo,
+      outsiders: [ann],
+      () => set_later_tide(bo, [2]),
+      () => set_later_tide(bo, [0, 1, 2, 3, 4]),
+    )
+    _ = ann.send(Server.performances.begin(larks.id, larks.ids(), :abbey))
+    strike(larks, 0, 1, 2)
+    sing(larks, 1, [:hold, :hold, :hold, :hold, :hold])
+    strike(larks, 1, 2, 1)  // With a use left, Ann could fairly hear her own pitch.
+    expect known_to(larks, 1).heard[1].reading is not none
+    use_rare_writes(ann, "fay")
+  })
+}
+
+fn set_later_tide(owner: TestClient, dropped: List<Int>) -> Reply {
+  Tide.draw.answer_next([[2].list()] + List.filled(7, dropped))
+  owner.post_call(Server.choirs.mine())
+}
+
 test "a singer who has left can't tell what the choir has sung since" {
   set_time_limit(5m)
   two_worlds.run(play, worlds => {
