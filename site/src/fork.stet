@@ -38,8 +38,12 @@ pub view ForkCard(cue: Cue, ring: [Singer], strikes: [Strike], reading: Int?, tr
       if reading is some(pitch) {
         <p class="reading">"You are {words.describe_pitch(pitch)}"</p>
       } else if tracked is some(pitch) {
-        <p class="tracked">"By your moves, you are " <strong>{words.describe_pitch(pitch)}</strong></p>
-        <p class="caveat muted">"Any drop since your last reading is secret, so you may be flatter."</p>
+        <p class="tracked">
+          "By your moves, you are " <strong>{words.describe_pitch(pitch)}</strong>
+        </p>
+        <p class="caveat muted">
+          "Any drop since your last reading is secret, so you may be flatter."
+        </p>
       }
       for i, spent in strikes key i {
         <p class="strike muted">

@@ -26,7 +26,13 @@ pub view Stage(shown: ShownPerformance, known: Singing) {
       <Trio ring={shown.ring} seat={known.seat} heard={@heard}/>
     </div>
     <div class="tuning">
-      <ForkCard cue={@cue} ring={shown.ring} strikes={known.strikes} reading={@heard.reading} tracked={tracked_pitch(known.heard, known.heard.size)}/>
+      <ForkCard
+        cue={@cue}
+        ring={shown.ring}
+        strikes={known.strikes}
+        reading={@heard.reading}
+        tracked={tracked_pitch(known.heard, known.heard.size)}
+      />
     </div>
     <div class="depths dark stack choosing">
       <MoveButtons cue={@cue} saved={@heard.move}/>
