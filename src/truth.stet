@@ -3,6 +3,7 @@
 part of performance
 
 import ../share/music { Comparison }
+import ../share/tracking { tracked_pitch }
 
 // ## Pitches
 
@@ -96,6 +97,85 @@ pub proof fn neighbors_agree(game: Performance, seat: Size, verse: Size) {
   spec they_sound = game.heard_by(seat, verse).left
   spec i_sound = game.heard_by(left_of(seat, game.ring.size), verse).right
   claim (they_sound, i_sound) is (:higher, :lower) | (:level, :level) | (:lower, :higher)
+}
+
+// ## Keeping track
+
+// Whether these are the notes that `performances.one` gives the singer in this seat.
+spec fn Performance.has_notes(self, seat: Size, notes: [Heard]) -> Bool {
+  seat < @ring.size
+    and notes.size == @verse()
+    and every i, heard in notes { @is_heard_as(seat, i + 1, heard) }
+}
+
+spec fn Performance.has_struck_in(self, seat: Size, first: Int, last: Int) -> Bool {
+  any verse in first..=last { @strikes.has(Strike { seat, verse }) }
+}
+
+// A verse has a line exactly when its singer had struck the fork by then.
+pub proof fn tracks_from_first_strike(game: Performance, seat: Size, notes: [Heard], verse: Size) {
+  require game.has_notes(seat, notes) and 1 <= verse <= notes.size
+  claim (tracked_pitch(notes, verse) is not none) == game.has_struck_in(seat, 1, verse)
+}
+
+// The line is the voice's pitch before that verse's move, but for its drops since it last struck.
+pub proof fn tracks_all_but_later_drops(
+  game: Performance,
+  seat: Size,
+  notes: [Heard],
+  struck: Size,
+  verse: Size,
+) {
+  require game.has_notes(seat, notes) and 1 <= struck <= verse <= notes.size
+  require game.has_struck_in(seat, struck, struck)
+    and not game.has_struck_in(seat, struck + 1, verse)
+
+  spec later_drops = game.drops[struck..verse].count(seats => seats.has(seat))
+  claim tracked_pitch(notes, verse) is some(line)
+    and line == game.pitch_during(seat, verse) + later_drops
+
+  prove notes[struck - 1].reading == game.pitch_during(seat, struck)
+  prove every i in struck..verse { notes[i].reading is none }
+  prove notes[..verse].find_last_where(heard => heard.reading is not none) == struck - 1
+  moves_and_drops_add_up(game, seat, notes, struck, verse)
+}
+
+// From one verse to a later one, a voice moves by the moves in its notes, less its drops.
+proof fn moves_and_drops_add_up(
+  game: Performance,
+  seat: Size,
+  notes: [Heard],
+  first: Size,
+  last: Size,
+) {
+  require game.has_notes(seat, notes) and 1 <= first <= last <= notes.size
+
+  spec moved = notes[first - 1..last - 1].sum(heard => heard.move?.step else 0)
+  spec dropped = game.drops[first..last].count(seats => seats.has(seat))
+  claim game.pitch_during(seat, last) == game.pitch_during(seat, first) + moved - dropped
+
+  if first < last {
+    moves_and_drops_add_up(game, seat, notes, first, last - 1)
+    moves_by_steps(game, seat, last - 1)
+    moves_by_steps(game, seat, last)
+    prove notes[last - 2].move == game.sung[last - 2][seat]
+  }
+}
+
+// The stage warns a singer only that they may be flatter, so they must never be sharper.
+pub proof fn is_never_sharper_than_told(
+  game: Performance,
+  seat: Size,
+  notes: [Heard],
+  verse: Size,
+) {
+  require game.has_notes(seat, notes) and 1 <= verse <= notes.size
+  claim if tracked_pitch(notes, verse) is some(line) { game.pitch_during(seat, verse) <= line }
+
+  if notes[..verse].find_last_where(heard => heard.reading is not none) is some(i) {
+    prove notes[i].reading == game.pitch_during(seat, i + 1)
+    moves_and_drops_add_up(game, seat, notes, i + 1, verse)
+  }
 }
 
 // ## Being away
