@@ -134,9 +134,6 @@ pub proof fn tracks_all_but_later_drops(
   claim tracked_pitch(notes, verse) is some(line)
     and line == game.pitch_during(seat, verse) + later_drops
 
-  prove notes[struck - 1].reading == game.pitch_during(seat, struck)
-  prove every i in struck..verse { notes[i].reading is none }
-  prove notes[..verse].find_last_where(heard => heard.reading is not none) == struck - 1
   moves_and_drops_add_up(game, seat, notes, struck, verse)
 }
 
@@ -154,12 +151,7 @@ proof fn moves_and_drops_add_up(
   spec dropped = game.drops[first..last].count(seats => seats.has(seat))
   claim game.pitch_during(seat, last) == game.pitch_during(seat, first) + moved - dropped
 
-  if first < last {
-    moves_and_drops_add_up(game, seat, notes, first, last - 1)
-    moves_by_steps(game, seat, last - 1)
-    moves_by_steps(game, seat, last)
-    prove notes[last - 2].move == game.sung[last - 2][seat]
-  }
+  if first < last { moves_and_drops_add_up(game, seat, notes, first, last - 1) }
 }
 
 // The stage warns a singer only that they may be flatter, so they must never be sharper.
@@ -173,7 +165,6 @@ pub proof fn is_never_sharper_than_told(
   claim if tracked_pitch(notes, verse) is some(line) { game.pitch_during(seat, verse) <= line }
 
   if notes[..verse].find_last_where(heard => heard.reading is not none) is some(i) {
-    prove notes[i].reading == game.pitch_during(seat, i + 1)
     moves_and_drops_add_up(game, seat, notes, i + 1, verse)
   }
 }
