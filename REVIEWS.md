@@ -34,3 +34,30 @@ The first four are as NOTES.md has them, but could hurt a user. I saw each of th
 - **Stepping away earns no fresh minute.** All four step away and return an hour later, and the first to choose at once passes over the rest. The last ticket confirms this rule.
 - **A singer can miss the next performance's start.** Bo's tab is on the stage, and is hidden or offline while the host calls off and begins again. Back at it, he's left on the old performance with "Take your place", while his minute runs. The same happens if it's hidden through the last verse and an encore. A hidden tab on the choir's screen is taken to the stage.
 - **Names are cut to ten characters** in the notes, the ring's picture and the final table, even where there's room. Between Christopher Lee and Christopher Wu, both lines of each note begin "Christoph…".
+
+## 2027-01-09, at 2cfe296
+A second review of the same code, which looked where the first didn't. Two bugs: one blocks the release that README.md recommends, and one is cosmetic. I found no leaked secret, wrong pitch, wrong verdict, lost data or panic. The three bugs above haven't been fixed.
+
+**Tried, as whoever runs it:** `stet release`, both open to anyone and by invitation only. Upgrades from 52baa50 and 62b1eb8 in mid-verse with the old page still open, and going back again. A data file that's cut short, empty, missing or has one bit changed, a linked data folder, and two servers on one folder. `stet deploy docker` doesn't run in this copy of Stet, so I haven't tried it or out/backup.
+
+**On the built server:** the drops of 200 performances in each hall, against its odds. A record of 45,000 performances, which I listed, watched, restarted with and disbanded. Empty, huge and malformed text on 13 routes, another person's idempotency key, and a cross-site request. Joining with an address that's invited or taken, and a member's address as ADMIN_EMAIL.
+
+**In Chromium:** the notes that really sound for "Listen" and "Hear it back". Singing by keyboard, and holding Enter down. The host's deadline in other time zones, a session that ends on the stage, creating an account from an invitation's link, and bad addresses. Dark mode, a width of 320, and whether the moves shift under a finger on a phone.
+
+### Bugs, worst first
+1. **The invitation-only site that README.md recommends can't be released as it says.**
+   - Input: follow "Putting it online". In a clean checkout, set `anyone_may_join` to false in share/joining.stet, and run `stet release`, or `stet release --verify --target x86_64-linux-gnu`.
+   - Right: a release in out/, as `stet release` gives with the setting left true. README.md says that a public site had better do this, and it's the only guard that it offers against a stranger filling the server's memory.
+   - Seen: "The release wasn't built", and "release: FAILED at src/choirs.tests:45". `stet test src share` then has 116 failed and 61 passed, so the gate would also refuse a commit with that setting.
+   - The server itself worked when I made it with `stet build`: it refused a visitor, and an invited person chose a password and signed in.
+2. **A long name runs off the invitation's screen on a phone.**
+   - Input: a host whose name is "christopher.featherstonehaugh@example.com" sends the choir's link, and a friend opens it at 390 wide.
+   - Right: the name wraps, as it does on the choir's screen and in the list of choirs. A name may have 100 characters.
+   - Seen: it runs out of the card and off both edges of the screen, and the page scrolls sideways. With 100 letters the page is 1,342 wide. A choir's name of one long word is likewise cut off in the question "Leave …?". The buttons still work.
+
+### For the owner to decide
+I saw each of these. None breaks a numbered rule in NOTES.md.
+- **Staff can take a choir by disabling its host.** Sam is staff, and sings in the Larks. He asks whether Ann is still there and disables her account, so that she can't answer. Seven days later he takes over and disbands the choir (seen in a scene). NOTES.md says that staff have no more say in a choir than a stranger.
+- **Leaving dodges being removed.** Ann is asked "Remove Di from the choir?", and Di leaves before she answers. The question closes with "This page changed before you could answer", the code stays the same, and Di rejoins with it. The server would replace the code for someone who has just left, but the page never asks it to, and doesn't suggest "New code".
+- **Starting over changes the hall.** Ann calls off a performance in the sunken abbey, lands on the choir's screen, and presses "Begin the performance". It begins in the chapel. That's as NOTES.md has it, but it's the slip that the last ticket mended for "Encore?".
+- **A pasted link is taken for a bad code.** The invitation's link, put in the field "Invitation code", is refused. So is the right code with a tab or a non-breaking space after it.
