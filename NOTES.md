@@ -1,14 +1,14 @@
 # Notes
 
 ## Open questions about the spec
-- **Should keeping track count a drop that comes after my reading?** We say no. The ticket asks for where my voice stands, but my true pitch in each verse would tell me whenever I was dropped, which rule 3 forbids and the ticket doesn't lift. So the line is my latest reading plus my own moves since, and the stage says that I may be flatter. It's my true pitch unless I've been dropped since that reading, which happens in none of the ticket's cases. The alternative is to show the true pitch and loosen rule 3. One strike would then be as good as a reading in every later verse, and striking again would tell me nothing.
+None.
 
 ## Who may see and do what
 - **A visitor** can create an account and sign in, and sees nothing else.
 - **Anyone signed in** can found a choir, which makes them its host. With a choir's invitation code they see its name, host and size, and can join it.
 - **A singer** sees their choir's ring, invitation and past charts, and can leave. In a performance they hear their two neighbors, choose, and may strike the fork. They see who has chosen, who has struck the fork and who is away. They can step away and come back, and cover for the missing. They can ask whether the host is still there, and take over if that goes unanswered.
 - **The host** is a singer who also arranges the ring, removes singers, adds stand-ins, replaces the invitation, begins and calls off performances, and hands on or disbands the choir. The host hears no more than anyone else, and keeps every power while away.
-- **Staff and admins** look after accounts. They have no more say in a choir than a stranger.
+- **Staff and admins** look after accounts. They have no more say in a choir than a stranger. Staff may disable any member, even a host who has been asked whether they're still there, and the seven days run on.
 
 ## Rules that always hold
 1. Everyone starts on the true note.
@@ -51,7 +51,7 @@
 - My notes mark each move that was sung for me. The final chart and its table tell apart a move that was chosen, one that was sung for someone, and being passed over. A stand-in's moves count as chosen.
 - The choir sees who struck the fork, and in which verse.
 - The fork reads my pitch after this verse's drop and before my adjustment. I can't strike it twice in one verse, since it would say the same.
-- From the verse in which I first strike the fork until the performance ends, the stage keeps track of my pitch in the fork's words, even while I'm away. That's my latest reading plus my moves since, and leaves out any later drop. Each of those verses keeps its line in my notes, and earlier ones have none.
+- From the verse in which I first strike the fork until the performance ends, the stage keeps track of my pitch in the fork's words, even while I'm away. That's my latest reading plus my moves since. It leaves out any drop after that reading, which rule 3 keeps secret. Each of those verses keeps its line in my notes, and earlier ones have none.
 - Like a reading, that line is from before its verse's adjustment, so choosing doesn't alter it. A move that was sung for me counts, and being passed over is holding.
 - In a verse in which I strike the fork, the reading is that verse's line. Striking again starts the count afresh from the new reading, and leaves earlier verses' lines as they were.
 - If someone uses the fork while I'm reaching for it, I'm told, and nothing is spent until I ask again.
@@ -62,6 +62,7 @@
 - The host can call off a performance even in its last verse. It then has no chart, and counts as neither won nor lost.
 - A newcomer sees the choir's earlier charts. Someone who leaves or is removed sees none.
 - Someone who leaves can come back with the same invitation. Removing a person replaces it, so friends who haven't yet joined need the new one. Removing a stand-in doesn't.
+- Someone who leaves before being removed has only left, so the code stays until the host replaces it. If the host is being asked "Remove …?", that question closes. A removal that the host confirms before their page shows the leaving does replace the code.
 - The host can't leave without first handing the choir on. Disbanding a choir deletes its performances.
 - The host can hand the choir to any other person in its ring, after confirming, but never to a stand-in.
 - Any other person in the ring can ask whether the host is still there. While that question stands, asking again changes nothing.

@@ -5,6 +5,7 @@ import ./account { joined }
 import ./choirs { Gathering, ShownQuestion, gather }
 import ./finale { sing_through }
 import ./main { play }
+import ./people { invited }
 import ./performances { quartet }
 import ./races { each_order, race }
 import ./singing { cue, known_to, sing, strike }
@@ -320,6 +321,21 @@ test "a host who answers late keeps the choir, and the next question takes seven
     move_clock(1s)
     bo.send(taking_over)
     expect hosts_of(larks) == ["Bo"]
+  })
+}
+
+test "staff may disable a host who has been asked, and the seven days run on" {
+  play(() => {
+    (larks, (sam, _)) = (gather(["Ann", "Bo"]), invited("sam", :staff))
+    ann_id = larks.ids()[0]
+    _ = sam.send(Server.invitations.accept(larks.code))
+    sam.send(Server.hosting.ask(larks.id))
+    move_clock(24h)
+    sam.send(Server.people.set_disabled(ann_id, true))
+    expect larks.host().send(Server.hosting.answer(larks.id)) fails e and e.kind is :signed_out
+    move_clock(144h)
+    sam.send(Server.hosting.take_over(larks.id, ann_id))
+    expect sam.send(Server.choirs.one(larks.id)).is_host
   })
 }
 

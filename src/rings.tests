@@ -119,6 +119,19 @@ test "on the page, the host moves and removes singers, and another leaves" with 
   })
 }
 
+test "someone who leaves while the host is asked about removing them has only left" with test_tabs {
+  play(() => {
+    larks = gather(["Ann", "Bo", "Cy", "Di"])
+    (ann, di) = (larks.host().open_tab("/choirs/{larks.id}"), larks.singers[3])
+    ann.click("Remove Di")
+    expect ann.is_visible("Remove Di from the choir?")
+    di.send(Server.rings.leave(larks.id))
+    wait(2s)
+    expect ann.has_text(css("body"), "This page changed before you could answer")
+    expect di.send(Server.invitations.accept(larks.code)) == larks.id
+  })
+}
+
 test "only the host adds stand-ins, of whom there are five" {
   play(() => {
     larks = gather(["Ann", "Bo"])
