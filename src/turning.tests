@@ -5,8 +5,9 @@ import ../share/music { Move }
 import ./choirs { Gathering, gather }
 import ./main { play }
 import ./performances { begin_with, quartet }
-import ./singing { known_to, sing }
+import ./singing { cue, known_to, sing }
 import ./stage { open_stage }
+import ./presence
 import ./rings
 
 with scenarios, test_tabs
@@ -68,5 +69,167 @@ test "with friends, a press just after the verse turns isn't saved, and the next
     expect moves_of(larks, 0) == [some(:up), some(:down)]
     open_stage(larks, 1).click("Hold")
     expect moves_of(larks, 1) == [some(:hold), some(:hold)]
+  })
+}
+
+// ## Every way to press, and every way for the stage to turn
+
+type Device = mouse | finger | enter | space
+
+// A step lets a timer run out if that's nearly due, so a test aims well before it presses.
+fn Device.aim(self, tab: BrowserTab, label: Str) {
+  if self is :mouse { tab.hover(label) }
+  if self is :enter | :space { tab.focus(label) }
+}
+
+fn Device.go_down(self, tab: BrowserTab, label: Str) {
+  match self {
+    :mouse => tab.pointer_down()
+    :finger => tab.finger_down(label, 20.0, 20.0)
+    :enter | :space => tab.key_down(@name)
+  }
+}
+
+fn Device.come_up(self, tab: BrowserTab) {
+  match self {
+    :mouse => tab.pointer_up()
+    :finger => tab.finger_up()
+    :enter | :space => {
+      tab.key_repeat(@name)
+      tab.key_up(@name)
+    }
+  }
+}
+
+// When a press begins, from the stage's turning, and how long it's held.
+const presses: [(Duration, Duration)] = [
+  (-100ms, 300ms),
+  (-100ms, 2s),
+  (0s, 50ms),
+  (850ms, 50ms),
+  (850ms, 400ms),
+  (1100ms, 50ms),
+  (1100ms, 2s),
+]
+
+test "a press counts in a verse just if it begins over a second after the stage turned to it" {
+  set_time_limit(5m)
+  (device, (begins, lasts)) = (Device.all[each(0..4)], presses[each(0..presses.size)])
+  play(() => {
+    larks = quartet()
+    sing(larks, 1, [:up, :hold, :hold])
+    ann = open_stage(larks, 0)
+    device.aim(ann, "Go down")
+    if begins < 0s { device.go_down(ann, "Go down") }
+    larks.singers[3].send(Server.singing.choose(cue(larks, 1), :hold))
+    wait_for_verse(ann, 2)
+    if begins >= 0s {
+      wait(begins)
+      device.go_down(ann, "Go down")
+    }
+
+    wait(lasts)
+    device.come_up(ann)
+    wait(2s)
+    expect moves_of(larks, 0)[1] == if begins > 1s { some(Move.down) } else { none }
+
+    device.aim(ann, "Hold")
+    device.go_down(ann, "Hold")
+    device.come_up(ann)
+    expect moves_of(larks, 0)[1] == :hold
+  })
+}
+
+type Turning = last_choice | stepping_away | going_on | shown_again | online_again | two_verses
+
+test "however the stage turns, its moves are unavailable for a second, in place and in focus" {
+  set_time_limit(5m)
+  turning = Turning.all[each(0..Turning.all.size)]
+  play(() => {
+    larks = quartet()
+    (bo, di) = (larks.singers[1], larks.singers[3])
+    sing(larks, 1, [:up, :hold, :hold])
+    ann = open_stage(larks, 0)
+    ann.focus("Go down")
+    place = ann.bounding_box(css(".moves"))
+    if turning is :shown_again { ann.hide() }
+    if turning is :online_again { ann.set_network(:offline) }
+    wait(1m)
+    match turning {
+      :stepping_away => di.send(Server.presence.step_away(larks.id))
+      :going_on => bo.send(Server.singing.go_on(cue(larks, 1)))
+      else => di.send(Server.singing.choose(cue(larks, 1), :hold))
+    }
+
+    if turning is :shown_again | :online_again { wait(5s) }
+    if turning is :shown_again { ann.show() }
+    if turning is :online_again { ann.set_network(:ok) }
+    wait_for_verse(ann, 2)
+    if turning is :two_verses {
+      wait(600ms)
+      sing(larks, 2, [:hold, :hold, :hold, :hold])
+      wait_for_verse(ann, 3)
+    }
+
+    wait(900ms)
+    expect ann.count(css(".moves [aria-disabled=true]")) == 3 and ann.is_focused("Go down")
+    expect ann.bounding_box(css(".moves")) == place
+    ann.press("enter")
+    wait(150ms)
+    expect ann.count(css(".moves [aria-disabled=true]")) == 0
+    expect moves_of(larks, 0).last() == some(none)
+    wait(500ms)
+    ann.press("enter")
+    expect moves_of(larks, 0).last() == some(some(:down))
+  })
+}
+
+test "opening or reloading the stage has no pause, even just after the verse has turned" {
+  is_reloaded = each(true, false)
+  play(() => {
+    larks = quartet()
+    ann = open_stage(larks, 0)
+    if not is_reloaded { ann.click("Back to the choir") }
+    sing(larks, 1, [:up, :hold, :hold, :hold])
+    if is_reloaded {
+      wait_for_verse(ann, 2)
+      ann.reload()
+    } else {
+      ann.click("Take your place")
+    }
+
+    expect ann.count(css(".moves [aria-disabled=true]")) == 0
+    ann.click("Hold")
+    expect moves_of(larks, 0) == [some(:up), some(:hold)]
+  })
+}
+
+test "Back opens the stage on the verse that was left, and there's a pause if that then turns" {
+  has_turned = each(false, true)
+  play(() => {
+    larks = quartet()
+    ann = open_stage(larks, 0)
+    ann.click("Back to the choir")
+    if has_turned { sing(larks, 1, [:up, :hold, :hold, :hold]) }
+    wait(3s)
+    ann.set_network(:late_reply(300ms), only: "performances/one")
+    ann.back()
+    expect ann.is_visible("Verse 1 of 8") and ann.count(css(".moves [aria-disabled=true]")) == 0
+    if has_turned { wait_for_verse(ann, 2) }
+    wait(500ms)
+    ann.press_in("Go down", "enter")
+    wait(2s)
+    expect moves_of(larks, 0).last() == some(if has_turned { none } else { some(Move.down) })
+  })
+}
+
+test "the stage of an encore opens with no pause" {
+  play(() => {
+    larks = ann_and_stand_ins()
+    for verse in 1..=7 { sing(larks, verse, [:hold]) }
+    ann = open_stage(larks, 0)
+    ann.click("Hold")
+    ann.click("Begin the performance")
+    expect ann.is_visible("Verse 1 of 8") and ann.count(css(".moves [aria-disabled=true]")) == 0
   })
 }
