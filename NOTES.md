@@ -17,7 +17,7 @@ None.
 4. Nobody chooses for me, except that my part is sung for me while I'm away and haven't chosen. My choice moves only my voice, by one step at most.
 5. Adjustments all apply together. Nothing that I hear changes until the verse ends.
 6. A verse ends as soon as everyone who isn't away has chosen, and never unless a person has chosen in it. Nobody is passed over before they've had a full minute.
-7. A choice or a fork that was meant for one verse never counts in another.
+7. A choice or a fork that was meant for one verse never counts in another. A move that I press before my stage has turned to a verse, or in the second after, never counts in that verse.
 8. The fork is used at most twice in a performance, so two singers can't both spend the last use.
 9. The fork tells me my true pitch, and tells nobody else, though the final chart may show what it read.
 10. The choir wins if every voice ends within one step of the true note, and only then.
@@ -38,6 +38,8 @@ None.
 - A choir can give any number of performances, one at a time. Meanwhile nobody joins, leaves or changes places, and it can't be disbanded.
 - A verse may drop every voice.
 - I can change my choice until the verse ends.
+- For one second after my stage turns to a new verse, pressing a move does nothing, by mouse, touch or key, even if I let go later. The moves look unavailable, stay in place and keep the keyboard's focus. A later press counts in the verse that's shown. Nobody's minute changes.
+- Opening or reloading the stage has no such pause. But if Back shows a verse that has since ended, catching up is a turn like any other.
 - Once everyone that a verse is waiting for has had a minute, anyone who has made their own choice in it may go on without them, and they hold. The minute runs by the clock, even while the server is down.
 - Whoever may go on may instead cover for the missing. That ends the verse too, but everyone it was waiting for becomes away, and is sung for from that very verse.
 - Any person in the ring can step away, during a performance or between them. They keep their place and see as before. It lasts from one performance to the next, in that choir alone, and leaving or being removed ends it.

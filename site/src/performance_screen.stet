@@ -6,12 +6,21 @@ import ../../src/performances
 import ./away { AwayNotice }
 import ./finale { Finale }
 import ./layout { GameLayout }
+import ./move_buttons
 import ./next_performance { NextPerformance }
 import ./stage { Stage }
 
 view PerformanceScreen(id: Text, number: Int) at "/choirs/{id}/{number}" in GameLayout {
   live choir = await Server.choirs.one(id)
   live shown = await Server.performances.one(id, number)
+
+  // A singer has left the stage once this screen goes, or the choir is seen to be resting.
+  task stay_on_stage {
+    run while @choir.under_way is not none
+
+    on_exit(() => move_buttons.leave_stage())
+    await until false
+  }
 
   fn call_off() {
     (question, detail) = ("Call off this performance?", "It will end for everyone, with no chart.")
