@@ -4,7 +4,7 @@
 None.
 
 ## Who may see and do what
-- **A visitor** can create an account and sign in, and sees nothing else.
+- **A visitor** can create an account, unless the site is by invitation only, and sign in, and sees nothing else.
 - **Anyone signed in** can found a choir, which makes them its host. With a choir's invitation code they see its name, host and size, and can join it.
 - **A singer** sees their choir's ring, invitation and past charts, and can leave. In a performance they hear their two neighbors, choose, and may strike the fork. They see who has chosen, who has struck the fork and who is away. They can step away and come back, and cover for the missing. They can ask whether the host is still there, and take over if that goes unanswered.
 - **The host** is a singer who also arranges the ring, removes singers, adds stand-ins, replaces the invitation, begins and calls off performances, and hands on or disbands the choir. The host hears no more than anyone else, and keeps every power while away.
@@ -30,6 +30,7 @@ None.
 17. A change of host leaves the ring, the invitation, the record, who is away and any performance as they were, and tells nobody a secret.
 18. I become away only by my own wish, or by being covered for after I've had a full minute. Only I can bring myself back.
 19. Keeping track of my pitch tells me nothing that I couldn't work out from my notes, and nobody else is shown it. It moves no voice, and spends no use of the fork.
+20. An invitation-only site gives nobody an account without an invitation, apart from the admin whom its settings name.
 
 ## Other rules that a user would notice
 - A ring has room for 12 voices, and needs 3 to sing, so that everyone has two different neighbors.
