@@ -122,7 +122,7 @@ fn pitches_after(choir: Gathering, verse: Int) -> List<Int> {
 }
 
 // A singer's own moves, and whether each was sung for them.
-fn notes_of(choir: Gathering, seat: Int) -> List<(Move?, Bool)> {
+pub fn notes_of(choir: Gathering, seat: Int) -> List<(Move?, Bool)> {
   known_to(choir, seat).heard.map(heard => (heard.move, heard.is_sung_for))
 }
 

@@ -1,0 +1,123 @@
+// Going on and covering reach only the people whom their question named.
+import test_tabs { BrowserTab, css }
+import server/scenarios { wait }
+import ../share/music { Move }
+import ./choirs { Gathering }
+import ./main { play }
+import ./presence { bring_back, larks_singing, notes_of, send_away, who_is_away }
+import ./singing { cue }
+import ./stage { open_stage }
+
+with scenarios, test_tabs
+
+table Way | offer: Str           | question: Str   | accept: Str {
+  go_on   | "Go on without them" | "Go on without" | "Go on"
+  cover   | "Cover for them"     | "Cover for"     | "Cover"
+}
+
+const nothing_done = "Nothing was done, because someone else has come back and hasn't chosen. Look at who the verse is waiting for, and try again."
+
+// Ann goes down and Di holds in verse 1, and 65 seconds pass.
+fn choose_and_wait(larks: Gathering) {
+  larks.singers[0].send(Server.singing.choose(cue(larks, 1), :down))
+  larks.singers[3].send(Server.singing.choose(cue(larks, 1), :hold))
+  wait(65s)
+}
+
+fn ask(tab: BrowserTab, way: Way, names: Str) {
+  tab.click(way.offer)
+  expect tab.is_visible("{way.question} {names}?")
+}
+
+fn first_moves(larks: Gathering) -> List<(Move?, Bool)> {
+  List.filled_by(4, seat => notes_of(larks, seat)[0])
+}
+
+test "nothing is done if someone who wasn't named comes back, even as the answer is on its way" {
+  (way, is_answered_first) = (each(Way.go_on, :cover), each(false, true))
+  play(() => {
+    larks = larks_singing([])
+    send_away(larks, [1])
+    choose_and_wait(larks)
+    ann = open_stage(larks, 0)
+    ask(ann, way, "Cy")
+    if is_answered_first {
+      ann.set_network(:late_request(1500ms))
+      ann.click(way.accept)
+    }
+
+    bring_back(larks, 1)
+    wait(2s)
+    if not is_answered_first { ann.click(way.accept) }
+    expect ann.is_visible("Verse 1 of 8") and who_is_away(larks).is_empty()
+    expect first_moves(larks)
+      == [(some(:down), false), (none, false), (none, false), (some(:hold), false)]
+    expect ann.has_text(css("body"), nothing_done)
+
+    wait(1s)
+    ask(ann, way, "Bo and Cy")
+    ann.click(way.accept)
+    expect ann.is_visible("Verse 2 of 8")
+    expect who_is_away(larks).join(" ") == if way is :cover { "Bo Cy" } else { "" }
+  })
+}
+
+// He has a minute of his own then, so the offer is withdrawn while the question is open.
+test "the reason is given too if the one who comes back was away as the verse began" {
+  way = each(Way.go_on, :cover)
+  play(() => {
+    larks = larks_singing([], away: [1])
+    choose_and_wait(larks)
+    ann = open_stage(larks, 0)
+    ask(ann, way, "Cy")
+    bring_back(larks, 1)
+    wait(5s)
+    ann.click(way.accept)
+    expect ann.has_text(css("body"), nothing_done) and not ann.is_visible(way.offer)
+    expect ann.is_visible("Verse 1 of 8") and who_is_away(larks).is_empty()
+
+    wait(1m)
+    ask(ann, way, "Bo and Cy")
+  })
+}
+
+test "if someone who was named has since chosen or stepped away, it goes ahead for the rest" {
+  (way, has_chosen) = (each(Way.go_on, :cover), each(true, false))
+  play(() => {
+    larks = larks_singing([])
+    choose_and_wait(larks)
+    ann = open_stage(larks, 0)
+    ask(ann, way, "Bo and Cy")
+    if has_chosen {
+      larks.singers[1].send(Server.singing.choose(cue(larks, 1), :up))
+    } else {
+      send_away(larks, [1])
+    }
+
+    wait(2s)
+    ann.click(way.accept)
+    expect ann.is_visible("Verse 2 of 8")
+    expect first_moves(larks) == [
+      (some(:down), false),
+      if has_chosen { (some(:up), false) } else { (some(:hold), true) },
+      if way is :cover { (some(:hold), true) } else { (none, false) },
+      (some(:hold), false),
+    ]
+    away = who_is_away(larks)
+    expect away.has("Bo") == not has_chosen and away.has("Cy") == (way is :cover)
+  })
+}
+
+test "a question that's open as the verse ends is closed, and does nothing in the next" {
+  way = each(Way.go_on, :cover)
+  play(() => {
+    larks = larks_singing([])
+    choose_and_wait(larks)
+    ann = open_stage(larks, 0)
+    ask(ann, way, "Bo and Cy")
+    send_away(larks, [1, 2])
+    wait(2s)
+    expect ann.has_text(css("body"), "This page changed before you could answer")
+    expect ann.is_visible("Verse 2 of 8") and ann.count(css("dialog[open]")) == 0
+  })
+}
