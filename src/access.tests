@@ -110,9 +110,9 @@ fn use_performance(host: TestClient, friend: TestClient, leaver: TestClient) {
   host.send(Server.singing.choose(cue, :up))
   host.send(Server.singing.strike_fork(cue, 2))
   wait(61s)
-  host.send(Server.singing.go_on(cue))
+  host.send(Server.singing.go_on(cue, ring))
   second = singing.Cue { ..cue, verse: 2 }
   host.send(Server.singing.choose(second, :up))
   wait(61s)
-  host.send(Server.singing.cover(second))
+  host.send(Server.singing.cover(second, ring))
 }

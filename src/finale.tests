@@ -76,7 +76,7 @@ pub fn sing_with_twelve() -> Gathering {
   sing(larks, 7, [:up, :hold, :hold, :hold, :hold, :hold, :hold])
   sing(larks, 8, [:up, :hold, :hold, :hold, :down, :hold])
   wait(1m)
-  larks.host().send(Server.singing.go_on(cue(larks, 8)))
+  larks.host().send(Server.singing.go_on(cue(larks, 8), larks.ids()))
   larks
 }
 
@@ -322,7 +322,7 @@ test "in a wide window the table has its headings once, and a row for each voice
       if verse is 1 | 4 | 7 {
         larks.singers[3].send(Server.singing.choose(cue(larks, verse), :hold))
       } else if verse is 2 | 5 | 8 {
-        larks.host().send(Server.singing.go_on(cue(larks, verse)))
+        larks.host().send(Server.singing.go_on(cue(larks, verse), larks.ids()))
       } else {
         send_away(larks, [3])
         bring_back(larks, 3)

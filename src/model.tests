@@ -42,8 +42,12 @@ fn Model.begin_verse(edit self, verse: Int, dropped: [Int]) {
 
 fn sound_of(gap: Int) -> Comparison { [Comparison.lower, :level, :higher][gap.clamp(-1, 1) + 1] }
 
+fn ModelVoice.is_awaited(self, verse: Int) -> Bool {
+  not @is_stand_in and not @is_away and @heard[verse - 1].move is none
+}
+
 fn Model.awaited(self, verse: Int) -> List<ModelVoice> {
-  @voices.filter(it => not it.is_stand_in and not it.is_away and it.heard[verse - 1].move is none)
+  @voices.filter(it => it.is_awaited(verse))
 }
 
 fn Model.has_everyone_chosen(self, verse: Int) -> Bool {
@@ -112,6 +116,16 @@ fn draw_seats(edit rng: random.Rng, size: Size) -> List<Int> {
   seats
 }
 
+// A question may name anyone, since people come and go while it's open.
+fn draw_named(edit rng: random.Rng, ring: [Text]) -> List<Text> {
+  var named = List<Text>()
+  for id in ring {
+    if rng.below(6) > 0 { named.push(id) }
+  }
+
+  named
+}
+
 // People choose in any order, change their minds, reach for the fork, step away and come back,
 // until all who are there have chosen or one of them goes on or covers for the rest.
 fn sing_verse(edit game: Performance, edit model: Model, edit rng: random.Rng, verse: Int) {
@@ -122,6 +136,11 @@ fn sing_verse(edit game: Performance, edit model: Model, edit rng: random.Rng, v
     if model.voices[seat].is_stand_in { continue }
     (id, heard) = (game.ring[seat], model.voices[seat].heard[verse - 1])
     expect game.may_go_on(seat, model.away(game.ring), now) == model.may_go_on(seat, verse)
+    named = draw_named(edit rng, game.ring)
+    is_waiting_for_another = any other, voice in model.voices {
+      voice.is_awaited(verse) and not named.has(game.ring[other])
+    }
+
     match rng.below(16) {
       0 if heard.reading is none and model.strikes.size < 2 => {
         game.strike_fork(seat, verse, 2 - model.strikes.size)
@@ -133,11 +152,18 @@ fn sing_verse(edit game: Performance, edit model: Model, edit rng: random.Rng, v
         voice.tracked[verse - 1] = voice.pitch
         voice.supposed_pitch = voice.pitch
       }
+      1 | 2 if is_waiting_for_another => {
+        var away = model.away(game.ring)
+        before = copy game
+        expect game.go_on(seat, verse, named, away, now) fails _
+        expect game.cover(seat, verse, named, edit away, now) fails _
+        expect game == before and away.same_as(model.away(game.ring))
+      }
       1 if model.may_go_on(seat, verse) =>
-        return game.go_on(seat, verse, model.away(game.ring), now)
+        return game.go_on(seat, verse, named, model.away(game.ring), now)
       2 if model.may_go_on(seat, verse) => {
         var away = model.away(game.ring)
-        game.cover(seat, verse, edit away, now)
+        game.cover(seat, verse, named, edit away, now)
         for edit voice in model.voices {
           if not voice.is_stand_in and voice.heard[verse - 1].move is none { voice.is_away = true }
         }

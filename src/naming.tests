@@ -4,6 +4,7 @@ import server/scenarios { wait }
 import ../share/music { Move }
 import ./choirs { Gathering }
 import ./main { play }
+import ./races { each_order, race }
 import ./presence { bring_back, larks_singing, notes_of, send_away, who_is_away }
 import ./singing { cue }
 import ./stage { open_stage }
@@ -119,5 +120,31 @@ test "a question that's open as the verse ends is closed, and does nothing in th
     wait(2s)
     expect ann.has_text(css("body"), "This page changed before you could answer")
     expect ann.is_visible("Verse 2 of 8") and ann.count(css("dialog[open]")) == 0
+  })
+}
+
+test "someone who comes back as others go on and cover without naming him is left alone" {
+  set_time_limit(5m)
+  (order, gap) = (each_order(3), each(0s, 10ms))
+  play(() => {
+    larks = larks_singing([])
+    send_away(larks, [1])
+    choose_and_wait(larks)
+    (first, only_cy) = (cue(larks, 1), [larks.ids()[2]])
+    replies = simulate(only: [], () => race(order, gap, i => match i {
+      0 => larks.singers[0].post_call(Server.singing.cover(first, only_cy))
+      1 => larks.singers[3].post_call(Server.singing.go_on(first, only_cy))
+      else => larks.singers[1].post_call(Server.presence.come_back(larks.id))
+    }))
+
+    // He's sung for if the verse ended while he was away, and otherwise it still waits for him.
+    if replies[..2].any(reply => reply.status() == 200) {
+      expect notes_of(larks, 1) == [(some(:hold), true), (none, false)]
+    } else {
+      expect notes_of(larks, 1) == [(none, false)]
+      expect replies[..2].all(reply => reply.contains(nothing_done))
+    }
+
+    expect who_is_away(larks).join(" ") == if replies[0].status() == 200 { "Cy" } else { "" }
   })
 }

@@ -270,11 +270,23 @@ pub fn Performance.may_go_on(self, seat: Size, away: Away, now: Moment) -> Bool 
     and every other, id in @ring { not @is_waiting_for(other, away) or @has_had_time(id, now) }
 }
 
-// Ends the verse without those that it's waiting for, whose voices hold.
-pub fn Performance.go_on(edit self, seat: Size, verse: Int, away: Away, now: Moment) {
+// Ends the verse without those that it's waiting for, whose voices hold. `named` has the ids of the
+// people whom the singer was asked about.
+pub fn Performance.go_on(
+  edit self,
+  seat: Size,
+  verse: Int,
+  named: [Text],
+  away: Away,
+  now: Moment,
+) {
   require seat < @ring.size
   spec is_current = not old @is_over() and verse == old @sung.size + 1
-  claim succeeds == (is_current and (old self).may_go_on(seat, away, now))
+  claim succeeds
+    == (is_current
+      and (old self).may_go_on(seat, away, now)
+      and (old self).waits_only_for(named, away))
+  claim if succeeds { @passes_over_only(named, verse) }
   claim if fails { identical(self, old self) } else { @sung.size == verse }
   claim if succeeds { is_fair_turn(@ring[seat], now, away, old self, self) }
 
@@ -294,10 +306,21 @@ pub fn Performance.go_on(edit self, seat: Size, verse: Int, away: Away, now: Mom
 }
 
 // Ends the verse too, but those that it's waiting for become away, and so are sung for in it.
-pub fn Performance.cover(edit self, seat: Size, verse: Int, edit away: Away, now: Moment) {
+pub fn Performance.cover(
+  edit self,
+  seat: Size,
+  verse: Int,
+  named: [Text],
+  edit away: Away,
+  now: Moment,
+) {
   require seat < @ring.size
   spec is_current = not old @is_over() and verse == old @sung.size + 1
-  claim succeeds == (is_current and (old self).may_go_on(seat, old away, now))
+  claim succeeds
+    == (is_current
+      and (old self).may_go_on(seat, old away, now)
+      and (old self).waits_only_for(named, old away))
+  claim if succeeds { @passes_over_only([], verse) }
   claim if fails {
     identical(self, old self) and identical(away, old away)
   } else {

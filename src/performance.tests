@@ -76,9 +76,9 @@ test "a stand-in goes up to a higher neighbor, holds otherwise, and can't hear t
 test "going on is due at exactly a minute, keeps each choice, and has stand-ins sing" {
   var game = Performance(["ann", "bo", "echo"], :chapel, List.filled(8, [2]), nobody, start)
   game.choose(0, 1, :down, nobody, start + 30s)
-  expect game.go_on(0, 1, nobody, start + each(-1m, 59_999ms)) fails _
-  expect game.go_on(1, 1, nobody, start + 1m) fails _
-  game.go_on(0, 1, nobody, start + each(1m, 1000h))
+  expect game.go_on(0, 1, copy game.ring, nobody, start + each(-1m, 59_999ms)) fails _
+  expect game.go_on(1, 1, copy game.ring, nobody, start + 1m) fails _
+  game.go_on(0, 1, copy game.ring, nobody, start + each(1m, 1000h))
   expect game.sung == [[some(:down), none, some(:up)]]
 }
 

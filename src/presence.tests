@@ -63,7 +63,7 @@ test "a stranger who steps away, comes back or covers is answered as if there we
       id => [
         eve.post_call(Server.presence.step_away(id)),
         eve.post_call(Server.presence.come_back(id)),
-        eve.post_call(Server.singing.cover(Cue { choir_id: id, number: 1, verse: 1 })),
+        eve.post_call(Server.singing.cover(Cue { choir_id: id, number: 1, verse: 1 }, [])),
       ].map(reply => (reply.status(), reply.body))
     )
     expect answers[0] == answers[1] and answers[0].all(it => it.0 == 404)
@@ -232,13 +232,16 @@ fn may_go_on(choir: Gathering, seat: Int, verse: Int) -> Bool {
 }
 
 pub fn cover(choir: Gathering, seat: Int, verse: Int) {
-  choir.singers[seat].send(Server.singing.cover(cue(choir, verse)))
+  choir.singers[seat].send(Server.singing.cover(cue(choir, verse), choir.ids()))
 }
 
 // Neither going on nor covering is offered or accepted.
 fn expect_no_going_on(choir: Gathering, seat: Int, verse: Int) {
   expect not may_go_on(choir, seat, verse)
-  for call in [Server.singing.go_on(cue(choir, verse)), Server.singing.cover(cue(choir, verse))] {
+  for call in [
+    Server.singing.go_on(cue(choir, verse), choir.ids()),
+    Server.singing.cover(cue(choir, verse), choir.ids()),
+  ] {
     expect choir.singers[seat].send(call) fails e
       and e.message == "Make your own choice first, and give the others a minute."
   }
@@ -275,7 +278,7 @@ test "someone who was away as a verse began has a minute from their first return
       cover(larks, 0, 3)
       expect notes_of(larks, 3)[2] == (some(:up), true) and who_is_away(larks) == ["Di"]
     } else {
-      ann.send(Server.singing.go_on(cue(larks, 3)))
+      ann.send(Server.singing.go_on(cue(larks, 3), larks.ids()))
       expect notes_of(larks, 3)[2] == (none, false) and who_is_away(larks).is_empty()
     }
   })
@@ -291,7 +294,7 @@ pub fn sing_without_di() -> Gathering {
   move_clock_to(began + 59s)
   expect_no_going_on(larks, 1, 1)
   move_clock_to(began + 60s)
-  larks.singers[1].send(Server.singing.go_on(cue(larks, 1)))
+  larks.singers[1].send(Server.singing.go_on(cue(larks, 1), larks.ids()))
   hold_through(larks, 2, 2)
   expect_no_going_on(larks, 1, 2)
   expect who_is_away(larks).is_empty()
@@ -350,7 +353,7 @@ test "a singer who chose and stepped away may go on or cover, and stays away" {
     if is_covered {
       cover(larks, 0, 1)
     } else {
-      larks.host().send(Server.singing.go_on(cue(larks, 1)))
+      larks.host().send(Server.singing.go_on(cue(larks, 1), larks.ids()))
     }
 
     expect who_is_away(larks).join(" ") == if is_covered { "Ann Cy Di" } else { "Ann Di" }
@@ -370,10 +373,10 @@ test "of covering, going on and the missing singer's own choice, just one ends t
     larks = larks_singing([])
     hold_through(larks, 1, 1)
     wait(1m)
-    first = cue(larks, 1)
+    (first, everyone) = (cue(larks, 1), larks.ids())
     replies = simulate(only: [], () => race(order, gap, i => match i {
-      0 => larks.singers[0].post_call(Server.singing.cover(first))
-      1 => larks.singers[1].post_call(Server.singing.go_on(first))
+      0 => larks.singers[0].post_call(Server.singing.cover(first, everyone))
+      1 => larks.singers[1].post_call(Server.singing.go_on(first, everyone))
       else => larks.singers[3].post_call(Server.singing.choose(first, :down))
     }))
 

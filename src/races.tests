@@ -40,8 +40,10 @@ test "two who go on, as the last singer chooses, end one verse between them" {
     larks = quartet()
     sing(larks, 1, [:up, :hold, :hold])
     wait(1m)
-    (going_on, choosing) =
-      (Server.singing.go_on(cue(larks, 1)), Server.singing.choose(cue(larks, 1), :down))
+    (going_on, choosing) = (
+      Server.singing.go_on(cue(larks, 1), larks.ids()),
+      Server.singing.choose(cue(larks, 1), :down),
+    )
     replies = simulate(only: [], () => race(order, gap, i => {
       if i == 2 {
         larks.singers[3].post_call(choosing)

@@ -52,7 +52,8 @@ pub fn keeps_what_was_sung_for(
   verse: Size,
 ) -> Bool fails nothing {
   require seat < game.ring.size and listener < game.ring.size and 1 <= verse <= game.verse()
-  require not is_stand_in(game.ring[listener]) and turn is :step_away | :come_back | :go_on | :cover
+  require not is_stand_in(game.ring[listener])
+    and turn is :step_away | :come_back | :go_on(_) | :cover(_)
   claim result
 
   before = game.heard_by(listener, verse)
@@ -167,8 +168,8 @@ pub fn offers_with_no_secret(
 pub type Turn =
   | choose(Move)
   | strike_fork(uses_seen: Int)
-  | go_on
-  | cover
+  | go_on(named: List<Text>)
+  | cover(named: List<Text>)
   | step_away
   | come_back
   | call_off
@@ -187,8 +188,8 @@ fn take_turn(
       game.choose(seat, verse, move, away, now)
     }
     :strike_fork(uses_seen) => game.strike_fork(seat, verse, uses_seen)
-    :go_on => game.go_on(seat, verse, away, now)
-    :cover => game.cover(seat, verse, edit away, now)
+    :go_on(named) => game.go_on(seat, verse, named, away, now)
+    :cover(named) => game.cover(seat, verse, named, edit away, now)
     :step_away => {
       away.add(game.ring[seat])
       if not game.is_over() { game.end_verse_if_ready(away, now) }

@@ -28,10 +28,10 @@ fn use_rare_writes(outsider: TestClient, helper_name: Str) {
   strike(wrens, 0, 1, 2)
   sing(wrens, 1, [:hold])
   wait(1m)
-  outsider.send(Server.singing.go_on(cue(wrens, 1)))
+  outsider.send(Server.singing.go_on(cue(wrens, 1), wrens.ids()))
   sing(wrens, 2, [:hold])
   wait(1m)
-  outsider.send(Server.singing.cover(cue(wrens, 2)))
+  outsider.send(Server.singing.cover(cue(wrens, 2), wrens.ids()))
   outsider.send(Server.presence.step_away(id))
   outsider.send(Server.presence.come_back(id))
   outsider.send(Server.hosting.hand_on(id, wrens.ids()[1]))
@@ -49,7 +49,7 @@ fn use_rare_writes(outsider: TestClient, helper_name: Str) {
 }
 
 fn go_on(choir: Gathering, seat: Int, verse: Int) {
-  choir.singers[seat].send(Server.singing.go_on(cue(choir, verse)))
+  choir.singers[seat].send(Server.singing.go_on(cue(choir, verse), choir.ids()))
 }
 
 test "not even the host can tell what her neighbor has chosen" {
@@ -217,7 +217,7 @@ test "nobody else learns what was sung for a singer, whether she stepped away or
     eve.send(Server.singing.choose(cue(larks, 1), :hold))
     wait(1m)
     if is_covered {
-      ann.send(Server.singing.cover(cue(larks, 1)))
+      ann.send(Server.singing.cover(cue(larks, 1), larks.ids()))
     } else {
       di.send(Server.presence.step_away(larks.id))
     }

@@ -57,7 +57,7 @@ export mutation strike_fork(user: User, edit db: State, edit tx: Tx, cue: Cue, u
 
 export query may_go_on(user: User, db: State, now: Now, cue: Cue) -> Bool {
   // In the verse that's being sung, this is true exactly when `go_on` and `cover` would be
-  // accepted.
+  // accepted, if they named everyone that it's waiting for.
   claim if on_cue(db, user, cue) is some((game, seat)) {
     succeeds and result == game.may_go_on(seat, away_from(db, cue.choir_id), now)
   }
@@ -66,29 +66,40 @@ export query may_go_on(user: User, db: State, now: Now, cue: Cue) -> Bool {
   game.may_go_on(access.seat(user, game), access.choir(db, user, cue.choir_id).away, now)
 }
 
-// This isn't left to the host, since it may be the host who has wandered off.
-export mutation go_on(user: User, edit db: State, edit tx: Tx, cue: Cue) {
+// This isn't left to the host, since it may be the host who has wandered off. `named` has the ids
+// of the people whom the singer was asked about.
+export mutation go_on(user: User, edit db: State, edit tx: Tx, cue: Cue, named: List<Text>) {
+  spec was_away = away_from(old db, cue.choir_id)
   claim succeeds
     == (on_cue(old db, user, cue) is some((was, seat))
-      and was.may_go_on(seat, away_from(old db, cue.choir_id), tx.now))
+      and was.may_go_on(seat, was_away, tx.now)
+      and was.waits_only_for(named, was_away))
   claim if succeeds {
     db.saved_performance(cue.choir_id, cue.number) is some(next)
       and if cue.verse == 8 { next.is_finished() } else { next.verse() == cue.verse + 1 }
+  }
+
+  // Nobody else is passed over, and nobody at all is made away.
+  claim if succeeds {
+    db.saved_performance(cue.choir_id, cue.number) is some(next)
+      and next.passes_over_only(named, cue.verse)
   }
 
   claim identical(db.choirs, old db.choirs)
 
   var game = access.performance(db, user, cue.choir_id, cue.number)
   away = access.choir(db, user, cue.choir_id).away
-  game.go_on(access.seat(user, game), cue.verse, away, tx.now)
+  game.go_on(access.seat(user, game), cue.verse, named, away, tx.now)
   db.put_performance(cue.choir_id, cue.number, game)
 }
 
 // Goes on, and has everyone that the verse was waiting for sung for until they come back.
-export mutation cover(user: User, edit db: State, edit tx: Tx, cue: Cue) {
+export mutation cover(user: User, edit db: State, edit tx: Tx, cue: Cue, named: List<Text>) {
   spec was_away = away_from(old db, cue.choir_id)
   claim succeeds
-    == (on_cue(old db, user, cue) is some((was, seat)) and was.may_go_on(seat, was_away, tx.now))
+    == (on_cue(old db, user, cue) is some((was, seat))
+      and was.may_go_on(seat, was_away, tx.now)
+      and was.waits_only_for(named, was_away))
   claim if succeeds {
     db.saved_performance(cue.choir_id, cue.number)?.has_sung(cue.verse) == true
   }
@@ -99,9 +110,21 @@ export mutation cover(user: User, edit db: State, edit tx: Tx, cue: Cue) {
     }
   }
 
+  // Nobody else is made away, and nobody at all is passed over.
+  claim if succeeds {
+    every id: Text {
+      if away_from(db, cue.choir_id).has(id) { was_away.has(id) or named.has(id) }
+    }
+  }
+
+  claim if succeeds {
+    db.saved_performance(cue.choir_id, cue.number) is some(next)
+      and next.passes_over_only([], cue.verse)
+  }
+
   var choir = access.choir(db, user, cue.choir_id)
   var game = access.performance(db, user, cue.choir_id, cue.number)
-  game.cover(access.seat(user, game), cue.verse, edit choir.away, tx.now)
+  game.cover(access.seat(user, game), cue.verse, named, edit choir.away, tx.now)
   if cue.number != choir.performance_count { panic("only a choir's latest can be under way") }
   db.choirs.put(cue.choir_id, choir)
   db.put_performance(cue.choir_id, cue.number, game)

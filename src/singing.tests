@@ -69,7 +69,7 @@ test "a singer who has chosen may go on without the rest, once each verse has ha
     larks = quartet()
     (bo, cy) = (larks.singers[1], larks.singers[2])
     for verse in 1..=2 {
-      going_on = Server.singing.go_on(cue(larks, verse))
+      going_on = Server.singing.go_on(cue(larks, verse), larks.ids())
       sing(larks, verse, [:up, :down])
       wait(55s)
       expect bo.send(going_on) fails e and e.message.contains("give the others a minute")

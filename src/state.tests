@@ -224,7 +224,7 @@ test "nobody chooses, or strikes the fork, for someone else" {
 }
 
 test "nobody is passed over before they've had a minute" {
-  expect not may_play("ann", game => game.go_on(0, 1, nobody, began + 1m))
+  expect not may_play("ann", game => game.go_on(0, 1, copy game.ring, nobody, began + 1m))
 }
 
 test "nobody picks a stand-in's move, not even the host" {
@@ -280,7 +280,7 @@ test "the choice that ends a verse isn't carried into the next" {
 test "only a singer who has chosen goes on, and the last choice can't leave a verse open" {
   rule = "a verse is ended by the last that it waits for, or by one who goes on"
   var gone_on = waiting_for_cy(), stuck = waiting_for_cy()
-  gone_on.go_on(0, 2, nobody, saved_at)
+  gone_on.go_on(0, 2, copy gone_on.ring, nobody, saved_at)
   (user_id, has_chosen) = each(("ann", true), ("bo", true), ("cy", false), ("mal", false))
   expect objection_to_turn(user_id, waiting_for_cy(), gone_on) == if has_chosen { "" } else { rule }
   performance.forge_choice(edit stuck, 2, :hold)

@@ -140,7 +140,7 @@ test "a move that's sung for a singer counts while she's away, and being passed 
       expect pitch_in(di, 3) == "on the true note" and di.is_visible("You're away.")
     } else {
       wait(1m)
-      larks.host().send(Server.singing.go_on(cue(larks, 1)))
+      larks.host().send(Server.singing.go_on(cue(larks, 1), larks.ids()))
       expect pitch_in(di, 2) == "1 step flat"
     }
   })

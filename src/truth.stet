@@ -179,6 +179,19 @@ pub spec fn Performance.lacks_choice_of(self, singer_id: Str) -> Bool {
   not is_stand_in(singer_id) and any seat, id in @ring { id == singer_id and @chosen[seat] is none }
 }
 
+// Whether everyone who has neither chosen nor stepped away is among these people.
+pub spec fn Performance.waits_only_for(self, named: [Text], away: Away) -> Bool {
+  every seat, id in @ring {
+    @chosen[seat] is not none or is_stand_in(id) or away.has(id) or named.has(id)
+  }
+}
+
+// Whether this verse has ended with a move for everyone but these people.
+pub spec fn Performance.passes_over_only(self, named: [Text], verse: Int) -> Bool {
+  1 <= verse <= @sung.size
+    and every seat, id in @ring { @sung[verse - 1][seat] is not none or named.has(id) }
+}
+
 // Whether the singer's minute runs from now, if they began the verse away and hadn't come back yet.
 // Otherwise it runs as it did.
 pub spec fn Performance.has_noted_return(

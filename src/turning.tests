@@ -157,7 +157,7 @@ test "however the stage turns, its moves are unavailable for a second, in place 
     wait(1m)
     match turning {
       :stepping_away => di.send(Server.presence.step_away(larks.id))
-      :going_on => bo.send(Server.singing.go_on(cue(larks, 1)))
+      :going_on => bo.send(Server.singing.go_on(cue(larks, 1), larks.ids()))
       else => di.send(Server.singing.choose(cue(larks, 1), :hold))
     }
 

@@ -7,22 +7,23 @@ import ./words
 
 pub view RollCall(cue: Cue, ring: [Singer], has_chosen: [Bool]) {
   live may_go_on = Server.singing.may_go_on(cue)
-  live awaited = awaited_names(ring, has_chosen)
+  live missing = awaited_singers(ring, has_chosen)
+  live awaited = words.list_names(@missing.map(name_of))
   live away = words.list_names(ring.filter(singer => singer.is_away).map(name_of))
 
   fn go_on() {
-    cue_seen = copy cue
+    (cue_seen, named) = (copy cue, @missing.map(singer => singer.id))
     detail = "They'll hold their note in this verse."
     if await dialog.confirm("Go on without {@awaited}?", detail: detail, accept: "Go on") {
-      await Server.singing.go_on(cue_seen)
+      await Server.singing.go_on(cue_seen, named)
     }
   }
 
   fn cover() {
-    cue_seen = copy cue
+    (cue_seen, named) = (copy cue, @missing.map(singer => singer.id))
     detail = "They'll be marked away, and sung for by ear from this verse until they come back."
     if await dialog.confirm("Cover for {@awaited}?", detail: detail, accept: "Cover") {
-      await Server.singing.cover(cue_seen)
+      await Server.singing.cover(cue_seen, named)
     }
   }
 
@@ -46,13 +47,13 @@ pub view RollCall(cue: Cue, ring: [Singer], has_chosen: [Bool]) {
   </div>
 }
 
-fn awaited_names(ring: [Singer], has_chosen: [Bool]) -> Text {
-  var names = List<Text>()
+fn awaited_singers(ring: [Singer], has_chosen: [Bool]) -> List<Singer> {
+  var awaited = List<Singer>()
   for seat, singer in ring {
-    if not has_chosen[seat] and not singer.is_away { names.push(name_of(singer)) }
+    if not has_chosen[seat] and not singer.is_away { awaited.push(singer) }
   }
 
-  words.list_names(names)
+  awaited
 }
 
 fn name_of(singer: Singer) -> Text {
