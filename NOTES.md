@@ -31,6 +31,7 @@ None.
 18. I become away only by my own wish, or by being covered for after I've had a full minute. Only I can bring myself back.
 19. Keeping track of my pitch tells me nothing that I couldn't work out from my notes, and nobody else is shown it. It moves no voice, and spends no use of the fork.
 20. An invitation-only site gives nobody an account without an invitation, apart from the admin whom its settings name.
+21. Going on or covering never passes over, or makes away, anyone whom my question didn't name.
 
 ## Other rules that a user would notice
 - A ring has room for 12 voices, and needs 3 to sing, so that everyone has two different neighbors.
@@ -43,6 +44,7 @@ None.
 - Opening or reloading the stage has no such pause. But if Back shows a verse that has since ended, catching up is a turn like any other.
 - Once everyone that a verse is waiting for has had a minute, anyone who has made their own choice in it may go on without them, and they hold. The minute runs by the clock, even while the server is down.
 - Whoever may go on may instead cover for the missing. That ends the verse too, but everyone it was waiting for becomes away, and is sung for from that very verse.
+- If the verse is waiting for anyone whom my question didn't name, neither does anything, even if they came back while my answer was on its way. I'm told why, and can ask again, once they've had their minute. If someone who was named has since chosen or stepped away, it goes ahead for the rest.
 - Any person in the ring can step away, during a performance or between them. They keep their place and see as before. It lasts from one performance to the next, in that choir alone, and leaving or being removed ends it.
 - As a verse ends, the part of anyone who is away is sung as a stand-in would sing it. A choice that they made in that verse stands, even if they've since stepped away or come back.
 - Stepping away can end a verse. A choir whose people are all away waits.

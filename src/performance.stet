@@ -301,7 +301,7 @@ pub fn Performance.go_on(
 
   claim keeps_every_choice(old self, self)
 
-  @check_may_go_on(seat, verse, away, now)
+  @check_may_go_on(seat, verse, named, away, now)
   @end_verse(away, now)
 }
 
@@ -335,7 +335,7 @@ pub fn Performance.cover(
     }
   }
 
-  @check_may_go_on(seat, verse, away, now)
+  @check_may_go_on(seat, verse, named, away, now)
   for other, id in @ring {
     invariant every anyone: Text {
       away.has(anyone)
@@ -349,10 +349,23 @@ pub fn Performance.cover(
   @end_verse(away, now)
 }
 
-fn Performance.check_may_go_on(self, seat: Size, verse: Int, away: Away, now: Moment) {
+fn Performance.check_may_go_on(
+  self,
+  seat: Size,
+  verse: Int,
+  named: [Text],
+  away: Away,
+  now: Moment,
+) {
   require seat < @ring.size
 
   @check_singing(verse)
+  if any other, id in @ring { @is_waiting_for(other, away) and not named.has(id) } {
+    fail calls.invalid(
+      "Nothing was done, because someone else has come back and hasn't chosen. Look at who the verse is waiting for, and try again."
+    )
+  }
+
   if not @may_go_on(seat, away, now) {
     fail calls.invalid("Make your own choice first, and give the others a minute.")
   }

@@ -6,26 +6,9 @@ import ./ring_picture { RingPicture }
 import ./words
 
 pub view RollCall(cue: Cue, ring: [Singer], has_chosen: [Bool]) {
-  live may_go_on = Server.singing.may_go_on(cue)
   live missing = awaited_singers(ring, has_chosen)
   live awaited = words.list_names(@missing.map(name_of))
   live away = words.list_names(ring.filter(singer => singer.is_away).map(name_of))
-
-  fn go_on() {
-    (cue_seen, named) = (copy cue, @missing.map(singer => singer.id))
-    detail = "They'll hold their note in this verse."
-    if await dialog.confirm("Go on without {@awaited}?", detail: detail, accept: "Go on") {
-      await Server.singing.go_on(cue_seen, named)
-    }
-  }
-
-  fn cover() {
-    (cue_seen, named) = (copy cue, @missing.map(singer => singer.id))
-    detail = "They'll be marked away, and sung for by ear from this verse until they come back."
-    if await dialog.confirm("Cover for {@awaited}?", detail: detail, accept: "Cover") {
-      await Server.singing.cover(cue_seen, named)
-    }
-  }
 
   <div class="depths dark stack roll-call">
     <RingPicture ring={ring} has_chosen={has_chosen}>
@@ -40,11 +23,41 @@ pub view RollCall(cue: Cue, ring: [Singer], has_chosen: [Bool]) {
         <p>"Waiting for {@awaited}."</p>
       }
     </div>
-    if @may_go_on == true {
-      <button on.click={await go_on()}>"Go on without them"</button>
-      <button on.click={await cover()}>"Cover for them"</button>
-    }
+    <WaysPast key={cue.verse} cue={cue} missing={@missing}/>
   </div>
+}
+
+// For one verse, so a question that's open as it ends is closed.
+view WaysPast(cue: Cue, missing: [Singer]) {
+  live may_go_on = Server.singing.may_go_on(cue)
+  live names = words.list_names(missing.map(name_of))
+
+  action go_on() {
+    skip if running
+
+    named = missing.map(singer => singer.id)
+    detail = "They'll hold their note in this verse."
+    if await dialog.confirm("Go on without {@names}?", detail: detail, accept: "Go on") {
+      await Server.singing.go_on(cue, named)
+    }
+  }
+
+  action cover() {
+    skip if running
+
+    named = missing.map(singer => singer.id)
+    detail = "They'll be marked away, and sung for by ear from this verse until they come back."
+    if await dialog.confirm("Cover for {@names}?", detail: detail, accept: "Cover") {
+      await Server.singing.cover(cue, named)
+    }
+  }
+
+  // A question closes if its button goes. Someone's return can withdraw the offer, so the buttons
+  // stay until the answer has been sent, and the server can say why nothing was done.
+  if @may_go_on == true or go_on.running or cover.running {
+    <button on.click={go_on()}>"Go on without them"</button>
+    <button on.click={cover()}>"Cover for them"</button>
+  }
 }
 
 fn awaited_singers(ring: [Singer], has_chosen: [Bool]) -> List<Singer> {
