@@ -41,7 +41,7 @@ None.
 - A verse may drop every voice.
 - I can change my choice until the verse ends.
 - For one second after my stage turns to a new verse, pressing a move does nothing, by mouse, touch or key, even if I let go later. The moves look unavailable, stay in place and keep the keyboard's focus. A later press counts in the verse that's shown. Nobody's minute changes.
-- Opening or reloading the stage has no such pause. But if Back shows a verse that has since ended, catching up is a turn like any other.
+- Opening or reloading the stage has no such pause. But catching up is a turn like any other if Back has shown a verse that has since ended, or if I'm taken straight from a stage that was still singing to the next performance's.
 - Once everyone that a verse is waiting for has had a minute, anyone who has made their own choice in it may go on without them, and they hold. The minute runs by the clock, even while the server is down.
 - Whoever may go on may instead cover for the missing. That ends the verse too, but everyone it was waiting for becomes away, and is sung for from that very verse.
 - If the verse is waiting for anyone whom my question didn't name, neither does anything, even if they came back while my answer was on its way. I'm told why, and can ask again, once they've had their minute. If someone who was named has since chosen or stepped away, it goes ahead for the rest.
@@ -63,7 +63,7 @@ None.
 - A stand-in hears what a person would. It goes up if a neighbor is higher, and otherwise holds. It never uses the fork. There are five of them.
 - The host picks a hall for each performance. In the chapel, 15% of verses drop every voice, and the rest drop up to a third of them. In the cathedral that's 25% and a half, and in the sunken abbey 35% and two thirds.
 - "Encore?" starts on the hall of the performance that's shown. Anywhere else, the choice starts on the chapel.
-- When the host begins, anyone who is looking at the choir, or at one of its performances that's over, is taken to the stage.
+- If a performance begins while I have the choir or an earlier performance open, I'm taken to its stage as soon as my page catches up, provided that it's still under way. If I open an old performance after the new one has begun, I stay there, and am offered "Take your place".
 - The host can call off a performance even in its last verse. It then has no chart, and counts as neither won nor lost.
 - A newcomer sees the choir's earlier charts. Someone who leaves or is removed sees none.
 - Someone who leaves can come back with the same invitation. Removing a person replaces it, so friends who haven't yet joined need the new one. Removing a stand-in doesn't.

@@ -12,7 +12,7 @@ import ./away { AwayNotice, StepAwayButton }
 import ./history_table { HistoryTable }
 import ./host_question { AskButton, HostNews, HostQuestion }
 import ./layout { GameLayout }
-import ./next_performance { NextPerformance }
+import ./next_performance { FollowTheHost, NextPerformance }
 import ./ring_editor { RingEditor, RingList }
 import ./ring_picture { RingPicture }
 
@@ -21,6 +21,7 @@ view ChoirScreen(id: Text) at "/choirs/{id}" in GameLayout {
   live past = await Server.history.list(id)
 
   <title>{@choir.title}</title>
+  <FollowTheHost choir={@choir}/>
   <header>
     <h1>{@choir.title}</h1>
     if @choir.under_way is none {

@@ -7,7 +7,7 @@ import ../../src/singing { Cue }
 const time_to_notice = 1s
 
 // The verse that the stage last showed. It's kept outside the view, since a stage can also turn by
-// being swapped for a later one, as when Back has shown one that's out of date.
+// being swapped for a later one: after Back, or when the host has already begun again.
 var last_shown: Cue? = none
 
 // The next stage is then one that's opened, and not one that has turned.

@@ -5,11 +5,11 @@ import ../../share/ring { fewest_voices }
 import ../../src/choirs { ShownChoir }
 import ../../src/performances
 
-// `first_pick` is the hall that's picked until the host picks another.
-pub view NextPerformance(choir: ShownChoir, first_pick: Hall = :chapel) {
+// Takes the singer to a performance that has begun since their screen was opened. So it has to be
+// drawn for as long as the screen is, whatever else that shows.
+pub view FollowTheHost(choir: ShownChoir) {
   var last_seen = choir.under_way
 
-  // Everyone who is here when a performance begins is taken to it.
   task follow_the_host {
     restart on choir.under_way
 
@@ -18,7 +18,10 @@ pub view NextPerformance(choir: ShownChoir, first_pick: Hall = :chapel) {
     @last_seen = number
     router.push("/choirs/{choir.id}/{number}")
   }
+}
 
+// `first_pick` is the hall that's picked until the host picks another.
+pub view NextPerformance(choir: ShownChoir, first_pick: Hall = :chapel) {
   if choir.under_way is some(number) {
     <a class="button primary" href="/choirs/{choir.id}/{number}">"Take your place"</a>
   } else if choir.is_host {

@@ -7,7 +7,7 @@ import ./away { AwayNotice }
 import ./finale { Finale }
 import ./layout { GameLayout }
 import ./move_buttons
-import ./next_performance { NextPerformance }
+import ./next_performance { FollowTheHost, NextPerformance }
 import ./stage { Stage }
 
 view PerformanceScreen(id: Text, number: Int) at "/choirs/{id}/{number}" in GameLayout {
@@ -31,6 +31,7 @@ view PerformanceScreen(id: Text, number: Int) at "/choirs/{id}/{number}" in Game
   }
 
   <title>"{@choir.title}, performance {number}"</title>
+  <FollowTheHost choir={@choir}/>
   <header>
     <hgroup>
       <h1>{@choir.title}</h1>
