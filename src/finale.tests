@@ -259,7 +259,7 @@ test "playing it back moves across the chart, and then stops" {
 }
 
 // The verse whose column each of these marks is in, and the pitch whose row it's in.
-fn marks_on(tab: BrowserTab, selector: Str) -> List<Text> {
+pub fn marks_on(tab: BrowserTab, selector: Str) -> List<Text> {
   (columns, rows) =
     (tab.bounding_boxes(css(".verses > span")), tab.bounding_boxes(css(".pitches span")))
   tab.bounding_boxes(css(".plot {selector}")).map(mark => {
