@@ -6,7 +6,7 @@ import ./choirs { Gathering, gather }
 import ./finale { marks_on }
 import ./main { play }
 import ./performances { begin_with }
-import ./presence { send_away }
+import ./presence { bring_back, send_away }
 import ./singing { cue, sing, strike }
 import ./stage { open_stage }
 import ./rings
@@ -41,6 +41,75 @@ test "two who struck the fork in one verse, on one pitch, each have a diamond th
 
       [first, second] = cy.bounding_boxes(css(".plot .fork-mark")) else panic("there are two")
       expect not first.overlaps(second)
+    }
+  })
+}
+
+// A cross's box is that of a square on its corner, and is mostly empty. This is what's drawn.
+fn ink_of(mark: BoundingBox) -> BoundingBox {
+  (x, y) = (mark.x + mark.width / 2.0, mark.y + mark.height / 2.0)
+  BoundingBox { x: x - 5.5, y: y - 5.5, width: 11.0, height: 11.0 }
+}
+
+type SecondStrike = on_one_pitch | a_step_below | a_verse_later | not_made
+
+// Ann strikes in verse 2, a step flat, and then Bo. Those who are sung for or passed over in it
+// leave marks beside the diamonds, and a choir that sinks far makes the chart's rows short.
+test "nothing on the chart hides a strike, and a strike hides nothing" {
+  set_time_limit(5m)
+  (size, second) = (each(4, 12), SecondStrike.all[each(0..4)])
+  (unchosen, is_sinking) = each((0, true), (1, false), (2, true), (4, false))
+  play(() => {
+    larks = ring_of(size)
+    everyone = List.filled_by(size, seat => Int(seat))
+    var drops: List<List<Int>> = List.filled(8, if is_sinking { everyone } else { [3] })
+    drops[0] = everyone
+    drops[1] = [if second is :a_step_below { 1 } else { 3 }]
+    begin_with(larks, drops)
+    people = larks.singers.size
+    for verse in 1..=8 {
+      if verse == 2 { strike(larks, 0, 2, 2) }
+      if second is not :not_made and verse == if second is :a_verse_later { 3 } else { 2 } {
+        strike(larks, 1, verse, 1)
+      }
+
+      // In verse 2 the first of the ring don't choose, and the last person always does.
+      missing = if verse == 2 { min(unchosen, people - 1) } else { 0 }
+      move = if is_sinking and verse > 3 { Move.down } else { :hold }
+      for singer in larks.singers[missing..] {
+        singer.send(Server.singing.choose(cue(larks, verse), move))
+      }
+
+      if missing > 1 { send_away(larks, [1]) }
+      if missing > 0 {
+        wait(1m)
+        larks.singers[people - 1].send(Server.singing.go_on(cue(larks, verse), larks.ids()))
+      }
+
+      if missing > 1 { bring_back(larks, 1) }
+    }
+
+    cy = open_stage(larks, 2)
+    for width in [390, 1280] {
+      cy.resize(width, 800)
+      expect marks_on(cy, ".fork-mark.voice-0") == ["2 at −1"]
+      diamonds = cy.bounding_boxes(css(".plot .fork-mark"))
+      expect diamonds.all(diamond => diamond.width >= 15.0)
+      if second is not :not_made {
+        expect not diamonds[0].overlaps(diamonds[1])
+        expect marks_on(cy, ".fork-mark.voice-1") == [
+          match second {
+            :a_step_below => "2 at −2"
+            :a_verse_later => if is_sinking { "3 at −2" } else { "3 at −1" }
+            else => "2 at −1"
+          },
+        ]
+      }
+
+      if unchosen == 0 { continue }
+      expect marks_on(cy, ".passed-over.voice-0") == ["2 at −1"]
+      moves = cy.bounding_boxes(css(".plot :is(.sung-for, .passed-over)"))
+      expect moves.all(mark => not diamonds.any(diamond => diamond.overlaps(ink_of(mark))))
     }
   })
 }
