@@ -54,7 +54,7 @@ None.
 - Stepping away when I'm away, or coming back when I'm not, changes nothing.
 - The choir's screen and the stage show who is away. If I am, they say so and offer "I'm back", and so does the screen of a performance that's over.
 - My notes mark each move that was sung for me. The final chart and its table tell apart a move that was chosen, one that was sung for someone, and being passed over. A stand-in's moves count as chosen.
-- The choir sees who struck the fork, and in which verse.
+- The choir sees who struck the fork, and in which verse. The final chart has a diamond for each strike, in its singer's color, in its verse and on its pitch. Two in one verse go side by side, and the marks for moves that weren't chosen go under a diamond on their pitch, so nothing hides one.
 - The fork reads my pitch after this verse's drop and before my adjustment. I can't strike it twice in one verse, since it would say the same.
 - From the verse in which I first strike the fork until the performance ends, the stage keeps track of my pitch in the fork's words, even while I'm away. That's my latest reading plus my moves since. It leaves out any drop after that reading, which rule 3 keeps secret. Each of those verses keeps its line in my notes, and earlier ones have none.
 - Like a reading, that line is from before its verse's adjustment, so choosing doesn't alter it. A move that was sung for me counts, and being passed over is holding.

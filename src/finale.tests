@@ -39,7 +39,7 @@ test "one voice that ends two steps flat sinks the choir, and the chart shows ho
     expect cy.texts(css(".pitches span")) == ["+1", "True", "−1", "−2", "−3"]
     expect cy.count(css("rect.unison")) == 2
     expect cy.count(css("rect.unison[x='10'], rect.unison[x='40']")) == 2
-    expect cy.attribute(css(".plot .fork-mark.voice-0"), "style") == "left: 52%; top: 67.6%;"
+    expect cy.attribute(css(".plot .fork-mark.voice-0"), "style") == "left: 52.3%; top: 67.6%;"
 
     points =
       (cy.attribute(css("polyline.voice-1"), "points") else "").words().list().map(it => Text(it))
@@ -100,7 +100,7 @@ test "the chart of a full ring has every voice's line, whether it ended sharp or
     ]
     expect bo.texts(css(".pitches span")) == ["+3", "+2", "+1", "True", "−1", "−2", "−3"]
     expect bo.attribute(css(".plot svg"), "viewBox") == "0 -350 86 700"
-    expect bo.attribute(css(".plot .fork-mark.voice-6"), "style") == "left: 75%; top: 36%;"
+    expect bo.attribute(css(".plot .fork-mark.voice-6"), "style") == "left: 75.6%; top: 36%;"
 
     // Lines on one pitch lie apart, and each stays close to the middle of its row, which is 100
     // high.

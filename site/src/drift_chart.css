@@ -11,6 +11,8 @@ polyline { fill: none; stroke: var(--voice); stroke-width: 3; stroke-linejoin: r
 /* A large ring's lines lie close together, so they're finer and each pitch gets a taller row. */
 .crowded .pitches { grid-auto-rows: minmax(3.6rem, 1fr) }
 .crowded polyline { stroke-width: 1.75 }
+/* A row is as tall if it may have to hold a diamond and the marks under it. */
+.tall .pitches { grid-auto-rows: minmax(3.6rem, 1fr) }
 .dimmed { opacity: 0.13 }
 .playing { fill: #f2c87933 }
 .band { fill: #7fd6e824; background: #7fd6e855 }
@@ -31,3 +33,9 @@ i { width: 0.85rem; height: 0.85rem; border-radius: 2px }
 }
 
 .plot i { position: absolute; translate: -50% -50% }
+.plot .under-fork { margin-top: 1rem }
+
+/* Two diamonds in one verse have half of it each, which is 5.8% of the plot. */
+.plot .first, .plot .second { --shift: min(0.75rem, 2.9%); width: min(0.85rem, 4%); height: auto; aspect-ratio: 1 }
+.plot .first { margin-left: calc(-1 * var(--shift)) }
+.plot .second { margin-left: var(--shift) }

@@ -13,6 +13,7 @@ pub view DriftChart(drift: Drift, followed: Int?, playing: Int?) {
   <div
     class="chart"
     class.crowded={drift.voices.size > 6}
+    class.tall={drift.strikes.any(strike => has_move_marks(drift, strike.verse))}
     role="img"
     aria-label="Each voice's pitch, verse by verse"
   >
@@ -95,11 +96,14 @@ view Backdrop(drift: Drift, scale: Scale) {
 }
 
 view ForkMark(drift: Drift, scale: Scale, strike: Strike) {
-  live x = x_of(strike.verse) + verse_width / 2
+  // The fork has two uses, so at most one other strike shares the verse. The two go side by side.
+  live other = drift.strikes.first_where(it => it.verse == strike.verse and it != strike)?.seat
 
   <i
     class="fork-mark voice-{strike.seat}"
-    style.left="{100 * @x / chart_width}%"
+    class.first={@other is some(seat) and strike.seat < seat}
+    class.second={@other is some(seat) and strike.seat > seat}
+    style.left="{percent_across(F64(x_of(strike.verse) + verse_width / 2))}%"
     style.top="{percent_down(drift, scale, strike.seat, strike.verse)}%"
   ></i>
 }
@@ -108,14 +112,29 @@ view ForkMark(drift: Drift, scale: Scale, strike: Strike) {
 view MoveMarks(drift: Drift, scale: Scale, seat: Int, is_dimmed: Bool) {
   for i, step in drift.voices[seat].steps key i {
     if step.origin() == :chosen { continue }
+    striker = lowest_striker(drift, i + 1, step.during)
     <i
       class="voice-{seat} {if step.origin() == :sung_for { "sung-for" } else { "passed-over" }}"
       class.dimmed={is_dimmed}
-      style.left="{(100.0 * mark_x(drift, seat, i + 1) / F64(chart_width)).round_to(1)}%"
-      style.top="{percent_down(drift, scale, seat, i + 1)}%"
+      class.under-fork={striker is not none}
+      style.left="{percent_across(mark_x(drift, seat, i + 1))}%"
+      style.top="{percent_down(drift, scale, striker else seat, i + 1)}%"
     ></i>
   }
 }
+
+fn has_move_marks(drift: Drift, verse: Int) -> Bool {
+  drift.voices.any(voice => voice.steps[verse - 1].origin() != :chosen)
+}
+
+// Of those who struck the fork in this verse and on this pitch, the one whose line is drawn lowest.
+// A phone has no room for the moves' marks beside a diamond, so they go under it.
+fn lowest_striker(drift: Drift, verse: Int, pitch: Int) -> Int? {
+  seats = drift.strikes.filter(strike => strike.verse == verse).map(strike => Int(strike.seat))
+  seats.filter(seat => drift.voices[seat].pitch_during(verse) == pitch).max()
+}
+
+fn percent_across(x: F64) -> F64 { (100.0 * x / F64(chart_width)).round_to(1) }
 
 // How far down the chart a voice's line runs in a verse.
 fn percent_down(drift: Drift, scale: Scale, seat: Int, verse: Int) -> F64 {
