@@ -335,6 +335,11 @@ pub fn Performance.cover(
     }
   }
 
+  // This is in the words of `State.rules`, which keeps the proof about the saved change short.
+  claim every id: Text {
+    if away.has(id) and not (old away).has(id) { covers_for(id, @ring[seat], now, old self, self) }
+  }
+
   @check_may_go_on(seat, verse, named, away, now)
   for other, id in @ring {
     invariant every anyone: Text {
