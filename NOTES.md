@@ -17,7 +17,7 @@ None.
 4. Nobody chooses for me, except that my part is sung for me while I'm away and haven't chosen. My choice moves only my voice, by one step at most.
 5. Adjustments all apply together. Nothing that I hear changes until the verse ends.
 6. A verse ends as soon as everyone who isn't away has chosen, and never unless a person has chosen in it. Nobody is passed over before they've had a full minute.
-7. A choice or a fork that was meant for one verse never counts in another. A move that I press before my stage has turned to a verse, or in the second after, never counts in that verse.
+7. A choice or a fork that was meant for one verse never counts in another. Nobody can know what a press meant, so for moves the rule is this: one that I press before my stage has turned to a verse, or in the second after, never counts in that verse.
 8. The fork is used at most twice in a performance, so two singers can't both spend the last use.
 9. The fork tells me my true pitch, and tells nobody else, though the final chart may show what it read.
 10. The choir wins if every voice ends within one step of the true note, and only then.
@@ -44,7 +44,7 @@ None.
 - Opening or reloading the stage has no such pause. But catching up is a turn like any other if Back has shown a verse that has since ended, or if I'm taken straight from a stage that was still singing to the next performance's.
 - Once everyone that a verse is waiting for has had a minute, anyone who has made their own choice in it may go on without them, and they hold. The minute runs by the clock, even while the server is down.
 - Whoever may go on may instead cover for the missing. That ends the verse too, but everyone it was waiting for becomes away, and is sung for from that very verse.
-- If the verse is waiting for anyone whom my question didn't name, neither does anything, even if they came back while my answer was on its way. I'm told why, and can ask again, once they've had their minute. If someone who was named has since chosen or stepped away, it goes ahead for the rest.
+- If the verse is waiting for anyone whom my question didn't name, going on or covering changes nothing, even if they came back while my answer was on its way. I'm told why, and can ask again, once they've had their minute. If someone who was named has since chosen or stepped away, it goes ahead for the rest.
 - Any person in the ring can step away, during a performance or between them. They keep their place and see as before. It lasts from one performance to the next, in that choir alone, and leaving or being removed ends it.
 - As a verse ends, the part of anyone who is away is sung as a stand-in would sing it. A choice that they made in that verse stands, even if they've since stepped away or come back.
 - Stepping away can end a verse. A choir whose people are all away waits.

@@ -2,7 +2,7 @@
 """Releases a clean copy of HEAD as README.md says, and tries who can get an account on it.
 
 It does that once by invitation only and once open to anyone, or just in the way that's named
-("invited" or "open"). Each release runs every proof and test, so this takes a quarter of an hour.
+("invited" or "open"). Each release runs every proof and test, so this takes several minutes.
 """
 import contextlib, http.cookiejar, json, os, pathlib, re, socket, subprocess, sys, tempfile, time
 import urllib.error, urllib.request, uuid
@@ -32,7 +32,7 @@ class Site:
         raise AssertionError(f"nothing like {pattern} is in the log:\n{self.log.read_text()}")
 
     def mailed_code(self, address):
-        return self.logged(rf'to "{address}".*\n.*mail: +"(?:[^"#]*#)?([^"]+)"')
+        return self.logged(rf'to "{address}".*\n.*mail: +(?:"[^"#]*#)?([\w-]+)')
 
     def browser(self):
         """Returns a function that makes a call with this browser's cookies, and gives its status."""
