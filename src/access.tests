@@ -2,15 +2,15 @@ import server/access_test { Customer }
 import server/scenarios { TestClient, anonymous, move_clock, wait }
 import server/two_worlds
 import ../share/hall { Hall }
-import ./account { joined, signed_in }
-import ./main { play }
-import ./people { invited }
 import ./choirs
 import ./hosting
 import ./invitations
-import ./rings
+import ./main { play }
+import ./people
 import ./performances
+import ./rings
 import ./singing
+import ./scenes/accounts { invited, joined, signed_in }
 
 // This fails if a user can see or change what's another's, or use what's only for staff. It finds
 // each export by itself. What the app means to share is listed here.

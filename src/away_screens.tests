@@ -1,13 +1,13 @@
 // Scenes of the page while someone is away.
 import test_tabs { BrowserTab, css }
 import server/scenarios { becomes_true, wait }
-import ./account { joined }
 import ./choirs { gather }
 import ./hosting { open_choir }
 import ./main { play }
-import ./presence { who_is_away, bring_back, hold_through, larks_singing, send_away }
+import ./presence { bring_back, hold_through, larks_singing, send_away, who_is_away }
 import ./singing { sing }
 import ./stage { open_stage }
+import ./scenes/accounts { joined }
 
 with scenarios, test_tabs
 

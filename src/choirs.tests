@@ -2,9 +2,9 @@ import bytes
 import codec
 import test_tabs { css, open_tab }
 import server/scenarios { TestClient, anonymous }
-import ./account { join_by_form, joined, signed_in }
-import ./main { play }
 import ./invitations
+import ./main { play }
+import ./scenes/accounts { join_by_form, joined, signed_in }
 
 with scenarios
 

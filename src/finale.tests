@@ -2,14 +2,14 @@
 import test_tabs { BoundingBox, BrowserTab, css }
 import server/scenarios { becomes_true, wait }
 import ../share/music { Move }
-import ./account { joined }
 import ./choirs { Gathering, gather }
 import ./main { play }
 import ./performances { begin_with, quartet }
 import ./presence { bring_back, hold_through, larks_singing, send_away, sing_without_di }
+import ./rings
 import ./singing { Cue, cue, sing, strike }
 import ./stage { open_stage }
-import ./rings
+import ./scenes/accounts { joined }
 
 with scenarios, test_tabs
 

@@ -1,5 +1,5 @@
 // Scenes of a page that catches up with a performance that began while it wasn't looking.
-import test_tabs { BrowserTab, css }
+import test_tabs { BrowserTab }
 import server/scenarios { becomes_true, kill, start, wait }
 import ./choirs { Gathering }
 import ./main { play }

@@ -1,19 +1,18 @@
 import test_tabs { BrowserTab, css }
-import time
-import server/scenarios { becomes_true, checkpoint, kill, move_clock, start, wait }
-import ./account { joined }
+import server/scenarios { becomes_true, kill, move_clock, start, wait }
 import ./choirs { Gathering, ShownQuestion, gather }
 import ./finale { sing_through }
-import ./main { play }
-import ./people { invited }
-import ./performances { quartet }
-import ./races { each_order, race }
-import ./singing { cue, known_to, sing, strike }
-import ./stage { open_stage }
 import ./history
 import ./invitations
+import ./main { play }
+import ./people
+import ./performances { quartet }
 import ./presence
 import ./rings
+import ./singing { cue, known_to, sing, strike }
+import ./stage { open_stage }
+import ./scenes/accounts { invited, joined }
+import ./scenes/timing { each_order, move_clock_to, race, set_date }
 
 with scenarios
 
@@ -148,14 +147,6 @@ test "the page offers handing on during a performance, and the stage follows" wi
 
 // ## Asking
 
-pub fn server_time() -> Moment { Moment.checked_from_ms(checkpoint().at) else never }
-
-// Sets the server's clock to a day and a time in March 2027, whose first day is a Monday.
-fn set_date(day: Int, time_of_day: Str) {
-  date = time.parse("2027-03-{day.zero_pad(2)}T{time_of_day}Z") else panic("that's a time")
-  move_clock(date - server_time())
-}
-
 fn question_in(choir: Gathering) -> ShownQuestion? {
   choir.singers[0].send(Server.choirs.one(choir.id)).question
 }
@@ -286,10 +277,10 @@ test "seven days after the first asking, one of two who try at once takes over" 
     asked = question_in(larks) else panic("Bo has asked")
     expect asked.asker == "Bo" and "{asked.deadline}".starts_with("2027-03-08T20:00:00")
 
-    move_clock(asked.deadline - 1s - server_time())
+    move_clock_to(asked.deadline - 1s)
     expect not cy.send(Server.hosting.may_take_over(larks.id))
     expect cy.send(taking_over) fails e and e.message == too_soon
-    move_clock(asked.deadline - server_time())
+    move_clock_to(asked.deadline)
     replies = simulate(only: [], () => race(order, gap, i => {
       if i == 0 { cy.post_call(taking_over) } else { di.post_call(taking_over) }
     }))

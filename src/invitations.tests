@@ -1,9 +1,9 @@
 import test_tabs { css, open_tab }
 import server/scenarios { becomes_true }
-import ./account { join_by_form, joined }
 import ./choirs { gather }
 import ./main { play }
-import ./races { each_order, race }
+import ./scenes/accounts { join_by_form, joined }
+import ./scenes/timing { each_order, race }
 
 with scenarios
 

@@ -4,10 +4,10 @@ import server/scenarios { wait }
 import ../share/music { Move }
 import ./choirs { Gathering }
 import ./main { play }
-import ./races { each_order, race }
 import ./presence { bring_back, larks_singing, notes_of, send_away, who_is_away }
 import ./singing { cue }
 import ./stage { open_stage }
+import ./scenes/timing { each_order, race }
 
 with scenarios, test_tabs
 

@@ -1,11 +1,11 @@
 import server/scenarios { anonymous }
-import ./account { joined, signed_in }
 import ./choirs { Gathering, gather }
-import ./main { play }
+import ./history
 import ./invitations
+import ./main { play }
 import ./rings
 import ./singing
-import ./history
+import ./scenes/accounts { joined, signed_in }
 
 with scenarios
 

@@ -1,15 +1,15 @@
-import server/scenarios { kill, move_clock, start, wait }
+import server/scenarios { kill, start, wait }
 import ../share/drift { Drift }
 import ../share/music { Move }
-import ./account { joined }
 import ./choirs { Gathering, gather }
-import ./main { play }
-import ./hosting { server_time }
-import ./performances { begin_with }
-import ./races { each_order, race }
-import ./singing { Cue, cue, known_to, sing, strike }
+import ./hosting
 import ./invitations
+import ./main { play }
+import ./performances { begin_with }
 import ./rings
+import ./singing { Cue, cue, known_to, sing, strike }
+import ./scenes/accounts { joined }
+import ./scenes/timing { each_order, move_clock_to, race, server_time }
 
 with scenarios
 
@@ -248,8 +248,6 @@ fn expect_no_going_on(choir: Gathering, seat: Int, verse: Int) {
 
   expect verse_of(choir) == verse
 }
-
-fn move_clock_to(moment: Moment) { move_clock(moment - server_time()) }
 
 test "someone who was away as a verse began has a minute from their first return, and no more" {
   (by_fork, is_covered) = (each(false, true), each(false, true))

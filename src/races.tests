@@ -1,35 +1,16 @@
-// Different calls that overlap. Starting the server makes each run long, and a simulation then
-// tries only about ten orders. So each race is also run for every order in which its calls can set
-// out.
-import tasks
+// Different calls that overlap.
 import server/scenarios { Reply, wait }
-import ./account { joined }
+import ../share/music { Move }
 import ./choirs { gather }
 import ./invitations
 import ./main { play }
 import ./performances { quartet }
 import ./rings
 import ./singing { cue, known_to, sing }
-import ../share/music { Move }
+import ./scenes/accounts { joined }
+import ./scenes/timing { each_order, race }
 
 with scenarios
-
-// Runs the test once for each order of the numbers below `count`.
-pub fn each_order(count: Int) -> List<Int> {
-  var order = List<Int>()
-  for next in 0..count { order.insert(each(0..=next), next) }
-  order
-}
-
-// Starts the calls in this order, `gap` apart, and gives their replies by each call's number.
-pub fn race(order: [Int], gap: Duration, call: concurrent fn(Int) -> Reply) -> List<Reply> {
-  by_start = tasks.map_index(order.size, place => {
-    if gap > 0s { wait(gap * place) }
-    call(order[place])
-  })
-
-  List.filled_by(order.size, i => by_start[order.find(i) else never])
-}
 
 fn worked(replies: [Reply]) -> List<Bool> { replies.map(reply => reply.status() == 200) }
 

@@ -1,8 +1,8 @@
 import test_tabs { css }
 import server/scenarios { wait }
 import ./choirs { gather }
-import ./main { play }
 import ./invitations
+import ./main { play }
 
 with scenarios
 

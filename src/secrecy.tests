@@ -2,17 +2,17 @@
 // another singer something different.
 import server/scenarios { Reply, TestClient, checkpoint, move_clock, wait }
 import server/two_worlds
-import ./account { joined, mailed_code }
 import ./choirs { Gathering, gather }
-import ./main { play }
-import ./performances { begin_with, quartet }
-import ./singing { cue, known_to, sing, strike }
-import ./tide { Tide }
-import ./rings
-import ./reset
 import ./hosting
 import ./invitations
+import ./main { play }
+import ./performances { begin_with, quartet }
 import ./presence
+import ./reset
+import ./rings
+import ./singing { cue, known_to, sing, strike }
+import ./tide { Tide }
+import ./scenes/accounts { joined, mailed_code }
 
 with scenarios
 

@@ -1,9 +1,9 @@
 import server/scenarios { kill, start, wait }
-import ./account { joined }
 import ./choirs { Gathering }
 import ./main { play }
 import ./performances { Singing, quartet }
-import ./races { each_order, race }
+import ./scenes/accounts { joined }
+import ./scenes/timing { each_order, race }
 
 with scenarios
 

@@ -7,9 +7,9 @@ import ./finale { marks_on }
 import ./main { play }
 import ./performances { begin_with }
 import ./presence { bring_back, send_away }
+import ./rings
 import ./singing { cue, sing, strike }
 import ./stage { open_stage }
-import ./rings
 
 with scenarios, test_tabs
 

@@ -1,14 +1,14 @@
 // Scenes of a move that's pressed just as the stage turns to a new verse.
 import test_tabs { BrowserTab, css }
-import server/scenarios { becomes_true, wait }
+import server/scenarios { wait }
 import ../share/music { Move }
 import ./choirs { Gathering, gather }
 import ./main { play }
 import ./performances { begin_with, quartet }
-import ./singing { cue, known_to, sing }
-import ./stage { open_stage }
 import ./presence
 import ./rings
+import ./singing { cue, known_to, sing }
+import ./stage { open_stage }
 
 with scenarios, test_tabs
 
