@@ -1,13 +1,12 @@
 // Scenes of the page while someone is away.
 import test_tabs { BrowserTab, css }
 import server/scenarios { becomes_true, wait }
-import ./choirs { gather }
-import ./hosting { open_choir }
 import ./main { play }
-import ./presence { bring_back, hold_through, larks_singing, send_away, who_is_away }
-import ./singing { sing }
-import ./stage { open_stage }
 import ./scenes/accounts { joined }
+import ./scenes/gathering {
+  bring_back, gather, hold_through, larks_singing, open_choir, open_stage, send_away, sing,
+  who_is_away,
+}
 
 with scenarios, test_tabs
 

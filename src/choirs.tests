@@ -1,29 +1,13 @@
 import bytes
 import codec
 import test_tabs { css, open_tab }
-import server/scenarios { TestClient, anonymous }
+import server/scenarios { anonymous }
 import ./invitations
 import ./main { play }
 import ./scenes/accounts { join_by_form, joined, signed_in }
+import ./scenes/gathering { gather }
 
 with scenarios
-
-// A choir called Larks, and a client for each of its singers, in the order of the ring.
-pub data Gathering { id: Text, code: Text, singers: List<TestClient> }
-
-// The first of them is the host.
-pub fn gather(names: [Str]) -> Gathering {
-  singers = names.map(name => joined(name))
-  id = singers[0].send(Server.choirs.found("Larks"))
-  code = singers[0].send(Server.choirs.one(id)).code
-  for singer in singers[1..] { _ = singer.send(Server.invitations.accept(code)) }
-  Gathering { id, code, singers }
-}
-
-pub fn Gathering.host(self) -> TestClient { @singers[0] }
-pub fn Gathering.ring(self) -> List<Singer> { @host().send(Server.choirs.one(@id)).ring }
-pub fn Gathering.ids(self) -> List<Text> { @ring().map(singer => singer.id) }
-pub fn Gathering.names(self) -> List<Text> { @ring().map(singer => singer.name) }
 
 test "a newcomer founds a choir, which has to have a name" with test_tabs {
   play(() => {

@@ -2,30 +2,18 @@
 import test_tabs { BoundingBox, BrowserTab, css }
 import server/scenarios { becomes_true, wait }
 import ../share/music { Move }
-import ./choirs { Gathering, gather }
 import ./main { play }
-import ./performances { begin_with, quartet }
-import ./presence { bring_back, hold_through, larks_singing, send_away, sing_without_di }
+import ./performances
 import ./rings
-import ./singing { Cue, cue, sing, strike }
-import ./stage { open_stage }
+import ./singing { Cue }
 import ./scenes/accounts { joined }
+import ./scenes/gathering {
+  begin_with, bring_back, cue, gather, hold_through, larks_singing, open_stage, quartet, send_away,
+  sing,
+}
+import ./scenes/whole_performances { sing_through, sing_with_twelve, sing_without_di }
 
 with scenarios, test_tabs
-
-// The comments give the pitches after each verse, worked out by hand. Bo ends 2 flat by going down
-// in verse 7, or 1 flat by holding.
-pub fn sing_through(larks: Gathering, bos_seventh: Move) {
-  sing(larks, 1, [:up, :hold, :hold, :hold])      // 0 0 0 0
-  sing(larks, 2, [:hold, :hold, :hold, :hold])    // -1 -1 -1 -1
-  sing(larks, 3, [:hold, :up, :hold, :hold])      // -1 -1 -1 -1
-  sing(larks, 4, [:hold, :hold, :up, :up])        // -1 -1 -1 -1
-  strike(larks, 0, 5, 2)                          // Ann hears -2.
-  sing(larks, 5, [:up, :hold, :hold, :hold])      // -1 -2 -2 -2
-  sing(larks, 6, [:up, :up, :hold, :up])          // 0 -1 -2 -2
-  sing(larks, 7, [:hold, bos_seventh, :up, :up])  // -1 ? -2 -1
-  sing(larks, 8, [:up, :up, :up, :hold])          // 0 ? -1 -1
-}
 
 test "one voice that ends two steps flat sinks the choir, and the chart shows how" {
   play(() => {
@@ -58,26 +46,6 @@ fn line_of(tab: BrowserTab, seat: Int) -> Text {
   })
 
   List.filled_by(8, i => "{pitches[4 * i + 1]}>{pitches[4 * i + 4]}").join(" ")
-}
-
-// Seven people and five stand-ins. Ann climbs and ends sharp, with Neptune on her right following
-// her, and Fay sinks. Gus strikes the fork when he's sharp, and sits out the last verse.
-pub fn sing_with_twelve() -> Gathering {
-  larks = gather(["Ann", "Bo", "Cy", "Di", "Eve", "Fay", "Gus"])
-  for _ in 0..5 { larks.host().send(Server.rings.add_stand_in(larks.id)) }
-  begin_with(larks, [[1], [2], [3], [4], [5], [5], [9], [0, 11]])
-  sing(larks, 1, [:hold, :up, :hold, :hold, :hold, :hold, :hold])
-  sing(larks, 2, [:hold, :hold, :hold, :hold, :hold, :hold, :hold])
-  sing(larks, 3, [:hold, :hold, :hold, :up, :hold, :hold, :hold])
-  sing(larks, 4, [:hold, :hold, :hold, :up, :up, :hold, :hold])
-  sing(larks, 5, [:up, :hold, :hold, :hold, :hold, :hold, :hold])
-  sing(larks, 6, [:up, :hold, :hold, :hold, :hold, :down, :up])
-  strike(larks, 6, 7, 2)
-  sing(larks, 7, [:up, :hold, :hold, :hold, :hold, :hold, :hold])
-  sing(larks, 8, [:up, :hold, :hold, :hold, :down, :hold])
-  wait(1m)
-  larks.host().send(Server.singing.go_on(cue(larks, 8), larks.ids()))
-  larks
 }
 
 test "the chart of a full ring has every voice's line, whether it ended sharp or flat" {

@@ -1,21 +1,11 @@
 // Scenes of a page that catches up with a performance that began while it wasn't looking.
 import test_tabs { BrowserTab }
 import server/scenarios { becomes_true, kill, start, wait }
-import ./choirs { Gathering }
 import ./main { play }
-import ./performances { quartet }
-import ./singing { cue, sing }
-import ./stage { open_stage }
+import ./singing
+import ./scenes/gathering { Gathering, begin_next, call_off, cue, open_stage, quartet, sing }
 
 with scenarios, test_tabs
-
-fn call_off(choir: Gathering, number: Int) {
-  choir.host().send(Server.performances.call_off(choir.id, number))
-}
-
-fn begin_next(choir: Gathering) {
-  _ = choir.host().send(Server.performances.begin(choir.id, choir.ids(), :abbey))
-}
 
 test "a singer whose stage is hidden as the host begins again is taken to the new one" {
   play(() => {

@@ -1,24 +1,22 @@
 import test_tabs { BrowserTab, css }
 import server/scenarios { becomes_true, kill, move_clock, start, wait }
-import ./choirs { Gathering, ShownQuestion, gather }
-import ./finale { sing_through }
+import ./choirs { ShownQuestion }
 import ./history
 import ./invitations
 import ./main { play }
 import ./people
-import ./performances { quartet }
+import ./performances
 import ./presence
 import ./rings
-import ./singing { cue, known_to, sing, strike }
-import ./stage { open_stage }
+import ./singing
 import ./scenes/accounts { invited, joined }
+import ./scenes/gathering {
+  Gathering, cue, gather, known_to, open_choir, open_stage, quartet, sing, strike,
+}
 import ./scenes/timing { each_order, move_clock_to, race, set_date }
+import ./scenes/whole_performances { sing_through }
 
 with scenarios
-
-pub fn open_choir(choir: Gathering, seat: Int) -> BrowserTab {
-  choir.singers[seat].open_tab("/choirs/{choir.id}")
-}
 
 // Everyone who has the host's badge.
 fn hosts_on(tab: BrowserTab) -> List<Text> { tab.texts(css(".singer:has(.host) .singer-name")) }

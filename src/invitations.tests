@@ -1,8 +1,9 @@
 import test_tabs { css, open_tab }
 import server/scenarios { becomes_true }
-import ./choirs { gather }
+import ./choirs
 import ./main { play }
 import ./scenes/accounts { join_by_form, joined }
+import ./scenes/gathering { gather }
 import ./scenes/timing { each_order, race }
 
 with scenarios

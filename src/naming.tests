@@ -2,11 +2,12 @@
 import test_tabs { BrowserTab, css }
 import server/scenarios { wait }
 import ../share/music { Move }
-import ./choirs { Gathering }
 import ./main { play }
-import ./presence { bring_back, larks_singing, notes_of, send_away, who_is_away }
-import ./singing { cue }
-import ./stage { open_stage }
+import ./presence
+import ./singing
+import ./scenes/gathering {
+  Gathering, bring_back, cue, larks_singing, notes_of, open_stage, send_away, who_is_away,
+}
 import ./scenes/timing { each_order, race }
 
 with scenarios, test_tabs

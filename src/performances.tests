@@ -1,28 +1,14 @@
 import server/scenarios { anonymous }
-import ./choirs { Gathering, gather }
+import ./choirs
 import ./history
 import ./invitations
 import ./main { play }
 import ./rings
 import ./singing
 import ./scenes/accounts { joined, signed_in }
+import ./scenes/gathering { cue, gather, quartet }
 
 with scenarios
-
-// Begins a performance in which these seats drop, verse by verse.
-pub fn begin_with(choir: Gathering, drops: Drops) {
-  Tide.draw.answer_next(drops)
-  _ = choir.host().send(Server.performances.begin(choir.id, choir.ids(), :cathedral))
-}
-
-// Ann, Bo, Cy and Di, in the first verse of their first performance.
-pub fn quartet() -> Gathering {
-  larks = gather(["Ann", "Bo", "Cy", "Di"])
-  begin_with(larks, quartet_drops)
-  larks
-}
-
-pub const quartet_drops: Drops = [[0], [0, 1, 2, 3], [1], [2, 3], [0, 1, 2, 3], [3], [0, 2], [1]]
 
 test "only the host begins, with three voices or more, and with the ring that they saw" {
   play(() => {
@@ -100,7 +86,7 @@ test "only the host calls a performance off, and its screens can't act in the ne
     expect bo.send(calling_off) fails e and e.kind is :forbidden
     ann.send(calling_off)
     expect ann.send(Server.performances.begin(larks.id, larks.ids(), :chapel)) == 2
-    for call in [calling_off, Server.singing.choose(singing.cue(larks, 1), :up)] {
+    for call in [calling_off, Server.singing.choose(cue(larks, 1), :up)] {
       expect ann.send(call) fails e and e.message == "This performance has ended."
     }
   })

@@ -1,33 +1,21 @@
 import server/scenarios { kill, start, wait }
-import ../share/drift { Drift }
 import ../share/music { Move }
-import ./choirs { Gathering, gather }
+import ./choirs
 import ./hosting
 import ./invitations
 import ./main { play }
-import ./performances { begin_with }
+import ./performances
 import ./rings
-import ./singing { Cue, cue, known_to, sing, strike }
+import ./singing { Cue }
 import ./scenes/accounts { joined }
+import ./scenes/gathering {
+  Gathering, bring_back, chart_of, cover, cue, expect_no_going_on, hold_through, known_to,
+  larks_at_rest, larks_singing, may_go_on, notes_of, send_away, sing, strike, verse_of, who_is_away,
+}
 import ./scenes/timing { each_order, move_clock_to, race, server_time }
+import ./scenes/whole_performances { sing_without_di }
 
 with scenarios
-
-fn larks_at_rest() -> Gathering { gather(["Ann", "Bo", "Cy", "Di"]) }
-
-pub fn send_away(choir: Gathering, seats: [Int]) {
-  for seat in seats {
-    choir.singers[seat].send(Server.presence.step_away(choir.id))
-  }
-}
-
-pub fn bring_back(choir: Gathering, seat: Int) {
-  choir.singers[seat].send(Server.presence.come_back(choir.id))
-}
-
-pub fn who_is_away(choir: Gathering) -> List<Text> {
-  choir.ring().filter(singer => singer.is_away).map(singer => singer.name)
-}
 
 // ## Between performances
 
@@ -94,36 +82,11 @@ test "a host who is away keeps every power, and using them brings nobody back" {
 
 // ## In a performance
 
-// The Larks, in verse 1. These verses come first, and the rest drop only Di.
-pub fn larks_singing(first_drops: List<List<Int>>, away: [Int] = []) -> Gathering {
-  larks = larks_at_rest()
-  send_away(larks, away)
-  begin_with(larks, first_drops + List.filled(8 - first_drops.size, [3]))
-  larks
-}
-
-pub fn hold_through(choir: Gathering, first: Int, last: Int) {
-  for verse in first..=last { sing(choir, verse, [:hold, :hold, :hold]) }
-}
-
-fn verse_of(choir: Gathering) -> Int { known_to(choir, 0).heard.size }
-
-fn chart_of(choir: Gathering) -> Drift {
-  :finished(drift) =
-    choir.host().send(Server.performances.one(choir.id, 1)).progress else panic("it's unfinished")
-  drift
-}
-
 // Only the chart has the pitches, so this has everyone hold to the end.
 fn pitches_after(choir: Gathering, verse: Int) -> List<Int> {
   for seat in 0..4 { bring_back(choir, seat) }
   for rest in verse_of(choir)..=8 { sing(choir, rest, [:hold, :hold, :hold, :hold]) }
   chart_of(choir).voices.map(voice => voice.steps[verse - 1].after)
-}
-
-// A singer's own moves, and whether each was sung for them.
-pub fn notes_of(choir: Gathering, seat: Int) -> List<(Move?, Bool)> {
-  known_to(choir, seat).heard.map(heard => (heard.move, heard.is_sung_for))
 }
 
 test "no verse waits for a singer who is away, whose part is sung by ear" {
@@ -227,28 +190,6 @@ test "a part that's sung by ear ignores the fork, and striking it brings a singe
 
 // ## A minute after coming back
 
-fn may_go_on(choir: Gathering, seat: Int, verse: Int) -> Bool {
-  choir.singers[seat].send(Server.singing.may_go_on(cue(choir, verse)))
-}
-
-pub fn cover(choir: Gathering, seat: Int, verse: Int) {
-  choir.singers[seat].send(Server.singing.cover(cue(choir, verse), choir.ids()))
-}
-
-// Neither going on nor covering is offered or accepted.
-fn expect_no_going_on(choir: Gathering, seat: Int, verse: Int) {
-  expect not may_go_on(choir, seat, verse)
-  for call in [
-    Server.singing.go_on(cue(choir, verse), choir.ids()),
-    Server.singing.cover(cue(choir, verse), choir.ids()),
-  ] {
-    expect choir.singers[seat].send(call) fails e
-      and e.message == "Make your own choice first, and give the others a minute."
-  }
-
-  expect verse_of(choir) == verse
-}
-
 test "someone who was away as a verse began has a minute from their first return, and no more" {
   (by_fork, is_covered) = (each(false, true), each(false, true))
   play(() => {
@@ -283,25 +224,6 @@ test "someone who was away as a verse began has a minute from their first return
 }
 
 // ## Covering
-
-// Di never turns up. Bo goes on without her in verse 1, and covers for her in verse 2.
-pub fn sing_without_di() -> Gathering {
-  larks = larks_singing([])
-  began = server_time()
-  hold_through(larks, 1, 1)
-  move_clock_to(began + 59s)
-  expect_no_going_on(larks, 1, 1)
-  move_clock_to(began + 60s)
-  larks.singers[1].send(Server.singing.go_on(cue(larks, 1), larks.ids()))
-  hold_through(larks, 2, 2)
-  expect_no_going_on(larks, 1, 2)
-  expect who_is_away(larks).is_empty()
-  wait(1m)
-  cover(larks, 1, 2)
-  expect who_is_away(larks) == ["Di"]
-  hold_through(larks, 3, 8)
-  larks
-}
 
 test "going on passes a singer over once, and covering has her sung for from that very verse" {
   play(() => {

@@ -1,13 +1,14 @@
 // Different calls that overlap.
 import server/scenarios { Reply, wait }
 import ../share/music { Move }
-import ./choirs { gather }
+import ./choirs
 import ./invitations
 import ./main { play }
-import ./performances { quartet }
+import ./performances
 import ./rings
-import ./singing { cue, known_to, sing }
+import ./singing
 import ./scenes/accounts { joined }
+import ./scenes/gathering { cue, gather, known_to, quartet, sing }
 import ./scenes/timing { each_order, race }
 
 with scenarios

@@ -1,8 +1,9 @@
 import test_tabs { css }
 import server/scenarios { wait }
-import ./choirs { gather }
+import ./choirs
 import ./invitations
 import ./main { play }
+import ./scenes/gathering { gather }
 
 with scenarios
 

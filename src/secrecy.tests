@@ -2,17 +2,17 @@
 // another singer something different.
 import server/scenarios { Reply, TestClient, checkpoint, move_clock, wait }
 import server/two_worlds
-import ./choirs { Gathering, gather }
 import ./hosting
 import ./invitations
 import ./main { play }
-import ./performances { begin_with, quartet }
 import ./presence
 import ./reset
 import ./rings
-import ./singing { cue, known_to, sing, strike }
 import ./tide { Tide }
 import ./scenes/accounts { joined, mailed_code }
+import ./scenes/gathering {
+  Gathering, begin_with, cue, gather, go_on, known_to, quartet, sing, strike,
+}
 
 with scenarios
 
@@ -46,10 +46,6 @@ fn use_rare_writes(outsider: TestClient, helper_name: Str) {
   since = checkpoint()
   helper.send(Server.reset.send_link("{helper_name}@example.com"))
   outsider.send(Server.reset.set_password(mailed_code(helper_name, since), "a-new-password"))
-}
-
-fn go_on(choir: Gathering, seat: Int, verse: Int) {
-  choir.singers[seat].send(Server.singing.go_on(cue(choir, verse), choir.ids()))
 }
 
 test "not even the host can tell what her neighbor has chosen" {

@@ -1,26 +1,10 @@
 import server/scenarios { kill, start, wait }
-import ./choirs { Gathering }
 import ./main { play }
-import ./performances { Singing, quartet }
 import ./scenes/accounts { joined }
+import ./scenes/gathering { cue, known_to, quartet, sing, strike }
 import ./scenes/timing { each_order, race }
 
 with scenarios
-
-pub fn cue(choir: Gathering, verse: Int) -> Cue { Cue { choir_id: choir.id, number: 1, verse } }
-
-// Has the singers choose in the order of the ring, for as many as there are moves.
-pub fn sing(choir: Gathering, verse: Int, moves: [Move]) {
-  for seat, move in moves {
-    choir.singers[seat].send(Server.singing.choose(cue(choir, verse), move))
-  }
-}
-
-pub fn known_to(choir: Gathering, seat: Int) -> Singing {
-  shown = choir.singers[seat].send(Server.performances.one(choir.id, 1))
-  :singing(known) = shown.progress else panic("the performance is over")
-  known
-}
 
 test "four singers who choose at once end one verse, with every choice in it" {
   set_time_limit(5m)
@@ -85,10 +69,6 @@ test "a singer who has chosen may go on without the rest, once each verse has ha
 }
 
 // ## The fork
-
-pub fn strike(choir: Gathering, seat: Int, verse: Int, uses_seen: Int) {
-  choir.singers[seat].send(Server.singing.strike_fork(cue(choir, verse), uses_seen))
-}
 
 test "of three singers who race for the last use, one gets a reading" {
   set_time_limit(5m)

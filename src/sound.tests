@@ -2,11 +2,8 @@
 import test_tabs { css }
 import server/scenarios { wait }
 import ../site/src/tones { Speaker }
-import ./choirs { Gathering, gather }
 import ./main { play }
-import ./performances { begin_with }
-import ./singing { sing }
-import ./stage { open_stage }
+import ./scenes/gathering { Gathering, begin_with, gather, open_stage, sing }
 
 with scenarios, test_tabs, Speaker = Silence {}
 

@@ -1,17 +1,12 @@
 // Scenes of the page while a performance is under way.
-import test_tabs { BrowserTab, css }
+import test_tabs { css }
 import server/scenarios { becomes_true, wait }
 import ../share/music { Move }
-import ./choirs { Gathering, gather }
 import ./main { play }
-import ./performances { quartet }
-import ./singing { known_to, sing, strike }
+import ./performances
+import ./scenes/gathering { gather, known_to, open_stage, quartet, sing, strike }
 
 with scenarios, test_tabs
-
-pub fn open_stage(choir: Gathering, seat: Int) -> BrowserTab {
-  choir.singers[seat].open_tab("/choirs/{choir.id}/1")
-}
 
 test "when the host begins, everyone in the choir's screen is taken to the stage" {
   play(() => {

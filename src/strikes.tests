@@ -2,14 +2,13 @@
 import test_tabs { BoundingBox, css }
 import server/scenarios { wait }
 import ../share/music { Move }
-import ./choirs { Gathering, gather }
 import ./finale { marks_on }
 import ./main { play }
-import ./performances { begin_with }
-import ./presence { bring_back, send_away }
 import ./rings
-import ./singing { cue, sing, strike }
-import ./stage { open_stage }
+import ./singing
+import ./scenes/gathering {
+  Gathering, begin_with, bring_back, cue, gather, open_stage, send_away, sing, strike,
+}
 
 with scenarios, test_tabs
 

@@ -2,12 +2,12 @@
 import test_tabs { BrowserTab, css }
 import server/scenarios { becomes_true, kill, start, wait }
 import ../share/music { Move }
-import ./choirs { Gathering }
 import ./main { play }
-import ./presence { hold_through, larks_singing, send_away }
-import ./singing { cue, sing, strike }
-import ./stage { open_stage }
+import ./singing
 import ./scenes/accounts { joined }
+import ./scenes/gathering {
+  Gathering, cue, hold_through, larks_singing, open_stage, send_away, sing, strike,
+}
 
 with scenarios, test_tabs
 

@@ -2,13 +2,13 @@
 import test_tabs { BrowserTab, css }
 import server/scenarios { wait }
 import ../share/music { Move }
-import ./choirs { Gathering, gather }
 import ./main { play }
-import ./performances { begin_with, quartet }
 import ./presence
 import ./rings
-import ./singing { cue, known_to, sing }
-import ./stage { open_stage }
+import ./singing
+import ./scenes/gathering {
+  Gathering, begin_with, cue, gather, known_to, open_stage, quartet, sing,
+}
 
 with scenarios, test_tabs
 

@@ -1,0 +1,158 @@
+// A choir for a scene, and what its singers do and are told. Most take a seat in the ring.
+import test_tabs { BrowserTab }
+import server/scenarios { TestClient }
+import ../../share/drift { Drift }
+import ../../share/music { Move }
+import ../choirs
+import ../invitations
+import ../performance { Drops }
+import ../performances { Singing }
+import ../presence
+import ../singers { Singer }
+import ../singing { Cue }
+import ../tide { Tide }
+import ./accounts { joined }
+
+// A choir called Larks, and a client for each of its singers, in the order of the ring.
+pub data Gathering { id: Text, code: Text, singers: List<TestClient> }
+
+// The first of them is the host.
+pub fn gather(names: [Str]) -> Gathering {
+  singers = names.map(name => joined(name))
+  id = singers[0].send(Server.choirs.found("Larks"))
+  code = singers[0].send(Server.choirs.one(id)).code
+  for singer in singers[1..] { _ = singer.send(Server.invitations.accept(code)) }
+  Gathering { id, code, singers }
+}
+
+pub fn Gathering.host(self) -> TestClient { @singers[0] }
+pub fn Gathering.ring(self) -> List<Singer> { @host().send(Server.choirs.one(@id)).ring }
+pub fn Gathering.ids(self) -> List<Text> { @ring().map(singer => singer.id) }
+pub fn Gathering.names(self) -> List<Text> { @ring().map(singer => singer.name) }
+
+pub fn larks_at_rest() -> Gathering { gather(["Ann", "Bo", "Cy", "Di"]) }
+
+// ## Beginning and calling off
+
+// Begins a performance in which these seats drop, verse by verse.
+pub fn begin_with(choir: Gathering, drops: Drops) {
+  Tide.draw.answer_next(drops)
+  _ = choir.host().send(Server.performances.begin(choir.id, choir.ids(), :cathedral))
+}
+
+// Ann, Bo, Cy and Di, in the first verse of their first performance.
+pub fn quartet() -> Gathering {
+  larks = gather(["Ann", "Bo", "Cy", "Di"])
+  begin_with(larks, quartet_drops)
+  larks
+}
+
+pub const quartet_drops: Drops = [[0], [0, 1, 2, 3], [1], [2, 3], [0, 1, 2, 3], [3], [0, 2], [1]]
+
+// The Larks, in verse 1. These verses come first, and the rest drop only Di.
+pub fn larks_singing(first_drops: List<List<Int>>, away: [Int] = []) -> Gathering {
+  larks = larks_at_rest()
+  send_away(larks, away)
+  begin_with(larks, first_drops + List.filled(8 - first_drops.size, [3]))
+  larks
+}
+
+pub fn begin_next(choir: Gathering) {
+  _ = choir.host().send(Server.performances.begin(choir.id, choir.ids(), :abbey))
+}
+
+pub fn call_off(choir: Gathering, number: Int) {
+  choir.host().send(Server.performances.call_off(choir.id, number))
+}
+
+// ## Singing, in the first performance
+
+pub fn cue(choir: Gathering, verse: Int) -> Cue { Cue { choir_id: choir.id, number: 1, verse } }
+
+// Has the singers choose in the order of the ring, for as many as there are moves.
+pub fn sing(choir: Gathering, verse: Int, moves: [Move]) {
+  for seat, move in moves {
+    choir.singers[seat].send(Server.singing.choose(cue(choir, verse), move))
+  }
+}
+
+pub fn hold_through(choir: Gathering, first: Int, last: Int) {
+  for verse in first..=last { sing(choir, verse, [:hold, :hold, :hold]) }
+}
+
+pub fn strike(choir: Gathering, seat: Int, verse: Int, uses_seen: Int) {
+  choir.singers[seat].send(Server.singing.strike_fork(cue(choir, verse), uses_seen))
+}
+
+pub fn go_on(choir: Gathering, seat: Int, verse: Int) {
+  choir.singers[seat].send(Server.singing.go_on(cue(choir, verse), choir.ids()))
+}
+
+pub fn cover(choir: Gathering, seat: Int, verse: Int) {
+  choir.singers[seat].send(Server.singing.cover(cue(choir, verse), choir.ids()))
+}
+
+// ## Being away
+
+pub fn send_away(choir: Gathering, seats: [Int]) {
+  for seat in seats {
+    choir.singers[seat].send(Server.presence.step_away(choir.id))
+  }
+}
+
+pub fn bring_back(choir: Gathering, seat: Int) {
+  choir.singers[seat].send(Server.presence.come_back(choir.id))
+}
+
+pub fn who_is_away(choir: Gathering) -> List<Text> {
+  choir.ring().filter(singer => singer.is_away).map(singer => singer.name)
+}
+
+// ## What the server says of the first performance
+
+pub fn known_to(choir: Gathering, seat: Int) -> Singing {
+  shown = choir.singers[seat].send(Server.performances.one(choir.id, 1))
+  :singing(known) = shown.progress else panic("the performance is over")
+  known
+}
+
+pub fn verse_of(choir: Gathering) -> Int { known_to(choir, 0).heard.size }
+
+// A singer's own moves, and whether each was sung for them.
+pub fn notes_of(choir: Gathering, seat: Int) -> List<(Move?, Bool)> {
+  known_to(choir, seat).heard.map(heard => (heard.move, heard.is_sung_for))
+}
+
+pub fn chart_of(choir: Gathering) -> Drift {
+  :finished(drift) =
+    choir.host().send(Server.performances.one(choir.id, 1)).progress else panic("it's unfinished")
+  drift
+}
+
+pub fn may_go_on(choir: Gathering, seat: Int, verse: Int) -> Bool {
+  choir.singers[seat].send(Server.singing.may_go_on(cue(choir, verse)))
+}
+
+// Neither going on nor covering is offered or accepted.
+pub fn expect_no_going_on(choir: Gathering, seat: Int, verse: Int) {
+  expect not may_go_on(choir, seat, verse)
+  for call in [
+    Server.singing.go_on(cue(choir, verse), choir.ids()),
+    Server.singing.cover(cue(choir, verse), choir.ids()),
+  ] {
+    expect choir.singers[seat].send(call) fails e
+      and e.message == "Make your own choice first, and give the others a minute."
+  }
+
+  expect verse_of(choir) == verse
+}
+
+// ## Opening the page
+
+pub fn open_choir(choir: Gathering, seat: Int) -> BrowserTab {
+  choir.singers[seat].open_tab("/choirs/{choir.id}")
+}
+
+pub fn open_stage(choir: Gathering, seat: Int) -> BrowserTab {
+  choir.singers[seat].open_tab("/choirs/{choir.id}/1")
+}
