@@ -4,8 +4,8 @@ import server/scenarios { becomes_true, wait }
 import ./main { play }
 import ./scenes/accounts { joined }
 import ./scenes/gathering {
-  bring_back, gather, hold_through, larks_singing, open_choir, open_stage, send_away, sing,
-  who_is_away,
+  bring_back, hold_through, larks_at_rest, larks_singing, only_di, open_choir, open_stage,
+  send_away, sing, who_is_away,
 }
 
 with scenarios, test_tabs
@@ -15,7 +15,7 @@ fn away_in_picture(tab: BrowserTab) -> List<Text> { tab.texts(css(".place:has(.a
 
 test "the choir's screen shows who is away, and offers them the way back" {
   play(() => {
-    larks = gather(["Ann", "Bo", "Cy", "Di"])
+    larks = larks_at_rest()
     (ann, di) = (open_choir(larks, 0), open_choir(larks, 3))
     expect not di.is_visible("You're away.") and not di.is_visible("I'm back")
     di.click("Step away")
@@ -31,7 +31,7 @@ test "the choir's screen shows who is away, and offers them the way back" {
 
 test "the stage shows who is away, and a singer's notes mark what was sung for her" {
   play(() => {
-    larks = larks_singing([[3], [0]])
+    larks = larks_singing([[3], [0], [3]])
     (ann, di) = (open_stage(larks, 0), open_stage(larks, 3))
     di.click("Go down")
     di.click("Step away")
@@ -54,7 +54,7 @@ test "the stage shows who is away, and a singer's notes mark what was sung for h
 
 test "the stage offers covering with going on, and tells those who were covered for" {
   play(() => {
-    larks = larks_singing([], away: [3])
+    larks = larks_singing(only_di, away: [3])
     (bo, cy) = (open_stage(larks, 1), open_stage(larks, 2))
     sing(larks, 1, [:hold, :hold])
     wait(50s)
@@ -74,7 +74,7 @@ test "the stage offers covering with going on, and tells those who were covered 
 
 test "the stage says so when everyone is away, and still does once it's called off" {
   play(() => {
-    larks = larks_singing([])
+    larks = larks_singing(only_di)
     ann = open_stage(larks, 0)
     send_away(larks, [0, 1, 2, 3])
     wait(2m)

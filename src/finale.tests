@@ -8,8 +8,7 @@ import ./rings
 import ./singing { Cue }
 import ./scenes/accounts { joined }
 import ./scenes/gathering {
-  begin_with, bring_back, cue, gather, hold_through, larks_singing, open_stage, quartet, send_away,
-  sing,
+  begin_with, bring_back, cue, gather, hold_through, larks_singing, open_stage, send_away, sing,
 }
 import ./scenes/whole_performances { sing_through, sing_with_twelve, sing_without_di }
 
@@ -17,7 +16,7 @@ with scenarios, test_tabs
 
 test "one voice that ends two steps flat sinks the choir, and the chart shows how" {
   play(() => {
-    larks = quartet()
+    larks = larks_singing()
     cy = open_stage(larks, 2)
     sing_through(larks, :down)
     expect becomes_true(2s, () => cy.is_visible("The choir sank"))
@@ -111,7 +110,7 @@ test "a voice that ends sharp sinks the choir too, and the table has all twelve"
 
 test "voices that end one step flat still win, and one can be picked out" {
   play(() => {
-    larks = quartet()
+    larks = larks_singing()
     sing_through(larks, :hold)
     cy = open_stage(larks, 2)
     expect cy.is_visible("The choir stayed afloat")
@@ -123,7 +122,7 @@ test "voices that end one step flat still win, and one can be picked out" {
 
 test "the table counts each voice's drops and moves, and marks the one that sank" {
   play(() => {
-    larks = quartet()
+    larks = larks_singing()
     sing_through(larks, :down)
     cy = open_stage(larks, 2)
     expect cy.texts(css("td:not(.origins)")).chunks(5).list().map(row => row.join(", ")) == [
@@ -138,7 +137,7 @@ test "the table counts each voice's drops and moves, and marks the one that sank
 
 test "an encore takes everyone along, and has both uses of the fork again" {
   play(() => {
-    larks = quartet()
+    larks = larks_singing()
     sing_through(larks, :hold)
     (ann, bo) = (open_stage(larks, 0), open_stage(larks, 1))
     ann.click("Begin the performance")
@@ -153,7 +152,7 @@ fn picked_hall(tab: BrowserTab) -> Text? {
 
 test "an encore starts on the hall of the performance that's shown, and another can be picked" {
   play(() => {
-    larks = quartet()
+    larks = larks_singing()
     sing_through(larks, :hold)
     ann = open_stage(larks, 0)
     expect picked_hall(ann) == "Cathedral"
@@ -177,7 +176,7 @@ test "an encore starts on the hall of the performance that's shown, and another 
 test "however a performance ended, each of the choir's screens leads to the next" {
   (path, is_finished, is_open_first) = (each("", "/1"), each(true, false), each(true, false))
   play(() => {
-    larks = quartet()
+    larks = larks_singing()
     if is_finished {
       sing_through(larks, :hold)
     } else {
@@ -195,7 +194,7 @@ test "however a performance ended, each of the choir's screens leads to the next
 test "a newcomer sees the choir's record, and a chart of the ring as it was" {
   play(() => {
     (larks, (move, outcome, wins)) =
-      (quartet(), each((Move.hold, "Stayed afloat", 1), (:down, "Sank", 0)))
+      (larks_singing(), each((Move.hold, "Stayed afloat", 1), (:down, "Sank", 0)))
     sing_through(larks, move)
     _ = larks.host().send(Server.performances.begin(larks.id, larks.ids(), :abbey))
     larks.host().send(Server.performances.call_off(larks.id, 2))
@@ -213,7 +212,7 @@ test "a newcomer sees the choir's record, and a chart of the ring as it was" {
 
 test "playing it back moves across the chart, and then stops" {
   play(() => {
-    larks = quartet()
+    larks = larks_singing()
     ann = open_stage(larks, 0)
     ann.click("Listen")
     sing_through(larks, :hold)
@@ -261,7 +260,7 @@ test "the chart and its table tell apart being passed over, being sung for and c
 
 test "the chart marks all eight moves of singers who were away throughout, side by side" {
   play(() => {
-    larks = larks_singing(List.filled(8, [2, 3]), away: [2, 3])
+    larks = larks_singing([[2, 3]], away: [2, 3])
     for verse in 1..=8 { sing(larks, verse, [:hold, :hold]) }
     bo = open_stage(larks, 1)
     for seat in [2, 3] {
@@ -283,7 +282,7 @@ fn is_one_row(boxes: [BoundingBox]) -> Bool {
 test "in a wide window the table has its headings once, and a row for each voice" {
   play(() => {
     larks = gather(["Ann", "Bo", "Cy", "WWWWWWWWWW"])
-    begin_with(larks, List.filled(8, [3]))
+    begin_with(larks, [[3]])
     for verse in 1..=8 {
       hold_through(larks, verse, verse)
       wait(1m)

@@ -3,13 +3,13 @@ import test_tabs { BrowserTab }
 import server/scenarios { becomes_true, kill, start, wait }
 import ./main { play }
 import ./singing
-import ./scenes/gathering { Gathering, begin_next, call_off, cue, open_stage, quartet, sing }
+import ./scenes/gathering { Gathering, begin_next, call_off, cue, larks_singing, open_stage, sing }
 
 with scenarios, test_tabs
 
 test "a singer whose stage is hidden as the host begins again is taken to the new one" {
   play(() => {
-    larks = quartet()
+    larks = larks_singing()
     bo = open_stage(larks, 1)
     bo.hide()
     call_off(larks, 1)
@@ -22,7 +22,7 @@ test "a singer whose stage is hidden as the host begins again is taken to the ne
 
 test "so is one who chose in the last verse, and was hidden through its end and an encore" {
   play(() => {
-    larks = quartet()
+    larks = larks_singing()
     for verse in 1..=7 { sing(larks, verse, [:hold, :hold, :hold, :hold]) }
     bo = open_stage(larks, 1)
     bo.click("Hold")
@@ -60,7 +60,7 @@ test "a page that catches up is taken to a performance that began meanwhile, if 
   (screen, lapse) = (Screen.all[each(0..4)], Lapse.all[each(0..4)])
   sequel = if lapse is :hidden | :offline { Sequel.all[each(0..3)] } else { :under_way }
   play(() => {
-    larks = quartet()
+    larks = larks_singing()
     bo = open_screen(larks, screen)
     opened = bo.address()
     match lapse {
@@ -94,7 +94,7 @@ test "a page that catches up is taken to a performance that began meanwhile, if 
 test "someone who opens an old performance after the new one has begun stays there" {
   way = each("a link", "a reload", "Back")
   play(() => {
-    larks = quartet()
+    larks = larks_singing()
     for verse in 1..=7 { sing(larks, verse, [:hold, :hold, :hold, :hold]) }
     cy = open_stage(larks, 2)
     cy.click("Back to the choir")
@@ -120,7 +120,7 @@ test "someone who opens an old performance after the new one has begun stays the
 
 test "a press that was meant for the old stage doesn't count in the one that replaces it" {
   play(() => {
-    larks = quartet()
+    larks = larks_singing()
     bo = open_stage(larks, 1)
     bo.set_network(:offline)
     call_off(larks, 1)

@@ -11,7 +11,8 @@ import ./rings
 import ./singing
 import ./scenes/accounts { invited, joined }
 import ./scenes/gathering {
-  Gathering, cue, gather, known_to, open_choir, open_stage, quartet, sing, strike,
+  Gathering, cue, gather, known_to, larks_at_rest, larks_singing, open_choir, open_stage, sing,
+  strike,
 }
 import ./scenes/timing { each_order, move_clock_to, race, set_date }
 import ./scenes/whole_performances { sing_through }
@@ -25,7 +26,7 @@ fn hosts_on(tab: BrowserTab) -> List<Text> { tab.texts(css(".singer:has(.host) .
 
 test "a choir that's handed on keeps its ring, its code and its record, and obeys its new host" {
   play(() => {
-    larks = quartet()
+    larks = larks_singing()
     sing_through(larks, :hold)
     ([ann, bo, _, _], ids) = (larks.singers, larks.ids()) else never
     record = ann.send(Server.history.list(larks.id))
@@ -54,7 +55,7 @@ test "a choir that's handed on keeps its ring, its code and its record, and obey
 
 test "only the host hands a choir on, and only to another person in its ring" {
   play(() => {
-    (larks, eve) = (gather(["Ann", "Bo", "Cy", "Di"]), joined("Eve"))
+    (larks, eve) = (larks_at_rest(), joined("Eve"))
     ([ann, bo, _, _], ids) = (larks.singers, larks.ids()) else never
     ann.send(Server.rings.add_stand_in(larks.id))
     eve_id = eve.send(Server.choirs.one(eve.send(Server.choirs.found("Owls")))).ring[0].id
@@ -72,7 +73,7 @@ test "only the host hands a choir on, and only to another person in its ring" {
 
 test "handing on in the middle of a verse changes only who can call it off" {
   play(() => {
-    larks = quartet()
+    larks = larks_singing()
     [ann, _, cy, di] = larks.singers else never
     for verse in 1..=2 { sing(larks, verse, [:hold, :hold, :hold, :hold]) }
     strike(larks, 1, 3, 2)
@@ -97,7 +98,7 @@ test "handing on in the middle of a verse changes only who can call it off" {
 
 test "the host hands on after confirming, and every open screen follows" with test_tabs {
   play(() => {
-    larks = quartet()
+    larks = larks_singing()
     sing_through(larks, :hold)
     larks.host().send(Server.rings.add_stand_in(larks.id))
     (ann, bo) = (open_choir(larks, 0), open_choir(larks, 1))
@@ -131,7 +132,7 @@ test "the host hands on after confirming, and every open screen follows" with te
 
 test "the page offers handing on during a performance, and the stage follows" with test_tabs {
   play(() => {
-    larks = quartet()
+    larks = larks_singing()
     (ann, anns_stage, di) = (open_choir(larks, 0), open_stage(larks, 0), open_stage(larks, 3))
     expect anns_stage.is_visible("Call off") and not di.is_visible("Call off")
     ann.click("Make Di host")
@@ -151,7 +152,7 @@ fn question_in(choir: Gathering) -> ShownQuestion? {
 
 test "the host can't ask about herself, and nobody answers for her" {
   play(() => {
-    larks = gather(["Ann", "Bo", "Cy", "Di"])
+    larks = larks_at_rest()
     [ann, bo, cy, _] = larks.singers else never
     expect ann.send(Server.hosting.ask(larks.id)) fails e and e.kind is :forbidden
     expect question_in(larks) is none
@@ -167,7 +168,7 @@ test "the host can't ask about herself, and nobody answers for her" {
 test "a question outlasts all but an answer, a beginning or a new host" {
   ending = each("answer", "begin", "hand on")
   play(() => {
-    larks = quartet()
+    larks = larks_singing()
     ([ann, bo, cy, di], ids) = (larks.singers, larks.ids()) else never
     bo.send(Server.hosting.ask(larks.id))
     asked = question_in(larks) else panic("Bo has asked")
@@ -230,7 +231,7 @@ const nothing_asked = "The host has no question to answer."
 
 // Ann hosts Bo, Cy and Di, and Bo's question has stood for seven days.
 fn abandoned() -> Gathering {
-  larks = gather(["Ann", "Bo", "Cy", "Di"])
+  larks = larks_at_rest()
   larks.singers[1].send(Server.hosting.ask(larks.id))
   move_clock(168h)
   larks
@@ -261,7 +262,7 @@ test "seven days after the first asking, one of two who try at once takes over" 
   set_time_limit(5m)
   (order, gap) = (each_order(2), each(0s, 10ms))
   play(() => {
-    larks = gather(["Ann", "Bo", "Cy", "Di"])
+    larks = larks_at_rest()
     [_, bo, cy, di] = larks.singers else never
     taking_over = Server.hosting.take_over(larks.id, larks.ids()[0])
     expect bo.send(taking_over) fails e and e.message == nothing_asked
@@ -330,7 +331,7 @@ test "staff may disable a host who has been asked, and the seven days run on" {
 
 test "a singer takes over from a host who left in the middle of a performance" {
   play(() => {
-    larks = gather(["Ann", "Bo", "Cy", "Di"])
+    larks = larks_at_rest()
     ([ann, bo, cy, _], ids) = (larks.singers, larks.ids()) else never
     taking_over = Server.hosting.take_over(larks.id, ids[0])
     bo.send(Server.hosting.ask(larks.id))
@@ -378,7 +379,7 @@ test "of a taking over and the host's own answer, handing on or beginning, just 
 
 test "the page offers taking over when it's time, and tells the slower of two" with test_tabs {
   play(() => {
-    larks = gather(["Ann", "Bo", "Cy", "Di"])
+    larks = larks_at_rest()
     larks.singers[1].send(Server.hosting.ask(larks.id))
     move_clock(168h - 10s)
     (ann, cy, di) = (open_choir(larks, 0), open_choir(larks, 2), open_choir(larks, 3))

@@ -6,7 +6,7 @@ import ./main { play }
 import ./presence
 import ./singing
 import ./scenes/gathering {
-  Gathering, bring_back, cue, larks_singing, notes_of, open_stage, send_away, who_is_away,
+  Gathering, bring_back, cue, larks_singing, notes_of, only_di, open_stage, send_away, who_is_away,
 }
 import ./scenes/timing { each_order, race }
 
@@ -38,7 +38,7 @@ fn first_moves(larks: Gathering) -> List<(Move?, Bool)> {
 test "nothing is done if someone who wasn't named comes back, even as the answer is on its way" {
   (way, is_answered_first) = (each(Way.go_on, :cover), each(false, true))
   play(() => {
-    larks = larks_singing([])
+    larks = larks_singing(only_di)
     send_away(larks, [1])
     choose_and_wait(larks)
     ann = open_stage(larks, 0)
@@ -68,7 +68,7 @@ test "nothing is done if someone who wasn't named comes back, even as the answer
 test "the reason is given too if the one who comes back was away as the verse began" {
   way = each(Way.go_on, :cover)
   play(() => {
-    larks = larks_singing([], away: [1])
+    larks = larks_singing(only_di, away: [1])
     choose_and_wait(larks)
     ann = open_stage(larks, 0)
     ask(ann, way, "Cy")
@@ -86,7 +86,7 @@ test "the reason is given too if the one who comes back was away as the verse be
 test "if someone who was named has since chosen or stepped away, it goes ahead for the rest" {
   (way, has_chosen) = (each(Way.go_on, :cover), each(true, false))
   play(() => {
-    larks = larks_singing([])
+    larks = larks_singing(only_di)
     choose_and_wait(larks)
     ann = open_stage(larks, 0)
     ask(ann, way, "Bo and Cy")
@@ -113,7 +113,7 @@ test "if someone who was named has since chosen or stepped away, it goes ahead f
 test "a question that's open as the verse ends is closed, and does nothing in the next" {
   way = each(Way.go_on, :cover)
   play(() => {
-    larks = larks_singing([])
+    larks = larks_singing(only_di)
     choose_and_wait(larks)
     ann = open_stage(larks, 0)
     ask(ann, way, "Bo and Cy")
@@ -128,7 +128,7 @@ test "someone who comes back as others go on and cover without naming him is lef
   set_time_limit(5m)
   (order, gap) = (each_order(3), each(0s, 10ms))
   play(() => {
-    larks = larks_singing([])
+    larks = larks_singing(only_di)
     send_away(larks, [1])
     choose_and_wait(larks)
     (first, only_cy) = (cue(larks, 1), [larks.ids()[2]])

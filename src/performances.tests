@@ -6,7 +6,7 @@ import ./main { play }
 import ./rings
 import ./singing
 import ./scenes/accounts { joined, signed_in }
-import ./scenes/gathering { cue, gather, quartet }
+import ./scenes/gathering { cue, gather, larks_at_rest, larks_singing }
 
 with scenarios
 
@@ -28,7 +28,7 @@ test "only the host begins, with three voices or more, and with the ring that th
 
 test "a performance is sung in the hall that the host picked, with drops drawn for it" {
   play(() => {
-    (larks, hall) = (gather(["Ann", "Bo", "Cy", "Di"]), each(Hall.chapel, :cathedral, :abbey))
+    (larks, hall) = (larks_at_rest(), each(Hall.chapel, :cathedral, :abbey))
     _ = larks.host().send(Server.performances.begin(larks.id, larks.ids(), hall))
     expect Tide.draw.calls.map(call => (call.args.hall, call.args.ring_size)) == [(hall, 4)]
     expect larks.host().send(Server.performances.one(larks.id, 1)).hall == hall
@@ -37,7 +37,7 @@ test "a performance is sung in the hall that the host picked, with drops drawn f
 
 test "while a choir sings, its ring is fixed and it can't begin again" {
   play(() => {
-    larks = quartet()
+    larks = larks_singing()
     (ann, bo_id) = (larks.host(), larks.ids()[1])
     replies = [
       ann.post_call(Server.performances.begin(larks.id, larks.ids(), :chapel)),
@@ -53,7 +53,7 @@ test "while a choir sings, its ring is fixed and it can't begin again" {
 
 test "a performance is hidden from strangers, admins and visitors" {
   play(() => {
-    (larks, mal) = (quartet(), joined("Mal"))
+    (larks, mal) = (larks_singing(), joined("Mal"))
     expect mal.send(Server.history.list(larks.id)) fails e and e.kind is :not_found
     reading = Server.performances.one(larks.id, 1)
     expect mal.send(reading) fails e and e.kind is :not_found
@@ -64,7 +64,7 @@ test "a performance is hidden from strangers, admins and visitors" {
 
 test "a stranger who tries to change a choir isn't told that it's singing" {
   play(() => {
-    (larks, mal) = (quartet(), joined("Mal"))
+    (larks, mal) = (larks_singing(), joined("Mal"))
     bo_id = larks.ids()[1]
     replies = [
       mal.post_call(Server.performances.begin(larks.id, larks.ids(), :chapel)),
@@ -80,7 +80,7 @@ test "a stranger who tries to change a choir isn't told that it's singing" {
 
 test "only the host calls a performance off, and its screens can't act in the next" {
   play(() => {
-    larks = quartet()
+    larks = larks_singing()
     (ann, bo, calling_off) =
       (larks.host(), larks.singers[1], Server.performances.call_off(larks.id, 1))
     expect bo.send(calling_off) fails e and e.kind is :forbidden

@@ -10,7 +10,8 @@ import ./singing { Cue }
 import ./scenes/accounts { joined }
 import ./scenes/gathering {
   Gathering, bring_back, chart_of, cover, cue, expect_no_going_on, hold_through, known_to,
-  larks_at_rest, larks_singing, may_go_on, notes_of, send_away, sing, strike, verse_of, who_is_away,
+  larks_at_rest, larks_singing, may_go_on, notes_of, only_di, send_away, sing, strike, verse_of,
+  who_is_away,
 }
 import ./scenes/timing { each_order, move_clock_to, race, server_time }
 import ./scenes/whole_performances { sing_without_di }
@@ -44,7 +45,7 @@ test "being away neither asks nor answers the host's question, and ends with lea
 
 test "a stranger who steps away, comes back or covers is answered as if there were no such choir" {
   play(() => {
-    (larks, eve) = (larks_singing([]), joined("Eve"))
+    (larks, eve) = (larks_singing(only_di), joined("Eve"))
     hold_through(larks, 1, 1)
     wait(1m)
     answers = [larks.id, "nowhere"].map(
@@ -91,7 +92,7 @@ fn pitches_after(choir: Gathering, verse: Int) -> List<Int> {
 
 test "no verse waits for a singer who is away, whose part is sung by ear" {
   play(() => {
-    larks = larks_singing([], away: [3])
+    larks = larks_singing(only_di, away: [3])
     (ann, di) = (larks.host(), larks.singers[3])
     owls = di.send(Server.choirs.found("Owls"))
     for verse in 1..=8 {
@@ -110,7 +111,7 @@ test "no verse waits for a singer who is away, whose part is sung by ear" {
 
 test "a choice that was made before stepping away stands, and only its singer's notes show it" {
   play(() => {
-    larks = larks_singing([[3], [0]])
+    larks = larks_singing([[3], [0], [3]])
     larks.singers[3].send(Server.singing.choose(cue(larks, 1), :down))
     send_away(larks, [3])
     hold_through(larks, 1, 2)
@@ -125,7 +126,7 @@ test "a choice that was made before stepping away stands, and only its singer's 
 
 test "stepping away ends a verse that was waiting only for that singer" {
   play(() => {
-    larks = larks_singing([])
+    larks = larks_singing(only_di)
     hold_through(larks, 1, 1)
     send_away(larks, [3, 3])
     expect verse_of(larks) == 2 and pitches_after(larks, 1) == [0, 0, 0, 0]
@@ -135,7 +136,7 @@ test "stepping away ends a verse that was waiting only for that singer" {
 test "a choir whose people are all away waits, until one of them chooses" {
   is_called_off = each(true, false)
   play(() => {
-    larks = larks_singing([[0]])
+    larks = larks_singing([[0], [3]])
     [ann, bo, _, _] = larks.singers else never
     send_away(larks, [0, 1, 2, 3])
     wait(1h)
@@ -156,7 +157,7 @@ test "a choice that races the end of its verse brings its singer back, or change
   set_time_limit(5m)
   (order, gap) = (each_order(2), each(0s, 10ms))
   play(() => {
-    larks = larks_singing([], away: [3])
+    larks = larks_singing(only_di, away: [3])
     sing(larks, 1, [:hold, :hold])
     replies = simulate(only: [], () => race(order, gap, i => {
       larks.singers[2 + i].post_call(Server.singing.choose(cue(larks, 1), [Move.hold, :down][i]))
@@ -172,7 +173,7 @@ test "a choice that races the end of its verse brings its singer back, or change
 
 test "a part that's sung by ear ignores the fork, and striking it brings a singer back" {
   play(() => {
-    larks = larks_singing([[0, 1, 2, 3]])
+    larks = larks_singing([[0, 1, 2, 3], [3]])
     strike(larks, 3, 1, 2)
     send_away(larks, [3])
     expect strike(larks, 3, 1, 1) fails e and e.message.contains("already heard the fork")
@@ -193,7 +194,7 @@ test "a part that's sung by ear ignores the fork, and striking it brings a singe
 test "someone who was away as a verse began has a minute from their first return, and no more" {
   (by_fork, is_covered) = (each(false, true), each(false, true))
   play(() => {
-    larks = larks_singing([], away: [3])
+    larks = larks_singing(only_di, away: [3])
     ann = larks.host()
     hold_through(larks, 1, 2)
     sing(larks, 3, [:hold, :hold])
@@ -236,7 +237,7 @@ test "going on passes a singer over once, and covering has her sung for from tha
 
 test "someone who was there as a verse began gets no more time by stepping away in it" {
   play(() => {
-    larks = larks_singing([])
+    larks = larks_singing(only_di)
     began = server_time()
     sing(larks, 1, [:hold])
     wait(50s)
@@ -252,7 +253,7 @@ test "someone who was there as a verse began gets no more time by stepping away 
 
 test "nobody gets a fresh minute even if everyone steps away in the middle of a verse" {
   play(() => {
-    larks = larks_singing([])
+    larks = larks_singing(only_di)
     send_away(larks, [0, 1, 2, 3])
     wait(1h)
     for seat in 0..4 { bring_back(larks, seat) }
@@ -265,7 +266,7 @@ test "nobody gets a fresh minute even if everyone steps away in the middle of a 
 test "a singer who chose and stepped away may go on or cover, and stays away" {
   is_covered = each(false, true)
   play(() => {
-    larks = larks_singing([], away: [3])
+    larks = larks_singing(only_di, away: [3])
     sing(larks, 1, [:down, :hold])
     send_away(larks, [0])
     wait(1m)
@@ -290,7 +291,7 @@ test "of covering, going on and the missing singer's own choice, just one ends t
   set_time_limit(5m)
   (order, gap) = (each_order(3), each(0s, 10ms))
   play(() => {
-    larks = larks_singing([])
+    larks = larks_singing(only_di)
     hold_through(larks, 1, 1)
     wait(1m)
     (first, everyone) = (cue(larks, 1), larks.ids())

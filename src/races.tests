@@ -8,7 +8,7 @@ import ./performances
 import ./rings
 import ./singing
 import ./scenes/accounts { joined }
-import ./scenes/gathering { cue, gather, known_to, quartet, sing }
+import ./scenes/gathering { cue, gather, known_to, larks_singing, sing }
 import ./scenes/timing { each_order, race }
 
 with scenarios
@@ -19,7 +19,7 @@ test "two who go on, as the last singer chooses, end one verse between them" {
   set_time_limit(5m)
   (order, gap) = (each_order(3), each(0s, 10ms))
   play(() => {
-    larks = quartet()
+    larks = larks_singing()
     sing(larks, 1, [:up, :hold, :hold])
     wait(1m)
     (going_on, choosing) = (
@@ -45,7 +45,7 @@ test "a strike and a change of mind, as the verse ends, count in that verse or n
   set_time_limit(5m)
   (order, gap) = (each_order(3), each(0s, 10ms))
   play(() => {
-    larks = quartet()
+    larks = larks_singing()
     sing(larks, 1, [:up, :hold, :hold])
     first = cue(larks, 1)
     replies = simulate(only: [], () => race(order, gap, i => match i {

@@ -3,13 +3,13 @@ import server/scenarios { wait }
 import ./choirs
 import ./invitations
 import ./main { play }
-import ./scenes/gathering { gather }
+import ./scenes/gathering { gather, larks_at_rest }
 
 with scenarios
 
 test "the host moves a singer earlier, later or last" {
   play(() => {
-    larks = gather(["Ann", "Bo", "Cy", "Di"])
+    larks = larks_at_rest()
     [ann, bo, cy, di] = larks.ring() else never
     larks.host().send(Server.rings.move(larks.id, di.id, bo.id))
     expect larks.names() == ["Ann", "Di", "Bo", "Cy"]
@@ -83,7 +83,7 @@ test "the code still works after a singer leaves, or a stand-in is removed" {
 
 test "the picture puts you at the bottom, and the next singer on your left" with test_tabs {
   play(() => {
-    larks = gather(["Ann", "Bo", "Cy", "Di"])
+    larks = larks_at_rest()
     bo = larks.singers[1].open_tab("/choirs/{larks.id}")
     places = ["You", "Cy", "Di", "Ann"].map(
       name => bo.attribute(css(".place", text: name), "transform") else ""
@@ -122,7 +122,7 @@ test "on the page, the host moves and removes singers, and another leaves" with 
 
 test "someone who leaves while the host is asked about removing them has only left" with test_tabs {
   play(() => {
-    larks = gather(["Ann", "Bo", "Cy", "Di"])
+    larks = larks_at_rest()
     (ann, di) = (larks.host().open_tab("/choirs/{larks.id}"), larks.singers[3])
     ann.click("Remove Di")
     expect ann.is_visible("Remove Di from the choir?")

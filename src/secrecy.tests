@@ -8,10 +8,10 @@ import ./main { play }
 import ./presence
 import ./reset
 import ./rings
-import ./tide { Tide }
 import ./scenes/accounts { joined, mailed_code }
 import ./scenes/gathering {
-  Gathering, begin_with, cue, gather, go_on, known_to, quartet, sing, strike,
+  DropPlan, Gathering, begin_with, cue, gather, go_on, known_to, larks_at_rest, larks_singing,
+  plan_drops, sing, strike,
 }
 
 with scenarios
@@ -24,7 +24,7 @@ fn use_rare_writes(outsider: TestClient, helper_name: Str) {
   wrens = Gathering { id, code: "", singers: [outsider, helper] }
   outsider.send(Server.rings.add_stand_in(id))
   outsider.send(Server.rings.move(id, "echo", none))
-  begin_with(wrens, List.filled(8, [0]))
+  begin_with(wrens, [[0]])
   strike(wrens, 0, 1, 2)
   sing(wrens, 1, [:hold])
   wait(1m)
@@ -51,7 +51,7 @@ fn use_rare_writes(outsider: TestClient, helper_name: Str) {
 test "not even the host can tell what her neighbor has chosen" {
   set_time_limit(5m)
   two_worlds.run(play, worlds => {
-    larks = quartet()
+    larks = larks_singing()
     bo = larks.singers[1]
     _ = worlds.secretly_either(
       owner: bo,
@@ -68,7 +68,7 @@ test "not even the host can tell what her neighbor has chosen" {
 test "a singer can't tell how far off a neighbor is, or what they chose in a verse that's ended" {
   set_time_limit(5m)
   two_worlds.run(play, worlds => {
-    larks = quartet()
+    larks = larks_singing()
     di = larks.singers[3]
     sing(larks, 1, [:hold, :hold, :hold])
     _ = worlds.secretly_either(
@@ -102,7 +102,7 @@ test "a singer can't tell whether the whole choir has dropped, or what the fork 
 }
 
 fn begin_and_strike(choir: Gathering, dropped: List<Int>) -> Reply {
-  begin_with(choir, List.filled(8, dropped))
+  begin_with(choir, [dropped])
   choir.host().post_call(Server.singing.strike_fork(cue(choir, 1), 2))
 }
 
@@ -134,8 +134,8 @@ fn begin_with_secret_drops(edit worlds: two_worlds.Worlds) -> Gathering {
   _ = worlds.secretly_either(
     owner: cy,
     outsiders: [larks.host()],
-    () => set_tide(cy, [2]),
-    () => set_tide(cy, [0, 1, 2, 3, 4]),
+    () => set_tide(cy, [[2]]),
+    () => set_tide(cy, [[0, 1, 2, 3, 4]]),
   )
   _ = larks.host().send(Server.performances.begin(larks.id, larks.ids(), :abbey))
   strike(larks, 2, 1, 2)
@@ -143,8 +143,9 @@ fn begin_with_secret_drops(edit worlds: two_worlds.Worlds) -> Gathering {
   larks
 }
 
-fn set_tide(owner: TestClient, dropped: List<Int>) -> Reply {
-  Tide.draw.answer_next(List.filled(8, dropped))
+// A secret has to be set by a call of its owner's, so this makes one.
+fn set_tide(owner: TestClient, drops: DropPlan) -> Reply {
+  plan_drops(drops)
   owner.post_call(Server.choirs.mine())
 }
 
@@ -174,7 +175,7 @@ test "calling a performance off doesn't show the host its drops" {
 test "going on, and then calling it off, shows nobody what a distant singer chose" {
   set_time_limit(5m)
   two_worlds.run(play, worlds => {
-    larks = quartet()
+    larks = larks_singing()
     (bo, di) = (larks.singers[1], larks.singers[3])
     _ = worlds.secretly_either(
       owner: di,
@@ -205,8 +206,8 @@ test "nobody else learns what was sung for a singer, whether she stepped away or
     _ = worlds.secretly_either(
       owner: di,
       outsiders: [ann],
-      () => set_tide(di, [3]),
-      () => set_tide(di, [2]),
+      () => set_tide(di, [[3]]),
+      () => set_tide(di, [[2]]),
     )
     _ = ann.send(Server.performances.begin(larks.id, larks.ids(), :abbey))
     sing(larks, 1, [:hold, :hold, :hold])
@@ -244,8 +245,8 @@ test "a singer who has struck the fork can't tell whether a later verse drops he
     _ = worlds.secretly_either(
       owner: bo,
       outsiders: [ann],
-      () => set_later_tide(bo, [2]),
-      () => set_later_tide(bo, [0, 1, 2, 3, 4]),
+      () => set_tide(bo, [[2], [2]]),
+      () => set_tide(bo, [[2], [0, 1, 2, 3, 4]]),
     )
     _ = ann.send(Server.performances.begin(larks.id, larks.ids(), :abbey))
     strike(larks, 0, 1, 2)
@@ -256,19 +257,14 @@ test "a singer who has struck the fork can't tell whether a later verse drops he
   })
 }
 
-fn set_later_tide(owner: TestClient, dropped: List<Int>) -> Reply {
-  Tide.draw.answer_next([[2].list()] + List.filled(7, dropped))
-  owner.post_call(Server.choirs.mine())
-}
-
 test "a singer who has left can't tell what the choir has sung since" {
   set_time_limit(5m)
   two_worlds.run(play, worlds => {
-    larks = gather(["Ann", "Bo", "Cy", "Di"])
+    larks = larks_at_rest()
     di = larks.singers[3]
     di.send(Server.rings.leave(larks.id))
     _ = worlds.secretly(owner: larks.host(), outsiders: [di], () => {
-      begin_with(larks, List.filled(8, [0]))
+      begin_with(larks, [[0]])
       larks.host().post_call(Server.performances.call_off(larks.id, 1))
     })
 

@@ -1,7 +1,7 @@
 import server/scenarios { kill, start, wait }
 import ./main { play }
 import ./scenes/accounts { joined }
-import ./scenes/gathering { cue, known_to, quartet, sing, strike }
+import ./scenes/gathering { cue, known_to, larks_singing, sing, strike }
 import ./scenes/timing { each_order, race }
 
 with scenarios
@@ -10,7 +10,7 @@ test "four singers who choose at once end one verse, with every choice in it" {
   set_time_limit(5m)
   order = each_order(4)
   play(() => {
-    larks = quartet()
+    larks = larks_singing()
     simulate(only: [], () => {
       moves = [Move.up, :hold, :down, :hold]
       _ = race(order, 0s, seat => {
@@ -26,7 +26,7 @@ test "four singers who choose at once end one verse, with every choice in it" {
 
 test "a choice that's sent again after a restart doesn't count in the next verse" {
   play(() => {
-    larks = quartet()
+    larks = larks_singing()
     sing(larks, 1, [:up, :hold, :hold])
     (di, choosing) = (larks.singers[3], Server.singing.choose(cue(larks, 1), :up))
     same_call = di.with_header("idempotency-key", "first-try")
@@ -42,7 +42,7 @@ test "a choice that's sent again after a restart doesn't count in the next verse
 
 test "a stranger can't choose, or strike the fork" {
   play(() => {
-    (first, mal) = (cue(quartet(), 1), joined("Mal"))
+    (first, mal) = (cue(larks_singing(), 1), joined("Mal"))
     expect mal.send(Server.singing.choose(first, :down)) fails e and e.kind is :not_found
     expect mal.send(Server.singing.strike_fork(first, 2)) fails e and e.kind is :not_found
   })
@@ -50,7 +50,7 @@ test "a stranger can't choose, or strike the fork" {
 
 test "a singer who has chosen may go on without the rest, once each verse has had a minute" {
   play(() => {
-    larks = quartet()
+    larks = larks_singing()
     (bo, cy) = (larks.singers[1], larks.singers[2])
     for verse in 1..=2 {
       going_on = Server.singing.go_on(cue(larks, verse), larks.ids())
@@ -74,7 +74,7 @@ test "of three singers who race for the last use, one gets a reading" {
   set_time_limit(5m)
   (order, gap) = (each_order(3), each(0s, 1ms, 10ms))
   play(() => {
-    larks = quartet()
+    larks = larks_singing()
     strike(larks, 3, 1, 2)
     simulate(only: [], () => {
       striking = Server.singing.strike_fork(cue(larks, 1), 1)
@@ -89,7 +89,7 @@ test "of three singers who race for the last use, one gets a reading" {
 
 test "a use isn't wasted on an old verse, a second strike or a screen that's behind" {
   play(() => {
-    larks = quartet()
+    larks = larks_singing()
     sing(larks, 1, [:hold, :hold, :hold, :hold])
     expect strike(larks, 0, 1, 2) fails e and e.message.contains("on verse 2 now")
     strike(larks, 0, 2, 2)
@@ -101,7 +101,7 @@ test "a use isn't wasted on an old verse, a second strike or a screen that's beh
 
 test "a strike spends one use, even if the server crashes or its disk fails" {
   play(() => {
-    larks = quartet()
+    larks = larks_singing()
     same_call = larks.host().with_header("idempotency-key", "first-strike")
     striking = Server.singing.strike_fork(cue(larks, 1), 2)
     _ = simulate(() => same_call.post_call(striking))

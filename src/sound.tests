@@ -3,7 +3,7 @@ import test_tabs { css }
 import server/scenarios { wait }
 import ../site/src/tones { Speaker }
 import ./main { play }
-import ./scenes/gathering { Gathering, begin_with, gather, open_stage, sing }
+import ./scenes/gathering { larks_singing, open_stage, sing }
 
 with scenarios, test_tabs, Speaker = Silence {}
 
@@ -17,17 +17,11 @@ Silence is Speaker {
 fn chords_sent() -> List<List<Int>> { Speaker.sing.calls.map(call => call.args.pitches) }
 fn delays_sent() -> List<Duration> { Speaker.sing.calls.map(call => call.args.delay) }
 
-fn dropping_only_bo() -> Gathering {
-  larks = gather(["Ann", "Bo", "Cy", "Di"])
-  begin_with(larks, List.filled(8, [1]))
-  larks
-}
-
 test "Listen plays the three voices as they're shown, and a singer's own is always the same" {
   (seat, shown, left, right) =
     each((0, "Bo is lower, You, Di is level", -1, 0), (1, "Cy is higher, You, Ann is higher", 1, 1))
   play(() => {
-    tab = open_stage(dropping_only_bo(), seat)
+    tab = open_stage(larks_singing([[1]]), seat)
     tab.click("Listen")
     expect tab.texts(css(".trio figcaption")).join(", ") == shown
     expect chords_sent() == [[left], [0], [right]] and delays_sent() == [0s, 600ms, 1200ms]
@@ -37,7 +31,7 @@ test "Listen plays the three voices as they're shown, and a singer's own is alwa
 
 test "Hear it back plays each verse as it was sung, and then the end with the true note" {
   play(() => {
-    larks = dropping_only_bo()
+    larks = larks_singing([[1]])
     sing(larks, 1, [:hold, :hold, :hold, :hold])
     for verse in 2..=8 { sing(larks, verse, [:hold, :up, :hold, :hold]) }
     open_stage(larks, 0).click("Hear it back")

@@ -4,7 +4,7 @@ import server/scenarios { becomes_true, wait }
 import ../share/music { Move }
 import ./main { play }
 import ./performances
-import ./scenes/gathering { gather, known_to, open_stage, quartet, sing, strike }
+import ./scenes/gathering { gather, known_to, larks_singing, open_stage, sing, strike }
 
 with scenarios, test_tabs
 
@@ -28,7 +28,7 @@ test "when the host begins, everyone in the choir's screen is taken to the stage
 
 test "a singer hears each neighbor on the right side, chooses, and sees who is left" {
   play(() => {
-    larks = quartet()
+    larks = larks_singing()
     bo = open_stage(larks, 1)
     expect bo.texts(css(".trio figcaption")) == ["Cy is level", "You", "Ann is lower"]
     expect bo.texts(css(".trio .lower")) == ["Ann is lower"]
@@ -47,7 +47,7 @@ test "a singer hears each neighbor on the right side, chooses, and sees who is l
 
 test "the last singer's choice counts once, whatever the network does" {
   play(() => {
-    larks = quartet()
+    larks = larks_singing()
     sing(larks, 1, [:up, :hold, :hold])
     di = open_stage(larks, 3)
     di.set_network(each(:ok, :lost_request(1), :lost_reply(1), :repeat(5s)))
@@ -60,7 +60,7 @@ test "the last singer's choice counts once, whatever the network does" {
 
 test "the last singer's second tap on Enter doesn't count in the next verse" {
   play(() => {
-    larks = quartet()
+    larks = larks_singing()
     sing(larks, 1, [:up, :hold, :hold])
     di = open_stage(larks, 3)
     di.set_network(each(:ok, :late_reply(100ms), :late_reply(2s)))
@@ -74,7 +74,7 @@ test "the last singer's second tap on Enter doesn't count in the next verse" {
 
 test "on a slow connection, a singer can go back to the move that they chose first" {
   play(() => {
-    larks = quartet()
+    larks = larks_singing()
     bo = open_stage(larks, 1)
     bo.set_network(:late_reply(1800ms))
     for label in ["Go up", "Go down", "Go up"] {
@@ -107,7 +107,7 @@ test "a singer's last press is their choice, however quick they are or slow the 
   set_time_limit(2m)
   (presses, gap) = (press_patterns[each(0..press_patterns.size)], each(150ms, 600ms))
   play(() => {
-    larks = quartet()
+    larks = larks_singing()
     bo = open_stage(larks, 1)
     bo.set_network(each(:ok, :late_request(5s), :late_reply(5s), :lost_request(1), :lost_reply(1)))
     for move in presses {
@@ -123,7 +123,7 @@ test "a singer's last press is their choice, however quick they are or slow the 
 
 test "a change of mind that arrives after the verse has ended is refused, and says why" {
   play(() => {
-    larks = quartet()
+    larks = larks_singing()
     ann = open_stage(larks, 0)
     ann.set_network(:late_request(2s))
     ann.click("Go down")
@@ -135,7 +135,7 @@ test "a change of mind that arrives after the verse has ended is refused, and sa
 
 test "the fork's reading shows only to its user, and stays in their notes" {
   play(() => {
-    larks = quartet()
+    larks = larks_singing()
     sing(larks, 1, [:hold, :up, :hold, :down])
     ann = open_stage(larks, 0)
     ann.click("Strike the fork")
@@ -159,7 +159,7 @@ test "the fork's reading shows only to its user, and stays in their notes" {
 
 test "a singer who is still deciding when another strikes the fork doesn't spend the last use" {
   play(() => {
-    larks = quartet()
+    larks = larks_singing()
     bo = open_stage(larks, 1)
     bo.click("Strike the fork")
     strike(larks, 0, 1, 2)
@@ -177,7 +177,7 @@ test "a singer who is still deciding when another strikes the fork doesn't spend
 
 test "after a minute a singer goes on without the host, who then calls it off" {
   play(() => {
-    larks = quartet()
+    larks = larks_singing()
     bo = open_stage(larks, 1)
     bo.click("Hold")
     expect not bo.is_visible("Go on without them") and not bo.is_visible("Call off")
@@ -198,7 +198,7 @@ test "after a minute a singer goes on without the host, who then calls it off" {
 
 test "a singer who is left looking at a called-off performance is brought into the next" {
   play(() => {
-    larks = quartet()
+    larks = larks_singing()
     bo = open_stage(larks, 1)
     larks.host().send(Server.performances.call_off(larks.id, 1))
     expect becomes_true(2s, () => bo.is_visible("The host called this performance off."))
@@ -223,7 +223,7 @@ test "one person can sing with two stand-ins" {
 
 test "on a phone the fork comes before the moves, and on a wide screen it's beside them" {
   play(() => {
-    ann = open_stage(quartet(), 0)
+    ann = open_stage(larks_singing(), 0)
     for width in [320, 390, 800, 1280] {
       ann.resize(width, 800)
       (fork, moves) = (ann.bounding_box(css(".fork")), ann.bounding_box(css(".moves")))
@@ -242,7 +242,7 @@ test "on a phone the fork comes before the moves, and on a wide screen it's besi
 // A ghost button has no fill until it's pointed at.
 test "no button with words on it looks like plain text, on the stage or the choir's screen" {
   play(() => {
-    larks = quartet()
+    larks = larks_singing()
     ann = open_stage(larks, 0)
     expect ann.is_visible("Call off") and ann.count(css("main .ghost:not(.icon)")) == 0
     ann.click("Back to the choir")

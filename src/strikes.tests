@@ -24,7 +24,7 @@ test "two who struck the fork in one verse, on one pitch, each have a diamond th
   size = each(4, 12)
   play(() => {
     larks = ring_of(size)
-    begin_with(larks, List.filled(8, [3]))
+    begin_with(larks, [[3]])
     strike(larks, 1, 1, 2)
     strike(larks, 0, 1, 1)
     for verse in 1..=8 {

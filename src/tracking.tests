@@ -13,11 +13,6 @@ with scenarios, test_tabs
 
 const everyone: List<Int> = [0, 1, 2, 3]
 
-// The Larks, in verse 1. These verses come first, and each later one drops only this seat.
-fn larks_dropping(first_drops: List<List<Int>>, then: Int) -> Gathering {
-  larks_singing(first_drops + List.filled(8 - first_drops.size, [then]))
-}
-
 // Ann makes this move, and the others hold.
 fn ann_sings(larks: Gathering, verse: Int, move: Move) {
   sing(larks, verse, [move, :hold, :hold, :hold])
@@ -48,7 +43,7 @@ fn strike_on(tab: BrowserTab) {
 
 test "from the verse of her strike, a singer's stage follows her moves, and her notes keep each" {
   play(() => {
-    larks = larks_dropping([everyone, everyone], 2)
+    larks = larks_singing([everyone, everyone, [2]])
     ann = open_stage(larks, 0)
     ann_sings(larks, 1, :hold)
     expect pitch_in(ann, 2) == "" and tells_no_pitch(ann)
@@ -86,7 +81,7 @@ test "from the verse of her strike, a singer's stage follows her moves, and her 
 
 test "choosing and a restart leave the line as it was, and nobody else has one" {
   play(() => {
-    larks = larks_dropping([everyone, everyone], 2)
+    larks = larks_singing([everyone, everyone, [2]])
     ann_sings(larks, 1, :hold)
     strike(larks, 0, 2, 2)
     ann_sings(larks, 2, :up)
@@ -111,7 +106,7 @@ test "choosing and a restart leave the line as it was, and nobody else has one" 
 
 test "a singer who is being kept track of can strike again" {
   play(() => {
-    larks = larks_dropping([], 2)
+    larks = larks_singing([[2]])
     ann = open_stage(larks, 0)
     strike_on(ann)
     expect pitch_in(ann, 1) == "You are on the true note"
@@ -128,7 +123,7 @@ test "a singer who is being kept track of can strike again" {
 
 test "a move that's sung for a singer counts while she's away, and being passed over is holding" {
   play(() => {
-    larks = larks_dropping([[3]], 1)
+    larks = larks_singing([[3], [1]])
     di = open_stage(larks, 3)
     strike_on(di)
     expect pitch_in(di, 1) == "You are 1 step flat"
@@ -148,7 +143,7 @@ test "a move that's sung for a singer counts while she's away, and being passed 
 
 test "two singers who strike each have their own line, and none in the next performance" {
   play(() => {
-    larks = larks_dropping([[0]], 3)
+    larks = larks_singing([[0], [3]])
     (ann, bo) = (open_stage(larks, 0), open_stage(larks, 1))
     strike(larks, 0, 1, 2)
     strike(larks, 1, 1, 1)
@@ -169,7 +164,7 @@ test "two singers who strike each have their own line, and none in the next perf
 test "a later drop doesn't show in the line, which says so, until the singer strikes again" {
   (dropped, reading) = each(([2].list(), "on the true note"), (everyone, "1 step flat"))
   play(() => {
-    larks = larks_dropping([[2], dropped], 2)
+    larks = larks_singing([[2], dropped, [2]])
     strike(larks, 0, 1, 2)
     ann_sings(larks, 1, :hold)
     ann = open_stage(larks, 0)

@@ -7,7 +7,7 @@ import ./presence
 import ./rings
 import ./singing
 import ./scenes/gathering {
-  Gathering, begin_with, cue, gather, known_to, open_stage, quartet, sing,
+  Gathering, begin_with, cue, gather, known_to, larks_singing, open_stage, sing,
 }
 
 with scenarios, test_tabs
@@ -29,7 +29,7 @@ fn wait_for_verse(tab: BrowserTab, verse: Int) {
 fn ann_and_stand_ins() -> Gathering {
   larks = gather(["Ann"])
   for _ in 0..2 { larks.host().send(Server.rings.add_stand_in(larks.id)) }
-  begin_with(larks, List.filled(8, [1]))
+  begin_with(larks, [[1]])
   larks
 }
 
@@ -54,7 +54,7 @@ test "with stand-ins, a quick change of mind isn't sung in the next verse" {
 
 test "with friends, a press just after the verse turns isn't saved, and the next one is" {
   play(() => {
-    larks = quartet()
+    larks = larks_singing()
     ann = open_stage(larks, 0)
     ann.click("Go up")
     ann.focus("Go down")
@@ -116,7 +116,7 @@ test "a press counts in a verse just if it begins over a second after the stage 
   set_time_limit(5m)
   (device, (begins, lasts)) = (Device.all[each(0..4)], presses[each(0..presses.size)])
   play(() => {
-    larks = quartet()
+    larks = larks_singing()
     sing(larks, 1, [:up, :hold, :hold])
     ann = open_stage(larks, 0)
     device.aim(ann, "Go down")
@@ -146,7 +146,7 @@ test "however the stage turns, its moves are unavailable for a second, in place 
   set_time_limit(5m)
   turning = Turning.all[each(0..Turning.all.size)]
   play(() => {
-    larks = quartet()
+    larks = larks_singing()
     (bo, di) = (larks.singers[1], larks.singers[3])
     sing(larks, 1, [:up, :hold, :hold])
     ann = open_stage(larks, 0)
@@ -187,7 +187,7 @@ test "however the stage turns, its moves are unavailable for a second, in place 
 test "opening or reloading the stage has no pause, even just after the verse has turned" {
   is_reloaded = each(true, false)
   play(() => {
-    larks = quartet()
+    larks = larks_singing()
     ann = open_stage(larks, 0)
     if not is_reloaded { ann.click("Back to the choir") }
     sing(larks, 1, [:up, :hold, :hold, :hold])
@@ -207,7 +207,7 @@ test "opening or reloading the stage has no pause, even just after the verse has
 test "Back opens the stage on the verse that was left, and there's a pause if that then turns" {
   has_turned = each(false, true)
   play(() => {
-    larks = quartet()
+    larks = larks_singing()
     ann = open_stage(larks, 0)
     ann.click("Back to the choir")
     if has_turned { sing(larks, 1, [:up, :hold, :hold, :hold]) }

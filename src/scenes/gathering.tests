@@ -5,7 +5,6 @@ import ../../share/drift { Drift }
 import ../../share/music { Move }
 import ../choirs
 import ../invitations
-import ../performance { Drops }
 import ../performances { Singing }
 import ../presence
 import ../singers { Singer }
@@ -34,27 +33,28 @@ pub fn larks_at_rest() -> Gathering { gather(["Ann", "Bo", "Cy", "Di"]) }
 
 // ## Beginning and calling off
 
-// Begins a performance in which these seats drop, verse by verse.
-pub fn begin_with(choir: Gathering, drops: Drops) {
-  Tide.draw.answer_next(drops)
+// The seats that drop, verse by verse. The last entry stands for all the verses that are left.
+pub type DropPlan = List<List<Int>> where 1 <= it.size <= 8
+
+const varied_drops: DropPlan = [[0], [0, 1, 2, 3], [1], [2, 3], [0, 1, 2, 3], [3], [0, 2], [1]]
+pub const only_di: DropPlan = [[3]]
+
+// Ann, Bo, Cy and Di, in verse 1 of their first performance. Those in `away` were away as it began.
+pub fn larks_singing(drops: DropPlan = varied_drops, away: [Int] = []) -> Gathering {
+  larks = larks_at_rest()
+  send_away(larks, away)
+  begin_with(larks, drops)
+  larks
+}
+
+pub fn begin_with(choir: Gathering, drops: DropPlan) {
+  plan_drops(drops)
   _ = choir.host().send(Server.performances.begin(choir.id, choir.ids(), :cathedral))
 }
 
-// Ann, Bo, Cy and Di, in the first verse of their first performance.
-pub fn quartet() -> Gathering {
-  larks = gather(["Ann", "Bo", "Cy", "Di"])
-  begin_with(larks, quartet_drops)
-  larks
-}
-
-pub const quartet_drops: Drops = [[0], [0, 1, 2, 3], [1], [2, 3], [0, 1, 2, 3], [3], [0, 2], [1]]
-
-// The Larks, in verse 1. These verses come first, and the rest drop only Di.
-pub fn larks_singing(first_drops: List<List<Int>>, away: [Int] = []) -> Gathering {
-  larks = larks_at_rest()
-  send_away(larks, away)
-  begin_with(larks, first_drops + List.filled(8 - first_drops.size, [3]))
-  larks
+// Sets the drops of the next performance to begin.
+pub fn plan_drops(drops: DropPlan) {
+  Tide.draw.answer_next(List.filled_by(8, i => drops[min(i, drops.size - 1)]))
 }
 
 pub fn begin_next(choir: Gathering) {

@@ -4,8 +4,8 @@ import ../../share/music { Move }
 import ../rings
 import ../singing
 import ./gathering {
-  Gathering, begin_with, cover, cue, expect_no_going_on, gather, hold_through, larks_singing, sing,
-  strike, who_is_away,
+  Gathering, begin_with, cover, cue, expect_no_going_on, gather, hold_through, larks_singing,
+  only_di, sing, strike, who_is_away,
 }
 import ./timing { move_clock_to, server_time }
 
@@ -45,7 +45,7 @@ pub fn sing_with_twelve() -> Gathering {
 
 // Di never turns up. Bo goes on without her in verse 1, and covers for her in verse 2.
 pub fn sing_without_di() -> Gathering {
-  larks = larks_singing([])
+  larks = larks_singing(only_di)
   began = server_time()
   hold_through(larks, 1, 1)
   move_clock_to(began + 59s)
