@@ -27,12 +27,7 @@ test "one voice that ends two steps flat sinks the choir, and the chart shows ho
     expect cy.count(css("rect.unison")) == 2
     expect cy.count(css("rect.unison[x='10'], rect.unison[x='40']")) == 2
     expect cy.attribute(css(".plot .fork-mark.voice-0"), "style") == "left: 52.3%; top: 67.6%;"
-
-    points =
-      (cy.attribute(css("polyline.voice-1"), "points") else "").words().list().map(it => Text(it))
-    heights = points.map(point => Text(point.cut(',').1 else ""))
-    expect List.filled_by(8, i => heights[4 * i + 1]).join(" ") == "0 100 200 100 200 200 100 300"
-    expect List.filled_by(8, i => heights[4 * i + 4]).join(" ") == "0 100 100 100 200 100 200 200"
+    expect line_of(cy, 1) == "0>0 -1>-1 -2>-1 -1>-1 -2>-2 -2>-1 -1>-2 -3>-2"
   })
 }
 
@@ -41,6 +36,7 @@ fn line_of(tab: BrowserTab, seat: Int) -> Text {
   points = tab.attribute(css("polyline.voice-{seat}"), "points") else ""
   pitches = points.words().list().map(point => {
     height = point.cut(',').1?.to_int() else panic("a point has a height")
+    expect height % 100 == 0
     0 - height / 100
   })
 

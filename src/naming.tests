@@ -1,12 +1,11 @@
 // Going on and covering reach only the people whom their question named.
 import test_tabs { BrowserTab, css }
 import server/scenarios { wait }
-import ../share/music { Move }
 import ./main { play }
 import ./presence
 import ./singing
 import ./scenes/gathering {
-  Gathering, bring_back, cue, larks_singing, notes_of, only_di, open_stage, send_away, who_is_away,
+  Gathering, bring_back, cue, larks_singing, moves_of, only_di, open_stage, send_away, who_is_away,
 }
 import ./scenes/timing { each_order, race }
 
@@ -31,10 +30,6 @@ fn ask(tab: BrowserTab, way: Way, names: Str) {
   expect tab.is_visible("{way.question} {names}?")
 }
 
-fn first_moves(larks: Gathering) -> List<(Move?, Bool)> {
-  List.filled_by(4, seat => notes_of(larks, seat)[0])
-}
-
 test "nothing is done if someone who wasn't named comes back, even as the answer is on its way" {
   (way, is_answered_first) = (each(Way.go_on, :cover), each(false, true))
   play(() => {
@@ -52,8 +47,8 @@ test "nothing is done if someone who wasn't named comes back, even as the answer
     wait(2s)
     if not is_answered_first { ann.click(way.accept) }
     expect ann.is_visible("Verse 1 of 8") and who_is_away(larks).is_empty()
-    expect first_moves(larks)
-      == [(some(:down), false), (none, false), (none, false), (some(:hold), false)]
+    expect List.filled_by(4, seat => moves_of(larks, seat)[0])
+      == [:chose(:down), :no_move, :no_move, :chose(:hold)]
     expect ann.has_text(css("body"), nothing_done)
 
     wait(1s)
@@ -99,11 +94,11 @@ test "if someone who was named has since chosen or stepped away, it goes ahead f
     wait(2s)
     ann.click(way.accept)
     expect ann.is_visible("Verse 2 of 8")
-    expect first_moves(larks) == [
-      (some(:down), false),
-      if has_chosen { (some(:up), false) } else { (some(:hold), true) },
-      if way is :cover { (some(:hold), true) } else { (none, false) },
-      (some(:hold), false),
+    expect List.filled_by(4, seat => moves_of(larks, seat)[0]) == [
+      :chose(:down),
+      if has_chosen { :chose(:up) } else { :sung_for(:hold) },
+      if way is :cover { :sung_for(:hold) } else { :no_move },
+      :chose(:hold),
     ]
     away = who_is_away(larks)
     expect away.has("Bo") == not has_chosen and away.has("Cy") == (way is :cover)
@@ -140,9 +135,9 @@ test "someone who comes back as others go on and cover without naming him is lef
 
     // He's sung for if the verse ended while he was away, and otherwise it still waits for him.
     if replies[..2].any(reply => reply.status() == 200) {
-      expect notes_of(larks, 1) == [(some(:hold), true), (none, false)]
+      expect moves_of(larks, 1) == [:sung_for(:hold), :no_move]
     } else {
-      expect notes_of(larks, 1) == [(none, false)]
+      expect moves_of(larks, 1) == [:no_move]
       expect replies[..2].all(reply => reply.contains(nothing_done))
     }
 

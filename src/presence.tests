@@ -9,9 +9,9 @@ import ./rings
 import ./singing { Cue }
 import ./scenes/accounts { joined }
 import ./scenes/gathering {
-  Gathering, bring_back, chart_of, cover, cue, expect_no_going_on, hold_through, known_to,
-  larks_at_rest, larks_singing, may_go_on, notes_of, only_di, send_away, sing, strike, verse_of,
-  who_is_away,
+  Gathering, NotedMove, bring_back, chart_of, cover, cue, expect_no_going_on, hold_through,
+  known_to, larks_at_rest, larks_singing, may_go_on, moves_of, only_di, send_away, sing, strike,
+  verse_of, who_is_away,
 }
 import ./scenes/timing { each_order, move_clock_to, race, server_time }
 import ./scenes/whole_performances { sing_without_di }
@@ -115,9 +115,9 @@ test "a choice that was made before stepping away stands, and only its singer's 
     larks.singers[3].send(Server.singing.choose(cue(larks, 1), :down))
     send_away(larks, [3])
     hold_through(larks, 1, 2)
-    expect notes_of(larks, 3) == [(some(:down), false), (some(:up), true), (none, false)]
+    expect moves_of(larks, 3) == [:chose(:down), :sung_for(:up), :no_move]
     for seat in 0..3 {
-      expect notes_of(larks, seat) == [(some(:hold), false), (some(:hold), false), (none, false)]
+      expect moves_of(larks, seat) == [:chose(:hold), :chose(:hold), :no_move]
     }
 
     expect pitches_after(larks, 1)[3] == -2 and chart_of(larks).voices[3].steps[1].after == -1
@@ -178,7 +178,7 @@ test "a part that's sung by ear ignores the fork, and striking it brings a singe
     send_away(larks, [3])
     expect strike(larks, 3, 1, 1) fails e and e.message.contains("already heard the fork")
     hold_through(larks, 1, 1)
-    expect notes_of(larks, 3)[0] == (some(:hold), true) and who_is_away(larks) == ["Di"]
+    expect moves_of(larks, 3)[0] == :sung_for(:hold) and who_is_away(larks) == ["Di"]
     expect List.filled_by(4, seat => known_to(larks, seat).heard[0].reading)
       == [none, none, none, some(-1)]
 
@@ -216,10 +216,10 @@ test "someone who was away as a verse began has a minute from their first return
     expect may_go_on(larks, 0, 3)
     if is_covered {
       cover(larks, 0, 3)
-      expect notes_of(larks, 3)[2] == (some(:up), true) and who_is_away(larks) == ["Di"]
+      expect moves_of(larks, 3)[2] == :sung_for(:up) and who_is_away(larks) == ["Di"]
     } else {
       ann.send(Server.singing.go_on(cue(larks, 3), larks.ids()))
-      expect notes_of(larks, 3)[2] == (none, false) and who_is_away(larks).is_empty()
+      expect moves_of(larks, 3)[2] == :no_move and who_is_away(larks).is_empty()
     }
   })
 }
@@ -278,11 +278,11 @@ test "a singer who chose and stepped away may go on or cover, and stays away" {
     }
 
     expect who_is_away(larks).join(" ") == if is_covered { "Ann Cy Di" } else { "Ann Di" }
-    expect List.filled_by(4, seat => notes_of(larks, seat)[0]) == [
-      (some(:down), false),
-      (some(:hold), false),
-      if is_covered { (some(:hold), true) } else { (none, false) },
-      (some(:up), true),
+    expect List.filled_by(4, seat => moves_of(larks, seat)[0]) == [
+      :chose(:down),
+      :chose(:hold),
+      if is_covered { :sung_for(:hold) } else { :no_move },
+      :sung_for(:up),
     ]
   })
 }
@@ -303,8 +303,8 @@ test "of covering, going on and the missing singer's own choice, just one ends t
 
     expect replies.count(reply => reply.contains("on verse 2 now")) == 2
     winner = replies.find_where(reply => reply.status() == 200) else panic("all were refused")
-    sung: [(Move?, Bool)] = [(some(:up), true), (none, false), (some(:down), false)]
-    expect notes_of(larks, 3) == [sung[winner], (none, false)]
+    sung: [NotedMove] = [:sung_for(:up), :no_move, :chose(:down)]
+    expect moves_of(larks, 3) == [sung[winner], :no_move]
     expect who_is_away(larks).size == if winner == 0 { 1 } else { 0 }
   })
 }

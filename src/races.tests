@@ -1,6 +1,5 @@
 // Different calls that overlap.
 import server/scenarios { Reply, wait }
-import ../share/music { Move }
 import ./choirs
 import ./invitations
 import ./main { play }
@@ -8,7 +7,7 @@ import ./performances
 import ./rings
 import ./singing
 import ./scenes/accounts { joined }
-import ./scenes/gathering { cue, gather, known_to, larks_singing, sing }
+import ./scenes/gathering { NotedMove, cue, gather, known_to, larks_singing, moves_of, sing }
 import ./scenes/timing { each_order, race }
 
 with scenarios
@@ -36,8 +35,8 @@ test "two who go on, as the last singer chooses, end one verse between them" {
 
     expect worked(replies).count(it => it) == 1
     expect replies.count(reply => reply.contains("on verse 2 now")) == 2
-    sung = if worked(replies)[2] { some(Move.down) } else { none }
-    expect known_to(larks, 3).heard.map(heard => heard.move) == [sung, none]
+    sung = if worked(replies)[2] { NotedMove.chose(:down) } else { :no_move }
+    expect moves_of(larks, 3) == [sung, :no_move]
   })
 }
 
@@ -57,7 +56,7 @@ test "a strike and a change of mind, as the verse ends, count in that verse or n
     [struck, changed, true] = worked(replies) else panic("the last choice was refused")
     heard = known_to(larks, 0).heard
     expect heard.map(it => it.reading) == [if struck { some(-1) } else { none }, none]
-    expect heard.map(it => it.move) == [if changed { some(Move.down) } else { some(:up) }, none]
+    expect moves_of(larks, 0) == [if changed { :chose(:down) } else { :chose(:up) }, :no_move]
   })
 }
 

@@ -1,7 +1,7 @@
 import server/scenarios { kill, start, wait }
 import ./main { play }
 import ./scenes/accounts { joined }
-import ./scenes/gathering { cue, known_to, larks_singing, sing, strike }
+import ./scenes/gathering { cue, known_to, larks_singing, moves_of, sing, strike }
 import ./scenes/timing { each_order, race }
 
 with scenarios
@@ -17,9 +17,7 @@ test "four singers who choose at once end one verse, with every choice in it" {
         larks.singers[seat].post_call(Server.singing.choose(cue(larks, 1), moves[seat]))
       })
 
-      for seat, move in moves {
-        expect known_to(larks, seat).heard.map(heard => heard.move) == [some(move), none]
-      }
+      for seat, move in moves { expect moves_of(larks, seat) == [:chose(move), :no_move] }
     })
   })
 }
@@ -63,8 +61,8 @@ test "a singer who has chosen may go on without the rest, once each verse has ha
       expect larks.host().send(going_on) fails e and e.message.contains("Listen again")
     }
 
-    expect known_to(larks, 1).heard.map(heard => heard.move) == [some(:down), some(:down), none]
-    expect known_to(larks, 2).heard.map(heard => heard.move) == [none, none, none]
+    expect moves_of(larks, 1) == [:chose(:down), :chose(:down), :no_move]
+    expect moves_of(larks, 2) == [:no_move, :no_move, :no_move]
   })
 }
 

@@ -4,7 +4,7 @@ import server/scenarios { becomes_true, wait }
 import ../share/music { Move }
 import ./main { play }
 import ./performances
-import ./scenes/gathering { gather, known_to, larks_singing, open_stage, sing, strike }
+import ./scenes/gathering { gather, larks_singing, moves_of, open_stage, sing, strike }
 
 with scenarios, test_tabs
 
@@ -53,7 +53,7 @@ test "the last singer's choice counts once, whatever the network does" {
     di.set_network(each(:ok, :lost_request(1), :lost_reply(1), :repeat(5s)))
     di.double_click("Go up")
     wait(45s)
-    expect known_to(larks, 3).heard.map(heard => heard.move) == [some(:up), none]
+    expect moves_of(larks, 3) == [:chose(:up), :no_move]
     expect di.is_visible("Verse 2 of 8")
   })
 }
@@ -68,7 +68,7 @@ test "the last singer's second tap on Enter doesn't count in the next verse" {
     wait(each(150ms, 400ms))
     di.press("enter")
     wait(10s)
-    expect known_to(larks, 3).heard.map(heard => heard.move) == [some(:up), none]
+    expect moves_of(larks, 3) == [:chose(:up), :no_move]
   })
 }
 
@@ -84,7 +84,7 @@ test "on a slow connection, a singer can go back to the move that they chose fir
     }
 
     wait(5s)
-    expect known_to(larks, 1).heard[0].move == :up
+    expect moves_of(larks, 1)[0] == :chose(:up)
   })
 }
 
@@ -116,7 +116,7 @@ test "a singer's last press is their choice, however quick they are or slow the 
     }
 
     wait(20s)
-    expect known_to(larks, 1).heard[0].move == presses[2]
+    expect moves_of(larks, 1)[0] == :chose(presses[2])
     expect bo.texts(css(".moves [aria-pressed=true]")) == [label_of(presses[2])]
   })
 }
@@ -129,7 +129,7 @@ test "a change of mind that arrives after the verse has ended is refused, and sa
     ann.click("Go down")
     sing(larks, 1, [:up, :hold, :hold, :hold])
     expect becomes_true(5s, () => ann.is_visible("The choir is on verse 2 now. Listen again."))
-    expect known_to(larks, 0).heard.map(heard => heard.move) == [some(:up), none]
+    expect moves_of(larks, 0) == [:chose(:up), :no_move]
   })
 }
 

@@ -1,20 +1,15 @@
 // Scenes of a move that's pressed just as the stage turns to a new verse.
 import test_tabs { BrowserTab, css }
 import server/scenarios { wait }
-import ../share/music { Move }
 import ./main { play }
 import ./presence
 import ./rings
 import ./singing
 import ./scenes/gathering {
-  Gathering, begin_with, cue, gather, known_to, larks_singing, open_stage, sing,
+  Gathering, NotedMove, begin_with, cue, gather, larks_singing, moves_of, open_stage, sing,
 }
 
 with scenarios, test_tabs
-
-fn moves_of(choir: Gathering, seat: Int) -> List<Move?> {
-  known_to(choir, seat).heard.map(heard => heard.move)
-}
 
 // Returns within 10 ms of the stage's showing this verse.
 fn wait_for_verse(tab: BrowserTab, verse: Int) {
@@ -44,11 +39,12 @@ test "with stand-ins, a quick change of mind isn't sung in the next verse" {
     wait(delay)
     ann.pointer_down()
     ann.pointer_up()
-    expect moves_of(larks, 0) == [some(:up), none] and ann.is_visible("Verse 2 of 8")
+    expect moves_of(larks, 0) == [:chose(:up), :no_move] and ann.is_visible("Verse 2 of 8")
 
     wait(1500ms - delay)
     ann.click("Go down")
-    expect moves_of(larks, 0) == [some(:up), some(:down), none] and ann.is_visible("Verse 3 of 8")
+    expect moves_of(larks, 0) == [:chose(:up), :chose(:down), :no_move]
+      and ann.is_visible("Verse 3 of 8")
   })
 }
 
@@ -62,13 +58,13 @@ test "with friends, a press just after the verse turns isn't saved, and the next
     wait_for_verse(ann, 2)
     wait(500ms)
     ann.press("enter")
-    expect moves_of(larks, 0) == [some(:up), none] and ann.is_visible("0 of 4")
+    expect moves_of(larks, 0) == [:chose(:up), :no_move] and ann.is_visible("0 of 4")
 
     wait(2s)
     ann.press("enter")
-    expect moves_of(larks, 0) == [some(:up), some(:down)]
+    expect moves_of(larks, 0) == [:chose(:up), :chose(:down)]
     open_stage(larks, 1).click("Hold")
-    expect moves_of(larks, 1) == [some(:hold), some(:hold)]
+    expect moves_of(larks, 1) == [:chose(:hold), :chose(:hold)]
   })
 }
 
@@ -131,12 +127,12 @@ test "a press counts in a verse just if it begins over a second after the stage 
     wait(lasts)
     device.come_up(ann)
     wait(2s)
-    expect moves_of(larks, 0)[1] == if begins > 1s { some(Move.down) } else { none }
+    expect moves_of(larks, 0)[1] == if begins > 1s { :chose(:down) } else { :no_move }
 
     device.aim(ann, "Hold")
     device.go_down(ann, "Hold")
     device.come_up(ann)
-    expect moves_of(larks, 0)[1] == :hold
+    expect moves_of(larks, 0)[1] == :chose(:hold)
   })
 }
 
@@ -177,10 +173,10 @@ test "however the stage turns, its moves are unavailable for a second, in place 
     ann.press("enter")
     wait(150ms)
     expect ann.count(css(".moves [aria-disabled=true]")) == 0
-    expect moves_of(larks, 0).last() == some(none)
+    expect moves_of(larks, 0).last() == :no_move
     wait(500ms)
     ann.press("enter")
-    expect moves_of(larks, 0).last() == some(some(:down))
+    expect moves_of(larks, 0).last() == :chose(:down)
   })
 }
 
@@ -200,7 +196,7 @@ test "opening or reloading the stage has no pause, even just after the verse has
 
     expect ann.count(css(".moves [aria-disabled=true]")) == 0
     ann.click("Hold")
-    expect moves_of(larks, 0) == [some(:up), some(:hold)]
+    expect moves_of(larks, 0) == [:chose(:up), :chose(:hold)]
   })
 }
 
@@ -219,7 +215,7 @@ test "Back opens the stage on the verse that was left, and there's a pause if th
     wait(500ms)
     ann.press_in("Go down", "enter")
     wait(2s)
-    expect moves_of(larks, 0).last() == some(if has_turned { none } else { some(Move.down) })
+    expect moves_of(larks, 0).last() == if has_turned { NotedMove.no_move } else { :chose(:down) }
   })
 }
 

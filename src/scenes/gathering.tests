@@ -118,9 +118,17 @@ pub fn known_to(choir: Gathering, seat: Int) -> Singing {
 
 pub fn verse_of(choir: Gathering) -> Int { known_to(choir, 0).heard.size }
 
-// A singer's own moves, and whether each was sung for them.
-pub fn notes_of(choir: Gathering, seat: Int) -> List<(Move?, Bool)> {
-  known_to(choir, seat).heard.map(heard => (heard.move, heard.is_sung_for))
+// There's no move if they haven't chosen yet, or were passed over.
+pub type NotedMove = chose(Move) | sung_for(Move) | no_move
+
+// What a singer's own notes say that they did, verse by verse.
+pub fn moves_of(choir: Gathering, seat: Int) -> List<NotedMove> {
+  known_to(choir, seat).heard.map(heard => match (heard.move, heard.is_sung_for) {
+    (some(move), false) => NotedMove.chose(move)
+    (some(move), true) => :sung_for(move)
+    (none, false) => :no_move
+    (none, true) => panic("a part that's sung for someone has a move")
+  })
 }
 
 pub fn chart_of(choir: Gathering) -> Drift {
