@@ -8,7 +8,8 @@ import ./rings
 import ./singing { Cue }
 import ./scenes/accounts { joined }
 import ./scenes/gathering {
-  begin_with, bring_back, cue, gather, hold_through, larks_singing, open_stage, send_away, sing,
+  begin_next, begin_with, bring_back, call_off, choose, gather, go_on, hold_through, larks_singing,
+  open_stage, send_away, sing,
 }
 import ./scenes/whole_performances { sing_through, sing_with_twelve, sing_without_di }
 
@@ -173,11 +174,7 @@ test "however a performance ended, each of the choir's screens leads to the next
   (path, is_finished, is_open_first) = (each("", "/1"), each(true, false), each(true, false))
   play(() => {
     larks = larks_singing()
-    if is_finished {
-      sing_through(larks, :hold)
-    } else {
-      larks.host().send(Server.performances.call_off(larks.id, 1))
-    }
+    if is_finished { sing_through(larks, :hold) } else { call_off(larks, 1) }
 
     begin = Server.performances.begin(larks.id, larks.ids(), :abbey)
     if not is_open_first { _ = larks.host().send(begin) }
@@ -192,8 +189,8 @@ test "a newcomer sees the choir's record, and a chart of the ring as it was" {
     (larks, (move, outcome, wins)) =
       (larks_singing(), each((Move.hold, "Stayed afloat", 1), (:down, "Sank", 0)))
     sing_through(larks, move)
-    _ = larks.host().send(Server.performances.begin(larks.id, larks.ids(), :abbey))
-    larks.host().send(Server.performances.call_off(larks.id, 2))
+    begin_next(larks)
+    call_off(larks, 2)
     larks.singers[1].send(Server.rings.leave(larks.id))
 
     eve = joined("Eve").open_tab("/join/{larks.code}")
@@ -283,9 +280,9 @@ test "in a wide window the table has its headings once, and a row for each voice
       hold_through(larks, verse, verse)
       wait(1m)
       if verse is 1 | 4 | 7 {
-        larks.singers[3].send(Server.singing.choose(cue(larks, verse), :hold))
+        choose(larks, 3, verse, :hold)
       } else if verse is 2 | 5 | 8 {
-        larks.host().send(Server.singing.go_on(cue(larks, verse), larks.ids()))
+        go_on(larks, 0, verse)
       } else {
         send_away(larks, [3])
         bring_back(larks, 3)

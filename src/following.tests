@@ -2,8 +2,9 @@
 import test_tabs { BrowserTab }
 import server/scenarios { becomes_true, kill, start, wait }
 import ./main { play }
-import ./singing
-import ./scenes/gathering { Gathering, begin_next, call_off, cue, larks_singing, open_stage, sing }
+import ./scenes/gathering {
+  Gathering, begin_next, call_off, choose, everyone_holds, larks_singing, open_stage, sing,
+}
 
 with scenarios, test_tabs
 
@@ -23,13 +24,11 @@ test "a singer whose stage is hidden as the host begins again is taken to the ne
 test "so is one who chose in the last verse, and was hidden through its end and an encore" {
   play(() => {
     larks = larks_singing()
-    for verse in 1..=7 { sing(larks, verse, [:hold, :hold, :hold, :hold]) }
+    everyone_holds(larks, 1, 7)
     bo = open_stage(larks, 1)
     bo.click("Hold")
     bo.hide()
-    for seat in [0, 2, 3] {
-      larks.singers[seat].send(Server.singing.choose(cue(larks, 8), :hold))
-    }
+    for seat in [0, 2, 3] { choose(larks, seat, 8, :hold) }
 
     begin_next(larks)
     wait(5s)
@@ -48,9 +47,7 @@ type Sequel = under_way | called_off | followed_by_another
 
 fn open_screen(larks: Gathering, screen: Screen) -> BrowserTab {
   if screen is :called_off { call_off(larks, 1) }
-  if screen is :chart {
-    for verse in 1..=8 { sing(larks, verse, [:hold, :hold, :hold, :hold]) }
-  }
+  if screen is :chart { everyone_holds(larks, 1, 8) }
 
   larks.singers[1].open_tab("/choirs/{larks.id}{if screen is :choir { "" } else { "/1" }}")
 }
@@ -95,7 +92,7 @@ test "someone who opens an old performance after the new one has begun stays the
   way = each("a link", "a reload", "Back")
   play(() => {
     larks = larks_singing()
-    for verse in 1..=7 { sing(larks, verse, [:hold, :hold, :hold, :hold]) }
+    everyone_holds(larks, 1, 7)
     cy = open_stage(larks, 2)
     cy.click("Back to the choir")
     sing(larks, 8, [:hold, :hold, :hold, :hold])

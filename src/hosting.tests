@@ -11,8 +11,8 @@ import ./rings
 import ./singing
 import ./scenes/accounts { invited, joined }
 import ./scenes/gathering {
-  Gathering, cue, gather, known_to, larks_at_rest, larks_singing, open_choir, open_stage, sing,
-  strike,
+  Gathering, call_off, choose, cue, everyone_holds, gather, known_to, larks_at_rest, larks_singing,
+  open_choir, open_stage, sing, strike,
 }
 import ./scenes/timing { each_order, move_clock_to, race, set_date }
 import ./scenes/whole_performances { sing_through }
@@ -75,9 +75,9 @@ test "handing on in the middle of a verse changes only who can call it off" {
   play(() => {
     larks = larks_singing()
     [ann, _, cy, di] = larks.singers else never
-    for verse in 1..=2 { sing(larks, verse, [:hold, :hold, :hold, :hold]) }
+    everyone_holds(larks, 1, 2)
     strike(larks, 1, 3, 2)
-    cy.send(Server.singing.choose(cue(larks, 3), :up))
+    choose(larks, 2, 3, :up)
     known = List.filled_by(4, seat => known_to(larks, seat))
     wait(40s)
     ann.send(Server.hosting.hand_on(larks.id, larks.ids()[3]))
@@ -91,7 +91,7 @@ test "handing on in the middle of a verse changes only who can call it off" {
 
     calling_off = Server.performances.call_off(larks.id, 1)
     expect ann.send(calling_off) fails e and e.kind is :forbidden
-    ann.send(Server.singing.choose(cue(larks, 3), :down))
+    choose(larks, 0, 3, :down)
     di.send(calling_off)
   })
 }
@@ -175,7 +175,7 @@ test "a question outlasts all but an answer, a beginning or a new host" {
     wait(1m)
     for singer in [bo, cy] { singer.send(Server.hosting.ask(larks.id)) }
     sing(larks, 1, [:hold, :hold, :hold, :hold])
-    ann.send(Server.performances.call_off(larks.id, 1))
+    call_off(larks, 1)
     di.send(Server.rings.leave(larks.id))
     _ = di.send(Server.invitations.accept(larks.code))
     ann.send(Server.rings.move(larks.id, ids[2], none))

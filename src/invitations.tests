@@ -3,7 +3,7 @@ import server/scenarios { becomes_true }
 import ./choirs
 import ./main { play }
 import ./scenes/accounts { join_by_form, joined }
-import ./scenes/gathering { gather }
+import ./scenes/gathering { gather, open_choir }
 import ./scenes/timing { each_order, race }
 
 with scenarios
@@ -47,7 +47,7 @@ test "only the host replaces the code, and the old one then stops working" {
 test "one friend joins by the link and another by the code, as the host watches" with test_tabs {
   play(() => {
     larks = gather(["Ann"])
-    ann = larks.host().open_tab("/choirs/{larks.id}")
+    ann = open_choir(larks, 0)
     ann.click("Copy link")
     expect (ann.copied() else "").ends_with("/join/{larks.code}")
 

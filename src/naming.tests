@@ -5,7 +5,8 @@ import ./main { play }
 import ./presence
 import ./singing
 import ./scenes/gathering {
-  Gathering, bring_back, cue, larks_singing, moves_of, only_di, open_stage, send_away, who_is_away,
+  Gathering, bring_back, choose, cue, larks_singing, moves_of, only_di, open_stage, send_away,
+  who_is_away,
 }
 import ./scenes/timing { each_order, race }
 
@@ -20,8 +21,8 @@ const nothing_done = "Nothing was done, because someone else has come back and h
 
 // Ann goes down and Di holds in verse 1, and 65 seconds pass.
 fn choose_and_wait(larks: Gathering) {
-  larks.singers[0].send(Server.singing.choose(cue(larks, 1), :down))
-  larks.singers[3].send(Server.singing.choose(cue(larks, 1), :hold))
+  choose(larks, 0, 1, :down)
+  choose(larks, 3, 1, :hold)
   wait(65s)
 }
 
@@ -85,11 +86,7 @@ test "if someone who was named has since chosen or stepped away, it goes ahead f
     choose_and_wait(larks)
     ann = open_stage(larks, 0)
     ask(ann, way, "Bo and Cy")
-    if has_chosen {
-      larks.singers[1].send(Server.singing.choose(cue(larks, 1), :up))
-    } else {
-      send_away(larks, [1])
-    }
+    if has_chosen { choose(larks, 1, 1, :up) } else { send_away(larks, [1]) }
 
     wait(2s)
     ann.click(way.accept)

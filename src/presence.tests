@@ -9,9 +9,9 @@ import ./rings
 import ./singing { Cue }
 import ./scenes/accounts { joined }
 import ./scenes/gathering {
-  Gathering, NotedMove, bring_back, chart_of, cover, cue, expect_no_going_on, hold_through,
-  known_to, larks_at_rest, larks_singing, may_go_on, moves_of, only_di, send_away, sing, strike,
-  verse_of, who_is_away,
+  Gathering, NotedMove, bring_back, call_off, chart_of, choose, cover, cue, everyone_holds,
+  expect_no_going_on, go_on, hold_through, known_to, larks_at_rest, larks_singing, may_go_on,
+  moves_of, only_di, send_away, sing, strike, verse_of, who_is_away,
 }
 import ./scenes/timing { each_order, move_clock_to, race, server_time }
 import ./scenes/whole_performances { sing_without_di }
@@ -86,7 +86,7 @@ test "a host who is away keeps every power, and using them brings nobody back" {
 // Only the chart has the pitches, so this has everyone hold to the end.
 fn pitches_after(choir: Gathering, verse: Int) -> List<Int> {
   for seat in 0..4 { bring_back(choir, seat) }
-  for rest in verse_of(choir)..=8 { sing(choir, rest, [:hold, :hold, :hold, :hold]) }
+  everyone_holds(choir, verse_of(choir), 8)
   chart_of(choir).voices.map(voice => voice.steps[verse - 1].after)
 }
 
@@ -98,7 +98,7 @@ test "no verse waits for a singer who is away, whose part is sung by ear" {
     for verse in 1..=8 {
       sing(larks, verse, [:hold, :hold])
       expect verse_of(larks) == verse
-      larks.singers[2].send(Server.singing.choose(cue(larks, verse), :hold))
+      choose(larks, 2, verse, :hold)
     }
 
     chart = chart_of(larks)
@@ -112,7 +112,7 @@ test "no verse waits for a singer who is away, whose part is sung by ear" {
 test "a choice that was made before stepping away stands, and only its singer's notes show it" {
   play(() => {
     larks = larks_singing([[3], [0], [3]])
-    larks.singers[3].send(Server.singing.choose(cue(larks, 1), :down))
+    choose(larks, 3, 1, :down)
     send_away(larks, [3])
     hold_through(larks, 1, 2)
     expect moves_of(larks, 3) == [:chose(:down), :sung_for(:up), :no_move]
@@ -141,13 +141,13 @@ test "a choir whose people are all away waits, until one of them chooses" {
     send_away(larks, [0, 1, 2, 3])
     wait(1h)
     expect_no_going_on(larks, 0, 1)
-    bo.send(Server.singing.choose(cue(larks, 1), :down))
+    choose(larks, 1, 1, :down)
     expect verse_of(larks) == 2 and who_is_away(larks) == ["Ann", "Cy", "Di"]
     if is_called_off {
-      ann.send(Server.performances.call_off(larks.id, 1))
+      call_off(larks, 1)
       expect who_is_away(larks) == ["Ann", "Cy", "Di"]
     } else {
-      bo.send(Server.singing.choose(cue(larks, 2), :hold))
+      choose(larks, 1, 2, :hold)
       expect verse_of(larks) == 3 and pitches_after(larks, 1) == [0, -1, 0, 0]
     }
   })
@@ -206,7 +206,7 @@ test "someone who was away as a verse began has a minute from their first return
     wait(2s)
     bring_back(larks, 3)
     wait(1s)
-    larks.singers[2].send(Server.singing.choose(cue(larks, 3), :hold))
+    choose(larks, 2, 3, :hold)
     kill()
     start([])
 
@@ -218,7 +218,7 @@ test "someone who was away as a verse began has a minute from their first return
       cover(larks, 0, 3)
       expect moves_of(larks, 3)[2] == :sung_for(:up) and who_is_away(larks) == ["Di"]
     } else {
-      ann.send(Server.singing.go_on(cue(larks, 3), larks.ids()))
+      go_on(larks, 0, 3)
       expect moves_of(larks, 3)[2] == :no_move and who_is_away(larks).is_empty()
     }
   })
@@ -271,11 +271,7 @@ test "a singer who chose and stepped away may go on or cover, and stays away" {
     send_away(larks, [0])
     wait(1m)
     expect_no_going_on(larks, 3, 1)
-    if is_covered {
-      cover(larks, 0, 1)
-    } else {
-      larks.host().send(Server.singing.go_on(cue(larks, 1), larks.ids()))
-    }
+    if is_covered { cover(larks, 0, 1) } else { go_on(larks, 0, 1) }
 
     expect who_is_away(larks).join(" ") == if is_covered { "Ann Cy Di" } else { "Ann Di" }
     expect List.filled_by(4, seat => moves_of(larks, seat)[0]) == [

@@ -3,7 +3,7 @@ import server/scenarios { wait }
 import ./choirs
 import ./invitations
 import ./main { play }
-import ./scenes/gathering { gather, larks_at_rest }
+import ./scenes/gathering { gather, larks_at_rest, open_choir }
 
 with scenarios
 
@@ -84,7 +84,7 @@ test "the code still works after a singer leaves, or a stand-in is removed" {
 test "the picture puts you at the bottom, and the next singer on your left" with test_tabs {
   play(() => {
     larks = larks_at_rest()
-    bo = larks.singers[1].open_tab("/choirs/{larks.id}")
+    bo = open_choir(larks, 1)
     places = ["You", "Cy", "Di", "Ann"].map(
       name => bo.attribute(css(".place", text: name), "transform") else ""
     )
@@ -96,7 +96,7 @@ test "the picture puts you at the bottom, and the next singer on your left" with
 test "on the page, the host moves and removes singers, and another leaves" with test_tabs {
   play(() => {
     larks = gather(["Ann", "Bo", "Cy"])
-    ann = larks.host().open_tab("/choirs/{larks.id}")
+    ann = open_choir(larks, 0)
     ann.focus("Move Bo")
     for key in ["space", "down", "space"] { ann.press(key) }
     expect ann.texts(css(".singer-name")) == ["Ann", "Cy", "Bo"]
@@ -108,7 +108,7 @@ test "on the page, the host moves and removes singers, and another leaves" with 
     new_code = larks.host().send(Server.choirs.one(larks.id)).code
     expect ann.texts(css(".invitation-code")) == [new_code] and new_code != larks.code
 
-    bo = larks.singers[1].open_tab("/choirs/{larks.id}")
+    bo = open_choir(larks, 1)
     expect not bo.is_visible("Move Bo") and not bo.is_visible("Disband choir")
     bo.click("Leave choir")
     bo.click("Leave")
@@ -123,7 +123,7 @@ test "on the page, the host moves and removes singers, and another leaves" with 
 test "someone who leaves while the host is asked about removing them has only left" with test_tabs {
   play(() => {
     larks = larks_at_rest()
-    (ann, di) = (larks.host().open_tab("/choirs/{larks.id}"), larks.singers[3])
+    (ann, di) = (open_choir(larks, 0), larks.singers[3])
     ann.click("Remove Di")
     expect ann.is_visible("Remove Di from the choir?")
     di.send(Server.rings.leave(larks.id))
@@ -147,7 +147,7 @@ test "only the host adds stand-ins, of whom there are five" {
 test "a stand-in is offered only while the ring has room" with test_tabs {
   play(() => {
     larks = gather(["a", "b", "c", "d", "e", "f", "g", "h", "i", "j", "k"])
-    host = larks.host().open_tab("/choirs/{larks.id}")
+    host = open_choir(larks, 0)
     host.click("Add a stand-in")
     expect not host.is_visible("Add a stand-in") and host.is_visible("The ring is full.")
     larks.singers[1].send(Server.rings.leave(larks.id))

@@ -5,13 +5,12 @@ import server/two_worlds
 import ./hosting
 import ./invitations
 import ./main { play }
-import ./presence
 import ./reset
 import ./rings
 import ./scenes/accounts { joined, mailed_code }
 import ./scenes/gathering {
-  DropPlan, Gathering, begin_with, cue, gather, go_on, known_to, larks_at_rest, larks_singing,
-  plan_drops, sing, strike,
+  DropPlan, Gathering, begin_next, begin_with, bring_back, call_off, choose, cover, cue, gather,
+  go_on, known_to, larks_at_rest, larks_singing, plan_drops, send_away, sing, strike,
 }
 
 with scenarios
@@ -28,12 +27,12 @@ fn use_rare_writes(outsider: TestClient, helper_name: Str) {
   strike(wrens, 0, 1, 2)
   sing(wrens, 1, [:hold])
   wait(1m)
-  outsider.send(Server.singing.go_on(cue(wrens, 1), wrens.ids()))
+  go_on(wrens, 0, 1)
   sing(wrens, 2, [:hold])
   wait(1m)
-  outsider.send(Server.singing.cover(cue(wrens, 2), wrens.ids()))
-  outsider.send(Server.presence.step_away(id))
-  outsider.send(Server.presence.come_back(id))
+  cover(wrens, 0, 2)
+  send_away(wrens, [0])
+  bring_back(wrens, 0)
   outsider.send(Server.hosting.hand_on(id, wrens.ids()[1]))
   outsider.send(Server.hosting.ask(id))
   move_clock(168h)
@@ -137,7 +136,7 @@ fn begin_with_secret_drops(edit worlds: two_worlds.Worlds) -> Gathering {
     () => set_tide(cy, [[2]]),
     () => set_tide(cy, [[0, 1, 2, 3, 4]]),
   )
-  _ = larks.host().send(Server.performances.begin(larks.id, larks.ids(), :abbey))
+  begin_next(larks)
   strike(larks, 2, 1, 2)
   expect known_to(larks, 2).heard[0].reading == -1
   larks
@@ -167,7 +166,7 @@ test "calling a performance off doesn't show the host its drops" {
   two_worlds.run(play, worlds => {
     larks = begin_with_secret_drops(edit worlds)
     sing(larks, 1, [:hold, :hold, :hold, :hold, :hold])
-    larks.host().send(Server.performances.call_off(larks.id, 1))
+    call_off(larks, 1)
     use_rare_writes(larks.host(), "fay")
   })
 }
@@ -183,7 +182,7 @@ test "going on, and then calling it off, shows nobody what a distant singer chos
       () => di.post_call(Server.singing.choose(cue(larks, 1), :up)),
       () => di.post_call(Server.singing.choose(cue(larks, 1), :down)),
     )
-    bo.send(Server.singing.choose(cue(larks, 1), :hold))
+    choose(larks, 1, 1, :hold)
     expect go_on(larks, 1, 1) fails _
     wait(1m)
     go_on(larks, 1, 1)
@@ -191,7 +190,7 @@ test "going on, and then calling it off, shows nobody what a distant singer chos
 
     // Di can see her choice only until it's called off.
     _ = (known_to(larks, 1), known_to(larks, 3))
-    larks.host().send(Server.performances.call_off(larks.id, 1))
+    call_off(larks, 1)
     use_rare_writes(bo, "fay")
   })
 }
@@ -209,15 +208,11 @@ test "nobody else learns what was sung for a singer, whether she stepped away or
       () => set_tide(di, [[3]]),
       () => set_tide(di, [[2]]),
     )
-    _ = ann.send(Server.performances.begin(larks.id, larks.ids(), :abbey))
+    begin_next(larks)
     sing(larks, 1, [:hold, :hold, :hold])
-    eve.send(Server.singing.choose(cue(larks, 1), :hold))
+    choose(larks, 4, 1, :hold)
     wait(1m)
-    if is_covered {
-      ann.send(Server.singing.cover(cue(larks, 1), larks.ids()))
-    } else {
-      di.send(Server.presence.step_away(larks.id))
-    }
+    if is_covered { cover(larks, 0, 1) } else { send_away(larks, [3]) }
 
     expect known_to(larks, 3).heard[0].is_sung_for
     use_rare_writes(ann, "fay")
@@ -228,8 +223,8 @@ test "a host who is away, and is sung for, can't tell who has dropped" {
   set_time_limit(5m)
   two_worlds.run(play, worlds => {
     larks = begin_with_secret_drops(edit worlds)
-    larks.host().send(Server.presence.step_away(larks.id))
-    for singer in larks.singers[1..] { singer.send(Server.singing.choose(cue(larks, 1), :hold)) }
+    send_away(larks, [0])
+    for seat in 1..5 { choose(larks, seat, 1, :hold) }
     strike(larks, 2, 2, 1)  // With a use left, Ann could fairly hear her own pitch.
     expect known_to(larks, 0).heard[0].is_sung_for
     use_rare_writes(larks.host(), "fay")
@@ -248,7 +243,7 @@ test "a singer who has struck the fork can't tell whether a later verse drops he
       () => set_tide(bo, [[2], [2]]),
       () => set_tide(bo, [[2], [0, 1, 2, 3, 4]]),
     )
-    _ = ann.send(Server.performances.begin(larks.id, larks.ids(), :abbey))
+    begin_next(larks)
     strike(larks, 0, 1, 2)
     sing(larks, 1, [:hold, :hold, :hold, :hold, :hold])
     strike(larks, 1, 2, 1)  // With a use left, Ann could fairly hear her own pitch.

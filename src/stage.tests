@@ -3,15 +3,16 @@ import test_tabs { css }
 import server/scenarios { becomes_true, wait }
 import ../share/music { Move }
 import ./main { play }
-import ./performances
-import ./scenes/gathering { gather, larks_singing, moves_of, open_stage, sing, strike }
+import ./scenes/gathering {
+  begin_next, call_off, gather, larks_singing, moves_of, open_choir, open_stage, sing, strike,
+}
 
 with scenarios, test_tabs
 
 test "when the host begins, everyone in the choir's screen is taken to the stage" {
   play(() => {
     larks = gather(["Ann", "Bo", "Cy"])
-    [ann, bo] = larks.singers[..2].map(singer => singer.open_tab("/choirs/{larks.id}")) else never
+    (ann, bo) = (open_choir(larks, 0), open_choir(larks, 1))
     expect not bo.is_visible("Begin the performance")
     ann.click("Sunken abbey")
     ann.click("Begin the performance")
@@ -200,9 +201,9 @@ test "a singer who is left looking at a called-off performance is brought into t
   play(() => {
     larks = larks_singing()
     bo = open_stage(larks, 1)
-    larks.host().send(Server.performances.call_off(larks.id, 1))
+    call_off(larks, 1)
     expect becomes_true(2s, () => bo.is_visible("The host called this performance off."))
-    _ = larks.host().send(Server.performances.begin(larks.id, larks.ids(), :abbey))
+    begin_next(larks)
     expect becomes_true(2s, () => bo.is_visible("Performance 2 · Sunken abbey"))
   })
 }
@@ -210,7 +211,7 @@ test "a singer who is left looking at a called-off performance is brought into t
 test "one person can sing with two stand-ins" {
   play(() => {
     larks = gather(["Ann"])
-    ann = larks.host().open_tab("/choirs/{larks.id}")
+    ann = open_choir(larks, 0)
     expect ann.is_disabled("Begin the performance")
       and ann.has_text(css("main"), "needs 2 more voices")
     for _ in 0..2 { ann.click("Add a stand-in") }

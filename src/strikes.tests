@@ -5,9 +5,9 @@ import ../share/music { Move }
 import ./finale { marks_on }
 import ./main { play }
 import ./rings
-import ./singing
 import ./scenes/gathering {
-  Gathering, begin_with, bring_back, cue, gather, open_stage, send_away, sing, strike,
+  Gathering, begin_with, bring_back, choose, everyone_holds, gather, go_on, open_stage, send_away,
+  strike,
 }
 
 with scenarios, test_tabs
@@ -27,9 +27,7 @@ test "two who struck the fork in one verse, on one pitch, each have a diamond th
     begin_with(larks, [[3]])
     strike(larks, 1, 1, 2)
     strike(larks, 0, 1, 1)
-    for verse in 1..=8 {
-      sing(larks, verse, List.filled(larks.singers.size, Move.hold))
-    }
+    everyone_holds(larks, 1, 8)
 
     cy = open_stage(larks, 2)
     for width in [390, 1280] {
@@ -75,14 +73,12 @@ test "nothing on the chart hides a strike, and a strike hides nothing" {
       // In verse 2 the first of the ring don't choose, and the last person always does.
       missing = if verse == 2 { min(unchosen, people - 1) } else { 0 }
       move = if is_sinking and verse > 3 { Move.down } else { :hold }
-      for singer in larks.singers[missing..] {
-        singer.send(Server.singing.choose(cue(larks, verse), move))
-      }
+      for seat in missing..people { choose(larks, seat, verse, move) }
 
       if missing > 1 { send_away(larks, [1]) }
       if missing > 0 {
         wait(1m)
-        larks.singers[people - 1].send(Server.singing.go_on(cue(larks, verse), larks.ids()))
+        go_on(larks, people - 1, verse)
       }
 
       if missing > 1 { bring_back(larks, 1) }

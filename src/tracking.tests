@@ -3,10 +3,9 @@ import test_tabs { BrowserTab, css }
 import server/scenarios { becomes_true, kill, start, wait }
 import ../share/music { Move }
 import ./main { play }
-import ./singing
 import ./scenes/accounts { joined }
 import ./scenes/gathering {
-  Gathering, cue, hold_through, larks_singing, open_stage, send_away, sing, strike,
+  Gathering, go_on, hold_through, larks_singing, open_stage, send_away, sing, strike,
 }
 
 with scenarios, test_tabs
@@ -135,7 +134,7 @@ test "a move that's sung for a singer counts while she's away, and being passed 
       expect pitch_in(di, 3) == "on the true note" and di.is_visible("You're away.")
     } else {
       wait(1m)
-      larks.host().send(Server.singing.go_on(cue(larks, 1), larks.ids()))
+      go_on(larks, 0, 1)
       expect pitch_in(di, 2) == "1 step flat"
     }
   })

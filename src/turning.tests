@@ -2,11 +2,10 @@
 import test_tabs { BrowserTab, css }
 import server/scenarios { wait }
 import ./main { play }
-import ./presence
 import ./rings
-import ./singing
 import ./scenes/gathering {
-  Gathering, NotedMove, begin_with, cue, gather, larks_singing, moves_of, open_stage, sing,
+  Gathering, NotedMove, begin_with, choose, everyone_holds, gather, go_on, larks_singing, moves_of,
+  open_stage, send_away, sing,
 }
 
 with scenarios, test_tabs
@@ -117,7 +116,7 @@ test "a press counts in a verse just if it begins over a second after the stage 
     ann = open_stage(larks, 0)
     device.aim(ann, "Go down")
     if begins < 0s { device.go_down(ann, "Go down") }
-    larks.singers[3].send(Server.singing.choose(cue(larks, 1), :hold))
+    choose(larks, 3, 1, :hold)
     wait_for_verse(ann, 2)
     if begins >= 0s {
       wait(begins)
@@ -143,7 +142,6 @@ test "however the stage turns, its moves are unavailable for a second, in place 
   turning = Turning.all[each(0..Turning.all.size)]
   play(() => {
     larks = larks_singing()
-    (bo, di) = (larks.singers[1], larks.singers[3])
     sing(larks, 1, [:up, :hold, :hold])
     ann = open_stage(larks, 0)
     ann.focus("Go down")
@@ -152,9 +150,9 @@ test "however the stage turns, its moves are unavailable for a second, in place 
     if turning is :online_again { ann.set_network(:offline) }
     wait(1m)
     match turning {
-      :stepping_away => di.send(Server.presence.step_away(larks.id))
-      :going_on => bo.send(Server.singing.go_on(cue(larks, 1), larks.ids()))
-      else => di.send(Server.singing.choose(cue(larks, 1), :hold))
+      :stepping_away => send_away(larks, [3])
+      :going_on => go_on(larks, 1, 1)
+      else => choose(larks, 3, 1, :hold)
     }
 
     if turning is :shown_again | :online_again { wait(5s) }
@@ -222,7 +220,7 @@ test "Back opens the stage on the verse that was left, and there's a pause if th
 test "the stage of an encore opens with no pause" {
   play(() => {
     larks = ann_and_stand_ins()
-    for verse in 1..=7 { sing(larks, verse, [:hold]) }
+    everyone_holds(larks, 1, 7)
     ann = open_stage(larks, 0)
     ann.click("Hold")
     ann.click("Begin the performance")

@@ -69,11 +69,18 @@ pub fn call_off(choir: Gathering, number: Int) {
 
 pub fn cue(choir: Gathering, verse: Int) -> Cue { Cue { choir_id: choir.id, number: 1, verse } }
 
+pub fn choose(choir: Gathering, seat: Int, verse: Int, move: Move) {
+  choir.singers[seat].send(Server.singing.choose(cue(choir, verse), move))
+}
+
 // Has the singers choose in the order of the ring, for as many as there are moves.
 pub fn sing(choir: Gathering, verse: Int, moves: [Move]) {
-  for seat, move in moves {
-    choir.singers[seat].send(Server.singing.choose(cue(choir, verse), move))
-  }
+  for seat, move in moves { choose(choir, seat, verse, move) }
+}
+
+pub fn everyone_holds(choir: Gathering, first_verse: Int, last_verse: Int) {
+  holds = List.filled(choir.singers.size, Move.hold)
+  for verse in first_verse..=last_verse { sing(choir, verse, holds) }
 }
 
 pub fn hold_through(choir: Gathering, first: Int, last: Int) {
@@ -84,6 +91,7 @@ pub fn strike(choir: Gathering, seat: Int, verse: Int, uses_seen: Int) {
   choir.singers[seat].send(Server.singing.strike_fork(cue(choir, verse), uses_seen))
 }
 
+// This names the whole ring, as does `cover`.
 pub fn go_on(choir: Gathering, seat: Int, verse: Int) {
   choir.singers[seat].send(Server.singing.go_on(cue(choir, verse), choir.ids()))
 }

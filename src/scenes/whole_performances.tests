@@ -2,9 +2,8 @@
 import server/scenarios { wait }
 import ../../share/music { Move }
 import ../rings
-import ../singing
 import ./gathering {
-  Gathering, begin_with, cover, cue, expect_no_going_on, gather, hold_through, larks_singing,
+  Gathering, begin_with, cover, expect_no_going_on, gather, go_on, hold_through, larks_singing,
   only_di, sing, strike, who_is_away,
 }
 import ./timing { move_clock_to, server_time }
@@ -39,7 +38,7 @@ pub fn sing_with_twelve() -> Gathering {
   sing(larks, 7, [:up, :hold, :hold, :hold, :hold, :hold, :hold])
   sing(larks, 8, [:up, :hold, :hold, :hold, :down, :hold])
   wait(1m)
-  larks.host().send(Server.singing.go_on(cue(larks, 8), larks.ids()))
+  go_on(larks, 0, 8)
   larks
 }
 
@@ -51,7 +50,7 @@ pub fn sing_without_di() -> Gathering {
   move_clock_to(began + 59s)
   expect_no_going_on(larks, 1, 1)
   move_clock_to(began + 60s)
-  larks.singers[1].send(Server.singing.go_on(cue(larks, 1), larks.ids()))
+  go_on(larks, 1, 1)
   hold_through(larks, 2, 2)
   expect_no_going_on(larks, 1, 2)
   expect who_is_away(larks).is_empty()
