@@ -4,7 +4,7 @@ import server/scenarios { becomes_true, wait }
 import ./main { play }
 import ./scenes/accounts { joined }
 import ./scenes/gathering {
-  bring_back, hold_through, larks_at_rest, larks_singing, only_di, open_choir, open_stage,
+  bring_back, first_three_hold, larks_at_rest, larks_singing, only_di, open_choir, open_stage,
   send_away, sing, who_is_away,
 }
 
@@ -36,7 +36,7 @@ test "the stage shows who is away, and a singer's notes mark what was sung for h
     di.click("Go down")
     di.click("Step away")
     expect becomes_true(2s, () => ann.is_visible("Away: Di.") and away_in_picture(ann) == ["Di"])
-    hold_through(larks, 1, 2)
+    first_three_hold(larks, 1, 2)
     wait(2s)
     expect di.is_visible("You're away.") and di.is_visible("Waiting for Ann, Bo and Cy.")
     expect di.texts(css(".notebook p")) == [

@@ -40,7 +40,7 @@ test "only the host disbands a choir, which ends its invitation too" {
     larks = gather(["Ann", "Bo"])
     bo = larks.singers[1]
     expect bo.send(Server.choirs.disband(larks.id)) fails e and e.kind is :forbidden
-    larks.host().send(Server.choirs.disband(larks.id))
+    larks.founder().send(Server.choirs.disband(larks.id))
     expect bo.send(Server.choirs.mine()).is_empty()
     expect bo.send(Server.invitations.accept(larks.code)) fails e and e.kind is :not_found
   })

@@ -8,8 +8,8 @@ import ./rings
 import ./singing { Cue }
 import ./scenes/accounts { joined }
 import ./scenes/gathering {
-  begin_next, begin_with, bring_back, call_off, choose, gather, go_on, hold_through, larks_singing,
-  open_stage, send_away, sing,
+  begin_next, begin_with, bring_back, call_off, choose, first_three_hold, gather, go_on,
+  larks_singing, open_stage, send_away, sing,
 }
 import ./scenes/whole_performances { sing_through, sing_with_twelve, sing_without_di }
 
@@ -177,9 +177,9 @@ test "however a performance ended, each of the choir's screens leads to the next
     if is_finished { sing_through(larks, :hold) } else { call_off(larks, 1) }
 
     begin = Server.performances.begin(larks.id, larks.ids(), :abbey)
-    if not is_open_first { _ = larks.host().send(begin) }
+    if not is_open_first { _ = larks.founder().send(begin) }
     bo = larks.singers[1].open_tab("/choirs/{larks.id}{path}")
-    if is_open_first { _ = larks.host().send(begin) } else { bo.click("Take your place") }
+    if is_open_first { _ = larks.founder().send(begin) } else { bo.click("Take your place") }
     expect becomes_true(2s, () => bo.is_visible("Performance 2 · Sunken abbey"))
   })
 }
@@ -277,7 +277,7 @@ test "in a wide window the table has its headings once, and a row for each voice
     larks = gather(["Ann", "Bo", "Cy", "WWWWWWWWWW"])
     begin_with(larks, [[3]])
     for verse in 1..=8 {
-      hold_through(larks, verse, verse)
+      first_three_hold(larks, verse, verse)
       wait(1m)
       if verse is 1 | 4 | 7 {
         choose(larks, 3, verse, :hold)

@@ -100,7 +100,7 @@ test "the host hands on after confirming, and every open screen follows" with te
   play(() => {
     larks = larks_singing()
     sing_through(larks, :hold)
-    larks.host().send(Server.rings.add_stand_in(larks.id))
+    larks.founder().send(Server.rings.add_stand_in(larks.id))
     (ann, bo) = (open_choir(larks, 0), open_choir(larks, 1))
     (cy, di) = (larks.singers[2].open_tab("/"), open_stage(larks, 3))
     expect ann.count(css("button", text: "Make host")) == 3 and not bo.is_visible("Make Cy host")
@@ -147,7 +147,7 @@ test "the page offers handing on during a performance, and the stage follows" wi
 // ## Asking
 
 fn question_in(choir: Gathering) -> ShownQuestion? {
-  choir.singers[0].send(Server.choirs.one(choir.id)).question
+  choir.founder().send(Server.choirs.one(choir.id)).question
 }
 
 test "the host can't ask about herself, and nobody answers for her" {
@@ -198,8 +198,8 @@ test "a question outlasts all but an answer, a beginning or a new host" {
 test "everyone sees who asked and the deadline, until the host answers" with test_tabs {
   play(() => {
     larks = gather(["Ann", "Bo", "Cy"])
-    _ = larks.host().send(Server.choirs.found("Owls"))
-    (ann, bo, cy) = (larks.host().open_tab("/"), open_choir(larks, 1), open_choir(larks, 2))
+    _ = larks.founder().send(Server.choirs.found("Owls"))
+    (ann, bo, cy) = (larks.founder().open_tab("/"), open_choir(larks, 1), open_choir(larks, 2))
     set_date(1, "20:00:00")
     bo.click("Ask if the host is still there")
     wait(2s)
@@ -322,7 +322,7 @@ test "staff may disable a host who has been asked, and the seven days run on" {
     sam.send(Server.hosting.ask(larks.id))
     move_clock(24h)
     sam.send(Server.people.set_disabled(ann_id, true))
-    expect larks.host().send(Server.hosting.answer(larks.id)) fails e and e.kind is :signed_out
+    expect larks.founder().send(Server.hosting.answer(larks.id)) fails e and e.kind is :signed_out
     move_clock(144h)
     sam.send(Server.hosting.take_over(larks.id, ann_id))
     expect sam.send(Server.choirs.one(larks.id)).is_host
@@ -414,8 +414,8 @@ test "long names fit a phone, wherever the host or the asker is named" with test
     larks = gather(["Ann"])
     [asker, heir] = ["W", "M"].map(letter => joined(letter.repeat(60))) else never
     for singer in [asker, heir] { _ = singer.send(Server.invitations.accept(larks.code)) }
-    _ = larks.host().send(Server.performances.begin(larks.id, larks.ids(), :chapel))
-    larks.host().send(Server.hosting.hand_on(larks.id, larks.ids()[2]))
+    _ = larks.founder().send(Server.performances.begin(larks.id, larks.ids(), :chapel))
+    larks.founder().send(Server.hosting.hand_on(larks.id, larks.ids()[2]))
     asker.send(Server.hosting.ask(larks.id))
     asker.send(Server.presence.step_away(larks.id))
     for singer in [asker, heir] {

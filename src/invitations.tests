@@ -36,10 +36,10 @@ test "only the host replaces the code, and the old one then stops working" {
     (larks, cy) = (gather(["Ann", "Bo"]), joined("Cy"))
     replacing = Server.invitations.replace(larks.id)
     expect larks.singers[1].send(replacing) fails e and e.kind is :forbidden
-    larks.host().send(replacing)
+    larks.founder().send(replacing)
     expect cy.send(Server.invitations.read(larks.code)) fails e and e.kind is :not_found
     expect cy.send(Server.invitations.accept(larks.code)) fails e and e.kind is :not_found
-    new_code = larks.host().send(Server.choirs.one(larks.id)).code
+    new_code = larks.founder().send(Server.choirs.one(larks.id)).code
     expect cy.send(Server.invitations.accept(new_code)) == larks.id
   })
 }

@@ -13,7 +13,7 @@ with scenarios
 test "only the host begins, with three voices or more, and with the ring that they saw" {
   play(() => {
     larks = gather(["Ann", "Bo"])
-    (ann, bo) = (larks.host(), larks.singers[1])
+    (ann, bo) = (larks.founder(), larks.singers[1])
     expect ann.send(Server.performances.begin(larks.id, larks.ids(), :chapel)) fails e
       and e.message == "A ring needs at least 3 voices."
 
@@ -29,16 +29,16 @@ test "only the host begins, with three voices or more, and with the ring that th
 test "a performance is sung in the hall that the host picked, with drops drawn for it" {
   play(() => {
     (larks, hall) = (larks_at_rest(), each(Hall.chapel, :cathedral, :abbey))
-    _ = larks.host().send(Server.performances.begin(larks.id, larks.ids(), hall))
+    _ = larks.founder().send(Server.performances.begin(larks.id, larks.ids(), hall))
     expect Tide.draw.calls.map(call => (call.args.hall, call.args.ring_size)) == [(hall, 4)]
-    expect larks.host().send(Server.performances.one(larks.id, 1)).hall == hall
+    expect larks.founder().send(Server.performances.one(larks.id, 1)).hall == hall
   })
 }
 
 test "while a choir sings, its ring is fixed and it can't begin again" {
   play(() => {
     larks = larks_singing()
-    (ann, bo_id) = (larks.host(), larks.ids()[1])
+    (ann, bo_id) = (larks.founder(), larks.ids()[1])
     replies = [
       ann.post_call(Server.performances.begin(larks.id, larks.ids(), :chapel)),
       ann.post_call(Server.choirs.disband(larks.id)),
@@ -82,7 +82,7 @@ test "only the host calls a performance off, and its screens can't act in the ne
   play(() => {
     larks = larks_singing()
     (ann, bo, calling_off) =
-      (larks.host(), larks.singers[1], Server.performances.call_off(larks.id, 1))
+      (larks.founder(), larks.singers[1], Server.performances.call_off(larks.id, 1))
     expect bo.send(calling_off) fails e and e.kind is :forbidden
     ann.send(calling_off)
     expect ann.send(Server.performances.begin(larks.id, larks.ids(), :chapel)) == 2

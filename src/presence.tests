@@ -10,7 +10,7 @@ import ./singing { Cue }
 import ./scenes/accounts { joined }
 import ./scenes/gathering {
   Gathering, NotedMove, bring_back, call_off, chart_of, choose, cover, cue, everyone_holds,
-  expect_no_going_on, go_on, hold_through, known_to, larks_at_rest, larks_singing, may_go_on,
+  expect_no_going_on, first_three_hold, go_on, known_to, larks_at_rest, larks_singing, may_go_on,
   moves_of, only_di, send_away, sing, strike, verse_of, who_is_away,
 }
 import ./scenes/timing { each_order, move_clock_to, race, server_time }
@@ -46,7 +46,7 @@ test "being away neither asks nor answers the host's question, and ends with lea
 test "a stranger who steps away, comes back or covers is answered as if there were no such choir" {
   play(() => {
     (larks, eve) = (larks_singing(only_di), joined("Eve"))
-    hold_through(larks, 1, 1)
+    first_three_hold(larks, 1, 1)
     wait(1m)
     answers = [larks.id, "nowhere"].map(
       id => [
@@ -93,7 +93,7 @@ fn pitches_after(choir: Gathering, verse: Int) -> List<Int> {
 test "no verse waits for a singer who is away, whose part is sung by ear" {
   play(() => {
     larks = larks_singing(only_di, away: [3])
-    (ann, di) = (larks.host(), larks.singers[3])
+    (ann, di) = (larks.founder(), larks.singers[3])
     owls = di.send(Server.choirs.found("Owls"))
     for verse in 1..=8 {
       sing(larks, verse, [:hold, :hold])
@@ -114,7 +114,7 @@ test "a choice that was made before stepping away stands, and only its singer's 
     larks = larks_singing([[3], [0], [3]])
     choose(larks, 3, 1, :down)
     send_away(larks, [3])
-    hold_through(larks, 1, 2)
+    first_three_hold(larks, 1, 2)
     expect moves_of(larks, 3) == [:chose(:down), :sung_for(:up), :no_move]
     for seat in 0..3 {
       expect moves_of(larks, seat) == [:chose(:hold), :chose(:hold), :no_move]
@@ -127,7 +127,7 @@ test "a choice that was made before stepping away stands, and only its singer's 
 test "stepping away ends a verse that was waiting only for that singer" {
   play(() => {
     larks = larks_singing(only_di)
-    hold_through(larks, 1, 1)
+    first_three_hold(larks, 1, 1)
     send_away(larks, [3, 3])
     expect verse_of(larks) == 2 and pitches_after(larks, 1) == [0, 0, 0, 0]
   })
@@ -177,13 +177,13 @@ test "a part that's sung by ear ignores the fork, and striking it brings a singe
     strike(larks, 3, 1, 2)
     send_away(larks, [3])
     expect strike(larks, 3, 1, 1) fails e and e.message.contains("already heard the fork")
-    hold_through(larks, 1, 1)
+    first_three_hold(larks, 1, 1)
     expect moves_of(larks, 3)[0] == :sung_for(:hold) and who_is_away(larks) == ["Di"]
     expect List.filled_by(4, seat => known_to(larks, seat).heard[0].reading)
       == [none, none, none, some(-1)]
 
     strike(larks, 3, 2, 1)
-    hold_through(larks, 2, 2)
+    first_three_hold(larks, 2, 2)
     expect who_is_away(larks).is_empty() and known_to(larks, 0).strikes.size == 2
     expect verse_of(larks) == 2
   })
@@ -195,8 +195,8 @@ test "someone who was away as a verse began has a minute from their first return
   (by_fork, is_covered) = (each(false, true), each(false, true))
   play(() => {
     larks = larks_singing(only_di, away: [3])
-    ann = larks.host()
-    hold_through(larks, 1, 2)
+    ann = larks.founder()
+    first_three_hold(larks, 1, 2)
     sing(larks, 3, [:hold, :hold])
     wait(50s)
     if by_fork { strike(larks, 3, 3, 2) } else { bring_back(larks, 3) }
@@ -288,7 +288,7 @@ test "of covering, going on and the missing singer's own choice, just one ends t
   (order, gap) = (each_order(3), each(0s, 10ms))
   play(() => {
     larks = larks_singing(only_di)
-    hold_through(larks, 1, 1)
+    first_three_hold(larks, 1, 1)
     wait(1m)
     (first, everyone) = (cue(larks, 1), larks.ids())
     replies = simulate(only: [], () => race(order, gap, i => match i {

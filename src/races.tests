@@ -48,8 +48,8 @@ test "a strike and a change of mind, as the verse ends, count in that verse or n
     sing(larks, 1, [:up, :hold, :hold])
     first = cue(larks, 1)
     replies = simulate(only: [], () => race(order, gap, i => match i {
-      0 => larks.host().post_call(Server.singing.strike_fork(first, 2))
-      1 => larks.host().post_call(Server.singing.choose(first, :down))
+      0 => larks.founder().post_call(Server.singing.strike_fork(first, 2))
+      1 => larks.founder().post_call(Server.singing.choose(first, :down))
       else => larks.singers[3].post_call(Server.singing.choose(first, :hold))
     }))
 
@@ -69,7 +69,7 @@ test "a singer who asks to come back, as the host removes them, ends up outside"
     bo.send(Server.rings.leave(larks.id))
     accepting = Server.invitations.accept(larks.code)
     replies = simulate(only: [], () => race(order, gap, i => {
-      if i == 0 { larks.host().post_call(removing) } else { bo.post_call(accepting) }
+      if i == 0 { larks.founder().post_call(removing) } else { bo.post_call(accepting) }
     }))
 
     expect worked(replies)[0] and larks.names() == ["Ann", "Cy"]
@@ -85,11 +85,11 @@ test "a host who begins twice, as someone joins, gets one performance or one mor
     beginning = Server.performances.begin(larks.id, larks.ids(), :chapel)
     accepting = Server.invitations.accept(larks.code)
     replies = simulate(only: [], () => race(order, gap, i => {
-      if i == 2 { di.post_call(accepting) } else { larks.host().post_call(beginning) }
+      if i == 2 { di.post_call(accepting) } else { larks.founder().post_call(beginning) }
     }))
 
     expect worked(replies).count(it => it) == 1
-    shown = larks.host().send(Server.choirs.one(larks.id))
+    shown = larks.founder().send(Server.choirs.one(larks.id))
     expect (shown.ring.size, shown.under_way)
       == if worked(replies)[2] { (4, none) } else { (3, some(1)) }
   })

@@ -11,11 +11,11 @@ test "the host moves a singer earlier, later or last" {
   play(() => {
     larks = larks_at_rest()
     [ann, bo, cy, di] = larks.ring() else never
-    larks.host().send(Server.rings.move(larks.id, di.id, bo.id))
+    larks.founder().send(Server.rings.move(larks.id, di.id, bo.id))
     expect larks.names() == ["Ann", "Di", "Bo", "Cy"]
-    larks.host().send(Server.rings.move(larks.id, ann.id, cy.id))
+    larks.founder().send(Server.rings.move(larks.id, ann.id, cy.id))
     expect larks.names() == ["Di", "Bo", "Ann", "Cy"]
-    larks.host().send(Server.rings.move(larks.id, bo.id, none))
+    larks.founder().send(Server.rings.move(larks.id, bo.id, none))
     expect larks.names() == ["Di", "Ann", "Cy", "Bo"]
   })
 }
@@ -37,7 +37,7 @@ test "a singer can leave, but can't move or remove anyone" {
 test "the host can't leave, or move someone who has gone" {
   play(() => {
     larks = gather(["Ann", "Bo", "Cy"])
-    (host, bo_id) = (larks.host(), larks.ring()[1].id)
+    (host, bo_id) = (larks.founder(), larks.ring()[1].id)
     expect host.send(Server.rings.leave(larks.id)) fails e and e.message.contains("can't leave")
     host.send(Server.rings.remove(larks.id, bo_id))
     expect host.send(Server.rings.move(larks.id, bo_id, none)) fails e
@@ -49,7 +49,7 @@ test "the host can't leave, or move someone who has gone" {
 test "a singer who is removed can't come back with the last code that they saw" {
   play(() => {
     larks = gather(["Ann", "Bo", "Cy"])
-    (host, bo) = (larks.host(), larks.singers[1])
+    (host, bo) = (larks.founder(), larks.singers[1])
     host.send(Server.invitations.replace(larks.id))
     code = bo.send(Server.choirs.one(larks.id)).code
     host.send(Server.rings.remove(larks.id, larks.ids()[1]))
@@ -64,7 +64,7 @@ test "leaving just before being removed doesn't save the code" {
     larks = gather(["Ann", "Bo"])
     (bo, removing) = (larks.singers[1], Server.rings.remove(larks.id, larks.ids()[1]))
     bo.send(Server.rings.leave(larks.id))
-    larks.host().send(removing)
+    larks.founder().send(removing)
     expect bo.send(Server.invitations.accept(larks.code)) fails e and e.kind is :not_found
   })
 }
@@ -72,7 +72,7 @@ test "leaving just before being removed doesn't save the code" {
 test "the code still works after a singer leaves, or a stand-in is removed" {
   play(() => {
     larks = gather(["Ann", "Bo"])
-    (host, bo) = (larks.host(), larks.singers[1])
+    (host, bo) = (larks.founder(), larks.singers[1])
     bo.send(Server.rings.leave(larks.id))
     host.send(Server.rings.add_stand_in(larks.id))
     host.send(Server.rings.remove(larks.id, "echo"))
@@ -105,7 +105,7 @@ test "on the page, the host moves and removes singers, and another leaves" with 
     ann.click("Remove Cy")
     expect ann.is_visible("The choir will get a new invitation code.")
     ann.click("Remove")
-    new_code = larks.host().send(Server.choirs.one(larks.id)).code
+    new_code = larks.founder().send(Server.choirs.one(larks.id)).code
     expect ann.texts(css(".invitation-code")) == [new_code] and new_code != larks.code
 
     bo = open_choir(larks, 1)
@@ -138,9 +138,9 @@ test "only the host adds stand-ins, of whom there are five" {
     larks = gather(["Ann", "Bo"])
     adding = Server.rings.add_stand_in(larks.id)
     expect larks.singers[1].send(adding) fails e and e.kind is :forbidden
-    for _ in 0..5 { larks.host().send(adding) }
+    for _ in 0..5 { larks.founder().send(adding) }
     expect larks.names() == ["Ann", "Bo", "Echo", "Marina", "Triton", "Pearl", "Neptune"]
-    expect larks.host().send(adding) fails e and e.message.contains("Every stand-in")
+    expect larks.founder().send(adding) fails e and e.message.contains("Every stand-in")
   })
 }
 

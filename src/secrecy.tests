@@ -54,13 +54,13 @@ test "not even the host can tell what her neighbor has chosen" {
     bo = larks.singers[1]
     _ = worlds.secretly_either(
       owner: bo,
-      outsiders: [larks.host()],
+      outsiders: [larks.founder()],
       () => bo.post_call(Server.singing.choose(cue(larks, 1), :up)),
       () => bo.post_call(Server.singing.choose(cue(larks, 1), :down)),
     )
     strike(larks, 0, 1, 2)
     expect go_on(larks, 0, 1) fails _
-    use_rare_writes(larks.host(), "fay")
+    use_rare_writes(larks.founder(), "fay")
   })
 }
 
@@ -72,7 +72,7 @@ test "a singer can't tell how far off a neighbor is, or what they chose in a ver
     sing(larks, 1, [:hold, :hold, :hold])
     _ = worlds.secretly_either(
       owner: di,
-      outsiders: [larks.host(), larks.singers[1]],
+      outsiders: [larks.founder(), larks.singers[1]],
       () => di.post_call(Server.singing.choose(cue(larks, 1), :up)),
       () => di.post_call(Server.singing.choose(cue(larks, 1), :hold)),
     )
@@ -90,7 +90,7 @@ test "a singer can't tell whether the whole choir has dropped, or what the fork 
   two_worlds.run(play, worlds => {
     larks = gather(["Ann", "Bo", "Cy", "Di", "Eve"])
     _ = worlds.secretly_either(
-      owner: larks.host(),
+      owner: larks.founder(),
       outsiders: [larks.singers[1]],
       () => begin_and_strike(larks, [3]),
       () => begin_and_strike(larks, [0, 1, 2, 3, 4]),
@@ -102,7 +102,7 @@ test "a singer can't tell whether the whole choir has dropped, or what the fork 
 
 fn begin_and_strike(choir: Gathering, dropped: List<Int>) -> Reply {
   begin_with(choir, [dropped])
-  choir.host().post_call(Server.singing.strike_fork(cue(choir, 1), 2))
+  choir.founder().post_call(Server.singing.strike_fork(cue(choir, 1), 2))
 }
 
 test "becoming the host, in either way, doesn't show a singer the drops or the old host's reading" {
@@ -132,7 +132,7 @@ fn begin_with_secret_drops(edit worlds: two_worlds.Worlds) -> Gathering {
   cy = larks.singers[2]
   _ = worlds.secretly_either(
     owner: cy,
-    outsiders: [larks.host()],
+    outsiders: [larks.founder()],
     () => set_tide(cy, [[2]]),
     () => set_tide(cy, [[0, 1, 2, 3, 4]]),
   )
@@ -157,7 +157,7 @@ test "the host can't tell who has dropped, from beginning it to going on without
     wait(1m)
     go_on(larks, 0, 1)
     strike(larks, 2, 2, 1)  // With a use left, Ann could fairly hear her own pitch.
-    use_rare_writes(larks.host(), "fay")
+    use_rare_writes(larks.founder(), "fay")
   })
 }
 
@@ -167,7 +167,7 @@ test "calling a performance off doesn't show the host its drops" {
     larks = begin_with_secret_drops(edit worlds)
     sing(larks, 1, [:hold, :hold, :hold, :hold, :hold])
     call_off(larks, 1)
-    use_rare_writes(larks.host(), "fay")
+    use_rare_writes(larks.founder(), "fay")
   })
 }
 
@@ -227,7 +227,7 @@ test "a host who is away, and is sung for, can't tell who has dropped" {
     for seat in 1..5 { choose(larks, seat, 1, :hold) }
     strike(larks, 2, 2, 1)  // With a use left, Ann could fairly hear her own pitch.
     expect known_to(larks, 0).heard[0].is_sung_for
-    use_rare_writes(larks.host(), "fay")
+    use_rare_writes(larks.founder(), "fay")
   })
 }
 
@@ -258,9 +258,9 @@ test "a singer who has left can't tell what the choir has sung since" {
     larks = larks_at_rest()
     di = larks.singers[3]
     di.send(Server.rings.leave(larks.id))
-    _ = worlds.secretly(owner: larks.host(), outsiders: [di], () => {
+    _ = worlds.secretly(owner: larks.founder(), outsiders: [di], () => {
       begin_with(larks, [[0]])
-      larks.host().post_call(Server.performances.call_off(larks.id, 1))
+      larks.founder().post_call(Server.performances.call_off(larks.id, 1))
     })
 
     use_rare_writes(di, "fay")

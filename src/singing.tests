@@ -58,7 +58,7 @@ test "a singer who has chosen may go on without the rest, once each verse has ha
       wait(5s)
       expect cy.send(going_on) fails e and e.message.contains("Make your own choice first")
       bo.send(going_on)
-      expect larks.host().send(going_on) fails e and e.message.contains("Listen again")
+      expect larks.founder().send(going_on) fails e and e.message.contains("Listen again")
     }
 
     expect moves_of(larks, 1) == [:chose(:down), :chose(:down), :no_move]
@@ -100,7 +100,7 @@ test "a use isn't wasted on an old verse, a second strike or a screen that's beh
 test "a strike spends one use, even if the server crashes or its disk fails" {
   play(() => {
     larks = larks_singing()
-    same_call = larks.host().with_header("idempotency-key", "first-strike")
+    same_call = larks.founder().with_header("idempotency-key", "first-strike")
     striking = Server.singing.strike_fork(cue(larks, 1), 2)
     _ = simulate(() => same_call.post_call(striking))
     same_call.send(striking)

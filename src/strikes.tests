@@ -15,7 +15,7 @@ with scenarios, test_tabs
 // Ann, Bo, Cy and Di, or else those, three more people and five stand-ins.
 fn ring_of(size: Int) -> Gathering {
   larks = gather(["Ann", "Bo", "Cy", "Di", "Eve", "Fay", "Gus"][..min(size, 7)])
-  for _ in 7..size { larks.host().send(Server.rings.add_stand_in(larks.id)) }
+  for _ in 7..size { larks.founder().send(Server.rings.add_stand_in(larks.id)) }
   larks
 }
 

@@ -5,7 +5,7 @@ import ../share/music { Move }
 import ./main { play }
 import ./scenes/accounts { joined }
 import ./scenes/gathering {
-  Gathering, go_on, hold_through, larks_singing, open_stage, send_away, sing, strike,
+  Gathering, first_three_hold, go_on, larks_singing, open_stage, send_away, sing, strike,
 }
 
 with scenarios, test_tabs
@@ -126,11 +126,11 @@ test "a move that's sung for a singer counts while she's away, and being passed 
     di = open_stage(larks, 3)
     strike_on(di)
     expect pitch_in(di, 1) == "You are 1 step flat"
-    hold_through(larks, 1, 1)
+    first_three_hold(larks, 1, 1)
     if each(true, false) {
       send_away(larks, [3])
       expect pitch_in(di, 2) == "on the true note"
-      hold_through(larks, 2, 2)
+      first_three_hold(larks, 2, 2)
       expect pitch_in(di, 3) == "on the true note" and di.is_visible("You're away.")
     } else {
       wait(1m)

@@ -22,7 +22,7 @@ fn wait_for_verse(tab: BrowserTab, verse: Int) {
 
 fn ann_and_stand_ins() -> Gathering {
   larks = gather(["Ann"])
-  for _ in 0..2 { larks.host().send(Server.rings.add_stand_in(larks.id)) }
+  for _ in 0..2 { larks.founder().send(Server.rings.add_stand_in(larks.id)) }
   begin_with(larks, [[1]])
   larks
 }

@@ -1,4 +1,5 @@
-// A choir for a scene, and what its singers do and are told. Most take a seat in the ring.
+// A choir for a scene, and what its singers do and are told. A singer is named by their seat, so in
+// the Larks Ann is 0, Bo is 1, Cy is 2 and Di is 3. The founder does whatever takes a host.
 import test_tabs { BrowserTab }
 import server/scenarios { TestClient }
 import ../../share/drift { Drift }
@@ -12,10 +13,10 @@ import ../singing { Cue }
 import ../tide { Tide }
 import ./accounts { joined }
 
-// A choir called Larks, and a client for each of its singers, in the order of the ring.
+// A choir called Larks, and a client for each of its people, in the order that they joined.
 pub data Gathering { id: Text, code: Text, singers: List<TestClient> }
 
-// The first of them is the host.
+// The first of them founds it.
 pub fn gather(names: [Str]) -> Gathering {
   singers = names.map(name => joined(name))
   id = singers[0].send(Server.choirs.found("Larks"))
@@ -24,8 +25,10 @@ pub fn gather(names: [Str]) -> Gathering {
   Gathering { id, code, singers }
 }
 
-pub fn Gathering.host(self) -> TestClient { @singers[0] }
-pub fn Gathering.ring(self) -> List<Singer> { @host().send(Server.choirs.one(@id)).ring }
+// The first host, who stays the founder whoever the choir passes to.
+pub fn Gathering.founder(self) -> TestClient { @singers[0] }
+
+pub fn Gathering.ring(self) -> List<Singer> { @founder().send(Server.choirs.one(@id)).ring }
 pub fn Gathering.ids(self) -> List<Text> { @ring().map(singer => singer.id) }
 pub fn Gathering.names(self) -> List<Text> { @ring().map(singer => singer.name) }
 
@@ -47,9 +50,10 @@ pub fn larks_singing(drops: DropPlan = varied_drops, away: [Int] = []) -> Gather
   larks
 }
 
+// Begins a performance in the cathedral.
 pub fn begin_with(choir: Gathering, drops: DropPlan) {
   plan_drops(drops)
-  _ = choir.host().send(Server.performances.begin(choir.id, choir.ids(), :cathedral))
+  _ = choir.founder().send(Server.performances.begin(choir.id, choir.ids(), :cathedral))
 }
 
 // Sets the drops of the next performance to begin.
@@ -57,12 +61,13 @@ pub fn plan_drops(drops: DropPlan) {
   Tide.draw.answer_next(List.filled_by(8, i => drops[min(i, drops.size - 1)]))
 }
 
+// Begins a performance in the sunken abbey. Its drops are random, unless they've been planned.
 pub fn begin_next(choir: Gathering) {
-  _ = choir.host().send(Server.performances.begin(choir.id, choir.ids(), :abbey))
+  _ = choir.founder().send(Server.performances.begin(choir.id, choir.ids(), :abbey))
 }
 
 pub fn call_off(choir: Gathering, number: Int) {
-  choir.host().send(Server.performances.call_off(choir.id, number))
+  choir.founder().send(Server.performances.call_off(choir.id, number))
 }
 
 // ## Singing, in the first performance
@@ -83,8 +88,9 @@ pub fn everyone_holds(choir: Gathering, first_verse: Int, last_verse: Int) {
   for verse in first_verse..=last_verse { sing(choir, verse, holds) }
 }
 
-pub fn hold_through(choir: Gathering, first: Int, last: Int) {
-  for verse in first..=last { sing(choir, verse, [:hold, :hold, :hold]) }
+// In the Larks, that's everyone but Di.
+pub fn first_three_hold(choir: Gathering, first_verse: Int, last_verse: Int) {
+  for verse in first_verse..=last_verse { sing(choir, verse, [:hold, :hold, :hold]) }
 }
 
 pub fn strike(choir: Gathering, seat: Int, verse: Int, uses_seen: Int) {
@@ -140,8 +146,8 @@ pub fn moves_of(choir: Gathering, seat: Int) -> List<NotedMove> {
 }
 
 pub fn chart_of(choir: Gathering) -> Drift {
-  :finished(drift) =
-    choir.host().send(Server.performances.one(choir.id, 1)).progress else panic("it's unfinished")
+  :finished(drift) = choir.founder().send(Server.performances.one(choir.id, 1)).progress
+    else panic("it's unfinished")
   drift
 }
 

@@ -3,7 +3,7 @@ import server/scenarios { wait }
 import ../../share/music { Move }
 import ../rings
 import ./gathering {
-  Gathering, begin_with, cover, expect_no_going_on, gather, go_on, hold_through, larks_singing,
+  Gathering, begin_with, cover, expect_no_going_on, first_three_hold, gather, go_on, larks_singing,
   only_di, sing, strike, who_is_away,
 }
 import ./timing { move_clock_to, server_time }
@@ -26,7 +26,7 @@ pub fn sing_through(larks: Gathering, bos_seventh: Move) {
 // her, and Fay sinks. Gus strikes the fork when he's sharp, and sits out the last verse.
 pub fn sing_with_twelve() -> Gathering {
   larks = gather(["Ann", "Bo", "Cy", "Di", "Eve", "Fay", "Gus"])
-  for _ in 0..5 { larks.host().send(Server.rings.add_stand_in(larks.id)) }
+  for _ in 0..5 { larks.founder().send(Server.rings.add_stand_in(larks.id)) }
   begin_with(larks, [[1], [2], [3], [4], [5], [5], [9], [0, 11]])
   sing(larks, 1, [:hold, :up, :hold, :hold, :hold, :hold, :hold])
   sing(larks, 2, [:hold, :hold, :hold, :hold, :hold, :hold, :hold])
@@ -46,17 +46,17 @@ pub fn sing_with_twelve() -> Gathering {
 pub fn sing_without_di() -> Gathering {
   larks = larks_singing(only_di)
   began = server_time()
-  hold_through(larks, 1, 1)
+  first_three_hold(larks, 1, 1)
   move_clock_to(began + 59s)
   expect_no_going_on(larks, 1, 1)
   move_clock_to(began + 60s)
   go_on(larks, 1, 1)
-  hold_through(larks, 2, 2)
+  first_three_hold(larks, 2, 2)
   expect_no_going_on(larks, 1, 2)
   expect who_is_away(larks).is_empty()
   wait(1m)
   cover(larks, 1, 2)
   expect who_is_away(larks) == ["Di"]
-  hold_through(larks, 3, 8)
+  first_three_hold(larks, 3, 8)
   larks
 }
