@@ -12,7 +12,7 @@ import ./singing
 import ./scenes/accounts { invited, joined }
 import ./scenes/gathering {
   Gathering, call_off, choose, cue, everyone_holds, gather, known_to, larks_at_rest, larks_singing,
-  open_choir, open_stage, sing, strike,
+  open_choir, open_stage, send_away, sing, strike, who_is_away,
 }
 import ./scenes/timing { each_order, move_clock_to, race, set_date }
 import ./scenes/whole_performances { sing_through }
@@ -311,6 +311,21 @@ test "a host who answers late keeps the choir, and the next question takes seven
     move_clock(1s)
     bo.send(taking_over)
     expect hosts_of(larks) == ["Bo"]
+  })
+}
+
+test "a newcomer takes over at once from a host who stepped away, and nothing else changes" {
+  play(() => {
+    (larks, eve) = (larks_at_rest(), joined("Eve"))
+    larks.singers[1].send(Server.hosting.ask(larks.id))
+    send_away(larks, [0])
+    move_clock(168h)
+    _ = eve.send(Server.invitations.accept(larks.code))
+    eve.send(Server.hosting.take_over(larks.id, larks.ids()[0]))
+
+    expect hosts_of(larks) == ["Eve"] and question_in(larks) is none
+    expect eve.send(Server.choirs.one(larks.id)).code == larks.code
+    expect larks.names() == ["Ann", "Bo", "Cy", "Di", "Eve"] and who_is_away(larks) == ["Ann"]
   })
 }
 

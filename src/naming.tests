@@ -5,8 +5,8 @@ import ./main { play }
 import ./presence
 import ./singing
 import ./scenes/gathering {
-  Gathering, bring_back, choose, cue, larks_singing, moves_of, only_di, open_stage, send_away,
-  who_is_away,
+  Gathering, bring_back, choose, cue, larks_singing, moves_of, only_di, open_stage, send_away, sing,
+  verse_of, who_is_away,
 }
 import ./scenes/timing { each_order, race }
 
@@ -29,6 +29,29 @@ fn choose_and_wait(larks: Gathering) {
 fn ask(tab: BrowserTab, way: Way, names: Str) {
   tab.click(way.offer)
   expect tab.is_visible("{way.question} {names}?")
+}
+
+test "canceling either question does nothing, and it can be asked again" {
+  play(() => {
+    larks = larks_singing(only_di)
+    sing(larks, 1, [:down, :hold])
+    wait(65s)
+    ann = open_stage(larks, 0)
+    for way in [Way.cover, :go_on] {
+      ask(ann, way, "Cy and Di")
+      ann.click("Cancel")
+      wait(1s)
+    }
+
+    expect verse_of(larks) == 1 and ann.is_visible("Verse 1 of 8") and who_is_away(larks).is_empty()
+    expect Way.all.all(way => ann.is_visible(way.offer))
+
+    ask(ann, :go_on, "Cy and Di")
+    ann.click("Go on")
+    expect ann.is_visible("Verse 2 of 8") and who_is_away(larks).is_empty()
+    expect List.filled_by(4, seat => moves_of(larks, seat)[0])
+      == [:chose(:down), :chose(:hold), :no_move, :no_move]
+  })
 }
 
 test "nothing is done if someone who wasn't named comes back, even as the answer is on its way" {
@@ -57,6 +80,24 @@ test "nothing is done if someone who wasn't named comes back, even as the answer
     ann.click(way.accept)
     expect ann.is_visible("Verse 2 of 8")
     expect who_is_away(larks).join(" ") == if way is :cover { "Bo Cy" } else { "" }
+  })
+}
+
+test "nothing is done if the verse waits for as many people as were named, but not the same" {
+  way = each(Way.go_on, :cover)
+  play(() => {
+    larks = larks_singing(only_di)
+    send_away(larks, [1])
+    choose_and_wait(larks)
+    ann = open_stage(larks, 0)
+    ask(ann, way, "Cy")
+    bring_back(larks, 1)
+    choose(larks, 2, 1, :hold)
+    wait(2s)
+    expect ann.texts(css(".roll-call [role=status] p")) == ["Waiting for Bo."]
+    ann.click(way.accept)
+    expect ann.has_text(css("body"), nothing_done)
+    expect verse_of(larks) == 1 and ann.is_visible("Verse 1 of 8") and who_is_away(larks).is_empty()
   })
 }
 

@@ -263,6 +263,20 @@ test "nobody gets a fresh minute even if everyone steps away in the middle of a 
   })
 }
 
+test "the minute runs while the server is down, so a singer can cover as soon as it's up" {
+  play(() => {
+    larks = larks_singing(only_di)
+    choose(larks, 0, 1, :hold)
+    kill()
+    wait(61s)
+    start([])
+    cover(larks, 0, 1)
+    expect who_is_away(larks) == ["Bo", "Cy", "Di"]
+    expect List.filled_by(4, seat => moves_of(larks, seat)[0])
+      == [:chose(:hold), :sung_for(:hold), :sung_for(:hold), :sung_for(:up)]
+  })
+}
+
 test "a singer who chose and stepped away may go on or cover, and stays away" {
   is_covered = each(false, true)
   play(() => {

@@ -6,8 +6,8 @@ import ./finale { marks_on }
 import ./main { play }
 import ./rings
 import ./scenes/gathering {
-  Gathering, begin_with, bring_back, choose, everyone_holds, gather, go_on, open_stage, send_away,
-  strike,
+  Gathering, begin_with, bring_back, choose, everyone_holds, gather, go_on, larks_singing,
+  open_stage, send_away, strike,
 }
 
 with scenarios, test_tabs
@@ -17,6 +17,28 @@ fn ring_of(size: Int) -> Gathering {
   larks = gather(["Ann", "Bo", "Cy", "Di", "Eve", "Fay", "Gus"][..min(size, 7)])
   for _ in 7..size { larks.founder().send(Server.rings.add_stand_in(larks.id)) }
   larks
+}
+
+test "a singer who struck the fork in two verses has a diamond in the middle of each" {
+  play(() => {
+    larks = larks_singing([[3], [0, 1, 2, 3], [3]])
+    strike(larks, 0, 1, 2)
+    everyone_holds(larks, 1, 1)
+    strike(larks, 0, 2, 1)
+    everyone_holds(larks, 2, 8)
+
+    cy = open_stage(larks, 2)
+    for width in [390, 1280] {
+      cy.resize(width, 800)
+      expect marks_on(cy, ".fork-mark.voice-0") == ["1 at True", "2 at −1"]
+      diamonds = cy.bounding_boxes(css(".plot .fork-mark"))
+      verses = cy.bounding_boxes(css(".verses > span"))
+      expect diamonds.size == 2
+      for i, diamond in diamonds {
+        expect (diamond.x + diamond.width / 2.0 - verses[i].x - verses[i].width / 2.0).abs() <= 1.0
+      }
+    }
+  })
 }
 
 test "two who struck the fork in one verse, on one pitch, each have a diamond that's in the clear" {

@@ -1,6 +1,7 @@
 // Scenes of a move that's pressed just as the stage turns to a new verse.
 import test_tabs { BrowserTab, css }
 import server/scenarios { wait }
+import ./choirs
 import ./main { play }
 import ./rings
 import ./scenes/gathering {
@@ -135,6 +136,23 @@ test "a press counts in a verse just if it begins over a second after the stage 
   })
 }
 
+test "a press that's dragged off its button isn't saved, and doesn't spoil one in the next verse" {
+  play(() => {
+    larks = larks_singing()
+    ann = open_stage(larks, 0)
+    ann.hover("Go down")
+    ann.pointer_down()
+    ann.point_at(css(".hearing h2"), 5.0, 5.0)
+    ann.pointer_up()
+    expect moves_of(larks, 0) == [:no_move]
+
+    everyone_holds(larks, 1, 1)
+    wait(3s)
+    ann.press_in("Go up", "enter")
+    expect moves_of(larks, 0) == [:chose(:hold), :chose(:up)]
+  })
+}
+
 type Turning = last_choice | stepping_away | going_on | shown_again | online_again | two_verses
 
 test "however the stage turns, its moves are unavailable for a second, in place and in focus" {
@@ -225,5 +243,22 @@ test "the stage of an encore opens with no pause" {
     ann.click("Hold")
     ann.click("Begin the performance")
     expect ann.is_visible("Verse 1 of 8") and ann.count(css(".moves [aria-disabled=true]")) == 0
+  })
+}
+
+test "another choir's stage opens with no pause, and a press there counts in that choir alone" {
+  play(() => {
+    larks = larks_singing()
+    bo = larks.singers[1]
+    owls = Gathering { id: bo.send(Server.choirs.found("Owls")), code: "", singers: [bo] }
+    for _ in 0..2 { bo.send(Server.rings.add_stand_in(owls.id)) }
+    begin_with(owls, [[1]])
+
+    tab = open_stage(larks, 1)
+    for label in ["The Sinking Choir", "Owls", "Take your place"] { tab.click(label) }
+    expect tab.is_visible("Verse 1 of 8") and tab.count(css(".moves [aria-disabled=true]")) == 0
+    tab.press_in("Hold", "enter")
+    expect tab.is_visible("Verse 2 of 8") and moves_of(owls, 0) == [:chose(:hold), :no_move]
+    expect moves_of(larks, 1) == [:no_move]
   })
 }
