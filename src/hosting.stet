@@ -18,7 +18,7 @@ spec fn is_seven_days_old(question: Question?, now: Moment) -> Bool {
 }
 
 // Whether the choir has this host and this question, and all else is as it was.
-spec fn is_only_change(
+spec fn sets_only_hosting(
   before: State,
   after: State,
   choir_id: Text,
@@ -41,7 +41,7 @@ export mutation hand_on(user: User, edit db: State, choir_id: Text, singer_id: T
       and was.ring.has(singer_id)
       and singer_id != user.id
       and not is_stand_in(singer_id))
-  claim if succeeds { is_only_change(old db, db, choir_id, singer_id, none) }
+  claim if succeeds { sets_only_hosting(old db, db, choir_id, singer_id, none) }
 
   var choir = access.hosted_choir(db, user, choir_id)
   choir.pass_to(singer_id)
@@ -53,7 +53,7 @@ export mutation ask(user: User, edit db: State, edit tx: Tx, choir_id: Text) {
   claim succeeds == (as_singer(old db, user, choir_id) is not none)
   claim if as_singer(old db, user, choir_id) is some(was) {
     question = was.question else Question { asker_id: user.id, asked_at: tx.now }
-    is_only_change(old db, db, choir_id, was.host_id, question)
+    sets_only_hosting(old db, db, choir_id, was.host_id, question)
   }
 
   var choir = access.choir_hosted_by_another(db, user, choir_id)
@@ -65,7 +65,7 @@ export mutation ask(user: User, edit db: State, edit tx: Tx, choir_id: Text) {
 // The host says "I'm still here".
 export mutation answer(user: User, edit db: State, choir_id: Text) {
   claim succeeds == ((old db).choirs.row(choir_id)?.host_id == user.id)
-  claim if succeeds { is_only_change(old db, db, choir_id, user.id, none) }
+  claim if succeeds { sets_only_hosting(old db, db, choir_id, user.id, none) }
 
   var choir = access.hosted_choir(db, user, choir_id)
   choir.question = none
@@ -97,7 +97,7 @@ export mutation take_over(
       and was.host_id == host_seen
       and is_seven_days_old(was.question, tx.now)
       and not is_stand_in(user.id))
-  claim if succeeds { is_only_change(old db, db, choir_id, user.id, none) }
+  claim if succeeds { sets_only_hosting(old db, db, choir_id, user.id, none) }
 
   var choir = access.choir_hosted_by_another(db, user, choir_id)
   if choir.host_id != host_seen {

@@ -383,6 +383,7 @@ pub fn Performance.strike_fork(edit self, seat: Size, verse: Int, uses_seen: Int
   claim succeeds == (is_current and is_new and 0 < uses_seen and uses_seen == 2 - old @strikes.size)
   claim if succeeds { @strikes == old @strikes + [Strike { seat, verse }] }
   claim @strikes.size <= 2
+  claim identical(self, Performance { ..old self, strikes: @strikes })
 
   @check_singing(verse)
   uses_left = fork_uses - @strikes.size

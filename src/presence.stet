@@ -6,7 +6,7 @@ import ./performance { Performance }
 import ./state { State }
 
 // Whether the user is now away from this choir or not, and all else about every choir is as it was.
-pub spec fn is_only_change(
+pub spec fn sets_only_away(
   before: State,
   after: State,
   choir_id: Text,
@@ -35,7 +35,7 @@ pub spec fn away_from(db: State, choir_id: Text) -> Away {
 // This ends a verse that was waiting only for them.
 export mutation step_away(user: User, edit db: State, edit tx: Tx, choir_id: Text) {
   claim succeeds == ((old db).choirs.row(choir_id)?.ring.has(user.id) == true)
-  claim if succeeds { is_only_change(old db, db, choir_id, user, true) }
+  claim if succeeds { sets_only_away(old db, db, choir_id, user, true) }
   claim if succeeds and latest(old db, choir_id) is some(was) and not was.is_over() {
     ends_it = not away_from(old db, choir_id).has(user.id) and was.is_ready(away_from(db, choir_id))
     latest(db, choir_id) is some(next)
@@ -54,7 +54,7 @@ export mutation step_away(user: User, edit db: State, edit tx: Tx, choir_id: Tex
 
 export mutation come_back(user: User, edit db: State, edit tx: Tx, choir_id: Text) {
   claim succeeds == ((old db).choirs.row(choir_id)?.ring.has(user.id) == true)
-  claim if succeeds { is_only_change(old db, db, choir_id, user, false) }
+  claim if succeeds { sets_only_away(old db, db, choir_id, user, false) }
   claim if succeeds and latest(old db, choir_id) is some(was) and not was.is_over() {
     latest(db, choir_id) is some(next)
       and if away_from(old db, choir_id).has(user.id) {
@@ -64,18 +64,25 @@ export mutation come_back(user: User, edit db: State, edit tx: Tx, choir_id: Tex
       }
   }
 
-  var choir = access.choir(db, user, choir_id)
-  if not choir.away.swap_remove(user.id) { return }
-  db.choirs.put(choir_id, choir)
-  if not access.is_singing(db, choir_id) { return }
-
-  var game = access.performance(db, user, choir_id, choir.performance_count)
-  game.note_return(user.id, tx.now)
-  db.put_performance(choir_id, choir.performance_count, game)
+  choir = access.choir(db, user, choir_id)
+  if not choir.away.has(user.id) { return }
+  if access.is_singing(db, choir_id) {
+    var game = access.performance(db, user, choir_id, choir.performance_count)
+    rejoin(user, edit db, choir_id, edit game, tx.now)
+    db.put_performance(choir_id, choir.performance_count, game)
+  } else {
+    _ = mark_present(user, edit db, choir_id)
+  }
 }
 
-// For a choice or a strike. If that's then refused, this isn't saved either. Returns who is still
-// away.
+// Brings the user back into a verse, which starts their minute if it began without them. That's for
+// "I'm back" and a strike, since someone who has chosen needs no minute. The caller saves `game`.
+pub fn rejoin(user: User, edit db: State, choir_id: Text, edit game: Performance, now: Moment) {
+  _ = mark_present(user, edit db, choir_id)
+  game.note_return(user.id, now)
+}
+
+// Returns who is still away. If the user's request is then refused, this isn't saved either.
 pub fn mark_present(user: User, edit db: State, choir_id: Text) -> Away {
   var choir = access.choir(db, user, choir_id)
   if choir.away.swap_remove(user.id) { db.choirs.put(choir_id, choir) }

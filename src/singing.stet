@@ -4,7 +4,7 @@ import server/backend { Now, Tx, User }
 import ../share/music { Move, Strike }
 import ./access
 import ./performance { Performance }
-import ./presence { away_from, is_only_change }
+import ./presence { away_from, sets_only_away }
 import ./stand_ins { is_stand_in }
 import ./state { State }
 
@@ -24,7 +24,7 @@ export mutation choose(user: User, edit db: State, edit tx: Tx, cue: Cue, move: 
     db.saved_performance(cue.choir_id, cue.number)?.heard_by(seat, cue.verse).move == move
   }
 
-  claim if succeeds { is_only_change(old db, db, cue.choir_id, user, false) }
+  claim if succeeds { sets_only_away(old db, db, cue.choir_id, user, false) }
 
   var game = access.performance(db, user, cue.choir_id, cue.number)
   away = presence.mark_present(user, edit db, cue.choir_id)
@@ -46,12 +46,11 @@ export mutation strike_fork(user: User, edit db: State, edit tx: Tx, cue: Cue, u
       and next.has_noted_return(was, user.id, tx.now)
   }
 
-  claim if succeeds { is_only_change(old db, db, cue.choir_id, user, false) }
+  claim if succeeds { sets_only_away(old db, db, cue.choir_id, user, false) }
 
   var game = access.performance(db, user, cue.choir_id, cue.number)
-  _ = presence.mark_present(user, edit db, cue.choir_id)
   game.strike_fork(access.seat(user, game), cue.verse, uses_seen)
-  game.note_return(user.id, tx.now)
+  presence.rejoin(user, edit db, cue.choir_id, edit game, tx.now)
   db.put_performance(cue.choir_id, cue.number, game)
 }
 
