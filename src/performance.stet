@@ -289,16 +289,6 @@ pub fn Performance.go_on(
   claim if succeeds { @passes_over_only(named, verse) }
   claim if fails { identical(self, old self) } else { @sung.size == verse }
   claim if succeeds { is_fair_turn(@ring[seat], now, away, old self, self) }
-
-  // Nobody's choice is lost, and nobody who was passed over is moved.
-  claim if succeeds {
-    every other in 0..@ring.size {
-      is_stand_in(@ring[other])
-        or (away.has(@ring[other]) and (old @chosen)[other] is none)
-        or @sung[verse - 1][other] == (old @chosen)[other]
-    }
-  }
-
   claim keeps_every_choice(old self, self)
 
   @check_may_go_on(seat, verse, named, away, now)

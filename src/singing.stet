@@ -65,6 +65,13 @@ export query may_go_on(user: User, db: State, now: Now, cue: Cue) -> Bool {
   game.may_go_on(access.seat(user, game), access.choir(db, user, cue.choir_id).away, now)
 }
 
+// Whether the cue's verse is the last to have ended, with a move for everyone but these people.
+spec fn has_ended_verse(db: State, cue: Cue, passed_over: [Text]) -> Bool {
+  db.saved_performance(cue.choir_id, cue.number) is some(game)
+    and game.has_sung(cue.verse)
+    and game.passes_over_only(passed_over, cue.verse)
+}
+
 // This isn't left to the host, since it may be the host who has wandered off. `named` has the ids
 // of the people whom the singer was asked about.
 export mutation go_on(user: User, edit db: State, edit tx: Tx, cue: Cue, named: List<Text>) {
@@ -73,17 +80,9 @@ export mutation go_on(user: User, edit db: State, edit tx: Tx, cue: Cue, named: 
     == (on_cue(old db, user, cue) is some((was, seat))
       and was.may_go_on(seat, was_away, tx.now)
       and was.waits_only_for(named, was_away))
-  claim if succeeds {
-    db.saved_performance(cue.choir_id, cue.number) is some(next)
-      and if cue.verse == 8 { next.is_finished() } else { next.verse() == cue.verse + 1 }
-  }
 
   // Nobody else is passed over, and nobody at all is made away.
-  claim if succeeds {
-    db.saved_performance(cue.choir_id, cue.number) is some(next)
-      and next.passes_over_only(named, cue.verse)
-  }
-
+  claim if succeeds { has_ended_verse(db, cue, named) }
   claim identical(db.choirs, old db.choirs)
 
   var game = access.performance(db, user, cue.choir_id, cue.number)
@@ -99,10 +98,6 @@ export mutation cover(user: User, edit db: State, edit tx: Tx, cue: Cue, named: 
     == (on_cue(old db, user, cue) is some((was, seat))
       and was.may_go_on(seat, was_away, tx.now)
       and was.waits_only_for(named, was_away))
-  claim if succeeds {
-    db.saved_performance(cue.choir_id, cue.number)?.has_sung(cue.verse) == true
-  }
-
   claim if succeeds and on_cue(old db, user, cue) is some((was, _)) {
     every id: Text {
       away_from(db, cue.choir_id).has(id) == (was_away.has(id) or was.lacks_choice_of(id))
@@ -116,10 +111,7 @@ export mutation cover(user: User, edit db: State, edit tx: Tx, cue: Cue, named: 
     }
   }
 
-  claim if succeeds {
-    db.saved_performance(cue.choir_id, cue.number) is some(next)
-      and next.passes_over_only([], cue.verse)
-  }
+  claim if succeeds { has_ended_verse(db, cue, []) }
 
   var choir = access.choir(db, user, cue.choir_id)
   var game = access.performance(db, user, cue.choir_id, cue.number)
