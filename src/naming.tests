@@ -17,6 +17,11 @@ table Way | offer: Str           | question: Str   | accept: Str {
   cover   | "Cover for them"     | "Cover for"     | "Cover"
 }
 
+table Way.detail(self) -> Str {
+  :go_on => "They'll hold their note in this verse."
+  :cover => "They'll be marked away, and sung for by ear from this verse until they come back."
+}
+
 const nothing_done = "Nothing was done, because someone else has come back and hasn't chosen. Look at who the verse is waiting for, and try again."
 
 // Ann goes down and Di holds in verse 1, and 65 seconds pass.
@@ -140,6 +145,29 @@ test "if someone who was named has since chosen or stepped away, it goes ahead f
     ]
     away = who_is_away(larks)
     expect away.has("Bo") == not has_chosen and away.has("Cy") == (way is :cover)
+  })
+}
+
+test "while one answer is on its way, the other question can be asked, and the same one can't" {
+  (way, other) = each((Way.go_on, Way.cover), (:cover, :go_on))
+  play(() => {
+    larks = larks_singing(only_di)
+    choose_and_wait(larks)
+    ann = open_stage(larks, 0)
+    ask(ann, way, "Bo and Cy")
+    expect ann.is_visible(way.detail())
+    ann.set_network(:late_request(5s))
+    ann.click(way.accept)
+    wait(1s)
+    ann.click(way.offer)
+    expect ann.count(css("dialog[open]")) == 0
+    ask(ann, other, "Bo and Cy")
+
+    wait(10s)
+    ann.set_network(:ok)
+    ann.click(other.accept)
+    expect ann.has_text(css("body"), "The choir is on verse 2 now.") and verse_of(larks) == 2
+    expect who_is_away(larks).join(" ") == if way is :cover { "Bo Cy" } else { "" }
   })
 }
 

@@ -27,36 +27,36 @@ pub view RollCall(cue: Cue, ring: [Singer], has_chosen: [Bool]) {
   </div>
 }
 
-// For one verse, so a question that's open as it ends is closed.
+table Way | offer: Str           | question: Str   | accept: Str {
+  go_on   | "Go on without them" | "Go on without" | "Go on"
+  cover   | "Cover for them"     | "Cover for"     | "Cover"
+}
+
+table Way.detail(self) -> Str {
+  :go_on => "They'll hold their note in this verse."
+  :cover => "They'll be marked away, and sung for by ear from this verse until they come back."
+}
+
+// For one verse, so a question that's open as someone else ends it is closed.
 view WaysPast(cue: Cue, missing: [Singer]) {
   live may_go_on = Server.singing.may_go_on(cue)
-  live names = words.list_names(missing.map(name_of))
 
-  action go_on() {
-    skip if running
-
-    named = missing.map(singer => singer.id)
-    detail = "They'll hold their note in this verse."
-    if await dialog.confirm("Go on without {@names}?", detail: detail, accept: "Go on") {
-      await Server.singing.go_on(cue, named)
-    }
-  }
-
-  action cover() {
-    skip if running
+  action ask(way: Way) {
+    skip if running for way
 
     named = missing.map(singer => singer.id)
-    detail = "They'll be marked away, and sung for by ear from this verse until they come back."
-    if await dialog.confirm("Cover for {@names}?", detail: detail, accept: "Cover") {
-      await Server.singing.cover(cue, named)
+    question = "{way.question} {words.list_names(missing.map(name_of))}?"
+    if not await dialog.confirm(question, detail: way.detail(), accept: way.accept) { return }
+    match way {
+      :go_on => await Server.singing.go_on(cue, named)
+      :cover => await Server.singing.cover(cue, named)
     }
   }
 
   // A question closes if its button goes. Someone's return can withdraw the offer, so the buttons
   // stay until the answer has been sent, and the server can say why nothing was done.
-  if @may_go_on == true or go_on.running or cover.running {
-    <button on.click={go_on()}>"Go on without them"</button>
-    <button on.click={cover()}>"Cover for them"</button>
+  if @may_go_on == true or ask.running {
+    for way in Way.all { <button on.click={ask(way)}>{way.offer}</button> }
   }
 }
 
