@@ -6,21 +6,14 @@ import ../../src/performances
 import ./away { AwayNotice }
 import ./finale { Finale }
 import ./layout { GameLayout }
-import ./move_buttons
+import ./move_pause { move_pause }
 import ./next_performance { FollowTheHost, NextPerformance }
 import ./stage { Stage }
 
 view PerformanceScreen(id: Text, number: Int) at "/choirs/{id}/{number}" in GameLayout {
   live choir = await Server.choirs.one(id)
   live shown = await Server.performances.one(id, number)
-
-  // A singer has left the stage once this screen goes, or the choir is seen to be resting.
-  task stay_on_stage {
-    run while @choir.under_way is not none
-
-    on_exit(() => move_buttons.leave_stage())
-    await until false
-  }
+  live pause = move_pause(@shown, is_choir_singing: @choir.under_way is not none)
 
   fn call_off() {
     (question, detail) = ("Call off this performance?", "It will end for everyone, with no chart.")
@@ -48,7 +41,7 @@ view PerformanceScreen(id: Text, number: Int) at "/choirs/{id}/{number}" in Game
   </header>
   <AwayNotice choir_id={id} ring={@choir.ring}/>
   match @shown.progress {
-    :singing(known) => <Stage shown={@shown} known={known}/>
+    :singing(known) => <Stage shown={@shown} known={known} pause={@pause}/>
     :called_off => <div class="depths dark stack centered">
       <p role="status">"The host called this performance off."</p>
       <NextPerformance choir={@choir}/>

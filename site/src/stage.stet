@@ -6,12 +6,13 @@ import ../../src/singing { Cue }
 import ./away { StepAwayButton }
 import ./fork { ForkCard }
 import ./move_buttons { MoveButtons }
+import ./move_pause { move_pause }
 import ./notebook { Notebook }
 import ./roll_call { RollCall }
 import ./trio { Trio }
 import ./words
 
-pub view Stage(shown: ShownPerformance, known: Singing) {
+pub view Stage(shown: ShownPerformance, known: Singing, pause: move_pause) {
   live heard = known.heard.last() else panic("a performance begins in its first verse")
   live cue = Cue { choir_id: shown.choir_id, number: shown.number, verse: @heard.verse }
 
@@ -35,7 +36,7 @@ pub view Stage(shown: ShownPerformance, known: Singing) {
       />
     </div>
     <div class="depths dark stack choosing">
-      <MoveButtons cue={@cue} saved={@heard.move}/>
+      <MoveButtons cue={@cue} saved={@heard.move} pause={pause}/>
       <p class="muted centered">
         if @heard.move is none {
           "Your choice is secret until the end. All the voices move together."
