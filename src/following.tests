@@ -119,15 +119,17 @@ test "a press that was meant for the old stage doesn't count in the one that rep
   play(() => {
     larks = larks_singing()
     bo = open_stage(larks, 1)
-    bo.set_network(:offline)
-    call_off(larks, 1)
-    begin_next(larks)
-    bo.set_network(:ok)
-    expect becomes_true(2s, () => bo.is_visible("Performance 2 · Sunken abbey"))
-    bo.press_in("Go up", "enter")
-    wait(2s)
-    expect bo.is_visible("0 of 4")
-    bo.press_in("Go up", "enter")
-    expect bo.is_visible("1 of 4")
+    for number in 1..=3 {
+      bo.set_network(:offline)
+      call_off(larks, number)
+      begin_next(larks)
+      bo.set_network(:ok)
+      expect becomes_true(2s, () => bo.is_visible("Performance {number + 1} · Sunken abbey"))
+      bo.press_in("Go up", "enter")
+      wait(2s)
+      expect bo.is_visible("0 of 4")
+      bo.press_in("Go up", "enter")
+      expect bo.is_visible("1 of 4")
+    }
   })
 }

@@ -30,17 +30,19 @@ pub helper move_pause(shown: ShownPerformance, is_choir_singing: Bool) {
   task notice_verse {
     restart on @cue
 
-    if @cue is none { return }
-    @last_shown = @cue
     await sleep(time_to_notice)
     @noticed = @cue
   }
 
-  task forget_verse {
+  // This also writes the verse again once the screen that this one replaced has cleared it.
+  task keep_last_shown {
     run while is_choir_singing
 
     on_exit(() => { @last_shown = none })
-    await until false
+    loop {
+      await until @cue is not none and @cue != @last_shown
+      @last_shown = @cue
+    }
   }
 }
 
