@@ -1,9 +1,10 @@
 // The chart of every voice's pitch. Its lines stretch to fit, and its words are outside the <svg>
-// so that they don't.
+// so that they don't. chart_scale.stet says where each thing goes.
 import ../../share/drift { Drift }
 import ../../share/music { Strike, verse_count }
 import ./chart_scale {
-  Scale, chart_width, line_points, mark_x, nudge, step_height, verse_width, x_of, y_of,
+  Scale, chart_width, diamond_place, end_width, has_marks_with_a_strike, line_points, move_place,
+  nudge, paired_diamond_shift, paired_diamond_width, step_height, verse_width, x_of, y_of,
 }
 
 // If a seat is `followed`, the others are dimmed. `playing` is the verse that's being played back.
@@ -13,7 +14,11 @@ pub view DriftChart(drift: Drift, followed: Int?, playing: Int?) {
   <div
     class="chart"
     class.crowded={drift.voices.size > 6}
-    class.tall={drift.strikes.any(strike => has_move_marks(drift, strike.verse))}
+    class.tall={has_marks_with_a_strike(drift)}
+    style.--verse-width="{verse_width}fr"
+    style.--end-width="{end_width}fr"
+    style.--paired-shift="{paired_diamond_shift}%"
+    style.--paired-width="{paired_diamond_width}%"
     role="img"
     aria-label="Each voice's pitch, verse by verse"
   >
@@ -96,15 +101,14 @@ view Backdrop(drift: Drift, scale: Scale) {
 }
 
 view ForkMark(drift: Drift, scale: Scale, strike: Strike) {
-  // The fork has two uses, so at most one other strike shares the verse. The two go side by side.
-  live other = drift.strikes.first_where(it => it.verse == strike.verse and it != strike)?.seat
+  live place = diamond_place(drift, scale, strike)
 
   <i
     class="fork-mark voice-{strike.seat}"
-    class.first={@other is some(seat) and strike.seat < seat}
-    class.second={@other is some(seat) and strike.seat > seat}
-    style.left="{percent_across(F64(x_of(strike.verse) + verse_width / 2))}%"
-    style.top="{percent_down(drift, scale, strike.seat, strike.verse)}%"
+    class.first={@place.side is :left}
+    class.second={@place.side is :right}
+    style.left="{@place.across}%"
+    style.top="{@place.down}%"
   ></i>
 }
 
@@ -112,34 +116,15 @@ view ForkMark(drift: Drift, scale: Scale, strike: Strike) {
 view MoveMarks(drift: Drift, scale: Scale, seat: Int, is_dimmed: Bool) {
   for i, step in drift.voices[seat].steps key i {
     if step.origin() == :chosen { continue }
-    striker = lowest_striker(drift, i + 1, step.during)
+    place = move_place(drift, scale, seat, i + 1)
     <i
       class="voice-{seat} {if step.origin() == :sung_for { "sung-for" } else { "passed-over" }}"
       class.dimmed={is_dimmed}
-      class.under-fork={striker is not none}
-      style.left="{percent_across(mark_x(drift, seat, i + 1))}%"
-      style.top="{percent_down(drift, scale, striker else seat, i + 1)}%"
+      class.under-fork={place.is_under_diamond}
+      style.left="{place.across}%"
+      style.top="{place.down}%"
     ></i>
   }
-}
-
-fn has_move_marks(drift: Drift, verse: Int) -> Bool {
-  drift.voices.any(voice => voice.steps[verse - 1].origin() != :chosen)
-}
-
-// Of those who struck the fork in this verse and on this pitch, the one whose line is drawn lowest.
-// A phone has no room for the moves' marks beside a diamond, so they go under it.
-fn lowest_striker(drift: Drift, verse: Int, pitch: Int) -> Int? {
-  seats = drift.strikes.filter(strike => strike.verse == verse).map(strike => Int(strike.seat))
-  seats.filter(seat => drift.voices[seat].pitch_during(verse) == pitch).max()
-}
-
-fn percent_across(x: F64) -> F64 { (100.0 * x / F64(chart_width)).round_to(1) }
-
-// How far down the chart a voice's line runs in a verse.
-fn percent_down(drift: Drift, scale: Scale, seat: Int, verse: Int) -> F64 {
-  y = y_of(drift.voices[seat].pitch_during(verse)) + nudge(seat, drift.voices.size)
-  (100.0 * F64(y - scale.top()) / F64(scale.height())).round_to(1)
 }
 
 fn pitch_label(pitch: Int) -> Text {
