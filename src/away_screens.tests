@@ -4,8 +4,7 @@ import server/scenarios { becomes_true, wait }
 import ./main { play }
 import ./scenes/accounts { joined }
 import ./scenes/gathering {
-  bring_back, first_three_hold, larks_at_rest, larks_singing, only_di, open_choir, open_stage,
-  send_away, sing, who_is_away,
+  first_three_hold, larks_at_rest, larks_singing, only_di, open_choir, open_stage, send_away,
 }
 
 with scenarios, test_tabs
@@ -49,26 +48,6 @@ test "the stage shows who is away, and a singer's notes mark what was sung for h
     di.click(each("I'm back", "Hold"))
     expect not di.is_visible("You're away.") and di.is_visible("Sung for you")
     expect becomes_true(2s, () => not ann.is_visible("Away: Di."))
-  })
-}
-
-test "the stage offers covering with going on, and tells those who were covered for" {
-  play(() => {
-    larks = larks_singing(only_di, away: [3])
-    (bo, cy) = (open_stage(larks, 1), open_stage(larks, 2))
-    sing(larks, 1, [:hold, :hold])
-    wait(50s)
-    bring_back(larks, 3)
-    wait(55s)
-    expect not bo.is_visible("Cover for them") and not bo.is_visible("Go on without them")
-    wait(10s)
-    expect bo.is_visible("Go on without them") and not cy.is_visible("Cover for them")
-    bo.click("Cover for them")
-    expect bo.is_visible("Cover for Cy and Di?") and who_is_away(larks).is_empty()
-    bo.click("Cover")
-    expect bo.is_visible("Verse 2 of 8") and bo.is_visible("Away: Cy and Di.")
-    expect bo.is_visible("Waiting for Ann and you.") and not bo.is_visible("Cover for them")
-    expect becomes_true(2s, () => cy.is_visible("I'm back") and cy.is_visible("Sung for you"))
   })
 }
 

@@ -1,4 +1,4 @@
-import server/scenarios { kill, start, wait }
+import server/scenarios { wait }
 import ../share/music { Move }
 import ./choirs
 import ./hosting
@@ -9,12 +9,11 @@ import ./rings
 import ./singing { Cue }
 import ./scenes/accounts { joined }
 import ./scenes/gathering {
-  Gathering, NotedMove, bring_back, call_off, chart_of, choose, cover, cue, everyone_holds,
-  expect_no_going_on, first_three_hold, go_on, known_to, larks_at_rest, larks_singing, may_go_on,
-  moves_of, only_di, send_away, sing, strike, verse_of, who_is_away,
+  Gathering, bring_back, call_off, chart_of, choose, cue, everyone_holds, expect_no_going_on,
+  first_three_hold, known_to, larks_at_rest, larks_singing, moves_of, only_di, send_away, sing,
+  strike, verse_of, who_is_away,
 }
-import ./scenes/timing { each_order, move_clock_to, race, server_time }
-import ./scenes/whole_performances { sing_without_di }
+import ./scenes/timing { each_order, race }
 
 with scenarios
 
@@ -186,135 +185,5 @@ test "a part that's sung by ear ignores the fork, and striking it brings a singe
     first_three_hold(larks, 2, 2)
     expect who_is_away(larks).is_empty() and known_to(larks, 0).strikes.size == 2
     expect verse_of(larks) == 2
-  })
-}
-
-// ## A minute after coming back
-
-test "someone who was away as a verse began has a minute from their first return, and no more" {
-  (by_fork, is_covered) = (each(false, true), each(false, true))
-  play(() => {
-    larks = larks_singing(only_di, away: [3])
-    ann = larks.founder()
-    first_three_hold(larks, 1, 2)
-    sing(larks, 3, [:hold, :hold])
-    wait(50s)
-    if by_fork { strike(larks, 3, 3, 2) } else { bring_back(larks, 3) }
-    returned = server_time()
-    wait(2s)
-    send_away(larks, [3])
-    wait(2s)
-    bring_back(larks, 3)
-    wait(1s)
-    choose(larks, 2, 3, :hold)
-    kill()
-    start([])
-
-    move_clock_to(returned + 59s)
-    expect_no_going_on(larks, 0, 3)
-    move_clock_to(returned + 60s)
-    expect may_go_on(larks, 0, 3)
-    if is_covered {
-      cover(larks, 0, 3)
-      expect moves_of(larks, 3)[2] == :sung_for(:up) and who_is_away(larks) == ["Di"]
-    } else {
-      go_on(larks, 0, 3)
-      expect moves_of(larks, 3)[2] == :no_move and who_is_away(larks).is_empty()
-    }
-  })
-}
-
-// ## Covering
-
-test "going on passes a singer over once, and covering has her sung for from that very verse" {
-  play(() => {
-    chart = chart_of(sing_without_di())
-    expect chart.is_won and chart.voices.map(voice => voice.final_pitch()) == [0, 0, 0, -1]
-    expect chart.voices[3].steps.map(it => (it.during, it.move, it.is_sung_for, it.after))
-      == [(-1, none, false, -1)] + List.filled(7, (-2, some(Move.up), true, -1))
-  })
-}
-
-test "someone who was there as a verse began gets no more time by stepping away in it" {
-  play(() => {
-    larks = larks_singing(only_di)
-    began = server_time()
-    sing(larks, 1, [:hold])
-    wait(50s)
-    send_away(larks, [2])
-    wait(4s)
-    bring_back(larks, 2)
-    move_clock_to(began + 60s)
-    expect_no_going_on(larks, 1, 1)
-    cover(larks, 0, 1)
-    expect verse_of(larks) == 2 and who_is_away(larks) == ["Bo", "Cy", "Di"]
-  })
-}
-
-test "nobody gets a fresh minute even if everyone steps away in the middle of a verse" {
-  play(() => {
-    larks = larks_singing(only_di)
-    send_away(larks, [0, 1, 2, 3])
-    wait(1h)
-    for seat in 0..4 { bring_back(larks, seat) }
-    sing(larks, 1, [:hold])
-    cover(larks, 0, 1)
-    expect verse_of(larks) == 2 and who_is_away(larks) == ["Bo", "Cy", "Di"]
-  })
-}
-
-test "the minute runs while the server is down, so a singer can cover as soon as it's up" {
-  play(() => {
-    larks = larks_singing(only_di)
-    choose(larks, 0, 1, :hold)
-    kill()
-    wait(61s)
-    start([])
-    cover(larks, 0, 1)
-    expect who_is_away(larks) == ["Bo", "Cy", "Di"]
-    expect List.filled_by(4, seat => moves_of(larks, seat)[0])
-      == [:chose(:hold), :sung_for(:hold), :sung_for(:hold), :sung_for(:up)]
-  })
-}
-
-test "a singer who chose and stepped away may go on or cover, and stays away" {
-  is_covered = each(false, true)
-  play(() => {
-    larks = larks_singing(only_di, away: [3])
-    sing(larks, 1, [:down, :hold])
-    send_away(larks, [0])
-    wait(1m)
-    expect_no_going_on(larks, 3, 1)
-    if is_covered { cover(larks, 0, 1) } else { go_on(larks, 0, 1) }
-
-    expect who_is_away(larks).join(" ") == if is_covered { "Ann Cy Di" } else { "Ann Di" }
-    expect List.filled_by(4, seat => moves_of(larks, seat)[0]) == [
-      :chose(:down),
-      :chose(:hold),
-      if is_covered { :sung_for(:hold) } else { :no_move },
-      :sung_for(:up),
-    ]
-  })
-}
-
-test "of covering, going on and the missing singer's own choice, just one ends the verse" {
-  set_time_limit(5m)
-  (order, gap) = (each_order(3), each(0s, 10ms))
-  play(() => {
-    larks = larks_singing(only_di)
-    first_three_hold(larks, 1, 1)
-    wait(1m)
-    (first, everyone) = (cue(larks, 1), larks.ids())
-    replies = simulate(only: [], () => race(order, gap, i => match i {
-      0 => larks.singers[0].post_call(Server.singing.cover(first, everyone))
-      1 => larks.singers[1].post_call(Server.singing.go_on(first, everyone))
-      else => larks.singers[3].post_call(Server.singing.choose(first, :down))
-    }))
-
-    expect replies.count(reply => reply.contains("on verse 2 now")) == 2
-    winner = replies.find_where(reply => reply.status() == 200) else panic("all were refused")
-    sung: [NotedMove] = [:sung_for(:up), :no_move, :chose(:down)]
-    expect moves_of(larks, 3) == [sung[winner], :no_move]
-    expect who_is_away(larks).size == if winner == 0 { 1 } else { 0 }
   })
 }

@@ -1,5 +1,5 @@
 // Different calls that overlap.
-import server/scenarios { Reply, wait }
+import server/scenarios { Reply }
 import ./choirs
 import ./invitations
 import ./main { play }
@@ -7,38 +7,12 @@ import ./performances
 import ./rings
 import ./singing
 import ./scenes/accounts { joined }
-import ./scenes/gathering { NotedMove, cue, gather, known_to, larks_singing, moves_of, sing }
+import ./scenes/gathering { cue, gather, known_to, larks_singing, moves_of, sing }
 import ./scenes/timing { each_order, race }
 
 with scenarios
 
 fn worked(replies: [Reply]) -> List<Bool> { replies.map(reply => reply.status() == 200) }
-
-test "two who go on, as the last singer chooses, end one verse between them" {
-  set_time_limit(5m)
-  (order, gap) = (each_order(3), each(0s, 10ms))
-  play(() => {
-    larks = larks_singing()
-    sing(larks, 1, [:up, :hold, :hold])
-    wait(1m)
-    (going_on, choosing) = (
-      Server.singing.go_on(cue(larks, 1), larks.ids()),
-      Server.singing.choose(cue(larks, 1), :down),
-    )
-    replies = simulate(only: [], () => race(order, gap, i => {
-      if i == 2 {
-        larks.singers[3].post_call(choosing)
-      } else {
-        larks.singers[i].post_call(going_on)
-      }
-    }))
-
-    expect worked(replies).count(it => it) == 1
-    expect replies.count(reply => reply.contains("on verse 2 now")) == 2
-    sung = if worked(replies)[2] { NotedMove.chose(:down) } else { :no_move }
-    expect moves_of(larks, 3) == [sung, :no_move]
-  })
-}
 
 test "a strike and a change of mind, as the verse ends, count in that verse or not at all" {
   set_time_limit(5m)

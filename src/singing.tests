@@ -1,4 +1,4 @@
-import server/scenarios { kill, start, wait }
+import server/scenarios { kill, start }
 import ./main { play }
 import ./scenes/accounts { joined }
 import ./scenes/gathering { cue, known_to, larks_singing, moves_of, sing, strike }
@@ -43,26 +43,6 @@ test "a stranger can't choose, or strike the fork" {
     (first, mal) = (cue(larks_singing(), 1), joined("Mal"))
     expect mal.send(Server.singing.choose(first, :down)) fails e and e.kind is :not_found
     expect mal.send(Server.singing.strike_fork(first, 2)) fails e and e.kind is :not_found
-  })
-}
-
-test "a singer who has chosen may go on without the rest, once each verse has had a minute" {
-  play(() => {
-    larks = larks_singing()
-    (bo, cy) = (larks.singers[1], larks.singers[2])
-    for verse in 1..=2 {
-      going_on = Server.singing.go_on(cue(larks, verse), larks.ids())
-      sing(larks, verse, [:up, :down])
-      wait(55s)
-      expect bo.send(going_on) fails e and e.message.contains("give the others a minute")
-      wait(5s)
-      expect cy.send(going_on) fails e and e.message.contains("Make your own choice first")
-      bo.send(going_on)
-      expect larks.founder().send(going_on) fails e and e.message.contains("Listen again")
-    }
-
-    expect moves_of(larks, 1) == [:chose(:down), :chose(:down), :no_move]
-    expect moves_of(larks, 2) == [:no_move, :no_move, :no_move]
   })
 }
 

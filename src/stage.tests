@@ -176,27 +176,6 @@ test "a singer who is still deciding when another strikes the fork doesn't spend
   })
 }
 
-test "after a minute a singer goes on without the host, who then calls it off" {
-  play(() => {
-    larks = larks_singing()
-    bo = open_stage(larks, 1)
-    bo.click("Hold")
-    expect not bo.is_visible("Go on without them") and not bo.is_visible("Call off")
-    wait(65s)
-    bo.click("Go on without them")
-    expect bo.is_visible("Go on without Ann, Cy and Di?")
-    bo.click("Go on")
-    expect bo.is_visible("Verse 2 of 8") and not bo.is_visible("Go on without them")
-
-    ann = open_stage(larks, 0)
-    expect ann.is_visible("Didn't choose")
-    ann.click("Call off")
-    ann.click("Call it off")
-    expect ann.is_visible("Begin the performance")
-    expect becomes_true(2s, () => bo.is_visible("The host called this performance off."))
-  })
-}
-
 test "a singer who is left looking at a called-off performance is brought into the next" {
   play(() => {
     larks = larks_singing()
