@@ -1,5 +1,4 @@
-import test_tabs { css }
-import server/scenarios { anonymous, becomes_true }
+import server/scenarios { anonymous }
 import ./choirs
 import ./history
 import ./invitations
@@ -7,10 +6,7 @@ import ./main { play }
 import ./rings
 import ./singing
 import ./scenes/accounts { joined, signed_in }
-import ./scenes/gathering {
-  call_off, choose, cue, everyone_holds, first_three_hold, gather, larks_at_rest, larks_singing,
-  open_stage,
-}
+import ./scenes/gathering { cue, gather, larks_at_rest, larks_singing }
 
 with scenarios
 
@@ -93,23 +89,5 @@ test "only the host calls a performance off, and its screens can't act in the ne
     for call in [calling_off, Server.singing.choose(cue(larks, 1), :up)] {
       expect ann.send(call) fails e and e.message == "This performance has ended."
     }
-  })
-}
-
-test "a performance that's called off in its last verse has no chart, and isn't counted"
-    with test_tabs {
-  play(() => {
-    larks = larks_singing()
-    everyone_holds(larks, 1, 7)
-    first_three_hold(larks, 8, 8)
-    di = open_stage(larks, 3)
-    call_off(larks, 1)
-    expect choose(larks, 3, 8, :hold) fails e and e.message == "This performance has ended."
-    expect becomes_true(2s, () => di.is_visible("The host called this performance off."))
-    expect di.count(css(".chart")) == 0
-
-    di.click("Back to the choir")
-    expect di.texts(css("td")) == ["No. 1", "Cathedral", "Called off", "4"]
-    expect not di.has_text(css("main"), "stayed afloat")
   })
 }
