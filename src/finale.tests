@@ -2,11 +2,10 @@
 import test_tabs { BoundingBox, BrowserTab, css }
 import server/scenarios { becomes_true, wait }
 import ./main { play }
-import ./performances
 import ./singing { Cue }
 import ./scenes/gathering {
-  begin_with, bring_back, call_off, choose, first_three_hold, gather, go_on, larks_singing,
-  open_stage, send_away,
+  begin_with, bring_back, choose, first_three_hold, gather, go_on, larks_singing, open_stage,
+  send_away,
 }
 import ./scenes/whole_performances { sing_through, sing_with_twelve }
 
@@ -100,7 +99,7 @@ test "in a wide window the table has its headings once, and a row for each voice
 
 // ## The encore
 
-test "an encore takes everyone along, and has both uses of the fork again" {
+test "an encore has both uses of the fork again" {
   play(() => {
     larks = larks_singing()
     sing_through(larks, :hold)
@@ -134,20 +133,5 @@ test "an encore starts on the hall of the performance that's shown, and another 
     expect ann.is_visible("Performance 1 · Cathedral") and picked_hall(ann) == "Cathedral"
     ann.click("Back to the choir")
     expect picked_hall(ann) == "Chapel"
-  })
-}
-
-// Someone who is there as it begins is taken along, and someone who comes later is shown the way.
-test "however a performance ended, each of the choir's screens leads to the next" {
-  (path, is_finished, is_open_first) = (each("", "/1"), each(true, false), each(true, false))
-  play(() => {
-    larks = larks_singing()
-    if is_finished { sing_through(larks, :hold) } else { call_off(larks, 1) }
-
-    begin = Server.performances.begin(larks.id, larks.ids(), :abbey)
-    if not is_open_first { _ = larks.founder().send(begin) }
-    bo = larks.singers[1].open_tab("/choirs/{larks.id}{path}")
-    if is_open_first { _ = larks.founder().send(begin) } else { bo.click("Take your place") }
-    expect becomes_true(2s, () => bo.is_visible("Performance 2 · Sunken abbey"))
   })
 }

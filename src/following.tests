@@ -1,27 +1,49 @@
-// Scenes of a page that catches up with a performance that began while it wasn't looking.
+// Scenes of a page following the host into a performance that has begun.
 import test_tabs { BrowserTab }
 import server/scenarios { becomes_true, kill, start, wait }
 import ./main { play }
 import ./scenes/gathering {
-  Gathering, begin_next, call_off, choose, everyone_holds, larks_singing, open_stage, sing,
+  Gathering, begin_next, call_off, choose, everyone_holds, gather, larks_singing, open_choir,
+  open_stage, sing,
 }
+import ./scenes/whole_performances { sing_through }
 
 with scenarios, test_tabs
 
-test "a singer whose stage is hidden as the host begins again is taken to the new one" {
+test "when the host begins, everyone in the choir's screen is taken to the stage" {
+  play(() => {
+    larks = gather(["Ann", "Bo", "Cy"])
+    (ann, bo) = (open_choir(larks, 0), open_choir(larks, 1))
+    expect not bo.is_visible("Begin the performance")
+    ann.click("Sunken abbey")
+    ann.click("Begin the performance")
+    expect becomes_true(2s, () => ann.is_visible("Verse 1 of 8") and bo.is_visible("Verse 1 of 8"))
+    expect bo.is_visible("Performance 1 · Sunken abbey")
+
+    cy = larks.singers[2].open_tab("/")
+    expect cy.is_visible("Singing now")
+    cy.click("Larks")
+    cy.click("Take your place")
+    expect cy.is_visible("Verse 1 of 8")
+  })
+}
+
+fn end_performance(larks: Gathering, is_finished: Bool) {
+  if is_finished { sing_through(larks, :hold) } else { call_off(larks, 1) }
+}
+
+test "however a performance ended, someone who then opens the choir's screen is taken to the next" {
+  is_finished = each(true, false)
   play(() => {
     larks = larks_singing()
-    bo = open_stage(larks, 1)
-    bo.hide()
-    call_off(larks, 1)
+    end_performance(larks, is_finished)
+    bo = open_choir(larks, 1)
     begin_next(larks)
-    wait(5s)
-    bo.show()
     expect becomes_true(2s, () => bo.is_visible("Performance 2 · Sunken abbey"))
   })
 }
 
-test "so is one who chose in the last verse, and was hidden through its end and an encore" {
+test "a singer who chose in the last verse, and was hidden through its end, follows an encore" {
   play(() => {
     larks = larks_singing()
     everyone_holds(larks, 1, 7)
@@ -29,7 +51,6 @@ test "so is one who chose in the last verse, and was hidden through its end and 
     bo.click("Hold")
     bo.hide()
     for seat in [0, 2, 3] { choose(larks, seat, 8, :hold) }
-
     begin_next(larks)
     wait(5s)
     bo.show()
@@ -39,8 +60,9 @@ test "so is one who chose in the last verse, and was hidden through its end and 
 
 // ## Every screen, and every way to fall behind
 
-type Screen = choir | stage | called_off | chart
-type Lapse = in_view | hidden | offline | restart
+// An `ended_stage` was open as the performance was called off, and `called_off` is opened later.
+type Screen = choir | stage | ended_stage | called_off | chart
+type Lapse = in_view | hidden_briefly | hidden | offline | restart
 
 // What has become of the performance that began meanwhile.
 type Sequel = under_way | called_off | followed_by_another
@@ -48,13 +70,18 @@ type Sequel = under_way | called_off | followed_by_another
 fn open_screen(larks: Gathering, screen: Screen) -> BrowserTab {
   if screen is :called_off { call_off(larks, 1) }
   if screen is :chart { everyone_holds(larks, 1, 8) }
+  tab = if screen is :choir { open_choir(larks, 1) } else { open_stage(larks, 1) }
+  if screen is :ended_stage {
+    call_off(larks, 1)
+    expect becomes_true(2s, () => tab.is_visible("The host called this performance off."))
+  }
 
-  larks.singers[1].open_tab("/choirs/{larks.id}{if screen is :choir { "" } else { "/1" }}")
+  tab
 }
 
 test "a page that catches up is taken to a performance that began meanwhile, if it's under way" {
   set_time_limit(5m)
-  (screen, lapse) = (Screen.all[each(0..4)], Lapse.all[each(0..4)])
+  (screen, lapse) = (Screen.all[each(0..Screen.all.size)], Lapse.all[each(0..Lapse.all.size)])
   sequel = if lapse is :hidden | :offline { Sequel.all[each(0..3)] } else { :under_way }
   play(() => {
     larks = larks_singing()
@@ -62,7 +89,7 @@ test "a page that catches up is taken to a performance that began meanwhile, if 
     opened = bo.address()
     match lapse {
       :in_view => {}
-      :hidden => bo.hide()
+      :hidden_briefly | :hidden => bo.hide()
       :offline => bo.set_network(:offline)
       :restart => {
         kill()
@@ -75,9 +102,14 @@ test "a page that catches up is taken to a performance that began meanwhile, if 
     if sequel is not :under_way { call_off(larks, 2) }
     if sequel is :followed_by_another { begin_next(larks) }
     if lapse is :hidden | :offline { wait(45s) }
-    if lapse is :hidden { bo.show() }
+    if lapse is :hidden_briefly { wait(5s) }
+    if lapse is :hidden_briefly | :hidden { bo.show() }
     if lapse is :offline { bo.set_network(:ok) }
-    wait(5s)
+
+    wait(2s)
+    if lapse is :in_view | :hidden_briefly { expect bo.is_visible("Performance 2 · Sunken abbey") }
+
+    wait(3s)
     expect bo.address() == match sequel {
       :under_way => "/choirs/{larks.id}/2"
       :called_off => opened
@@ -85,6 +117,39 @@ test "a page that catches up is taken to a performance that began meanwhile, if 
     }
 
     expect bo.is_visible("Verse 1 of 8") == (sequel is not :called_off)
+  })
+}
+
+test "a press that was meant for the old stage doesn't count in the one that replaces it" {
+  play(() => {
+    larks = larks_singing()
+    bo = open_stage(larks, 1)
+    for number in 1..=3 {
+      bo.set_network(:offline)
+      call_off(larks, number)
+      begin_next(larks)
+      bo.set_network(:ok)
+      expect becomes_true(2s, () => bo.is_visible("Performance {number + 1} · Sunken abbey"))
+      bo.press_in("Go up", "enter")
+      wait(2s)
+      expect bo.is_visible("0 of 4")
+      bo.press_in("Go up", "enter")
+      expect bo.is_visible("1 of 4")
+    }
+  })
+}
+
+// ## Arriving after it has begun
+
+test "however a performance ended, each of the choir's screens shows a latecomer the next" {
+  (path, is_finished) = (each("", "/1"), each(true, false))
+  play(() => {
+    larks = larks_singing()
+    end_performance(larks, is_finished)
+    begin_next(larks)
+    bo = larks.singers[1].open_tab("/choirs/{larks.id}{path}")
+    bo.click("Take your place")
+    expect becomes_true(2s, () => bo.is_visible("Performance 2 · Sunken abbey"))
   })
 }
 
@@ -112,24 +177,5 @@ test "someone who opens an old performance after the new one has begun stays the
     wait(5s)
     expect cy.is_visible("Performance 1 · Cathedral") and cy.is_visible("The choir sank")
     expect cy.is_visible("Take your place")
-  })
-}
-
-test "a press that was meant for the old stage doesn't count in the one that replaces it" {
-  play(() => {
-    larks = larks_singing()
-    bo = open_stage(larks, 1)
-    for number in 1..=3 {
-      bo.set_network(:offline)
-      call_off(larks, number)
-      begin_next(larks)
-      bo.set_network(:ok)
-      expect becomes_true(2s, () => bo.is_visible("Performance {number + 1} · Sunken abbey"))
-      bo.press_in("Go up", "enter")
-      wait(2s)
-      expect bo.is_visible("0 of 4")
-      bo.press_in("Go up", "enter")
-      expect bo.is_visible("1 of 4")
-    }
   })
 }

@@ -3,29 +3,9 @@ import test_tabs { css }
 import server/scenarios { becomes_true, wait }
 import ../share/music { Move }
 import ./main { play }
-import ./scenes/gathering {
-  begin_next, call_off, gather, larks_singing, moves_of, open_choir, open_stage, sing, strike,
-}
+import ./scenes/gathering { gather, larks_singing, moves_of, open_choir, open_stage, sing, strike }
 
 with scenarios, test_tabs
-
-test "when the host begins, everyone in the choir's screen is taken to the stage" {
-  play(() => {
-    larks = gather(["Ann", "Bo", "Cy"])
-    (ann, bo) = (open_choir(larks, 0), open_choir(larks, 1))
-    expect not bo.is_visible("Begin the performance")
-    ann.click("Sunken abbey")
-    ann.click("Begin the performance")
-    expect becomes_true(2s, () => ann.is_visible("Verse 1 of 8") and bo.is_visible("Verse 1 of 8"))
-    expect bo.is_visible("Performance 1 · Sunken abbey")
-
-    cy = larks.singers[2].open_tab("/")
-    expect cy.is_visible("Singing now")
-    cy.click("Larks")
-    cy.click("Take your place")
-    expect cy.is_visible("Verse 1 of 8")
-  })
-}
 
 test "a singer hears each neighbor on the right side, chooses, and sees who is left" {
   play(() => {
@@ -173,17 +153,6 @@ test "a singer who is still deciding when another strikes the fork doesn't spend
     bo.click("Strike it")
     expect bo.is_visible("You are on the true note") and bo.is_visible("0 uses left for the choir")
     expect not open_stage(larks, 2).is_visible("Strike the fork")
-  })
-}
-
-test "a singer who is left looking at a called-off performance is brought into the next" {
-  play(() => {
-    larks = larks_singing()
-    bo = open_stage(larks, 1)
-    call_off(larks, 1)
-    expect becomes_true(2s, () => bo.is_visible("The host called this performance off."))
-    begin_next(larks)
-    expect becomes_true(2s, () => bo.is_visible("Performance 2 · Sunken abbey"))
   })
 }
 
