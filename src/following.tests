@@ -120,25 +120,6 @@ test "a page that catches up is taken to a performance that began meanwhile, if 
   })
 }
 
-test "a press that was meant for the old stage doesn't count in the one that replaces it" {
-  play(() => {
-    larks = larks_singing()
-    bo = open_stage(larks, 1)
-    for number in 1..=3 {
-      bo.set_network(:offline)
-      call_off(larks, number)
-      begin_next(larks)
-      bo.set_network(:ok)
-      expect becomes_true(2s, () => bo.is_visible("Performance {number + 1} · Sunken abbey"))
-      bo.press_in("Go up", "enter")
-      wait(2s)
-      expect bo.is_visible("0 of 4")
-      bo.press_in("Go up", "enter")
-      expect bo.is_visible("1 of 4")
-    }
-  })
-}
-
 // ## Arriving after it has begun
 
 test "however a performance ended, each of the choir's screens shows a latecomer the next" {

@@ -26,33 +26,6 @@ test "a singer hears each neighbor on the right side, chooses, and sees who is l
   })
 }
 
-test "the last singer's choice counts once, whatever the network does" {
-  play(() => {
-    larks = larks_singing()
-    sing(larks, 1, [:up, :hold, :hold])
-    di = open_stage(larks, 3)
-    di.set_network(each(:ok, :lost_request(1), :lost_reply(1), :repeat(5s)))
-    di.double_click("Go up")
-    wait(45s)
-    expect moves_of(larks, 3) == [:chose(:up), :no_move]
-    expect di.is_visible("Verse 2 of 8")
-  })
-}
-
-test "the last singer's second tap on Enter doesn't count in the next verse" {
-  play(() => {
-    larks = larks_singing()
-    sing(larks, 1, [:up, :hold, :hold])
-    di = open_stage(larks, 3)
-    di.set_network(each(:ok, :late_reply(100ms), :late_reply(2s)))
-    di.press_in("Go up", "enter")
-    wait(each(150ms, 400ms))
-    di.press("enter")
-    wait(10s)
-    expect moves_of(larks, 3) == [:chose(:up), :no_move]
-  })
-}
-
 test "on a slow connection, a singer can go back to the move that they chose first" {
   play(() => {
     larks = larks_singing()

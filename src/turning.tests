@@ -1,12 +1,12 @@
-// Scenes of a move that's pressed just as the stage turns to a new verse.
+// Scenes of a move that's pressed just as the stage turns to a new verse, and of the pause then.
 import test_tabs { BrowserTab, css }
-import server/scenarios { wait }
+import server/scenarios { becomes_true, wait }
 import ./choirs
 import ./main { play }
 import ./rings
 import ./scenes/gathering {
-  Gathering, NotedMove, begin_with, choose, everyone_holds, gather, go_on, larks_singing, moves_of,
-  open_stage, send_away, sing,
+  Gathering, NotedMove, begin_next, begin_with, call_off, choose, everyone_holds, gather, go_on,
+  larks_singing, moves_of, open_stage, send_away, sing,
 }
 
 with scenarios, test_tabs
@@ -65,6 +65,35 @@ test "with friends, a press just after the verse turns isn't saved, and the next
     expect moves_of(larks, 0) == [:chose(:up), :chose(:down)]
     open_stage(larks, 1).click("Hold")
     expect moves_of(larks, 1) == [:chose(:hold), :chose(:hold)]
+  })
+}
+
+// ## Double presses
+
+test "the last singer's choice counts once, whatever the network does" {
+  play(() => {
+    larks = larks_singing()
+    sing(larks, 1, [:up, :hold, :hold])
+    di = open_stage(larks, 3)
+    di.set_network(each(:ok, :lost_request(1), :lost_reply(1), :repeat(5s)))
+    di.double_click("Go up")
+    wait(45s)
+    expect moves_of(larks, 3) == [:chose(:up), :no_move]
+    expect di.is_visible("Verse 2 of 8")
+  })
+}
+
+test "the last singer's second tap on Enter doesn't count in the next verse" {
+  play(() => {
+    larks = larks_singing()
+    sing(larks, 1, [:up, :hold, :hold])
+    di = open_stage(larks, 3)
+    di.set_network(each(:ok, :late_reply(100ms), :late_reply(2s)))
+    di.press_in("Go up", "enter")
+    wait(each(150ms, 400ms))
+    di.press("enter")
+    wait(10s)
+    expect moves_of(larks, 3) == [:chose(:up), :no_move]
   })
 }
 
@@ -196,6 +225,8 @@ test "however the stage turns, its moves are unavailable for a second, in place 
   })
 }
 
+// ## A stage that's opened, or swapped for another
+
 test "opening or reloading the stage has no pause, even just after the verse has turned" {
   is_reloaded = each(true, false)
   play(() => {
@@ -232,6 +263,25 @@ test "Back opens the stage on the verse that was left, and there's a pause if th
     ann.press_in("Go down", "enter")
     wait(2s)
     expect moves_of(larks, 0).last() == if has_turned { NotedMove.no_move } else { :chose(:down) }
+  })
+}
+
+test "a press that was meant for the old stage doesn't count in the one that replaces it" {
+  play(() => {
+    larks = larks_singing()
+    bo = open_stage(larks, 1)
+    for number in 1..=3 {
+      bo.set_network(:offline)
+      call_off(larks, number)
+      begin_next(larks)
+      bo.set_network(:ok)
+      expect becomes_true(2s, () => bo.is_visible("Performance {number + 1} · Sunken abbey"))
+      bo.press_in("Go up", "enter")
+      wait(2s)
+      expect bo.is_visible("0 of 4")
+      bo.press_in("Go up", "enter")
+      expect bo.is_visible("1 of 4")
+    }
   })
 }
 
