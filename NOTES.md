@@ -1,5 +1,7 @@
 # Notes
 
+SPEC.md gives the game, and README.md says how to play it.
+
 ## Rules that always hold
 
 **The game**
@@ -34,7 +36,6 @@
 
 **Choirs**
 - A visitor can sign in or create an account, and sees nothing of any choir. Anyone who is signed in can found one, and is then its host. With a choir's code they see its name, host and size, and can join it.
-- A ring has room for 12 voices, and needs 3 to sing.
 - I can be in up to 100 choirs, including those that I host.
 - Names may repeat, and a person can be called "You" or "Echo".
 - Every singer sees the ring, the invitation and all the past charts, even those from before they joined.

@@ -1,9 +1,12 @@
 // Scenes of the page while a performance is under way.
-import test_tabs { css }
+import test_tabs { css, open_tab }
 import server/scenarios { becomes_true, wait }
 import ../share/music { Move }
 import ./main { play }
-import ./scenes/gathering { gather, larks_singing, moves_of, open_choir, open_stage, sing, strike }
+import ./scenes/accounts { join_by_form }
+import ./scenes/gathering {
+  gather, larks_singing, moves_of, open_choir, open_stage, plan_drops, sing, strike,
+}
 
 with scenarios, test_tabs
 
@@ -140,6 +143,35 @@ test "one person can sing with two stand-ins" {
     expect ann.is_visible("Waiting for you.") and ann.is_visible("2 of 3")
     ann.click("Hold")
     expect ann.is_visible("Verse 2 of 8")
+  })
+}
+
+test "README.md's example goes from creating an account to a final chart" {
+  play(() => {
+    ann = open_tab("/")
+    join_by_form(ann, "Ann")
+    ann.type("Choir name", "Larks")
+    ann.click("Found it")
+    for _ in 0..2 { ann.click("Add a stand-in") }
+    plan_drops([[2], [0], [1], [0, 1, 2], [1]])
+    ann.click("Begin the performance")
+    expect ann.texts(css(".trio figcaption")) == ["Echo is level", "You", "Marina is lower"]
+
+    for verse in 1..=8 {
+      expect ann.is_visible("Verse {verse} of 8")
+      if verse is 4 | 8 {
+        ann.click("Strike the fork")
+        ann.click("Strike it")
+      }
+
+      is_flat = ann.is_visible("You are 1 step flat")
+      expect is_flat == (verse == 4)
+      wait(1s)
+      ann.click(if is_flat or ann.count(css(".trio .higher")) > 0 { "Go up" } else { "Hold" })
+    }
+
+    expect ann.is_visible("The choir stayed afloat")
+    expect ann.count(css("polyline")) == 3 and ann.count(css(".plot .fork-mark.voice-0")) == 2
   })
 }
 
